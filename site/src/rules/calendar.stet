@@ -1,0 +1,40 @@
+// The days on which the job seeker can interview.
+import ./days { Day, Weekday }
+
+// How far ahead to look for a free day, before deciding that there's none.
+pub const search_days = 366
+
+// A usual week, and the dates that differ from it.
+pub data Calendar { usual: List<Weekday> = [1, 2, 3, 4, 5], exceptions: Map<Day, Bool> = Map() }
+
+pub fn Calendar.is_free(self, day: Day) -> Bool {
+  @exceptions.get(day) else @usual.has(days.weekday(day))
+}
+
+pub fn Calendar.set_free(edit self, day: Day, is_free: Bool) {
+  claim @is_free(day) == is_free
+  claim every other: Day { other == day or @is_free(other) == (old self).is_free(other) }
+
+  // A date that's put back as it usually is follows the usual week again.
+  if is_free == @usual.has(days.weekday(day)) {
+    _ = @exceptions.swap_remove(day)
+  } else {
+    @exceptions[day] = is_free
+  }
+}
+
+pub fn Calendar.set_usual(edit self, weekday: Weekday, is_free: Bool) {
+  @usual.retain(other => other != weekday)
+  if is_free { @usual.push(weekday) }
+}
+
+pub fn Calendar.first_free(self, from: Day) -> Day? {
+  claim if result is some(day) { day >= from and @is_free(day) }
+  claim every skipped in from..(result else from + search_days) { not @is_free(skipped) }
+
+  for day in from..from + search_days {
+    if @is_free(day) { return day }
+  }
+
+  none
+}
