@@ -1,4 +1,27 @@
+import ./application { Application }
+import ./board { Board }
 import ./days { EnteredDay }
+import ./steps { Step }
 
 // A day of March 2027. The 1st is a Monday, and is today in page tests. The 32nd is April 1.
 pub fn march(day: Int) -> EnteredDay { 20_877 + day }
+
+// An open application whose wait began on March 1.
+pub fn waiting(employer: Str, remaining: List<Step>) -> Application {
+  Application { id: 0, employer, since: march(1), remaining }
+}
+
+pub fn deciding(employer: Str, shortest: Int, longest: Int) -> Application {
+  waiting(employer, [Step(:decision, shortest, longest)])
+}
+
+pub fn offered(employer: Str, deadline: EnteredDay) -> Application {
+  Application { ..deciding(employer, 0, 0), status: :offered(deadline) }
+}
+
+// The ids count from 1, in order of preference.
+pub fn board_of(applications: [Application]) -> Board {
+  var board = Board()
+  for application in applications { _ = board.add(application) }
+  board
+}

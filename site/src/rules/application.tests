@@ -1,0 +1,39 @@
+import ./helpers { march, offered, waiting }
+
+const late_rounds: List<Step> = [
+  Step(:interview, 1, 2), Step(:final_round, 3, 4), Step(:decision, 5, 6),
+]
+
+test "moving forward drops the steps that were passed, and starts the next wait today" {
+  var application = waiting("Acme", late_rounds)
+  application.move_to(:deciding, march(9))
+  expect application.remaining == [Step(:decision, 5, 6)] and application.since == march(9)
+}
+
+test "moving back puts usual steps in front of her own" {
+  var application = waiting("Acme", late_rounds)
+  application.move_to(:applied, march(9))
+  expect application.remaining == steps.usual[..2] + late_rounds
+}
+
+test "an application that's closed and opened again keeps its steps" {
+  var application = waiting("Acme", late_rounds)
+  application.move_to(:closed, march(9))
+  application.move_to(:interviewing, march(10))
+  expect application.remaining == late_rounds
+}
+
+test "the next wait starts on the day that a step was booked for, but never in the future" {
+  (booked, since) = each<(Int?, Int)>((march(3), march(3)), (march(20), march(9)), (none, march(9)))
+  var application = waiting("Acme", [Step(:interview, 1, 2, booked: booked), Step(:decision, 1, 2)])
+  application.finish_step(march(9))
+  expect application.stage() == :deciding and application.since == since
+}
+
+test "a new deadline settles her request, and the same one doesn't" {
+  var application = Application { ..offered("Acme", march(8)), asked_on: march(2) }
+  application.set_status(:offered(march(8)))
+  expect application.asked_on == march(2)
+  application.set_status(:offered(march(12)))
+  expect application.asked_on is none
+}

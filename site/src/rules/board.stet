@@ -1,0 +1,52 @@
+// Everything that the job seeker has entered.
+import json { Json }
+import ./application { Application }
+import ./calendar { Calendar }
+
+pub type Board {
+  // In order of preference, with her favorite first.
+  pub readonly applications: List<Application> = [],
+  pub calendar: Calendar = Calendar {},
+  // The name that signs her messages.
+  pub signature: Text = "",
+  pub is_example: Bool = false,
+}
+  // allow(slow-guard): One person has a few hundred applications at most.
+  claim every i in 0..@applications.size {
+    every j in 0..i { @applications[i].id != @applications[j].id }
+  }
+
+pub Board is Json
+
+pub fn Board.new() -> Board { Board {} }
+
+pub fn Board.position_of(self, id: Int) -> Size? { @applications.find_where(it => it.id == id) }
+
+pub fn Board.find(self, id: Int) -> read Application? { @applications[try @position_of(id)] }
+
+// Adds an application as her last choice, and returns the id that it's given.
+pub fn Board.add(edit self, application: Application) -> Int {
+  id = (@applications.map(it => it.id).max() else 0) + 1
+  @applications.push(Application { ..application, id })
+  id
+}
+
+// Replaces the application that has the same id, unless it has been removed.
+pub fn Board.update(edit self, application: Application) {
+  position = @position_of(application.id) else return
+  @applications[position] = application
+}
+
+pub fn Board.remove(edit self, id: Int) {
+  position = @position_of(id) else return
+  _ = @applications.remove(position)
+}
+
+// Moves an application to a place in her ranking, where 0 is the favorite.
+pub fn Board.rank(edit self, id: Int, place: Size) {
+  claim is_permutation(@applications, old @applications)
+
+  position = @position_of(id) else return
+  moved = @applications.remove(position)
+  @applications.insert(min(place, @applications.size), moved)
+}

@@ -1,0 +1,28 @@
+import ./helpers { board_of, deciding }
+
+fn three() -> Board { board_of(["A", "B", "C"].map(name => deciding(name, 1, 2))) }
+fn order(board: Board) -> Text { board.applications.map(it => it.employer).join("") }
+
+test "ranking moves one application, up or down, and leaves the rest in order" {
+  (id, place, expected) = each((3, 0, "CAB"), (1, 1, "BAC"), (1, 9, "BCA"), (7, 0, "ABC"))
+  var board = three()
+  board.rank(id, place)
+  expect order(board) == expected
+}
+
+test "an update doesn't bring back an application that was removed" {
+  var board = three()
+  second = copy board.applications[1]
+  board.remove(second.id)
+  board.update(second)
+  expect order(board) == "AC"
+}
+
+test "a board reads back as it was saved" (board: Board) {
+  expect json.try_decode<Board>(json.encode(board)) == board
+}
+
+test "a saved board that repeats an id, or has a backward wait, isn't read" {
+  (good, bad) = each((`"id":2`, `"id":1`), (`"shortest":1`, `"shortest":3`))
+  expect json.try_decode<Board>(json.encode(three()).replace(good, bad)) is none
+}

@@ -1,0 +1,72 @@
+// The steps of a hiring process, and the stages that they belong to.
+import ./days { EnteredDay }
+
+pub table Stage | label: Str {
+  applied       | "Applied"
+  screening     | "Screening"
+  interviewing  | "Interviewing"
+  deciding      | "Deciding"
+  offer         | "Offer"
+  closed        | "Closed"
+}
+
+// Whether the employer has yet to answer.
+pub fn Stage.is_open(self) -> Bool { self is not (:offer | :closed) }
+
+pub fn Stage.is_before(self, other: Stage) -> Bool { Int(self) < Int(other) }
+
+// A meeting needs a day on which she's free.
+pub table Kind | label: Str        | stage: Stage  | is_meeting: Bool {
+  reply        | "First reply"     | :applied      | false
+  call         | "Screening call"  | :screening    | true
+  exercise     | "Take-home task"  | :interviewing | false
+  interview    | "Interview"       | :interviewing | true
+  final_round  | "Final interview" | :interviewing | true
+  references   | "References"      | :deciding     | false
+  decision     | "Decision"        | :deciding     | false
+}
+
+pub const max_wait = 365
+
+pub type WaitDays = Int where 0 <= it <= max_wait
+
+// Calendar days from the step before.
+pub data Wait { shortest: WaitDays, longest: WaitDays } where shortest <= longest
+
+pub fn Wait.label(self) -> Text {
+  if @shortest == @longest { return @longest.with_noun("day", "days") }
+  "{@shortest}–{@longest} days"
+}
+
+// Once a step is booked, its date takes the place of its wait.
+pub data Step { kind: Kind, wait: Wait, booked: EnteredDay? = none }
+
+pub fn Step.new(
+  kind: Kind,
+  shortest: WaitDays,
+  longest: WaitDays,
+  booked: EnteredDay? = none,
+) -> Step {
+  require shortest <= longest
+
+  Step { kind, wait: Wait { shortest, longest }, booked }
+}
+
+// A first guess for a new application, with one step for each open stage.
+pub const usual: List<Step> = [
+  Step(:reply, 5, 14),
+  Step(:call, 2, 5),
+  Step(:interview, 3, 7),
+  Step(:decision, 2, 7),
+]
+
+// The steps that are left at another stage. Going forward drops those that have been passed, and
+// going back puts usual ones in front.
+pub fn starting_at(steps: [Step], stage: Stage) -> List<Step> {
+  require stage.is_open()
+  claim result.size > 0 and result[0].kind.stage == stage
+
+  passed = steps.find_where(step => not step.kind.stage.is_before(stage)) else steps.size
+  reached = steps.get(passed)?.kind.stage else Stage.offer
+  usual[Int(stage)..Int(reached)] + steps[passed..]
+}
