@@ -1,0 +1,120 @@
+// When an employer could answer. Its steps are followed twice: once with every wait at its
+// shortest, and once with every wait at its longest.
+import ./calendar { Calendar }
+import ./days { Day }
+import ./steps { Step }
+
+// The days between which a step will happen. It's overdue if even its longest wait has run out.
+pub data Span { earliest: Day, latest: Day, is_overdue: Bool = false } where earliest <= latest
+
+// There's a span for each step.
+pub data Forecast { spans: List<Span> } where spans.size > 0
+
+pub fn Forecast.answer(self) -> Span { @spans[@spans.size - 1] }
+
+pub fn Forecast.is_overdue(self) -> Bool { @spans.any(span => span.is_overdue) }
+
+// Returns none if a meeting finds no free day.
+pub fn of(steps: [Step], since: Day, calendar: Calendar, today: Day) -> Forecast? {
+  require steps.size > 0
+  claim if result is some(forecast) { leaves_room(steps, forecast.spans, since, calendar) }
+  claim if result is some(forecast) { forecast.answer().earliest >= today }
+  claim if steps.all(step => not step.kind.is_meeting) { result is not none }
+
+  var spans = List<Span>()
+  for step in steps {
+    previous = spans.last() else Span { earliest: since, latest: since }
+    spans.push(try next_span(previous, step, calendar, today))
+  }
+
+  Forecast { spans }
+}
+
+fn next_span(previous: Span, step: Step, calendar: Calendar, today: Day) -> Span? {
+  claim if result is some(span) {
+    span.earliest >= today and is_late_enough(step, previous.latest, span.latest, calendar)
+  }
+
+  var earliest = try due_day(step, previous.earliest, step.wait.shortest, calendar)
+  var latest = try due_day(step, previous.latest, step.wait.longest, calendar)
+  if earliest < today { earliest = try first_day_for(step, today, calendar) }
+
+  // Her estimate has turned out wrong, and the best guess left is that the wait starts over.
+  is_overdue = latest < today
+  if is_overdue {
+    latest = try first_day_for(step, today + step.wait.longest, calendar)
+  }
+
+  Span { earliest: min(earliest, latest), latest, is_overdue }
+}
+
+// A booking holds unless the step before it runs past that date.
+fn due_day(step: Step, from: Day, wait: Int, calendar: Calendar) -> Day? {
+  if step.booked is some(day) and day >= from { return day }
+  first_day_for(step, from + wait, calendar)
+}
+
+fn first_day_for(step: Step, from: Day, calendar: Calendar) -> Day? {
+  if step.kind.is_meeting { calendar.first_free(from) } else { days.working_day_from(from) }
+}
+
+spec fn can_happen_on(step: Step, day: Day, calendar: Calendar) -> Bool {
+  if step.kind.is_meeting { calendar.is_free(day) } else { days.is_working_day(day) }
+}
+
+// Whether `day` allows for the step's booking, or else for its whole wait and a day that suits it.
+spec fn is_late_enough(step: Step, from: Day, day: Day, calendar: Calendar) -> Bool {
+  if step.booked is some(booked) and booked >= from { return day >= booked }
+  day >= from + step.wait.longest and can_happen_on(step, day, calendar)
+}
+
+pub spec fn leaves_room(steps: [Step], spans: [Span], since: Day, calendar: Calendar) -> Bool {
+  spans.size == steps.size and every i in 0..steps.size {
+    is_late_enough(
+      steps[i],
+      if i == 0 { since } else { spans[i - 1].latest },
+      spans[i].latest,
+      calendar,
+    )
+  }
+}
+
+// Whether a step that really happened on `day` kept to her estimate. It did if it kept its booking,
+// or if no day that suited it went by after its longest wait.
+spec fn kept_to_estimate(step: Step, from: Day, day: Day, calendar: Calendar) -> Bool {
+  if step.booked is some(booked) and booked >= from { return day <= booked }
+  every missed: Day {
+    not (from + step.wait.longest <= missed < day and can_happen_on(step, missed, calendar))
+  }
+}
+
+// `actual` has the day on which each step really happened.
+pub spec fn kept_to_estimates(
+  steps: [Step],
+  actual: [Day],
+  since: Day,
+  calendar: Calendar,
+) -> Bool {
+  actual.size == steps.size and every i in 0..steps.size {
+    kept_to_estimate(steps[i], if i == 0 { since } else { actual[i - 1] }, actual[i], calendar)
+  }
+}
+
+// However quick and slow steps are mixed, an employer that keeps to her estimates is never later
+// than its forecast.
+pub proof fn is_never_later(
+  steps: [Step],
+  spans: [Span],
+  actual: [Day],
+  since: Day,
+  calendar: Calendar,
+  step: Size,
+) {
+  require leaves_room(steps, spans, since, calendar)
+  require kept_to_estimates(steps, actual, since, calendar) and step < steps.size
+  claim actual[step] <= spans[step].latest
+
+  if step > 0 {
+    is_never_later(steps, spans, actual, since, calendar, step - 1)
+  }
+}

@@ -1,0 +1,67 @@
+import ./helpers { march }
+import ./steps { Kind }
+
+const tuesdays_and_thursdays = Calendar { usual: [2, 4] }
+
+// Gives each step's earliest and latest day of March.
+fn dates(steps: [Step], since: Int = 1, today: Int = 1) -> List<(Int, Int)> {
+  found = of(steps, march(since), tuesdays_and_thursdays, march(today)) else panic("no free day")
+  found.spans.map(span => (span.earliest - march(0), span.latest - march(0)))
+}
+
+test "waits add up, and a meeting waits for a free day" {
+  expect dates([Step(:interview, 2, 4), Step(:decision, 1, 3)]) == [(4, 9), (5, 12)]
+}
+
+test "an answer that's due at the weekend comes on Monday" {
+  expect dates([Step(:decision, 4, 5)]) == [(5, 8)]
+}
+
+test "the days already waited count, but nothing is forecast for the past" {
+  expect dates([Step(:decision, 1, 10)], today: 4) == [(4, 11)]
+}
+
+test "a booking replaces the wait, even on a day that isn't usually free" {
+  expect dates([Step(:interview, 9, 20, booked: march(3)), Step(:decision, 1, 2)])
+    == [(3, 3), (4, 5)]
+}
+
+test "a booking is lost if the step before runs past it" {
+  expect dates([Step(:exercise, 1, 4), Step(:interview, 1, 2, booked: march(3))])
+    == [(2, 5), (3, 9)]
+}
+
+test "a wait is overdue from the day after its longest, and then starts over" {
+  steps = [Step(:decision, 1, 2)]
+  expect of(steps, march(1), Calendar {}, march(3))?.is_overdue() == false
+  expect of(steps, march(1), Calendar {}, march(4))?.is_overdue() == true
+  expect dates(steps, today: 4) == [(4, 8)]
+}
+
+test "there's no forecast if the slow pace misses her only free day" {
+  var calendar = Calendar { usual: [] }
+  calendar.set_free(march(3), true)
+  expect of([Step(:interview, 1, 2)], march(1), calendar, march(1)) is not none
+  expect of([Step(:interview, 1, 3)], march(1), calendar, march(1)) is none
+}
+
+type Few = Int where 0 <= it <= 9
+
+// Walks through March a day at a time, and returns the day of the last step.
+fn walk(waits: [(Kind, Int)]) -> Int {
+  var day = 1
+  for (kind, wait) in waits {
+    day += wait
+    while if kind.is_meeting { day % 7 is not (2 | 4) } else { day % 7 is 6 | 0 } { day += 1 }
+  }
+
+  day
+}
+
+test "both ends match a walk through the calendar" (drawn: List<(Kind, Few, Few)>) {
+  if drawn.is_empty() { return }
+  steps = drawn.map(((kind, shortest, more)) => Step(kind, shortest, shortest + more))
+  earliest = walk(steps.map(step => (step.kind, Int(step.wait.shortest))))
+  latest = walk(steps.map(step => (step.kind, Int(step.wait.longest))))
+  expect dates(steps).last() == (earliest, latest)
+}
