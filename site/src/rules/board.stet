@@ -2,6 +2,7 @@
 import json { Json }
 import ./application { Application }
 import ./calendar { Calendar }
+import ./days { Day }
 
 pub type Board {
   // In order of preference, with her favorite first.
@@ -49,4 +50,23 @@ pub fn Board.rank(edit self, id: Int, place: Size) {
   position = @position_of(id) else return
   moved = @applications.remove(position)
   @applications.insert(min(place, @applications.size), moved)
+}
+
+// The days that are left for new interviews. A meeting that's booked takes its whole day.
+pub fn Board.open_days(self) -> Calendar {
+  var open = @calendar
+  for day in @booked_days() { open.set_free(day, false) }
+  open
+}
+
+pub fn Board.booked_days(self) -> List<Day> {
+  var booked = List<Day>()
+  for application in @applications {
+    if application.status != :open { continue }
+    for step in application.remaining {
+      if step.kind.is_meeting and step.booked is some(day) { booked.push(day) }
+    }
+  }
+
+  booked
 }

@@ -1,0 +1,173 @@
+// Lays every application against the best offer that she holds.
+import ./application { Application }
+import ./board { Board }
+import ./calendar { Calendar }
+import ./days { Day }
+import ./forecast { Forecast }
+
+pub table Outlook | label: Str              | needs_hurry: Bool {
+  // These five are for the open applications that she prefers to her best offer.
+  safe            | "Safely in time"        | false
+  uncertain       | "Could go either way"   | true
+  late            | "Too late at this pace" | true
+  overdue         | "Overdue"               | true
+  no_free_day     | "Needs a free day"      | true
+  waiting         | "In progress"           | false
+  outranked       | "Below your offer"      | false
+  best_offer      | "Your best offer"       | false
+  other_offer     | "Backup offer"          | false
+  expired         | "Offer expired"         | false
+  closed          | "Closed"                | false
+}
+
+// `place` is its position in her ranking, from 0.
+pub data Offer { place: Size, application: Application, deadline: Day }
+
+// Where one application stands. Only an open one has a forecast.
+pub data Standing { place: Size, application: Application, forecast: Forecast?, outlook: Outlook }
+
+pub data Withdrawal { from: Application, in_favor_of: Application }
+
+// The offer that she ranks highest, of those that haven't expired.
+pub fn best_offer(board: Board, today: Day) -> Offer? {
+  claim if result is some(offer) {
+    board.applications.get(offer.place) == offer.application
+      and offer.deadline >= today
+      and offer.application.status is :offered(deadline)
+      and deadline == offer.deadline
+  }
+
+  claim every better in board.applications[..(result?.place else board.applications.size)] {
+    if better.status is :offered(deadline) { deadline < today }
+  }
+
+  for place, application in board.applications {
+    if application.live_deadline(today) is some(deadline) {
+      return Offer { place, application, deadline }
+    }
+  }
+
+  none
+}
+
+// An answer on the deadline's own day may come too late to act on, so a tie isn't safe.
+pub fn judge(forecast: Forecast?, deadline: Day) -> Outlook {
+  claim (result == :safe)
+    == (forecast is some(it) and it.answer().latest < deadline and not it.is_overdue())
+  claim (result == :late) == (forecast is some(it) and it.answer().earliest > deadline)
+  claim result.needs_hurry == (result != :safe)
+
+  known = forecast else return :no_free_day
+  if known.answer().earliest > deadline { return :late }
+  if known.is_overdue() { return :overdue }
+  if known.answer().latest < deadline { :safe } else { :uncertain }
+}
+
+// Every application's standing, in her order of preference.
+pub fn standings(board: Board, today: Day) -> List<Standing> {
+  spec best = best_offer(board, today)
+  claim result.map(it => it.application) == board.applications
+
+  // An employer is safely in time only if its longest estimate beats the deadline.
+  claim every it in result {
+    if it.outlook == :safe {
+      best is some(offer)
+        and it.forecast is some(known)
+        and known.answer().latest < offer.deadline
+        and forecast.leaves_room(
+          it.application.remaining,
+          known.spans,
+          it.application.since,
+          board.open_days(),
+        )
+    }
+  }
+
+  // She's told to hurry just those that are open, preferred to her offer, and not safe.
+  claim every place, it in result {
+    it.outlook.needs_hurry
+      == (best is some(offer)
+        and place < offer.place
+        and it.application.status == :open
+        and it.outlook != :safe)
+  }
+
+  (held, calendar) = (best_offer(board, today), board.open_days())
+  List.filled_by(
+    board.applications.size,
+    place => standing(board.applications[place], place, held, calendar, today),
+  )
+}
+
+fn standing(
+  application: Application,
+  place: Size,
+  best: Offer?,
+  calendar: Calendar,
+  today: Day,
+) -> Standing {
+  expected = if application.status == :open {
+    forecast.of(application.remaining, application.since, calendar, today)
+  } else {
+    none
+  }
+
+  outlook: Outlook = match (application.status, best) {
+    (:closed, _) => :closed
+    (:offered(deadline), _) if deadline < today => :expired
+    (:offered(_), _) => if best?.place == place { :best_offer } else { :other_offer }
+    (:open, some(offer)) => if place < offer.place {
+      judge(expected, offer.deadline)
+    } else {
+      :outranked
+    }
+    (:open, none) => :waiting
+  }
+
+  Standing { place, application, forecast: expected, outlook }
+}
+
+// What she could let go once she has accepted her best offer.
+pub fn withdrawals(board: Board, today: Day) -> List<Withdrawal> {
+  // It's only ever in favor of a job that has been offered, and can still be accepted.
+  claim every it in result {
+    board.applications.has(it.in_favor_of)
+      and it.in_favor_of.status is :offered(deadline)
+      and deadline >= today
+  }
+
+  // Even if she follows all of it, she keeps that offer and everything that she prefers to it.
+  claim if best_offer(board, today) is some(offer) {
+    every kept in board.applications[..=offer.place] {
+      every it in result { it.from.id != kept.id }
+    }
+  }
+
+  best = best_offer(board, today) else return []
+  board.applications[best.place + 1..]
+    .filter(it => it.status == :open or it.live_deadline(today) is not none)
+    .map(it => Withdrawal { from: it, in_favor_of: best.application })
+}
+
+// The harm to rule out is that she waits for a "safe" employer, which keeps to every estimate that
+// she gave, and still answers after her offer's last day has begun.
+pub proof fn waiting_is_safe(board: Board, today: Day, it: Standing, actual: [Day]) {
+  require standings(board, today).has(it) and it.outlook == :safe
+  require forecast.kept_to_estimates(
+    it.application.remaining,
+    actual,
+    it.application.since,
+    board.open_days(),
+  )
+  claim best_offer(board, today) is some(offer) and actual[actual.size - 1] < offer.deadline
+
+  known = it.forecast else return
+  forecast.is_never_later(
+    it.application.remaining,
+    known.spans,
+    actual,
+    it.application.since,
+    board.open_days(),
+    actual.size - 1,
+  )
+}
