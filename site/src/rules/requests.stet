@@ -1,0 +1,71 @@
+// What would bring a preferred employer in on time: a later deadline, a quicker answer, or another
+// free day.
+import ./board { Board }
+import ./days { Day }
+import ./forecast
+import ./plan { Standing }
+
+// Few employers will hold an offer for longer, so no more days than this are suggested.
+pub const usual_extension_limit = 14
+
+// How far ahead to look for a day worth freeing.
+const days_to_try = 60
+
+// The new deadline to ask for. It's the first working day that beats the longest estimate of every
+// preferred employer within reach, or else the last one inside the usual limit.
+pub fn suggested_deadline(standings: [Standing], deadline: Day) -> Day? {
+  spec last = days.working_day_until(deadline + usual_extension_limit)
+  claim if result is some(day) { deadline < day <= deadline + 14 and days.is_working_day(day) }
+
+  // It's long enough for everyone whom an extension inside the limit could cover.
+  claim every it in standings {
+    if it.outlook.needs_hurry
+        and it.forecast is some(known)
+        and deadline <= known.answer().latest < last {
+      result is some(day) and known.answer().latest < day
+    }
+  }
+
+  // Someone needs all of it, and wouldn't be covered by the working day before.
+  claim if result is some(day) {
+    any it in standings {
+      it.outlook.needs_hurry
+        and it.forecast is some(known)
+        and known.answer().latest >= days.working_day_until(day - 1)
+    }
+  }
+
+  standings.filter_map(it => deadline_needed(it, deadline)).max()
+}
+
+fn deadline_needed(standing: Standing, deadline: Day) -> Day? {
+  if not standing.outlook.needs_hurry { return none }
+  answer = (try standing.forecast).answer()
+  limit = days.working_day_until(deadline + usual_extension_limit)
+  if answer.latest < deadline or answer.earliest >= limit { return none }
+  min(days.working_day_from(answer.latest + 1), limit)
+}
+
+// The day by which to ask for an answer. It leaves her a night to think, while there's one left.
+pub fn answer_by(deadline: Day, today: Day) -> Day {
+  claim if today <= deadline { today <= result <= deadline }
+  claim if today < deadline { result < deadline }
+
+  max(today, days.working_day_until(deadline - 1))
+}
+
+// The first working day that would make this employer safe, if she freed just that one.
+pub fn day_worth_freeing(board: Board, standing: Standing, deadline: Day, today: Day) -> Day? {
+  application = standing.application
+  if not application.remaining.any(step => step.kind.is_meeting) { return none }
+  (open, booked) = (board.open_days(), board.booked_days())
+  for day in today..min(deadline, today + days_to_try) {
+    if open.is_free(day) or booked.has(day) or not days.is_working_day(day) { continue }
+    var freed = copy open
+    freed.set_free(day, true)
+    expected = forecast.of(application.remaining, application.since, freed, today)
+    if plan.judge(expected, deadline) == :safe { return day }
+  }
+
+  none
+}

@@ -1,0 +1,39 @@
+import ./application { Application }
+import ./helpers { board_of, deciding, march, offered, waiting }
+import ./steps { Step }
+
+// The offer expires on Wednesday the 10th, and ranks below the others.
+fn suggested(preferred: [Application]) -> Day? {
+  board = board_of(preferred + [offered("Offer", march(10)), deciding("Lower", 1, 20)])
+  suggested_deadline(plan.standings(board, march(1)), march(10))
+}
+
+test "no extension is needed for a safe employer, or for one that she likes less" {
+  expect suggested([deciding("A", 1, 8)]) is none
+}
+
+test "the extension runs to the working day after the slowest answer" {
+  expect suggested([deciding("A", 1, 9)]) == march(11)
+  expect suggested([deciding("A", 1, 9), deciding("B", 1, 11)]) == march(15)
+}
+
+test "the extension stops at two weeks, and ignores an employer that's out of reach" {
+  expect suggested([deciding("A", 22, 60)]) == march(24)
+  expect suggested([deciding("A", 23, 60)]) is none
+  expect suggested([deciding("A", 23, 60), deciding("B", 1, 9)]) == march(11)
+}
+
+test "an answer is wanted by the working day before the deadline, but never in the past" {
+  expect answer_by(march(8), march(1)) == march(5)
+  expect answer_by(march(8), march(8)) == march(8)
+}
+
+test "a day is worth freeing only if that's enough, and it isn't booked" {
+  favorite = waiting("A", [Step(:interview, 1, 2), Step(:decision, 1, 1)])
+  rival = waiting("C", [Step(:call, 1, 1, booked: march(3))])
+  (deadline, expected) = each<(Int, Int?)>((march(8), march(4)), (march(5), none))
+  var board = board_of([favorite, offered("B", deadline), rival])
+  board.calendar.usual = [5]
+  standings = plan.standings(board, march(1))
+  expect day_worth_freeing(board, standings[0], deadline, march(1)) == expected
+}
