@@ -6,7 +6,8 @@ import ./steps { Stage, Step }
 pub type Status = open | offered(deadline: EnteredDay) | closed
 
 pub data Application {
-  key id: Int,
+  // The board gives it an id when it is added.
+  key id: Int = 0,
   employer: Text,
   role: Text = "",
   contact: Text = "",
@@ -14,7 +15,7 @@ pub data Application {
   // The day on which the wait for the first remaining step began.
   since: EnteredDay,
   // The steps that remain. They outlast an answer, in case the application is opened again.
-  remaining: List<Step>,
+  remaining: List<Step> = steps.usual,
   // When she asked this employer for speed, or for more time.
   asked_on: EnteredDay? = none,
 } where remaining.size > 0

@@ -8,7 +8,7 @@ pub fn march(day: Int) -> EnteredDay { 20_877 + day }
 
 // An open application whose wait began on March 1.
 pub fn waiting(employer: Str, remaining: List<Step>) -> Application {
-  Application { id: 0, employer, since: march(1), remaining }
+  Application { employer, since: march(1), remaining }
 }
 
 pub fn deciding(employer: Str, shortest: Int, longest: Int) -> Application {

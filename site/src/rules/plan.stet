@@ -2,7 +2,7 @@
 import ./application { Application }
 import ./board { Board }
 import ./calendar { Calendar }
-import ./days { Day }
+import ./days { Day, EnteredDay }
 import ./forecast { Forecast }
 
 pub table Outlook | label: Str              | needs_hurry: Bool {
@@ -21,7 +21,7 @@ pub table Outlook | label: Str              | needs_hurry: Bool {
 }
 
 // `place` is its position in her ranking, from 0.
-pub data Offer { place: Size, application: Application, deadline: Day }
+pub data Offer { place: Size, application: Application, deadline: EnteredDay }
 
 // Where one application stands. Only an open one has a forecast.
 pub data Standing { place: Size, application: Application, forecast: Forecast?, outlook: Outlook }

@@ -1,7 +1,7 @@
 // What would bring a preferred employer in on time: a later deadline, a quicker answer, or another
 // free day.
 import ./board { Board }
-import ./days { Day }
+import ./days { Day, EnteredDay }
 import ./forecast
 import ./plan { Standing }
 
@@ -13,7 +13,7 @@ const days_to_try = 60
 
 // The new deadline to ask for. It's the first working day that beats the longest estimate of every
 // preferred employer within reach, or else the last one inside the usual limit.
-pub fn suggested_deadline(standings: [Standing], deadline: Day) -> Day? {
+pub fn suggested_deadline(standings: [Standing], deadline: EnteredDay) -> Day? {
   spec last = days.working_day_until(deadline + usual_extension_limit)
   claim if result is some(day) { deadline < day <= deadline + 14 and days.is_working_day(day) }
 

@@ -1,0 +1,77 @@
+// Keeps other employers' names out of a draft. The only typed text that a draft can use is in its
+// `Details`, and only this file can make those.
+import text_search
+import unicode
+import ./application { Application }
+import ./board { Board }
+
+// A detail is empty if it was never entered, or if it has been withheld.
+pub type Details {
+  pub readonly employer: Text,
+  pub readonly role: Text,
+  pub readonly contact: Text,
+  pub readonly signature: Text,
+  pub readonly has_withheld: Bool,
+}
+
+spec fn is_discreet(text: Str, to: Application, board: Board) -> Bool {
+  every other in board.applications {
+    is_same_employer(other.employer, to.employer) or not mentions(text, other.employer)
+  }
+}
+
+pub fn details_for(to: Application, board: Board) -> Details {
+  claim is_discreet(result.employer, to, board) and is_discreet(result.role, to, board)
+  claim is_discreet(result.contact, to, board) and is_discreet(result.signature, to, board)
+
+  // Nothing is left out without her being told.
+  claim result.has_withheld
+    or (result.employer == to.employer
+      and result.role == to.role
+      and result.contact == to.contact
+      and result.signature == board.signature)
+
+  employer = screened(to.employer, to, board)
+  role = screened(to.role, to, board)
+  contact = screened(to.contact, to, board)
+  signature = screened(board.signature, to, board)
+  Details {
+    has_withheld: employer is none or role is none or contact is none or signature is none,
+    employer: employer else "",
+    role: role else "",
+    contact: contact else "",
+    signature: signature else "",
+  }
+}
+
+fn screened(text: Str, to: Application, board: Board) -> Text? {
+  claim (result is not none) == is_discreet(text, to, board)
+  claim if result is some(kept) { kept == text }
+
+  for other in board.applications {
+    if mentions(text, other.employer) and not is_same_employer(other.employer, to.employer) {
+      return none
+    }
+  }
+
+  text
+}
+
+fn is_same_employer(one: Str, other: Str) -> Bool { text_search.equals_no_case(one, other) }
+
+// People shorten "The Halcyon Group, Inc." to "Halcyon", so a name's first word is enough. That
+// errs toward withholding, which costs a draft little.
+fn mentions(text: Str, employer: Str) -> Bool {
+  if text.is_empty() { return false }
+  (written, name) = (text_search.fold(text), text_search.fold(employer))
+  word = first_word(name) else return written.contains(name)
+
+  // Other scripts add endings to a name, or put no spaces round it, so it counts anywhere.
+  if not word.is_ascii() { return written.contains(word) }
+  unicode.split_where(written, c => c is not ('a'..='z' | '0'..='9')).has(word)
+}
+
+fn first_word(name: Str) -> Str? {
+  words = unicode.split_where(name, c => not (unicode.is_letter(c) or unicode.is_digit(c)))
+  words.first_where(word => word is not ("" | "the"))
+}

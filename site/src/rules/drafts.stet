@@ -1,0 +1,66 @@
+// The two messages. This file never sees the board, so a draft holds only the wording below, dates
+// and screened details.
+import ./calendar { Calendar }
+import ./days { Day }
+import ./discretion { Details }
+import ./requests
+
+const most_days_offered = 4
+const days_to_offer_from = 28
+
+pub data Draft { subject: Text, paragraphs: List<Text> }
+
+pub fn Draft.body(self) -> Text { @paragraphs.join("\n\n") }
+
+pub fn ask_for_time(details: Details, deadline: Day, wanted: Day) -> Draft {
+  letter(details, "Timing of my decision", [
+    "Thank you again for offering me {position(details)}. I’m excited about it, and I want to give the decision the care it deserves.",
+    "You asked for my answer by {days.long(deadline)}. Would it be possible to have until {days.long(wanted)}? You’d have a firm reply from me by then.",
+  ])
+}
+
+// `free_days` is empty if there's nothing left to book.
+pub fn ask_for_speed(details: Details, deadline: Day, free_days: [Day], today: Day) -> Draft {
+  var paragraphs: List<Text> = [
+    "I’ve received an offer for another role, and I need to answer it by {days.long(deadline)}. I’m still very keen on {position(details)}, so I’d like to hear from you first.",
+    "Would it be possible to reach a decision by {days.long(requests.answer_by(deadline, today))}? If not, knowing your likely timing would help a great deal.",
+  ]
+  if not free_days.is_empty() { paragraphs.push("I’m free to talk on {any_of(free_days)}.") }
+  letter(details, "Timing of my application", paragraphs)
+}
+
+// Her first few free days, from tomorrow until the day on which she wants the answer.
+pub fn days_to_offer(calendar: Calendar, deadline: Day, today: Day) -> List<Day> {
+  claim every day in result { today < day < deadline and calendar.is_free(day) }
+
+  var found = List<Day>()
+  for day in today + 1..=min(requests.answer_by(deadline, today), today + days_to_offer_from) {
+    if calendar.is_free(day) and found.size < most_days_offered { found.push(day) }
+  }
+
+  found
+}
+
+fn letter(details: Details, topic: Str, paragraphs: [Text]) -> Draft {
+  greeting = if details.contact.is_empty() { "Hello," } else { "Hi {details.contact}," }
+  closing = if details.signature.is_empty() {
+    "Thank you."
+  } else {
+    "Thank you,\n{details.signature}"
+  }
+
+  subject = if details.role.is_empty() { topic } else { "{topic}: {details.role}" }
+  Draft { subject, paragraphs: [greeting] + paragraphs + [closing] }
+}
+
+fn position(details: Details) -> Text {
+  role = if details.role.is_empty() { "the position" } else { "the {details.role} position" }
+  if details.employer.is_empty() { "{role} on your team" } else { "{role} at {details.employer}" }
+}
+
+// A date has a comma in it, so three or more are set apart by semicolons.
+fn any_of(choices: [Day]) -> Text {
+  dates = choices.map(days.long)
+  if dates.size <= 2 { return dates.join(" or ") }
+  "{dates[..dates.size - 1].join("; ")}; or {dates[dates.size - 1]}"
+}

@@ -1,0 +1,32 @@
+// The small labels that the timeline and the columns share.
+import icons { Icon }
+import ../rules/days
+import ../rules/plan { Outlook, Standing }
+
+pub view Rank(place: Size) {
+  <span class="rank"><span class="sr-only">"Choice "</span>"{place + 1}"</span>
+}
+
+pub view Verdict(outlook: Outlook) {
+  <span class="verdict" data-outlook={outlook}>
+    match outlook {
+      :safe => <Icon name={icons.circle_check}/>
+      :uncertain => <Icon name={icons.scale}/>
+      :late | :overdue => <Icon name={icons.clock_alert}/>
+      :no_free_day => <Icon name={icons.calendar_x}/>
+      :best_offer => <Icon name={icons.flag}/>
+      else => {}
+    }
+    {outlook.label}
+  </span>
+}
+
+// When the answer is expected, or when the offer ends.
+pub fn dates(standing: Standing) -> Text {
+  match (standing.application.status, standing.forecast) {
+    (:offered(deadline), _) => "Until {days.medium(deadline)}"
+    (:open, some(known)) => "Answer {days.range(known.answer().earliest, known.answer().latest)}"
+    (:open, none) => "No free day to meet"
+    (:closed, _) => ""
+  }
+}
