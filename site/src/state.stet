@@ -14,6 +14,7 @@ live slot = storage.slot("board", Board())
 pub live current = @slot.found else example.on(@today)
 pub live standings = plan.standings(@current, @today)
 pub live best_offer = plan.best_offer(@current, @today)
+pub live open_days = @current.open_days()
 
 fn local_day() -> EnteredDay {
   (locale.local_date(Clock.now()) else panic("the clock is outside the calendar")).day_number()

@@ -1,0 +1,30 @@
+// Which days the timeline shows, and where each of them is.
+import ./days { Day }
+import ./plan { Standing }
+
+const fewest_days = 21
+const most_days = 120
+
+pub data Scale { first: Day, size: Int } where fewest_days <= size <= most_days
+
+// Runs from today to a little past the last date that matters.
+pub fn fitting(standings: [Standing], today: Day, also: Day? = none) -> Scale {
+  var last = also else today
+  for it in standings {
+    if it.forecast is some(known) { last = max(last, known.answer().latest) }
+    if it.application.live_deadline(today) is some(deadline) { last = max(last, deadline) }
+  }
+
+  Scale { first: today, size: (last - today + 3).clamp(fewest_days, most_days) }
+}
+
+pub fn Scale.shows(self, day: Day) -> Bool { @first <= day < @first + @size }
+
+// Places are percentages of the width, and a day that isn't shown is at the nearer edge.
+pub fn Scale.start_of(self, day: Day) -> F64 {
+  F64((day - @first).clamp(0, @size)) * 100.0 / F64(@size)
+}
+
+pub fn Scale.end_of(self, day: Day) -> F64 { @start_of(day + 1) }
+pub fn Scale.middle_of(self, day: Day) -> F64 { (@start_of(day) + @end_of(day)) / 2.0 }
+pub fn Scale.width_of(self, first: Day, last: Day) -> F64 { @end_of(last) - @start_of(first) }

@@ -1,0 +1,51 @@
+.lane { display: grid; flex: 1; grid-template-columns: var(--names) 1fr; min-height: 4rem }
+
+.who {
+  position: sticky;
+  left: 0;
+  z-index: 3;
+  display: flex;
+  align-items: center;
+  gap: 0.6rem;
+  padding: 0.3rem 0.4rem 0.3rem 2.1rem;
+  border-right: 1px solid var(--border);
+  background: var(--paper);
+}
+
+.who div { display: grid; min-width: 0; line-height: 1.3 }
+.who strong { overflow: hidden; text-overflow: ellipsis; white-space: nowrap }
+
+.track { position: relative; display: flex; align-items: center; font-size: 0.78rem }
+.remark { padding-left: 0.75rem; color: var(--tone) }
+
+.bar {
+  position: absolute;
+  display: flex;
+  align-items: center;
+  height: 1.5rem;
+  border-radius: 6px;
+  background: color-mix(in srgb, var(--fill) 45%, var(--paper));
+  box-shadow: inset 0 0 0 1.5px var(--fill);
+  font-weight: 600;
+  white-space: nowrap;
+}
+
+.bar span { position: absolute; padding-inline: 0.5rem }
+.bar.short span { left: 100% }
+.bar.short.near-end span { right: 100%; left: auto }
+
+/* The quick route runs above the bar and the slow one below, and each bends in to meet it. */
+.route { position: absolute; inset-inline: 0; height: 0.55rem }
+.quick { bottom: calc(50% + 0.75rem) }
+.slow { top: calc(50% + 0.75rem) }
+.line { height: 100%; border: 0 solid var(--fill) }
+.quick .line { border-width: 2px 2px 0 0; border-top-right-radius: 0.5rem }
+.slow .line { border-width: 0 2px 2px 0; border-style: dotted; border-bottom-right-radius: 0.5rem }
+
+.stop { position: absolute; width: 12px; height: 12px; margin-left: -6px; border: 2px solid var(--fill); border-radius: 50% }
+.quick .stop { top: -5px; background: var(--fill) }
+.slow .stop { bottom: -5px; background: var(--paper) }
+
+@media (prefers-reduced-motion: no-preference) {
+  .bar, .line, .stop { transition: left 0.25s, width 0.25s, background-color 0.25s }
+}

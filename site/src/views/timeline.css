@@ -1,0 +1,58 @@
+.timeline { --names: 15.5rem; --free: color-mix(in srgb, #3d9be0 13%, transparent); overflow: hidden }
+@media (width < 40rem) { .timeline { --names: 9.5rem } }
+
+.scroller { overflow-x: auto }
+.chart { min-width: calc(var(--names) + var(--days) * 1.5rem) }
+.head { display: grid; grid-template-columns: var(--names) 1fr; border-bottom: 1px solid var(--border) }
+
+.corner {
+  position: sticky;
+  left: 0;
+  z-index: 3;
+  display: grid;
+  align-content: end;
+  padding: 0.5rem 0.9rem;
+  background: var(--paper);
+  font-weight: 600;
+}
+
+.lanes { position: relative }
+.backdrop { position: absolute; inset: 0 0 0 var(--names); display: flex; pointer-events: none }
+.stripe { flex: 1 }
+.stripe.weekend { background: color-mix(in srgb, var(--well) 55%, transparent) }
+.stripe.free { background: var(--free) }
+
+.deadline { position: absolute; z-index: 2; inset-block: 0; margin-left: -1px; border-left: 2px dotted var(--tone) }
+.deadline[data-outlook=best_offer] { border-left-style: solid }
+
+.deadline span {
+  position: absolute;
+  right: 0;
+  bottom: 0;
+  padding: 0.1rem 0.4rem;
+  border-radius: 6px 0 0;
+  background: var(--tone);
+  color: var(--paper);
+  font-size: 0.7rem;
+  font-weight: 700;
+  white-space: nowrap;
+}
+
+.deadline span.after { right: auto; border-radius: 0 6px 0 0 }
+
+footer {
+  display: flex;
+  flex-wrap: wrap;
+  align-items: center;
+  justify-content: space-between;
+  gap: 0.6rem 2rem;
+  padding: 0.6rem 0.9rem;
+  border-top: 1px solid var(--border);
+  font-size: 0.8rem;
+}
+
+.legend { display: flex; flex-wrap: wrap; gap: 0.2rem 1rem; margin: 0; padding: 0; color: var(--muted-foreground) }
+.legend li { display: flex; align-items: center; gap: 0.4rem; margin: 0 }
+.legend i { width: 0.65rem; height: 0.65rem; border: 2px solid; border-radius: 1rem }
+.legend .key-answer { width: 1.5rem; border-radius: 3px; background: currentColor }
+.legend .key-quick { background: currentColor }

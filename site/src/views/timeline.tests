@@ -1,0 +1,32 @@
+import test_tabs { BrowserTab, css, open_tab }
+
+with test_tabs
+
+// How many days' widths from the start of March 1 a place on the screen is.
+fn days_across(tab: BrowserTab, x: F64) -> Text {
+  first = tab.bounding_box(css(`[data-day="Mar 1"]`))
+  ((x - first.x) / first.width).abs().to_fixed(1)
+}
+
+fn middles(tab: BrowserTab, selector: Str) -> List<Text> {
+  tab.bounding_boxes(css(selector)).map(box => days_across(tab, box.x + box.width / 2.0))
+}
+
+test "the lanes are in order of preference, and leave out what's closed" {
+  tab = open_tab("/")
+  expect tab.texts(css(".lane strong"))
+    == ["Halcyon Labs", "Juniper Health", "Marlow Bank", "Tern Travel", "Copperleaf"]
+  expect tab.texts(css(".bar"))[..3] == ["Mar 5 – Mar 15", "Mar 2 – Mar 8", "Until Wed, Mar 10"]
+}
+
+test "bars, steps, free days and the deadline are drawn under their dates" {
+  tab = open_tab("/")
+  bars = tab.bounding_boxes(css(".bar"))
+  expect bars.map(bar => days_across(tab, bar.x)) == ["4.0", "1.0", "0.0", "10.0", "10.0"]
+  expect bars.map(bar => days_across(tab, bar.x + bar.width))
+    == ["15.0", "8.0", "10.0", "17.0", "25.0"]
+  expect middles(tab, "[data-outlook=uncertain] .quick .stop") == ["1.5", "3.5"]
+  expect middles(tab, "[data-outlook=uncertain] .slow .stop") == ["3.5", "8.5"]
+  expect middles(tab, ".stripe.free")[..3] == ["1.5", "3.5", "8.5"]
+  expect middles(tab, ".deadline") == ["10.0"]
+}
