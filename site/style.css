@@ -14,7 +14,8 @@
   scroll-padding-top: 4.5rem;
 }
 
-body { background: var(--desk) }
+html, body { background: var(--desk) }
+h1, h2, h3, h4, p { margin: 0 }
 
 /* An outlook has the same color wherever it's shown: --tone for text, and --fill for shapes. */
 [data-outlook] { --tone: var(--muted-foreground); --fill: light-dark(#bdb7ab, #66615a) }

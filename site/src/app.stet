@@ -1,13 +1,33 @@
+import widgets/shortcuts
 import widgets/tooltips
+import ./state
 import ./views/columns { Columns }
 import ./views/timeline { Timeline }
+import ./views/top_bar { TopBar }
+
+type Command = undo | redo
+
+const commands = [
+  shortcuts.Command { id: Command.undo, label: "Undo", keys: "mod+z" },
+  shortcuts.Command { id: Command.redo, label: "Redo", keys: "mod+shift+z" },
+]
 
 view Page() {
-  <div>
+  var listener = shortcuts.Listener()
+
+  <div on.keydown={if @listener.press(event, commands) is some(command) { run(command) }}>
+    <TopBar/>
     <main>
       <Timeline/>
       <Columns/>
     </main>
     <tooltips.Tooltips/>
   </div>
+}
+
+fn run(command: Command) {
+  match command {
+    :undo => state.step_back()
+    :redo => state.step_forward()
+  }
 }

@@ -1,6 +1,7 @@
 // The board, as it's saved in this browser, and all that follows from it today.
 import locale
 import storage
+import extra/undo
 import ./rules/board { Board }
 import ./rules/days { EnteredDay }
 import ./rules/example
@@ -8,10 +9,14 @@ import ./rules/plan
 
 pub var today = local_day()
 
-live slot = storage.slot("board", Board())
+var history = undo.History<Board>.new(max_steps: 100)
 
 // The example stands in until something is saved.
-pub live current = @slot.found else example.on(@today)
+live slot = storage.slot("board", example.on(@today), on.outside_change: forget_history())
+
+pub live current = @slot.value
+pub live can_undo = @history.can_undo()
+pub live can_redo = @history.can_redo()
 pub live standings = plan.standings(@current, @today)
 pub live best_offer = plan.best_offer(@current, @today)
 pub live open_days = @current.open_days()
@@ -27,3 +32,27 @@ task follow_the_date {
     @today = local_day()
   }
 }
+
+// Saves a change, as one step that can be undone.
+pub fn change(make_change: pure fn(edit Board)) {
+  before = @slot.change(saved => {
+    unchanged = copy saved
+    make_change(edit saved)
+    unchanged
+  })
+
+  if before != @current { @history.record(before) }
+}
+
+pub fn step_back() {
+  var restored = copy @current
+  if @history.undo(edit restored) { @slot.set(restored) }
+}
+
+pub fn step_forward() {
+  var restored = copy @current
+  if @history.redo(edit restored) { @slot.set(restored) }
+}
+
+// Undo would otherwise erase what another tab has saved.
+fn forget_history() { @history.clear() }

@@ -2,12 +2,13 @@
 import ./days { Day }
 import ./plan { Standing }
 
-const fewest_days = 21
+const fewest_days = 28
 const most_days = 120
 
 pub data Scale { first: Day, size: Int } where fewest_days <= size <= most_days
 
-// Runs from today to a little past the last date that matters.
+// Runs from today to a little past the last date that matters. It grows by whole weeks, so that
+// days seldom shift under the pointer while she's marking them.
 pub fn fitting(standings: [Standing], today: Day, also: Day? = none) -> Scale {
   var last = also else today
   for it in standings {
@@ -15,7 +16,7 @@ pub fn fitting(standings: [Standing], today: Day, also: Day? = none) -> Scale {
     if it.application.live_deadline(today) is some(deadline) { last = max(last, deadline) }
   }
 
-  Scale { first: today, size: (last - today + 3).clamp(fewest_days, most_days) }
+  Scale { first: today, size: ((last - today + 2).ceil_div(7) * 7).clamp(fewest_days, most_days) }
 }
 
 pub fn Scale.shows(self, day: Day) -> Bool { @first <= day < @first + @size }

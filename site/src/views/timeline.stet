@@ -3,7 +3,7 @@ import ../rules/days { Day }
 import ../rules/plan { Standing }
 import ../rules/scale { Scale }
 import ../state
-import ./free_days { DayStrip }
+import ./free_days { DayStrip, UsualWeek }
 import ./lane { Lane }
 
 pub view Timeline() {
@@ -26,6 +26,7 @@ pub view Timeline() {
       </div>
     </div>
     <footer>
+      <UsualWeek/>
       <ul class="legend" aria-label="Legend">
         <li><i class="key-answer"></i>"When the answer could come"</li>
         <li><i class="key-quick"></i>"Steps, at their quickest"</li>
