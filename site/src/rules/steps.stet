@@ -60,6 +60,8 @@ pub const usual: List<Step> = [
   Step(:decision, 2, 7),
 ]
 
+pub fn usual_between(from: Stage, until: Stage) -> List<Step> { usual[Int(from)..Int(until)] }
+
 // The steps that are left at another stage. Going forward drops those that have been passed, and
 // going back puts usual ones in front.
 pub fn starting_at(steps: [Step], stage: Stage) -> List<Step> {
@@ -68,5 +70,5 @@ pub fn starting_at(steps: [Step], stage: Stage) -> List<Step> {
 
   passed = steps.find_where(step => not step.kind.stage.is_before(stage)) else steps.size
   reached = steps.get(passed)?.kind.stage else Stage.offer
-  usual[Int(stage)..Int(reached)] + steps[passed..]
+  usual_between(stage, reached) + steps[passed..]
 }

@@ -1,0 +1,50 @@
+import ./helpers { march, offered, waiting }
+
+fn form() -> Entry {
+  Entry(waiting("Acme", [Step(:call, 1, 2, booked: march(5)), Step(:decision, 3, 4)]))
+}
+
+fn problem(entry: Entry) -> Text {
+  _ = entry.finished(march(3)) catch found { return found.message }
+  "none"
+}
+
+test "an untouched form gives back its application" {
+  expect form().finished(march(3)) == form().original
+}
+
+test "a wait has to be a whole number in range" {
+  var entry = form()
+  entry.rows[1].longest = each("", "-1", "366", "2.5", "a week")
+  expect problem(entry) == "Step 2: a wait is a whole number of days, from 0 to 365."
+}
+
+test "dates have to be in order" {
+  var entry = form()
+  entry.add_step()
+  entry.rows[1].booked = Date.of(2027, 3, 4)
+  expect problem(entry) == "Step 2: it can’t be booked before Mar 5."
+  entry.since = Date.of(2027, 3, 4)
+  expect problem(entry) == "The wait can’t begin in the future."
+}
+
+test "a booking is dropped when its step stops being a meeting" {
+  var entry = form()
+  entry.rows[0].kind = :exercise
+  expect entry.finished(march(3)).remaining[0].booked is none
+}
+
+test "an expired offer can be edited, but a past deadline can't be entered" {
+  var entry = Entry(offered("Acme", march(1)))
+  expect problem(entry) == "none"
+  entry.deadline = Date.of(2027, 3, 2)
+  expect problem(entry) == "That deadline has already passed."
+}
+
+test "choosing a stage does what moving the card does" {
+  stage = each(Stage.applied, Stage.interviewing, Stage.deciding, Stage.closed)
+  var entry = form(), moved = form().original
+  entry.set_stage(stage, march(3))
+  moved.move_to(stage, march(3))
+  expect entry.finished(march(3)) == moved
+}
