@@ -1,7 +1,10 @@
+import widgets/dialog
 import widgets/shortcuts
+import widgets/toasts
 import widgets/tooltips
 import ./state
 import ./views/columns { Columns }
+import ./views/editor { Editor }
 import ./views/timeline { Timeline }
 import ./views/top_bar { TopBar }
 
@@ -21,6 +24,9 @@ view Page() {
       <Timeline/>
       <Columns/>
     </main>
+    <Editor/>
+    <dialog.ConfirmDialog/>
+    <toasts.ToastList/>
     <tooltips.Tooltips/>
   </div>
 }

@@ -2,6 +2,7 @@
 import locale
 import storage
 import extra/undo
+import widgets/toasts
 import ./rules/board { Board }
 import ./rules/days { EnteredDay }
 import ./rules/example
@@ -41,12 +42,21 @@ pub fn change(make_change: pure fn(edit Board)) {
     unchanged
   })
 
+  offer_undo.stop()
   if before != @current { @history.record(before) }
+}
+
+// Any later change takes the notice away, so that its button can't undo the wrong thing.
+pub action offer_undo(notice: Str) {
+  restart if running
+
+  if await toasts.show_with_button(notice, "Undo") { step_back() }
 }
 
 pub fn step_back() {
   var restored = copy @current
   if @history.undo(edit restored) { @slot.set(restored) }
+  offer_undo.stop()
 }
 
 pub fn step_forward() {
@@ -55,4 +65,7 @@ pub fn step_forward() {
 }
 
 // Undo would otherwise erase what another tab has saved.
-fn forget_history() { @history.clear() }
+fn forget_history() {
+  @history.clear()
+  offer_undo.stop()
+}

@@ -38,6 +38,19 @@ pub fn Board.update(edit self, application: Application) {
   @applications[position] = application
 }
 
+// Saves a form's application in place of the one that it was opened on. If another tab has removed
+// that, or has given its id to another employer, it's added instead, so that nobody's work is lost.
+pub fn Board.put(edit self, application: Application, original: Application, place: Size?) {
+  var id = original.id
+  if @find(id)?.employer == original.employer {
+    @update(application)
+  } else {
+    id = @add(application)
+  }
+
+  if place is some(chosen) { @rank(id, chosen) }
+}
+
 pub fn Board.remove(edit self, id: Int) {
   position = @position_of(id) else return
   _ = @applications.remove(position)

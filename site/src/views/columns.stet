@@ -2,6 +2,7 @@
 import ../rules/plan { Standing }
 import ../rules/steps { Stage }
 import ../state
+import ./editor
 import ./labels { Rank, Verdict }
 
 pub view Columns() {
@@ -28,7 +29,15 @@ view Card(standing: Standing) {
   <div class="application paper" data-outlook={standing.outlook}>
     <div class="title">
       <Rank place={standing.place}/>
-      <h4>{@application.employer}</h4>
+      <h4>
+        <button
+          class="plain"
+          aria-label="Edit {@application.employer}"
+          on.click={editor.open(@application)}
+        >
+          {@application.employer}
+        </button>
+      </h4>
     </div>
     if not @application.role.is_empty() { <p class="muted">{@application.role}</p> }
     if standing.outlook != :closed {

@@ -1,5 +1,6 @@
 // The controls for the days on which she can interview.
-import ../rules/days { Day, Weekday }
+import ../changes
+import ../rules/days { Day }
 import ../rules/scale { Scale }
 import ../state
 
@@ -28,7 +29,7 @@ view DayButton(day: Day, is_booked: Bool) {
     aria-disabled={is_booked}
     data-day={days.short(day)}
     data-tip={tip(is_booked, @is_free)}
-    on.click={if not is_booked { set_free(day, not @is_free) }}
+    on.click={if not is_booked { changes.set_free(day, not @is_free) }}
   >
     <b>
       if day == state.today or @number == "1" { {days.written(day, "%b")} }
@@ -55,7 +56,7 @@ pub view UsualWeek() {
           class="plain"
           aria-label="{name}s"
           aria-pressed={is_free}
-          on.click={set_usual(weekday, not is_free)}
+          on.click={changes.set_usual(weekday, not is_free)}
         >
           {name.first_bytes(2)}
         </button>
@@ -63,12 +64,4 @@ pub view UsualWeek() {
     </div>
     <span class="muted">"Click a date above to change just that day."</span>
   </div>
-}
-
-pub fn set_free(day: Day, is_free: Bool) {
-  state.change(board => board.calendar.set_free(day, is_free))
-}
-
-fn set_usual(weekday: Weekday, is_free: Bool) {
-  state.change(board => board.calendar.set_usual(weekday, is_free))
 }

@@ -13,6 +13,8 @@
 }
 
 .who div { display: grid; min-width: 0; line-height: 1.3 }
+.who button { display: flex; min-width: 0 }
+.who button:hover { text-decoration: underline }
 .who strong { overflow: hidden; text-overflow: ellipsis; white-space: nowrap }
 
 .track { position: relative; display: flex; align-items: center; font-size: 0.78rem }

@@ -4,6 +4,7 @@ import ../rules/forecast { Forecast }
 import ../rules/plan { Standing }
 import ../rules/scale { Scale }
 import ../rules/steps { Step }
+import ./editor
 import ./labels { Rank, Verdict }
 
 // A bar of fewer days has no room for its dates, so they go beside it.
@@ -21,7 +22,13 @@ pub view Lane(standing: Standing, axis: Scale) {
     <div class="who">
       <Rank place={standing.place}/>
       <div>
-        <strong>{@application.employer}</strong>
+        <button
+          class="plain"
+          aria-label="Open {@application.employer}"
+          on.click={editor.open(@application)}
+        >
+          <strong>{@application.employer}</strong>
+        </button>
         <Verdict outlook={standing.outlook}/>
       </div>
     </div>

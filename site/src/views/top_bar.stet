@@ -1,6 +1,7 @@
 // The bar that stays at the top of the window.
 import icons { Icon }
 import ../state
+import ./editor
 
 pub view TopBar() {
   <header>
@@ -29,6 +30,9 @@ pub view TopBar() {
         on.click={state.step_forward()}
       >
         <Icon name={icons.redo_2}/>
+      </button>
+      <button class="primary" on.click={editor.open_new()}>
+        <Icon name={icons.plus}/>"Add application"
       </button>
     </div>
   </header>

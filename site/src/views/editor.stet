@@ -1,0 +1,118 @@
+// The dialog in which an application is added or changed.
+import widgets/dialog
+import ../changes
+import ../rules/application { Application }
+import ../rules/entry { Entry }
+import ../rules/steps { Stage }
+import ../state
+import ./step_fields { StepFields }
+
+// What the form held when it opened.
+var opened: Entry? = none
+
+pub fn open_new() {
+  @opened = Entry(Application { employer: "", since: state.today })
+}
+
+pub fn open(application: Application) { @opened = Entry(application) }
+
+pub fn open_as_offer(application: Application) {
+  @opened = Entry { ..Entry(application), answer: :offer }
+}
+
+pub view Editor() {
+  if @opened is some(start) { <Form start={start}/> }
+}
+
+view Form(start: Entry) {
+  var form = start
+  var new_place: Size? = none
+  var problem: Text? = none
+
+  live saved_place = state.current.position_of(start.original.id)
+  live title = if @saved_place is none { "New application" } else { "Edit application" }
+
+  fn save() {
+    finished = @form.finished(state.today) catch found {
+      @problem = found.message
+      return
+    }
+
+    changes.save(finished, start.original, @new_place)
+    @opened = none
+  }
+
+  fn delete() {
+    changes.delete(start.original)
+    @opened = none
+  }
+
+  // Escape and a click outside are easy slips, so they don't throw away her typing unasked.
+  action dismiss() {
+    skip if running
+
+    is_untouched = @form == start and @new_place is none
+    if is_untouched
+        or await dialog.confirm(
+          "Discard your changes?",
+          accept: "Discard",
+          decline: "Keep editing",
+        ) {
+      @opened = none
+    }
+  }
+
+  <dialog.Dialog class="editor" aria-label={@title} on.close={dismiss()}>
+    <form on.submit={save()} on.input={@problem = none}>
+      <h2>{@title}</h2>
+      <div class="fields">
+        <label>"Employer" <input autocomplete="off" value={edit @form.employer}/></label>
+        <label>"Role" <input placeholder="Optional" value={edit @form.role}/></label>
+        <label>"Contact’s name" <input placeholder="Optional" value={edit @form.contact}/></label>
+        <Preference
+          id={start.original.id}
+          place={@new_place else @saved_place}
+          on.choose={@new_place = value}
+        />
+        <label>
+          "Stage"
+          <select value={@form.stage()} on.change={@form.set_stage(value, state.today)}>
+            for stage in Stage.all { <option value={stage.name}>{stage.label}</option> }
+          </select>
+        </label>
+        match @form.answer {
+          none => <label>"Waiting since" <input type="date" value={edit @form.since}/></label>
+          some(:offer) => <label>
+            "Last day to accept"
+            <input type="date" autofocus={start.answer == :offer} value={edit @form.deadline}/>
+          </label>
+          else => {}
+        }
+      </div>
+      if @form.answer is none { <StepFields form={edit @form}/> }
+      if @problem is some(message) { <p class="alert danger" role="alert">{message}</p> }
+      <footer>
+        if @saved_place is not none {
+          <button type="button" class="ghost danger delete" on.click={delete()}>"Delete"</button>
+        }
+        <button type="button" on.click={@opened = none}>"Cancel"</button>
+        <button class="primary">"Save"</button>
+      </footer>
+    </form>
+  </dialog.Dialog>
+}
+
+// An application that has no place yet goes last.
+view Preference(id: Int, place: Size?, on.choose: Size) {
+  live others = state.current.applications.filter(it => it.id != id)
+
+  <label>
+    "Preference"
+    <select value={place else @others.size} on.change={on.choose(value)}>
+      <option value="0">"1. My favorite"</option>
+      for index, above in @others {
+        <option value="{index + 1}">"{index + 2}. After {above.employer}"</option>
+      }
+    </select>
+  </label>
+}

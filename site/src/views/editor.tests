@@ -1,0 +1,97 @@
+import test_tabs { css, open_tab, role }
+import ./driver { bars, ranking, verdicts }
+
+with test_tabs
+
+test "a new favorite gets the dates that its form previewed" {
+  tab = open_tab("/")
+  tab.click("Add application")
+  tab.type("Employer", " Quill ")
+  tab.type("Preference", "1. My favorite")
+  tab.type("Stage", "Interviewing")
+  tab.type("Date of step 1, if booked", "2027-03-03")
+  tab.type("Longest wait for step 2", "6")
+  expect tab.texts(css(".preview")) == ["Expect an answer: Mar 5 – Mar 9"]
+  tab.click("Save")
+  expect (ranking(tab)[0], bars(tab)[0], verdicts(tab)[0])
+    == ("Quill", "Mar 5 – Mar 9", "Safely in time")
+}
+
+test "a longest estimate that lands on the deadline isn't safe" {
+  tab = open_tab("/")
+  for (longest, verdict) in [("11", "Safely in time"), ("12", "Could go either way")] {
+    tab.click("Edit Juniper Health")
+    tab.type("Longest wait for step 1", longest)
+    tab.click("Save")
+    expect verdicts(tab)[1] == verdict
+  }
+}
+
+test "each mistake is explained, and nothing is saved" {
+  tab = open_tab("/")
+  tab.click("Add application")
+  tab.click("Save")
+  expect tab.is_visible("Enter the employer’s name.")
+  tab.type("Employer", "Quill")
+  tab.type("Shortest wait for step 2", "9")
+  tab.click("Save")
+  expect tab.is_visible("Step 2: the shortest wait is longer than the longest.")
+  tab.type("Stage", "Offer")
+  tab.click("Save")
+  expect tab.is_visible("Enter the last day on which you can accept.")
+  tab.click("Cancel")
+  expect ranking(tab).size == 5
+  tab.click("Add application")
+  expect tab.value("Employer") == ""
+}
+
+test "removing a step leaves the others' waits with them" {
+  tab = open_tab("/")
+  tab.click("Open Halcyon Labs")
+  tab.click("Remove step 1")
+  tab.click("Add a step")
+  expect [1, 2, 3].map(n => tab.value("Longest wait for step {n}")) == ["2", "5", "6"]
+  expect [1, 2, 3].map(n => tab.value("Step {n}")) == ["final_round", "interview", "decision"]
+}
+
+test "Escape asks before it discards typing" {
+  tab = open_tab("/")
+  tab.click("Add application")
+  tab.press("escape")
+  expect not tab.is_visible(role(:dialog))
+  tab.click("Add application")
+  tab.type("Employer", "Quill")
+  tab.press("escape")
+  tab.click("Keep editing")
+  expect tab.value("Employer") == "Quill"
+  tab.press("escape")
+  tab.click("Discard")
+  expect not tab.is_visible(role(:dialog))
+}
+
+test "a deletion can be undone from its notice, until something else changes" {
+  tab = open_tab("/")
+  tab.click("Edit Juniper Health")
+  tab.click("Delete")
+  expect ranking(tab)[1] == "Marlow Bank"
+  tab.click("Undo")
+  expect ranking(tab)[1] == "Juniper Health"
+  tab.click("Edit Juniper Health")
+  tab.click("Delete")
+  expect tab.is_visible("Deleted Juniper Health.")
+  tab.click("Mondays")
+  expect not tab.is_visible("Deleted Juniper Health.")
+}
+
+test "a form is saved even though another tab has replaced its application" {
+  (one, two) = (open_tab("/"), open_tab("/"))
+  one.click("Edit Northgate")
+  one.type("Stage", "Deciding")
+  two.click("Edit Northgate")
+  two.click("Delete")
+  two.click("Add application")
+  two.type("Employer", "Quill")
+  two.click("Save")
+  one.click("Save")
+  expect ranking(two)[5..] == ["Quill", "Northgate"]
+}
