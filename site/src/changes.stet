@@ -1,6 +1,7 @@
 // Each thing that she can do to the board.
 import ./rules/application { Application }
 import ./rules/days { Day, Weekday }
+import ./rules/steps { Stage }
 import ./state
 
 pub fn set_free(day: Day, is_free: Bool) {
@@ -18,4 +19,26 @@ pub fn save(application: Application, original: Application, place: Size?) {
 pub fn delete(application: Application) {
   state.change(board => board.remove(application.id))
   state.offer_undo("Deleted {application.employer}.")
+}
+
+pub fn rank(id: Int, place: Size) { state.change(board => board.rank(id, place)) }
+
+pub fn move(application: Application, stage: Stage) {
+  today = state.today
+  change_one(application.id, it => it.move_to(stage, today))
+  state.offer_undo("Moved {application.employer} to {stage.label}.")
+}
+
+pub fn finish_step(application: Application) {
+  today = state.today
+  change_one(application.id, it => it.finish_step(today))
+  state.offer_undo("{application.remaining[0].kind.label} done for {application.employer}.")
+}
+
+fn change_one(id: Int, make_change: pure fn(edit Application)) {
+  state.change(board => {
+    var changed = copy (board.find(id) else return)
+    make_change(edit changed)
+    board.update(changed)
+  })
 }

@@ -15,9 +15,6 @@ h3 {
 
 h3 span { color: var(--muted-foreground) }
 
-.application { display: grid; gap: 0.3rem; padding: 0.65rem; font-size: 0.8rem; overflow-wrap: anywhere }
-.title { display: flex; align-items: center; gap: 0.4rem }
-h4 { font-size: 0.9rem; line-height: 1.2 }
-h4 button { white-space: normal }
-h4 button:hover { text-decoration: underline }
-.outcome { display: grid; margin-top: 0.2rem }
+.cards { flex: 1; gap: 0.4rem }
+.cards :global(.sortable-row) { position: relative; padding: 0; border-radius: 11px; background: var(--paper) }
+.cards :global(.sortable-handle) { position: absolute; top: 0.35rem; right: 0 }

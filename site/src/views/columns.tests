@@ -1,4 +1,6 @@
 import test_tabs { BrowserTab, css, open_tab }
+import ../rules/helpers { deciding }
+import ./driver { bars, open_with, ranking, verdicts }
 
 with test_tabs
 
@@ -24,4 +26,46 @@ test "each card is in its stage's column, with its dates and verdict" {
     "Safely in time",
     "Your best offer",
   ]
+}
+
+test "ticking off steps moves a card along, and a double click ticks just one" {
+  tab = open_tab("/")
+  tab.double_click("Interview done for Halcyon Labs")
+  expect tab.texts(css("[data-stage=interviewing] .next p > *"))
+    == ["Final interview", "1–2 days from Mar 1"]
+  tab.click("Final interview done for Halcyon Labs")
+  expect column(tab, :deciding) == ["Halcyon Labs", "Juniper Health"]
+  expect tab.texts(css(".stage h3 span")) == ["1", "1", "0", "2", "1", "1"]
+  expect bars(tab)[0] == "Mar 2 – Mar 8"
+}
+
+test "a card that's dragged to another column keeps its rank" {
+  tab = open_tab("/")
+  tab.resize(1300, 2400)
+  tab.drag(css("[data-stage=applied] .sortable-handle"), css("[data-stage=deciding] .application"))
+  expect column(tab, :deciding) == ["Juniper Health", "Copperleaf"]
+  expect (ranking(tab)[4], bars(tab)[4]) == ("Copperleaf", "Mar 3 – Mar 8")
+}
+
+test "a card isn't an offer until it has a deadline" {
+  tab = open_tab("/")
+  tab.focus(css("[data-stage=deciding] .sortable-handle"))
+  for key in ["space", "right", "space"] { tab.press(key) }
+  expect tab.is_focused("Last day to accept")
+  tab.click("Cancel")
+  expect column(tab, :offer) == ["Marlow Bank"]
+  tab.click("Got offer from Juniper Health")
+  tab.type("Last day to accept", "2027-03-16")
+  tab.click("Save")
+  expect verdicts(tab)[..3] == ["Safely in time", "Your best offer", "Backup offer"]
+}
+
+test "a move within a column changes the ranking, unless it's canceled" {
+  tab = open_with([deciding("A", 1, 2), deciding("B", 1, 2), deciding("C", 1, 2)])
+  tab.click("No offer from A")
+  for (last_key, expected) in [("escape", "BC"), ("space", "CB")] {
+    tab.focus(css("[data-stage=deciding] li:first-child .sortable-handle"))
+    for key in ["space", "down", last_key] { tab.press(key) }
+    expect ranking(tab).join("") == expected
+  }
 }

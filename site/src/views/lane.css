@@ -13,7 +13,7 @@
 }
 
 .who div { display: grid; min-width: 0; line-height: 1.3 }
-.who button { display: flex; min-width: 0 }
+.who button { display: flex; justify-content: start; min-width: 0 }
 .who button:hover { text-decoration: underline }
 .who strong { overflow: hidden; text-overflow: ellipsis; white-space: nowrap }
 

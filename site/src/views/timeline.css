@@ -17,6 +17,21 @@
 }
 
 .lanes { position: relative }
+
+/* A row and its handle take no width from a lane, which has to line up with the days above it. */
+.ranking { gap: 0 }
+
+.ranking :global(.sortable-row) {
+  gap: 0;
+  padding: 0;
+  border-width: 0 0 1px;
+  border-color: color-mix(in srgb, var(--border) 60%, transparent);
+  border-radius: 0;
+  background: none;
+}
+
+.ranking :global(.sortable-handle) { position: sticky; left: 0; z-index: 4; width: 2rem; min-width: 0; margin: 0 -2rem 0 0 }
+
 .backdrop { position: absolute; inset: 0 0 0 var(--names); display: flex; pointer-events: none }
 .stripe { flex: 1 }
 .stripe.weekend { background: color-mix(in srgb, var(--well) 55%, transparent) }

@@ -1,4 +1,6 @@
 // The applications in order of preference, laid against deadlines and free days.
+import extra/sortable { Sortable }
+import ../changes
 import ../rules/days { Day }
 import ../rules/plan { Standing }
 import ../rules/scale { Scale }
@@ -14,14 +16,22 @@ pub view Timeline() {
     <div class="scroller">
       <div class="chart" style.--days={@axis.size}>
         <div class="head">
-          <p class="corner">"Your ranking"</p>
+          <p class="corner">"Your ranking" <small class="muted">"Drag to reorder"</small></p>
           <DayStrip axis={@axis}/>
         </div>
         <div class="lanes">
           <Backdrop rows={@rows} axis={@axis}/>
-          for standing in @rows key standing.application.id {
-            <Lane standing={standing} axis={@axis}/>
-          }
+          <Sortable
+            class="ranking"
+            items={@rows}
+            id={it => it.application.id}
+            name={it => it.application.employer}
+            label="Your ranking"
+            by_handle_only
+            on.move={changes.rank(value.id, @rows[value.to.index].place)}
+          >
+            view row(standing) { <Lane standing={standing} axis={@axis}/> }
+          </Sortable>
         </div>
       </div>
     </div>

@@ -1,4 +1,6 @@
 import test_tabs { BrowserTab, css, open_tab }
+import ../rules/helpers { deciding, march, offered }
+import ./driver { open_with, ranking, verdicts }
 
 with test_tabs
 
@@ -29,4 +31,18 @@ test "bars, steps, free days and the deadline are drawn under their dates" {
   expect middles(tab, "[data-outlook=uncertain] .slow .stop") == ["3.5", "8.5"]
   expect middles(tab, ".stripe.free")[..3] == ["1.5", "3.5", "8.5"]
   expect middles(tab, ".deadline") == ["10.0"]
+}
+
+test "ranking an employer above the offer gives it a verdict, whatever is closed" {
+  tab = open_with([deciding("A", 1, 2), offered("B", march(5)), deciding("C", 7, 9)])
+  tab.click("No offer from A")
+  tab.focus(css(".ranking li:first-child .sortable-handle"))
+  for key in ["space", "down", "space"] { tab.press(key) }
+  expect ranking(tab) == ["C", "B"]
+  expect verdicts(tab) == ["Too late at this pace", "Your best offer"]
+}
+
+test "an answer that's beyond the timeline is written out" {
+  tab = open_with([deciding("A", 200, 210)])
+  expect tab.texts(css(".track")) == ["Answer Sep 17 – Sep 27"]
 }

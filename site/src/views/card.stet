@@ -1,0 +1,82 @@
+// One application's card in its column.
+import icons { Icon }
+import ../changes
+import ../rules/application { Application }
+import ../rules/days
+import ../rules/plan { Standing }
+import ./editor
+import ./labels { Rank, Verdict }
+
+pub view Card(standing: Standing) {
+  live applied = standing.application
+
+  <div class="application" data-outlook={standing.outlook}>
+    <div class="title">
+      <Rank place={standing.place}/>
+      <h4>
+        <button
+          class="plain"
+          aria-label="Edit {@applied.employer}"
+          on.click={editor.open(@applied)}
+        >
+          {@applied.employer}
+        </button>
+      </h4>
+    </div>
+    if not @applied.role.is_empty() { <p class="muted">{@applied.role}</p> }
+    if standing.outlook != :closed {
+      <div class="outcome">
+        if standing.outlook != :waiting { <Verdict outlook={standing.outlook}/> }
+        <p class="dates">{labels.dates(standing)}</p>
+      </div>
+    }
+    if @applied.status == :open {
+      <NextStep of={@applied} is_overdue={standing.forecast?.is_overdue() else false}/>
+    }
+  </div>
+}
+
+view NextStep(of: Application, is_overdue: Bool) {
+  live step = of.remaining[0]
+
+  <div class="next">
+    <p>
+      <b>{@step.kind.label}</b>
+      if is_overdue {
+        <span class="overdue">"Overdue"</span>
+      } else if @step.booked is some(day) {
+        <span>{days.medium(day)}</span>
+      } else {
+        <span>"{@step.wait.label()} from {days.short(of.since)}"</span>
+      }
+    </p>
+    if of.remaining.size > 1 {
+      // A double click mustn't tick off the following step too.
+      <button
+        class="small icon"
+        aria-label="{@step.kind.label} done for {of.employer}"
+        data-tip="Mark as done"
+        on.click={if event.click_count <= 1 { changes.finish_step(of) }}
+      >
+        <Icon name={icons.check}/>
+      </button>
+    } else {
+      <div class="answers">
+        <button
+          class="small"
+          aria-label="Got offer from {of.employer}"
+          on.click={editor.open_as_offer(of)}
+        >
+          "Got offer"
+        </button>
+        <button
+          class="small"
+          aria-label="No offer from {of.employer}"
+          on.click={changes.move(of, :closed)}
+        >
+          "No offer"
+        </button>
+      </div>
+    }
+  </div>
+}
