@@ -5,6 +5,7 @@ import widgets/tooltips
 import ./state
 import ./views/columns { Columns }
 import ./views/editor { Editor }
+import ./views/messages { Messages }
 import ./views/timeline { Timeline }
 import ./views/top_bar { TopBar }
 
@@ -22,6 +23,7 @@ view Page() {
     <TopBar/>
     <main>
       <Timeline/>
+      <Messages/>
       <Columns/>
     </main>
     <Editor/>

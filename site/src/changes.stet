@@ -1,6 +1,7 @@
 // Each thing that she can do to the board.
+import unicode
 import ./rules/application { Application }
-import ./rules/days { Day, Weekday }
+import ./rules/days { Day, EnteredDay, Weekday }
 import ./rules/steps { Stage }
 import ./state
 
@@ -33,6 +34,16 @@ pub fn finish_step(application: Application) {
   today = state.today
   change_one(application.id, it => it.finish_step(today))
   state.offer_undo("{application.remaining[0].kind.label} done for {application.employer}.")
+}
+
+pub fn sign(name: Str) { state.change(board => board.signature = unicode.trim(name)) }
+
+pub fn want(id: Int, deadline: EnteredDay?) { change_one(id, it => it.wanted = deadline) }
+
+// The date that she has asked for stays put, even if the suggestion moves afterward.
+pub fn mark_sent(id: Int, is_sent: Bool, wanted: EnteredDay?) {
+  asked_on = if is_sent { some(state.today) } else { none }
+  change_one(id, it => (it.asked_on, it.wanted) = (asked_on, wanted))
 }
 
 fn change_one(id: Int, make_change: pure fn(edit Application)) {

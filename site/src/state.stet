@@ -4,9 +4,10 @@ import storage
 import extra/undo
 import widgets/toasts
 import ./rules/board { Board }
-import ./rules/days { EnteredDay }
+import ./rules/days { Day, EnteredDay }
 import ./rules/example
 import ./rules/plan
+import ./rules/requests
 
 pub var today = local_day()
 
@@ -21,6 +22,19 @@ pub live can_redo = @history.can_redo()
 pub live standings = plan.standings(@current, @today)
 pub live best_offer = plan.best_offer(@current, @today)
 pub live open_days = @current.open_days()
+pub live to_hurry = @standings.filter(it => it.outlook.needs_hurry)
+
+pub live suggested_deadline = if @best_offer is some(offer) {
+  requests.suggested_deadline(@standings, offer.deadline)
+} else {
+  none
+}
+
+pub live wanted_deadline: Day? = if @best_offer?.application.wanted is some(chosen) {
+  chosen
+} else {
+  @suggested_deadline
+}
 
 fn local_day() -> EnteredDay {
   (locale.local_date(Clock.now()) else panic("the clock is outside the calendar")).day_number()

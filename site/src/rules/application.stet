@@ -18,6 +18,8 @@ pub data Application {
   remaining: List<Step> = steps.usual,
   // When she asked this employer for speed, or for more time.
   asked_on: EnteredDay? = none,
+  // The new deadline that she has chosen to ask for, in place of the suggested one.
+  wanted: EnteredDay? = none,
 } where remaining.size > 0
 
 pub fn Application.stage(self) -> Stage {
@@ -28,6 +30,8 @@ pub fn Application.stage(self) -> Stage {
   }
 }
 
+pub fn Application.has_meeting(self) -> Bool { @remaining.any(step => step.kind.is_meeting) }
+
 // Returns the deadline, if this is an offer that she can still accept.
 pub fn Application.live_deadline(self, today: Day) -> EnteredDay? {
   if @status is :offered(deadline) and deadline >= today { deadline } else { none }
@@ -35,7 +39,7 @@ pub fn Application.live_deadline(self, today: Day) -> EnteredDay? {
 
 // What she last asked for is settled by any change of status, such as a new deadline.
 pub fn Application.set_status(edit self, status: Status) {
-  if status != @status { @asked_on = none }
+  if status != @status { (@asked_on, @wanted) = (none, none) }
   @status = status
 }
 

@@ -19,13 +19,16 @@ pub fn ask_for_time(details: Details, deadline: Day, wanted: Day) -> Draft {
   ])
 }
 
-// `free_days` is empty if there's nothing left to book.
+// `free_days` is empty if no meeting remains.
 pub fn ask_for_speed(details: Details, deadline: Day, free_days: [Day], today: Day) -> Draft {
   var paragraphs: List<Text> = [
     "I’ve received an offer for another role, and I need to answer it by {days.long(deadline)}. I’m still very keen on {position(details)}, so I’d like to hear from you first.",
-    "Would it be possible to reach a decision by {days.long(requests.answer_by(deadline, today))}? If not, knowing your likely timing would help a great deal.",
+    "Would it be possible to reach a decision by {days.long(requests.answer_by(deadline, today))}? If not, knowing your likely timing would be very useful.",
   ]
-  if not free_days.is_empty() { paragraphs.push("I’m free to talk on {any_of(free_days)}.") }
+  if not free_days.is_empty() {
+    paragraphs.push("If it helps, I’m free to talk on {any_of(free_days)}.")
+  }
+
   letter(details, "Timing of my application", paragraphs)
 }
 

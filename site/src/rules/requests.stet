@@ -57,7 +57,7 @@ pub fn answer_by(deadline: Day, today: Day) -> Day {
 // The first working day that would make this employer safe, if she freed just that one.
 pub fn day_worth_freeing(board: Board, standing: Standing, deadline: Day, today: Day) -> Day? {
   application = standing.application
-  if not application.remaining.any(step => step.kind.is_meeting) { return none }
+  if not application.has_meeting() { return none }
   (open, booked) = (board.open_days(), board.booked_days())
   for day in today..min(deadline, today + days_to_try) {
     if open.is_free(day) or booked.has(day) or not days.is_working_day(day) { continue }

@@ -1,7 +1,9 @@
 // The dialog in which an application is added or changed.
+import time
 import widgets/dialog
 import ../changes
 import ../rules/application { Application }
+import ../rules/days { EnteredDay }
 import ../rules/entry { Entry }
 import ../rules/steps { Stage }
 import ../state
@@ -16,8 +18,9 @@ pub fn open_new() {
 
 pub fn open(application: Application) { @opened = Entry(application) }
 
-pub fn open_as_offer(application: Application) {
-  @opened = Entry { ..Entry(application), answer: :offer }
+pub fn open_as_offer(application: Application, deadline: EnteredDay? = none) {
+  date = deadline.map(day => time.Date.from_day_number(day))
+  @opened = Entry { ..Entry(application), answer: :offer, deadline: date }
 }
 
 pub view Editor() {

@@ -36,6 +36,22 @@
 .bar.short span { left: 100% }
 .bar.short.near-end span { right: 100%; left: auto }
 
+/* The extension follows an offer's bar, so a label that doesn't fit goes above it. */
+[data-outlook=best_offer] .bar.short span { bottom: 100%; left: 0 }
+
+.extension {
+  position: absolute;
+  display: grid;
+  place-content: center;
+  height: 1.5rem;
+  border: 1.5px dashed var(--fill);
+  border-radius: 6px;
+  background: repeating-linear-gradient(135deg, var(--paper) 0 5px, color-mix(in srgb, var(--fill) 16%, var(--paper)) 0 10px);
+  color: var(--tone);
+  font-weight: 600;
+  white-space: nowrap;
+}
+
 /* The quick route runs above the bar and the slow one below, and each bends in to meet it. */
 .route { position: absolute; inset-inline: 0; height: 0.55rem }
 .quick { bottom: calc(50% + 0.75rem) }

@@ -4,6 +4,7 @@ import ../rules/forecast { Forecast }
 import ../rules/plan { Standing }
 import ../rules/scale { Scale }
 import ../rules/steps { Step }
+import ../state
 import ./editor
 import ./labels { Rank, Verdict }
 
@@ -45,6 +46,22 @@ pub view Lane(standing: Standing, axis: Scale) {
           axis={axis}
         />
       } else if @application.live_deadline(axis.first) is some(deadline) {
+        if standing.outlook == :best_offer
+            and state.wanted_deadline is some(wanted)
+            and axis.shows(deadline + 1) {
+          <div
+            class="extension"
+            data-tip="The extension to ask for, until {days.medium(wanted)}"
+            style.left="{axis.end_of(deadline)}%"
+            style.width="{axis.width_of(deadline + 1, wanted)}%"
+          >
+            if wanted - deadline < days_for_a_label {
+              "+{wanted - deadline}"
+            } else {
+              "Ask for {days.short(wanted)}"
+            }
+          </div>
+        }
         <Bar first={axis.first} last={deadline} label={labels.dates(standing)} axis={axis}/>
       } else {
         <p class="remark">{labels.dates(standing)}</p>

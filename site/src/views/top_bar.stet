@@ -10,6 +10,7 @@ pub view TopBar() {
     </div>
     <nav aria-label="Sections">
       <a href="#timeline">"Timeline"</a>
+      <a href="#messages">"Messages"</a>
       <a href="#applications">"Applications"</a>
     </nav>
     <div class="tools">

@@ -1,0 +1,50 @@
+// A draft, and the ways to send it. It can't be edited here, so what leaves the page is always
+// what was screened.
+import icons { Icon }
+import widgets/toasts
+import ../rules/application { Application }
+import ../rules/days
+import ../rules/drafts { Draft }
+
+pub view Letter(draft: Draft, to: Application, has_withheld: Bool, on.mark: Bool) {
+  <div class="letter">
+    <p class="subject">{draft.subject}</p>
+    for index, paragraph in draft.paragraphs key index { <p>{paragraph}</p> }
+  </div>
+  if has_withheld {
+    <p class="withheld">
+      <Icon name={icons.eye_off}/>
+      "A name or a role is left out, because it might point to another employer on your board."
+    </p>
+  }
+  <div class="send">
+    <button aria-label="Copy message to {to.employer}" on.click={copy_text(draft.body())}>
+      <Icon name={icons.clipboard}/>"Copy"
+    </button>
+    <a
+      class="button"
+      href="mailto:?subject={draft.subject}&body={draft.body().replace("\n", "\r\n")}"
+    >
+      <Icon name={icons.mail}/>"Open in email"
+    </a>
+    <label>
+      <input
+        type="checkbox"
+        aria-label="Sent to {to.employer}"
+        checked={to.asked_on is not none}
+        on.change={on.mark(checked)}
+      />
+      if to.asked_on is some(day) { "Sent on {days.short(day)}" } else { "Sent" }
+    </label>
+  </div>
+}
+
+action copy_text(text: Str) {
+  restart if running
+
+  if await Clipboard.write(text) {
+    toasts.show("Copied.", kind: :success)
+  } else {
+    toasts.show("This browser wouldn’t copy it. Select the text instead.", kind: :error)
+  }
+}

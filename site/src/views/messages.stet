@@ -1,0 +1,137 @@
+// Whom to ask for time or for speed, with a draft for each.
+import icons { Icon }
+import ../changes
+import ../rules/days { Day }
+import ../rules/discretion
+import ../rules/drafts
+import ../rules/plan { Offer, Standing }
+import ../rules/requests
+import ../rules/wording
+import ../state
+import ./editor
+import ./letter { Letter }
+
+pub view Messages() {
+  <section id="messages" class="part">
+    <header>
+      <div>
+        <h2>"Messages"</h2>
+        <p>"The dates follow your board, and no draft names another employer."</p>
+      </div>
+      <label>
+        "Sign as"
+        <input
+          autocomplete="name"
+          placeholder="Your name"
+          value={state.current.signature}
+          on.change={changes.sign(value)}
+        />
+      </label>
+    </header>
+    if state.best_offer is some(offer)
+        and (state.wanted_deadline is not none or not state.to_hurry.is_empty()) {
+      <div class="requests">
+        if state.wanted_deadline is some(wanted) { <AskForTime offer={offer} wanted={wanted}/> }
+        for standing in state.to_hurry key standing.application.id {
+          <AskForSpeed standing={standing} deadline={offer.deadline}/>
+        }
+      </div>
+    } else {
+      <p class="nothing">
+        "There’s nothing to send. Drafts appear when you hold an offer, and an employer you prefer might miss its deadline."
+      </p>
+    }
+  </section>
+}
+
+view AskForTime(offer: Offer, wanted: Day) {
+  live to = offer.application
+  live details = discretion.details_for(@to, state.current)
+
+  <article id="message-{@to.id}" class="request for-time paper" data-outlook="best_offer">
+    <h3>
+      <Icon name={icons.hourglass}/>
+      "Ask {@to.employer} for {wording.more_days(wanted - offer.deadline)}"
+    </h3>
+    <div class="why">
+      for standing in state.to_hurry key standing.application.id {
+        <p>"If they agree, {wording.effect(standing, wanted)}"</p>
+      }
+      if wanted - offer.deadline > requests.usual_extension_limit {
+        <p>"Few employers will hold an offer for that long."</p>
+      }
+    </div>
+    <NewDeadline offer={offer} wanted={wanted}/>
+    <Letter
+      draft={drafts.ask_for_time(@details, offer.deadline, wanted)}
+      to={@to}
+      has_withheld={@details.has_withheld}
+      on.mark={changes.mark_sent(@to.id, value, wanted)}
+    />
+  </article>
+}
+
+view NewDeadline(offer: Offer, wanted: Day) {
+  live id = offer.application.id
+  live earlier = days.working_day_until(wanted - 1)
+
+  <div class="options">
+    <div class="stepper" role="group" aria-label="New deadline">
+      <button
+        class="ghost icon small"
+        aria-label="Ask for less time"
+        disabled={@earlier <= offer.deadline}
+        on.click={changes.want(@id, @earlier)}
+      >
+        <Icon name={icons.minus}/>
+      </button>
+      <output>"Until {days.medium(wanted)}"</output>
+      <button
+        class="ghost icon small"
+        aria-label="Ask for more time"
+        on.click={changes.want(@id, days.working_day_from(wanted + 1))}
+      >
+        <Icon name={icons.plus}/>
+      </button>
+    </div>
+    <button class="small" on.click={editor.open_as_offer(offer.application, deadline: wanted)}>
+      "They agreed…"
+    </button>
+    if state.suggested_deadline is some(suggested) and suggested != wanted {
+      <button class="link" on.click={changes.want(@id, none)}>
+        "Use the suggested {days.short(suggested)}"
+      </button>
+    }
+  </div>
+}
+
+view AskForSpeed(standing: Standing, deadline: Day) {
+  live to = standing.application
+  live details = discretion.details_for(@to, state.current)
+  live free_days = if @to.has_meeting() {
+    drafts.days_to_offer(state.open_days, deadline, state.today)
+  } else {
+    []
+  }
+
+  live worth_freeing = requests.day_worth_freeing(state.current, standing, deadline, state.today)
+
+  <article id="message-{@to.id}" class="request for-speed paper" data-outlook={standing.outlook}>
+    <h3><Icon name={icons.fast_forward}/>"Hurry {@to.employer}"</h3>
+    <div class="why"><p>{wording.reason(standing, deadline)}</p></div>
+    if @worth_freeing is some(day) {
+      <div class="options">
+        <button class="small" on.click={changes.set_free(day, true)}>
+          "Free up {days.medium(day)}"
+        </button>
+        "That day alone would bring them in on time."
+      </div>
+    }
+    <Letter
+      draft={drafts.ask_for_speed(@details, deadline, @free_days, state.today)}
+      to={@to}
+      has_withheld={@details.has_withheld}
+      on.mark={changes.mark_sent(@to.id, value, none)}
+    />
+  </article>
+}

@@ -1,0 +1,108 @@
+import test_tabs { css, open_tab }
+import ../rules/helpers { deciding, march, offered, waiting }
+import ../rules/steps { Step }
+import ./driver { open_with, verdicts }
+
+with test_tabs
+
+test "both drafts have their dates filled in" {
+  tab = open_tab("/")
+  expect tab.texts(css(".request h3")) == ["Ask Marlow Bank for 6 more days", "Hurry Halcyon Labs"]
+  expect tab.texts(css(".why p")) == [
+    "If they agree, Halcyon Labs would answer in time, even at their slowest.",
+    "At their slowest they’d answer on Mon, Mar 15, 5 days after your deadline.",
+  ]
+  expect tab.has_text(
+    css(".for-time .letter"),
+    "my answer by Wednesday, March 10. Would it be possible to have until Tuesday, March 16?",
+  )
+  link = tab.attribute(css(".for-time a"), "href") else ""
+  expect link.starts_with("mailto:?subject=Timing%20of%20my%20decision")
+    and link.contains("&body=Hi%20Daniel")
+  tab.click("Copy message to Halcyon Labs")
+  expect tab.copied() == """
+    Hi Priya,
+
+    I’ve received an offer for another role, and I need to answer it by Wednesday, March 10. I’m still very keen on the Senior Product Designer position at Halcyon Labs, so I’d like to hear from you first.
+
+    Would it be possible to reach a decision by Tuesday, March 9? If not, knowing your likely timing would be very useful.
+
+    If it helps, I’m free to talk on Tuesday, March 2; Thursday, March 4; or Tuesday, March 9.
+
+    Thank you,
+    Maya Okafor
+    """
+}
+
+test "an extension makes nobody safe until it's agreed" {
+  tab = open_tab("/")
+  tab.click("Sent to Marlow Bank")
+  expect tab.is_visible("Sent on Mar 1") and verdicts(tab)[0] == "Could go either way"
+  tab.click("They agreed…")
+  expect tab.value("Last day to accept") == "2027-03-16"
+  tab.click("Save")
+  expect verdicts(tab)[0] == "Safely in time" and tab.count(css(".request")) == 0
+}
+
+test "she can ask for another date, but not for a weekend or for no extra time" {
+  tab = open_tab("/")
+  for expected in ["Mon, Mar 15", "Fri, Mar 12", "Thu, Mar 11"] {
+    tab.click("Ask for less time")
+    expect tab.texts(css("output")) == ["Until {expected}"]
+  }
+
+  expect tab.is_disabled("Ask for less time") and tab.texts(css(".extension")) == ["+1"]
+  expect tab.has_text(css(".for-time .letter"), "until Thursday, March 11?")
+  expect tab.is_visible("If they agree, Halcyon Labs could go either way.")
+  tab.click("Use the suggested Mar 16")
+  tab.click("Ask for more time")
+  expect tab.texts(css(".extension")) == ["Ask for Mar 17"]
+}
+
+test "a date that has been sent stays put when the suggestion moves" {
+  tab = open_tab("/")
+  tab.click("Sent to Marlow Bank")
+  tab.click("Free on Thursday, March 4")
+  expect tab.texts(css("output")) == ["Until Tue, Mar 16"]
+    and tab.is_visible("Use the suggested Mar 18")
+}
+
+test "a role that names another employer is left out of the draft, its copy and its link" {
+  tab = open_tab("/")
+  expect tab.count(css(".withheld")) == 0
+  tab.click("Edit Halcyon Labs")
+  tab.type("Role", "Designer (pays more than marlow)")
+  tab.click("Save")
+  tab.type("Sign as", "Ada")
+  tab.click("Copy message to Halcyon Labs")
+  shown = tab.texts(css(".for-speed .letter"))[0]
+  for text in [shown, tab.copied() else "", tab.attribute(css(".for-speed a"), "href") else ""] {
+    expect text.contains("Halcyon")
+      and text.ends_with("Ada")
+      and not text.lower_ascii().contains("marlow")
+  }
+
+  expect tab.count(css(".withheld")) == 1
+}
+
+test "an employer that no extension could reach is only hurried" {
+  tab = open_with([deciding("Acme", 30, 40), deciding("Bolt", 1, 2), offered("Cove", march(5))])
+  expect tab.texts(css(".request h3")) == ["Hurry Acme"]
+  expect tab.is_visible(
+    "Even at their quickest they’d answer on Wed, Mar 31, 26 days after your deadline."
+  )
+  expect not tab.has_text(css(".letter"), "free to talk")
+}
+
+test "freeing the suggested day makes the employer safe" {
+  tab = open_with([
+    waiting("Acme", [Step(:interview, 1, 2), Step(:decision, 1, 1)]),
+    offered("Cove", march(5)),
+  ])
+  tab.click("Wednesdays")
+  expect tab.is_visible(
+    "At their slowest they’d answer on Fri, Mar 5, the very day of your deadline."
+  )
+  tab.click("Free up Wed, Mar 3")
+  expect verdicts(tab)[0] == "Safely in time"
+}
