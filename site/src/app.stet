@@ -6,6 +6,7 @@ import ./state
 import ./views/columns { Columns }
 import ./views/editor { Editor }
 import ./views/messages { Messages }
+import ./views/summary { Summary }
 import ./views/timeline { Timeline }
 import ./views/top_bar { TopBar }
 
@@ -22,6 +23,7 @@ view Page() {
   <div on.keydown={if @listener.press(event, commands) is some(command) { run(command) }}>
     <TopBar/>
     <main>
+      <Summary/>
       <Timeline/>
       <Messages/>
       <Columns/>

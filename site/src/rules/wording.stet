@@ -1,6 +1,7 @@
 // The plan, in sentences for her to read.
+import ./application { Application }
 import ./days { Day }
-import ./plan { Outlook, Standing }
+import ./plan { Offer, Outlook, Standing, Withdrawal }
 
 pub fn day_count(count: Int) -> Text { count.with_noun("day", "days") }
 
@@ -34,4 +35,47 @@ table if_granted(outlook: Outlook) -> Str {
   :late      => "would still be too late"
   :overdue   => "could make it, but is already overdue"
   else       => "would still need a free day"
+}
+
+pub fn headline(offer: Offer, today: Day) -> Text {
+  "Your offer from {offer.application.employer} expires {days.from_now(offer.deadline - today)}."
+}
+
+// A sentence for each group of the employers that she prefers to her offer.
+pub fn overview(standings: [Standing]) -> Text {
+  var sentences = List<Text>()
+  for outlook in Outlook.all {
+    phrase = prospect(outlook) else continue
+    names = standings.filter(it => it.outlook == outlook).map(it => it.application.employer)
+    if not names.is_empty() { sentences.push("{listed(names)} {phrase}.") }
+  }
+
+  if sentences.is_empty() { return "Nothing that you rank higher is still open." }
+  sentences.join(" ")
+}
+
+table prospect(outlook: Outlook) -> Str? {
+  :safe        => "should answer in time, even at their slowest"
+  :uncertain   => "could answer in time, but might not"
+  :late        => "won’t answer in time at this pace"
+  :overdue     => "should have moved by now, so don’t count on them"
+  :no_free_day => "can’t finish until you free a day to meet"
+  else         => none
+}
+
+// Two applications may be to one employer, so this says which role it means.
+pub fn letting_go(withdrawals: [Withdrawal]) -> Text? {
+  kept = (try withdrawals.first()).in_favor_of
+  names = listed(withdrawals.map(it => with_role(it.from)))
+  "Only after you’ve accepted the offer from {kept.employer}, withdraw from {names}."
+}
+
+fn with_role(application: Application) -> Text {
+  if application.role.is_empty() { return application.employer }
+  "{application.employer} ({application.role})"
+}
+
+fn listed(names: [Text]) -> Text {
+  if names.size <= 2 { return names.join(" and ") }
+  "{names[..names.size - 1].join(", ")} and {names[names.size - 1]}"
 }

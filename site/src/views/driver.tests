@@ -1,11 +1,13 @@
 import json
-import test_tabs { BrowserTab, css, open_tab }
+import test_tabs { BrowserTab, css, open_blank_tab }
 import ../rules/application { Application }
 import ../rules/helpers { board_of }
 
 // Opens the page with these applications saved, and with every working day free.
-pub fn open_with(applications: [Application]) -> BrowserTab {
-  tab = open_tab("/")
+pub fn open_with(applications: [Application], zone: Str? = none) -> BrowserTab {
+  tab = open_blank_tab()
+  if zone is some(name) { tab.set_time_zone(name) }
+  tab.visit("/")
   tab.store(:local, "board", json.encode(board_of(applications)))
   tab
 }

@@ -17,9 +17,10 @@
 }
 
 .lanes { position: relative }
+.no-lanes { width: var(--names); padding: 1.5rem 0.9rem; color: var(--muted-foreground) }
 
 /* A row and its handle take no width from a lane, which has to line up with the days above it. */
-.ranking { gap: 0 }
+.ranking { gap: 0; min-height: 0 }
 
 .ranking :global(.sortable-row) {
   gap: 0;

@@ -21,6 +21,9 @@ pub view Timeline() {
         </div>
         <div class="lanes">
           <Backdrop rows={@rows} axis={@axis}/>
+          if @rows.is_empty() {
+            <p class="no-lanes">"Each open application gets a lane here."</p>
+          }
           <Sortable
             class="ranking"
             items={@rows}

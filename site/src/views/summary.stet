@@ -1,0 +1,75 @@
+// Where she stands, and what to do about it.
+import ../rules/application { Application }
+import ../rules/days
+import ../rules/plan { Offer }
+import ../rules/requests
+import ../rules/wording
+import ../state
+import ./editor
+
+pub view Summary() {
+  <section class="summary">
+    if state.best_offer is some(offer) {
+      <hgroup>
+        <h1>{wording.headline(offer, state.today)}</h1>
+        <p>{wording.overview(state.standings)}</p>
+      </hgroup>
+      <Moves offer={offer}/>
+    } else if state.current.applications.is_empty() {
+      <div>
+        <hgroup>
+          <h1>"Who could answer before your offer expires?"</h1>
+          <p>
+            "Add your applications, rank them, and guess the wait for each step. You’ll see whom to hurry, and how much time to ask for."
+          </p>
+        </hgroup>
+        <button class="primary" on.click={editor.open_new()}>"Add your first application"</button>
+      </div>
+    } else {
+      <hgroup>
+        <h1>"You have no offer to answer right now."</h1>
+        <p>
+          "Keep every application going. When an offer comes, move its card to Offer and enter the deadline."
+        </p>
+      </hgroup>
+    }
+  </section>
+}
+
+view Moves(offer: Offer) {
+  <div class="moves">
+    <h2>"What to do next"</h2>
+    <ol>
+      if state.wanted_deadline is some(wanted) {
+        <Request to={offer.application}>
+          "Ask {offer.application.employer} for {wording.more_days(wanted - offer.deadline)}, until {days.medium(wanted)}"
+        </Request>
+      }
+      for standing in state.to_hurry key standing.application.id {
+        <Request to={standing.application}>
+          "Ask {standing.application.employer} to decide by {days.medium(requests.answer_by(offer.deadline, state.today))}"
+        </Request>
+      }
+      <li>
+        "Answer {offer.application.employer} by {days.medium(offer.deadline)}, unless they agree to wait"
+      </li>
+    </ol>
+    for standing in state.standings key standing.application.id {
+      if standing.application.live_deadline(state.today) is some(day) and day < offer.deadline {
+        <p>
+          "Your backup offer from {standing.application.employer} ends sooner, on {days.medium(day)}."
+        </p>
+      }
+    }
+    if wording.letting_go(plan.withdrawals(state.current, state.today)) is some(advice) {
+      <p>{advice}</p>
+    }
+  </div>
+}
+
+view Request(to: Application, children: view()) {
+  <li class.sent={to.asked_on is not none}>
+    <a href="#message-{to.id}">children()</a>
+    if to.asked_on is some(day) { " (sent on {days.short(day)})" }
+  </li>
+}

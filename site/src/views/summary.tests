@@ -1,0 +1,59 @@
+import test_tabs { BrowserTab, css, open_tab, wait }
+import ../rules/helpers { deciding, march, offered }
+import ../rules/steps { Step }
+import ./driver { open_with, verdicts }
+
+with test_tabs
+
+fn heading(tab: BrowserTab) -> List<Text> { tab.texts(css("hgroup > *")) }
+
+test "the summary gives the deadline, each prospect and what to do" {
+  tab = open_tab("/")
+  tab.click("Sent to Halcyon Labs")
+  expect heading(tab) == [
+    "Your offer from Marlow Bank expires in 9 days.",
+    "Juniper Health should answer in time, even at their slowest. Halcyon Labs could answer in time, but might not.",
+  ]
+  expect tab.texts(css(".moves li")) == [
+    "Ask Marlow Bank for 6 more days, until Tue, Mar 16",
+    "Ask Halcyon Labs to decide by Tue, Mar 9 (sent on Mar 1)",
+    "Answer Marlow Bank by Wed, Mar 10, unless they agree to wait",
+  ]
+}
+
+test "a backup offer's earlier deadline is pointed out" {
+  tab = open_with([
+    offered("A", march(9)), offered("B", march(4)), deciding("C", 1, 2), offered("D", march(9)),
+  ])
+  expect heading(tab)[1] == "Nothing that you rank higher is still open."
+  expect tab.texts(css(".moves p")) == [
+    "Your backup offer from B ends sooner, on Thu, Mar 4.",
+    "Only after you’ve accepted the offer from A, withdraw from B, C and D.",
+  ]
+}
+
+// At the start of a test, it's 11 at night on February 28 in Honolulu.
+fn open_before_midnight(applications: [Application]) -> BrowserTab {
+  open_with(applications, zone: "Pacific/Honolulu")
+}
+
+test "when the offer expires at her midnight, the advice to withdraw goes with it" {
+  tab = open_before_midnight([deciding("A", 1, 2), offered("B", march(0)), deciding("C", 1, 2)])
+  expect heading(tab)[0] == "Your offer from B expires today." and tab.screen().contains("withdraw")
+  wait(61m)
+  expect heading(tab)[0] == "You have no offer to answer right now."
+  expect verdicts(tab) == ["In progress", "Offer expired", "In progress"]
+  expect not tab.screen().contains("withdraw") and tab.count(css(".request")) == 0
+}
+
+test "a safe employer stops being safe on the night that it becomes overdue" {
+  call = Step(:call, 1, 2, booked: march(0))
+  tab = open_before_midnight([
+    Application { employer: "A", since: march(0), remaining: [call, Step(:decision, 1, 2)] },
+    offered("B", march(20)),
+  ])
+  expect verdicts(tab)[0] == "Safely in time"
+  wait(61m)
+  expect heading(tab)[1] == "A should have moved by now, so don’t count on them."
+  expect verdicts(tab)[0] == "Overdue" and tab.texts(css(".request h3")) == ["Hurry A"]
+}
