@@ -5,6 +5,7 @@ import widgets/tooltips
 import ./state
 import ./views/columns { Columns }
 import ./views/editor { Editor }
+import ./views/keeping { Keeping, Notice }
 import ./views/messages { Messages }
 import ./views/summary { Summary }
 import ./views/timeline { Timeline }
@@ -23,10 +24,12 @@ view Page() {
   <div on.keydown={if @listener.press(event, commands) is some(command) { run(command) }}>
     <TopBar/>
     <main>
+      <Notice/>
       <Summary/>
       <Timeline/>
       <Messages/>
       <Columns/>
+      <Keeping/>
     </main>
     <Editor/>
     <dialog.ConfirmDialog/>

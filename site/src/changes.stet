@@ -1,6 +1,7 @@
 // Each thing that she can do to the board.
 import unicode
 import ./rules/application { Application }
+import ./rules/board { Board }
 import ./rules/days { Day, EnteredDay, Weekday }
 import ./rules/steps { Stage }
 import ./state
@@ -13,8 +14,12 @@ pub fn set_usual(weekday: Weekday, is_free: Bool) {
   state.change(board => board.calendar.set_usual(weekday, is_free))
 }
 
+// Once she has put an employer in the example, it's her board, and isn't cleared without asking.
 pub fn save(application: Application, original: Application, place: Size?) {
-  state.change(board => board.put(application, original, place))
+  state.change(board => {
+    board.put(application, original, place)
+    if application.employer != original.employer { board.adopt() }
+  })
 }
 
 pub fn delete(application: Application) {
@@ -44,6 +49,11 @@ pub fn want(id: Int, deadline: EnteredDay?) { change_one(id, it => it.wanted = d
 pub fn mark_sent(id: Int, is_sent: Bool, wanted: EnteredDay?) {
   asked_on = if is_sent { some(state.today) } else { none }
   change_one(id, it => (it.asked_on, it.wanted) = (asked_on, wanted))
+}
+
+pub fn replace_board(other: Board, notice: Str) {
+  state.change(board => board = other)
+  state.offer_undo(notice)
 }
 
 fn change_one(id: Int, make_change: pure fn(edit Application)) {

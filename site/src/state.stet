@@ -17,6 +17,7 @@ var history = undo.History<Board>.new(max_steps: 100)
 live slot = storage.slot("board", example.on(@today), on.outside_change: forget_history())
 
 pub live current = @slot.value
+pub live is_unreadable = @slot.is_unreadable
 pub live can_undo = @history.can_undo()
 pub live can_redo = @history.can_redo()
 pub live standings = plan.standings(@current, @today)

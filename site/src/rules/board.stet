@@ -4,9 +4,11 @@ import ./application { Application }
 import ./calendar { Calendar }
 import ./days { Day }
 
+pub const example_signature = "Maya Okafor"
+
 pub type Board {
   // In order of preference, with her favorite first.
-  pub readonly applications: List<Application> = [],
+  pub readonly applications: List<Application>,
   pub calendar: Calendar = Calendar {},
   // The name that signs her messages.
   pub signature: Text = "",
@@ -19,7 +21,13 @@ pub type Board {
 
 pub Board is Json
 
-pub fn Board.new() -> Board { Board {} }
+pub fn Board.new() -> Board { Board { applications: [] } }
+
+// Makes the example her own. Its made-up name mustn't go on to sign her messages.
+pub fn Board.adopt(edit self) {
+  if @is_example and @signature == example_signature { @signature = "" }
+  @is_example = false
+}
 
 pub fn Board.position_of(self, id: Int) -> Size? { @applications.find_where(it => it.id == id) }
 

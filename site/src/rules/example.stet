@@ -7,7 +7,7 @@ import ./steps { Step }
 
 pub fn on(today: EnteredDay) -> Board {
   var made = Board()
-  made.signature = "Maya Okafor"
+  made.signature = board.example_signature
   made.calendar.usual = [2, 4]
   made.is_example = true
   for it in applications(today) { _ = made.add(it) }

@@ -1,0 +1,54 @@
+import test_tabs { BrowserTab, css, open_tab, role }
+import ../rules/helpers { deciding }
+import ./driver { open_with, ranking }
+
+with test_tabs
+
+fn choose(tab: BrowserTab, contents: [u8]) {
+  tab.add_file("backup.json", "application/json", contents)
+  tab.type(css("input[type=file]"), "backup.json")
+}
+
+test "the example gives way to an empty board, which stays after a reload" {
+  tab = open_tab("/")
+  tab.click("Clear it and start my own")
+  tab.reload()
+  expect ranking(tab) == [] and tab.is_visible("Add your first application")
+  expect tab.value("Sign as") == "" and not tab.is_visible("Clear it and start my own")
+  tab.click("See an example")
+  expect ranking(tab).size == 5
+}
+
+test "an example that she has added to is hers, and isn't cleared unasked" {
+  tab = open_tab("/")
+  tab.click("Add application")
+  tab.type("Employer", "Quill")
+  tab.click("Save")
+  expect tab.value("Sign as") == "" and not tab.is_visible("Clear it and start my own")
+  tab.click("Clear the board")
+  tab.click("Cancel")
+  expect ranking(tab).size == 6
+}
+
+test "a backup brings back a board that was cleared" {
+  tab = open_with([deciding("Acme", 1, 2)])
+  tab.click("Download a backup")
+  tab.click("Clear the board")
+  tab.click("Remove it all")
+  expect ranking(tab) == [] and tab.downloads()[0].name == "offer-board-2027-03-01.json"
+  choose(tab, tab.downloads()[0].body)
+  expect ranking(tab) == ["Acme"]
+}
+
+test "a file that isn't a backup changes nothing" {
+  tab = open_with([deciding("Acme", 1, 2)])
+  choose(tab, each("a résumé", `{"name":"other"}`))
+  expect tab.is_visible("That file isn’t a backup of this board.") and ranking(tab) == ["Acme"]
+}
+
+test "a saved board that can't be read is reported" {
+  tab = open_tab("/")
+  tab.store(:local, "board", "damaged")
+  tab.reload()
+  expect tab.has_text(css("main > .alert"), "Your saved board couldn’t be read.")
+}
