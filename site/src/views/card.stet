@@ -43,7 +43,7 @@ view NextStep(of: Application, is_overdue: Bool) {
     <p>
       <b>{@step.kind.label}</b>
       if is_overdue {
-        <span class="overdue">"Overdue"</span>
+        <span class="overdue">"Later than expected"</span>
       } else if @step.booked is some(day) {
         <span>{days.medium(day)}</span>
       } else {

@@ -24,6 +24,7 @@ pub view Verdict(outlook: Outlook) {
 // When the answer is expected, or when the offer ends.
 pub fn dates(standing: Standing) -> Text {
   match (standing.application.status, standing.forecast) {
+    (:offered(deadline), _) if standing.outlook == :expired => "Ended {days.medium(deadline)}"
     (:offered(deadline), _) => "Until {days.medium(deadline)}"
     (:open, some(known)) => "Answer {days.range(known.answer().earliest, known.answer().latest)}"
     (:open, none) => "No free day to meet"

@@ -18,7 +18,7 @@
 .who strong { overflow: hidden; text-overflow: ellipsis; white-space: nowrap }
 
 .track { position: relative; display: flex; align-items: center; font-size: 0.78rem }
-.remark { padding-left: 0.75rem; color: var(--tone) }
+.remark { color: var(--tone) }
 
 .bar {
   position: absolute;
@@ -32,7 +32,10 @@
   white-space: nowrap;
 }
 
-.bar span { position: absolute; padding-inline: 0.5rem }
+/* Words cover a deadline's line, so that it never strikes them through. */
+.bar span, .remark { z-index: 2; margin-inline: 0.25rem; padding-inline: 0.25rem; border-radius: 4px }
+.bar span { position: absolute; background: inherit }
+.bar.short span, .remark { background: var(--paper) }
 .bar.short span { left: 100% }
 .bar.short.near-end span { right: 100%; left: auto }
 
@@ -66,4 +69,10 @@
 
 @media (prefers-reduced-motion: no-preference) {
   .bar, .line, .stop { transition: left 0.25s, width 0.25s, background-color 0.25s }
+}
+
+@media (width < 40rem) {
+  .lane { grid-template: 2.25rem 3.75rem / 1fr }
+  .who { justify-self: start; width: calc(100vw - 1.5rem); border: 0 }
+  .who div { display: flex; align-items: center; gap: 0.6rem; white-space: nowrap }
 }

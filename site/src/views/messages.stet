@@ -16,7 +16,7 @@ pub view Messages() {
     <header>
       <div>
         <h2>"Messages"</h2>
-        <p>"The dates follow your board, and no draft names another employer."</p>
+        <p>"The dates follow your board, and no draft names another employer that’s on it."</p>
       </div>
       <label>
         "Sign as"

@@ -1,4 +1,6 @@
 .summary { display: grid; grid-template-columns: minmax(0, 7fr) minmax(0, 5fr); align-items: center; gap: 1.2rem 3rem; overflow-wrap: anywhere }
+/* There is room for a few moves, so that the timeline stays still as they come and go. */
+.summary:has(.moves) { min-height: 11.5rem }
 @media (width < 56rem) { .summary { grid-template-columns: minmax(0, 1fr) } }
 
 h1 { font: 600 clamp(1.8rem, 3.6vw, 2.9rem)/1.08 var(--font-serif); text-wrap: balance }

@@ -1,5 +1,4 @@
 .timeline { --names: 15.5rem; --free: color-mix(in srgb, #3d9be0 13%, transparent); overflow: hidden }
-@media (width < 40rem) { .timeline { --names: 9.5rem } }
 
 .scroller { overflow-x: auto }
 .chart { min-width: calc(var(--names) + var(--days) * 1.5rem) }
@@ -72,3 +71,12 @@ footer {
 .legend i { width: 0.65rem; height: 0.65rem; border: 2px solid; border-radius: 1rem }
 .legend .key-answer { width: 1.5rem; border-radius: 3px; background: currentColor }
 .legend .key-quick { background: currentColor }
+
+/* On a phone each name goes above its lane, so that the days get the whole width. */
+@media (width < 40rem) {
+  .timeline { --names: 0rem }
+  .head { display: block }
+  .corner { display: none }
+  .no-lanes { width: auto }
+  .ranking :global(.sortable-handle) { align-self: start; height: 2.25rem; min-height: 0 }
+}
