@@ -36,8 +36,9 @@ pub fn ask_for_speed(details: Details, deadline: Day, free_days: [Day], today: D
 pub fn days_to_offer(calendar: Calendar, deadline: Day, today: Day) -> List<Day> {
   claim every day in result { today < day < deadline and calendar.is_free(day) }
 
+  last = min(requests.answer_by(deadline, today), deadline - 1)
   var found = List<Day>()
-  for day in today + 1..=min(requests.answer_by(deadline, today), today + days_to_offer_from) {
+  for day in today + 1..=min(last, today + days_to_offer_from) {
     if calendar.is_free(day) and found.size < most_days_offered { found.push(day) }
   }
 

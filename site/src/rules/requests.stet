@@ -46,12 +46,16 @@ fn deadline_needed(standing: Standing, deadline: Day) -> Day? {
   min(days.working_day_from(answer.latest + 1), limit)
 }
 
-// The day by which to ask for an answer. It leaves her a night to think, while there's one left.
+// The day by which to ask for an answer. It leaves her a night to think, unless there's no working
+// day left before the deadline.
 pub fn answer_by(deadline: Day, today: Day) -> Day {
   claim if today <= deadline { today <= result <= deadline }
-  claim if today < deadline { result < deadline }
+  claim if days.working_day_from(today) < deadline {
+    result < deadline and days.is_working_day(result)
+  }
 
-  max(today, days.working_day_until(deadline - 1))
+  eve = days.working_day_until(deadline - 1)
+  if eve >= today { eve } else { deadline }
 }
 
 // The first working day that would make this employer safe, if she freed just that one.

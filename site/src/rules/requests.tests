@@ -25,7 +25,7 @@ test "the extension stops at two weeks, and ignores an employer that's out of re
 
 test "an answer is wanted by the working day before the deadline, but never in the past" {
   expect answer_by(march(8), march(1)) == march(5)
-  expect answer_by(march(8), march(8)) == march(8)
+  expect answer_by(march(8), march(each(6, 7, 8))) == march(8)
 }
 
 test "a day is worth freeing only if that's enough, and it isn't booked" {
