@@ -83,6 +83,13 @@ pub fn standings(board: Board, today: Day) -> List<Standing> {
     }
   }
 
+  // Each open application that she prefers is judged by the deadline that she really has.
+  claim every place, it in result {
+    if best is some(offer) and place < offer.place and it.application.status == :open {
+      it.outlook == judge(it.forecast, offer.deadline)
+    }
+  }
+
   // She's told to hurry just those that are open, preferred to her offer, and not safe.
   claim every place, it in result {
     it.outlook.needs_hurry

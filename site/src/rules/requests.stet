@@ -48,7 +48,7 @@ fn deadline_needed(standing: Standing, deadline: Day) -> Day? {
 
 // The day by which to ask for an answer. It leaves her a night to think, unless there's no working
 // day left before the deadline.
-pub fn answer_by(deadline: Day, today: Day) -> Day {
+pub fn answer_by(deadline: EnteredDay, today: EnteredDay) -> Day {
   claim if today <= deadline { today <= result <= deadline }
   claim if days.working_day_from(today) < deadline {
     result < deadline and days.is_working_day(result)

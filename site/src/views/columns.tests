@@ -1,5 +1,6 @@
 import test_tabs { BrowserTab, css, open_tab }
-import ../rules/helpers { deciding }
+import ../rules/helpers { deciding, march, waiting }
+import ../rules/steps { Step }
 import ./driver { bars, open_with, ranking, verdicts }
 
 with test_tabs
@@ -68,4 +69,10 @@ test "a move within a column changes the ranking, unless it's canceled" {
     for key in ["space", "down", last_key] { tab.press(key) }
     expect ranking(tab).join("") == expected
   }
+}
+
+test "a card gives its booked date, and its answer follows from that" {
+  tab = open_with([waiting("Acme", [Step(:call, 1, 2, booked: march(9)), Step(:decision, 1, 3)])])
+  expect tab.texts(css(".next p > *")) == ["Screening call", "Tue, Mar 9"]
+  expect tab.texts(css(".dates")) == ["Answer Mar 10 – Mar 12"]
 }

@@ -106,3 +106,12 @@ test "freeing the suggested day makes the employer safe" {
   tab.click("Free up Wed, Mar 3")
   expect verdicts(tab)[0] == "Safely in time"
 }
+
+test "a draft doesn't offer a day that another employer has booked" {
+  tab = open_with([
+    waiting("Acme", [Step(:interview, 1, 9), Step(:decision, 1, 1)]),
+    offered("Bolt", march(5)),
+    waiting("Cove", [Step(:call, 1, 1, booked: march(3)), Step(:decision, 1, 1)]),
+  ])
+  expect tab.is_visible("If it helps, I’m free to talk on Tuesday, March 2 or Thursday, March 4.")
+}

@@ -31,6 +31,8 @@ test "bars, steps, free days and the deadline are drawn under their dates" {
   expect middles(tab, "[data-outlook=uncertain] .slow .stop") == ["3.5", "8.5"]
   expect middles(tab, ".stripe.free")[..3] == ["1.5", "3.5", "8.5"]
   expect middles(tab, ".deadline") == ["10.0"]
+  asked = tab.bounding_box(css(".extension"))
+  expect [asked.x, asked.x + asked.width].map(x => days_across(tab, x)) == ["10.0", "16.0"]
 }
 
 test "ranking an employer above the offer gives it a verdict, whatever is closed" {
