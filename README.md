@@ -23,6 +23,8 @@ Changes can be undone, and the foot of the page has backups.
 ## The rules that it keeps
 
 The proofs are about the functions in site/src/rules. What the page draws from them is only tested.
+So are the definitions that the claims share with the code: which days are working days, which are
+free, and that two names match.
 
 **An employer is safely in time only if its longest estimate beats the deadline.** It's proved that
 an employer marked safe answers before the deadline's day, if each step keeps to your estimate or
@@ -38,8 +40,7 @@ anything that you rank above it. That the list leaves nobody out is only tested.
 **A draft to one employer never names another.** A draft is made of fixed wording, dates and four
 things that you typed: the employer, the role, the contact and your name. It's proved that none of
 those four gets through if it mentions another employer on your board, and that the omission is
-flagged. Recognizing a mention, telling whether two names are the same employer, and putting the
-draft together are only tested.
+flagged. Recognizing a mention, and putting the draft together, are only tested.
 
 **The suggested extension** is proved to end on a working day at most 14 days after the deadline,
 and to beat the longest estimate of every preferred employer that such a day could.
