@@ -52,3 +52,10 @@ test "a saved board that can't be read is reported" {
   tab.reload()
   expect tab.has_text(css("main > .alert"), "Your saved board couldn’t be read.")
 }
+
+test "a backup in which two applications share an id is refused" {
+  tab = open_tab("/")
+  tab.click("Download a backup")
+  choose(tab, tab.downloads()[0].text().replace(`"id":2`, `"id":1`))
+  expect tab.is_visible("That file isn’t a backup of this board.")
+}
