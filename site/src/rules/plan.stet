@@ -134,6 +134,14 @@ fn standing(
   Standing { place, application, forecast: expected, outlook }
 }
 
+spec fn is_still_going(application: Application, today: Day) -> Bool {
+  match application.status {
+    :open => true
+    :offered(deadline) => deadline >= today
+    :closed => false
+  }
+}
+
 // What she could let go once she has accepted her best offer.
 pub fn withdrawals(board: Board, today: Day) -> List<Withdrawal> {
   // It's only ever in favor of a job that has been offered, and can still be accepted.
@@ -141,6 +149,15 @@ pub fn withdrawals(board: Board, today: Day) -> List<Withdrawal> {
     board.applications.has(it.in_favor_of)
       and it.in_favor_of.status is :offered(deadline)
       and deadline >= today
+  }
+
+  // That job is her best offer, so she never lets one offer go for another that she likes less.
+  claim every it in result { it.in_favor_of == best_offer(board, today)?.application }
+
+  // It lists all that ranks below that offer and is still going, once each and in order.
+  claim if best_offer(board, today) is some(offer) {
+    result.map(it => it.from)
+      == board.applications[offer.place + 1..].filter(it => is_still_going(it, today))
   }
 
   // Even if she follows all of it, she keeps that offer and everything that she prefers to it.

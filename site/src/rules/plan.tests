@@ -48,3 +48,17 @@ test "nothing is let go for a favorite that's sure to answer, or for an expired 
   expect let_go(applications, today: 5) == ["C for B"]
   expect let_go(applications, today: 6) == []
 }
+
+test "with several offers, everything is let go for the highest that hasn't expired" {
+  closed = Application { ..deciding("D", 1, 2), status: :closed }
+  applications = [
+    offered("A", march(2)),
+    offered("B", march(9)),
+    offered("C", march(20)),
+    closed,
+    deciding("E", 1, 2),
+  ]
+  expect let_go(applications, today: 2) == ["B for A", "C for A", "E for A"]
+  expect let_go(applications, today: 3) == ["C for B", "E for B"]
+  expect let_go([]) == []
+}
