@@ -73,14 +73,29 @@ pub fn Board.rank(edit self, id: Int, place: Size) {
   @applications.insert(min(place, @applications.size), moved)
 }
 
+// Whether any employer that's still open has a call or an interview booked for this day.
+pub spec fn Board.is_booked(self, day: Day) -> Bool {
+  any application in @applications {
+    application.status == :open and any step in application.remaining {
+      step.kind.is_meeting and step.booked is some(booked) and booked == day
+    }
+  }
+}
+
 // The days that are left for new interviews. A meeting that's booked takes its whole day.
 pub fn Board.open_days(self) -> Calendar {
+  claim every day: Day {
+    result.is_free(day) == (@calendar.is_free(day) and not @is_booked(day))
+  }
+
   var open = @calendar
   for day in @booked_days() { open.set_free(day, false) }
   open
 }
 
 pub fn Board.booked_days(self) -> List<Day> {
+  claim every day: Day { result.has(day) == @is_booked(day) }
+
   var booked = List<Day>()
   for application in @applications {
     if application.status != :open { continue }

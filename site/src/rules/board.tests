@@ -1,4 +1,5 @@
-import ./helpers { board_of, deciding }
+import ./helpers { board_of, deciding, march, waiting }
+import ./steps { Step }
 
 fn three() -> Board { board_of(["A", "B", "C"].map(name => deciding(name, 1, 2))) }
 fn order(board: Board) -> Text { board.applications.map(it => it.employer).join("") }
@@ -25,4 +26,15 @@ test "a board reads back as it was saved" (board: Board) {
 test "a saved board that repeats an id, or has a backward wait, isn't read" {
   (good, bad) = each((`"id":2`, `"id":1`), (`"shortest":1`, `"shortest":3`))
   expect json.try_decode<Board>(json.encode(three()).replace(good, bad)) is none
+}
+
+test "every booked meeting takes its day, unless its employer has answered" {
+  booking = Step(:call, 1, 1, booked: march(4))
+  board = board_of([
+    waiting("A", [Step(:call, 1, 1, booked: march(1)), Step(:interview, 1, 1, booked: march(2))]),
+    waiting("B", [Step(:exercise, 1, 1, booked: march(3)), Step(:call, 1, 1, booked: march(2))]),
+    Application { ..waiting("C", [booking]), status: :offered(march(9)) },
+    Application { ..waiting("D", [booking]), status: :closed },
+  ])
+  expect [1, 2, 3, 4, 5, 6].filter(day => board.open_days().is_free(march(day))) == [3, 4, 5]
 }

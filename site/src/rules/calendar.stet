@@ -8,6 +8,9 @@ pub const search_days = 366
 pub data Calendar { usual: List<Weekday> = [1, 2, 3, 4, 5], exceptions: Map<Day, Bool> = Map() }
 
 pub fn Calendar.is_free(self, day: Day) -> Bool {
+  claim if @exceptions.get(day) is some(marked) { result == marked }
+  claim if not @exceptions.has(day) { result == @usual.has(days.weekday(day)) }
+
   @exceptions.get(day) else @usual.has(days.weekday(day))
 }
 
@@ -24,6 +27,9 @@ pub fn Calendar.set_free(edit self, day: Day, is_free: Bool) {
 }
 
 pub fn Calendar.set_usual(edit self, weekday: Weekday, is_free: Bool) {
+  claim @usual.has(weekday) == is_free and identical(@exceptions, old @exceptions)
+  claim every other: Weekday { other == weekday or @usual.has(other) == (old @usual).has(other) }
+
   @usual.retain(other => other != weekday)
   if is_free { @usual.push(weekday) }
 }

@@ -13,20 +13,30 @@ pub type Weekday = Int where 1 <= it <= 7
 
 pub fn weekday(day: Day) -> Weekday { (day.floor_mod(7) + 3) % 7 + 1 }
 
-pub fn is_working_day(day: Day) -> Bool { weekday(day) <= 5 }
+// Day 0 was a Thursday and each weekday follows the last, which settles all the others.
+pub proof fn weekdays_follow_in_turn(day: EnteredDay) {
+  claim weekday(0) == 4
+  claim weekday(day + 1) == if weekday(day) == 7 { 1 } else { weekday(day) + 1 }
+}
+
+pub fn is_working_day(day: Day) -> Bool {
+  claim result == (weekday(day) is not (6 | 7))
+
+  weekday(day) <= 5
+}
 
 pub fn working_day_from(day: Day) -> Day {
   claim day <= result <= day + 2 and is_working_day(result)
   claim every skipped in day..result { not is_working_day(skipped) }
 
-  if is_working_day(day) { day } else { day + 8 - weekday(day) }
+  if is_working_day(day) { day } else { day + (8 - weekday(day)) }
 }
 
 pub fn working_day_until(day: Day) -> Day {
   claim day - 2 <= result <= day and is_working_day(result)
   claim every skipped in result + 1..=day { not is_working_day(skipped) }
 
-  if is_working_day(day) { day } else { day + 5 - weekday(day) }
+  if is_working_day(day) { day } else { day - (weekday(day) - 5) }
 }
 
 // Writes a day by a strftime pattern. Dates are in English, like the sentences that they go in.
