@@ -28,13 +28,26 @@ pub fn Calendar.set_free(edit self, day: Day, is_free: Bool) {
 
 pub fn Calendar.set_usual(edit self, weekday: Weekday, is_free: Bool) {
   claim @usual.has(weekday) == is_free and identical(@exceptions, old @exceptions)
-  claim every other: Weekday { other == weekday or @usual.has(other) == (old @usual).has(other) }
+  claim every other: Weekday {
+    other == weekday or @usual.has(other) == (old @usual).has(other)
+  }
 
   @usual.retain(other => other != weekday)
   if is_free { @usual.push(weekday) }
 }
 
+spec fn Calendar.is_busy_for_a_year(self, start: Day) -> Bool {
+  start + 366 <= Int.max_value() and every day in start..start + 366 { not @is_free(day) }
+}
+
+pub spec fn Calendar.has_busy_year(self) -> Bool {
+  opaque
+
+  any start: Day { @is_busy_for_a_year(start) }
+}
+
 pub fn Calendar.first_free(self, from: Day) -> Day? {
+  claim if result is none { @has_busy_year() }
   claim if result is some(day) { day >= from and @is_free(day) }
   claim every skipped in from..(result else from + search_days) { not @is_free(skipped) }
 
@@ -42,5 +55,6 @@ pub fn Calendar.first_free(self, from: Day) -> Day? {
     if @is_free(day) { return day }
   }
 
+  prove @is_busy_for_a_year(from)
   none
 }

@@ -10,7 +10,11 @@ pub data Span { earliest: Day, latest: Day, is_overdue: Bool = false } where ear
 // There's a span for each step.
 pub data Forecast { spans: List<Span> } where spans.size > 0
 
-pub fn Forecast.answer(self) -> Span { @spans[@spans.size - 1] }
+pub fn Forecast.answer(self) -> Span {
+  claim result == @spans.last()
+
+  @spans[@spans.size - 1]
+}
 
 pub fn Forecast.is_overdue(self) -> Bool { @spans.any(span => span.is_overdue) }
 
@@ -18,8 +22,16 @@ pub fn Forecast.is_overdue(self) -> Bool { @spans.any(span => span.is_overdue) }
 pub fn of(steps: [Step], since: Day, calendar: Calendar, today: Day) -> Forecast? {
   require steps.size > 0
   claim if result is some(forecast) { leaves_room(steps, forecast.spans, since, calendar) }
+  claim if result is some(forecast) { is_exact(steps, forecast.spans, since, calendar, today) }
   claim if result is some(forecast) { forecast.answer().earliest >= today }
+
+  // It's overdue just when the next step should have happened before today, even at its slowest.
+  claim if result is some(forecast) {
+    forecast.is_overdue() == has_run_out(steps[0], since, steps[0].wait.longest, calendar, today)
+  }
+
   claim if steps.all(step => not step.kind.is_meeting) { result is not none }
+  claim if result is none { calendar.has_busy_year() }
 
   var spans = List<Span>()
   for step in steps {
@@ -32,7 +44,9 @@ pub fn of(steps: [Step], since: Day, calendar: Calendar, today: Day) -> Forecast
 
 fn next_span(previous: Span, step: Step, calendar: Calendar, today: Day) -> Span? {
   claim if result is some(span) {
-    span.earliest >= today and is_late_enough(step, previous.latest, span.latest, calendar)
+    span.earliest >= today
+      and is_late_enough(step, previous.latest, span.latest, calendar)
+      and follows(previous.earliest, previous.latest, step, span, calendar, today)
   }
 
   var earliest = try due_day(step, previous.earliest, step.wait.shortest, calendar)
@@ -79,6 +93,69 @@ pub spec fn leaves_room(steps: [Step], spans: [Span], since: Day, calendar: Cale
   }
 }
 
+spec fn is_first_chance(step: Step, from: Day, day: Day, calendar: Calendar) -> Bool {
+  day >= from
+    and can_happen_on(step, day, calendar)
+    and every skipped in from..day { not can_happen_on(step, skipped, calendar) }
+}
+
+// Whether the step would have happened before today, if its wait had been `wait`.
+pub spec fn has_run_out(step: Step, from: Day, wait: Int, calendar: Calendar, today: Day) -> Bool {
+  if step.booked is some(booked) and booked >= from { return booked < today }
+  any missed in from + wait..today { can_happen_on(step, missed, calendar) }
+}
+
+spec fn is_due_on(step: Step, from: Day, wait: Int, day: Day, calendar: Calendar) -> Bool {
+  if step.booked is some(booked) and booked >= from { return day == booked }
+  is_first_chance(step, from + wait, day, calendar)
+}
+
+// Whether `span` is just right for a step whose wait begins between `quick` and `slow`.
+spec fn follows(
+  quick: Day,
+  slow: Day,
+  step: Step,
+  span: Span,
+  calendar: Calendar,
+  today: Day,
+) -> Bool {
+  is_earliest_right = if has_run_out(step, quick, step.wait.shortest, calendar, today) {
+    is_first_chance(step, today, span.earliest, calendar)
+  } else {
+    is_due_on(step, quick, step.wait.shortest, span.earliest, calendar)
+  }
+
+  is_latest_right = if span.is_overdue {
+    is_first_chance(step, today + step.wait.longest, span.latest, calendar)
+  } else {
+    is_due_on(step, slow, step.wait.longest, span.latest, calendar)
+  }
+
+  is_earliest_right
+    and is_latest_right
+    and span.is_overdue == has_run_out(step, slow, step.wait.longest, calendar, today)
+}
+
+// Whether no date is a day earlier or later than it should be.
+pub spec fn is_exact(
+  steps: [Step],
+  spans: [Span],
+  since: Day,
+  calendar: Calendar,
+  today: Day,
+) -> Bool {
+  spans.size == steps.size and every i in 0..steps.size {
+    follows(
+      if i == 0 { since } else { spans[i - 1].earliest },
+      if i == 0 { since } else { spans[i - 1].latest },
+      steps[i],
+      spans[i],
+      calendar,
+      today,
+    )
+  }
+}
+
 // Whether a step that really happened on `day` kept to her estimate. It did if it kept its booking,
 // or if no day that suited it went by after its longest wait.
 spec fn kept_to_estimate(step: Step, from: Day, day: Day, calendar: Calendar) -> Bool {
@@ -117,4 +194,17 @@ pub proof fn is_never_later(
   if step > 0 {
     is_never_later(steps, spans, actual, since, calendar, step - 1)
   }
+}
+
+// Nor is the forecast needlessly late. Unless it's overdue, an employer could take until each of
+// its latest days, and still have kept to her estimates.
+pub proof fn could_be_that_late(
+  steps: [Step],
+  known: Forecast,
+  since: Day,
+  calendar: Calendar,
+  today: Day,
+) {
+  require is_exact(steps, known.spans, since, calendar, today) and not known.is_overdue()
+  claim kept_to_estimates(steps, known.spans.map(span => span.latest), since, calendar)
 }

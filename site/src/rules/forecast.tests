@@ -38,6 +38,12 @@ test "a wait is overdue from the day after its longest, and then starts over" {
   expect dates(steps, today: 4) == [(4, 8)]
 }
 
+test "a meeting isn't overdue until the first free day after its longest wait has gone by" {
+  (today, expected) = each((4, false), (5, true))
+  found = of([Step(:call, 1, 2)], march(1), tuesdays_and_thursdays, march(today))
+  expect found?.is_overdue() == expected
+}
+
 test "there's no forecast if the slow pace misses her only free day" {
   var calendar = Calendar { usual: [] }
   calendar.set_free(march(3), true)

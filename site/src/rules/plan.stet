@@ -55,6 +55,8 @@ pub fn judge(forecast: Forecast?, deadline: Day) -> Outlook {
   claim (result == :safe)
     == (forecast is some(it) and it.answer().latest < deadline and not it.is_overdue())
   claim (result == :late) == (forecast is some(it) and it.answer().earliest > deadline)
+  claim (result == :no_free_day) == (forecast is none)
+  claim (result == :overdue) == (result != :late and forecast is some(it) and it.is_overdue())
   claim result.needs_hurry == (result != :safe)
 
   known = forecast else return :no_free_day
@@ -63,10 +65,22 @@ pub fn judge(forecast: Forecast?, deadline: Day) -> Outlook {
   if known.answer().latest < deadline { :safe } else { :uncertain }
 }
 
+spec fn has_right_forecast(it: Standing, calendar: Calendar, today: Day) -> Bool {
+  if it.application.status != :open { return it.forecast is none }
+  (steps, since) = (it.application.remaining, it.application.since)
+  known =
+    it.forecast else return steps.any(step => step.kind.is_meeting) and calendar.has_busy_year()
+  forecast.is_exact(steps, known.spans, since, calendar, today)
+    and known.is_overdue()
+      == forecast.has_run_out(steps[0], since, steps[0].wait.longest, calendar, today)
+}
+
 // Every application's standing, in her order of preference.
 pub fn standings(board: Board, today: Day) -> List<Standing> {
   spec best = best_offer(board, today)
   claim result.map(it => it.application) == board.applications
+  claim every place, it in result { it.place == place }
+  claim every it in result { has_right_forecast(it, board.open_days(), today) }
 
   // An employer is safely in time only if its longest estimate beats the deadline.
   claim every it in result {
@@ -97,6 +111,13 @@ pub fn standings(board: Board, today: Day) -> List<Standing> {
         and place < offer.place
         and it.application.status == :open
         and it.outlook != :safe)
+  }
+
+  // Only an offer that she can still accept is labeled as one, and only the best as her best.
+  claim every place, it in result {
+    (it.outlook == :best_offer) == (best?.place == place)
+      and (it.outlook is :best_offer | :other_offer)
+        == (it.application.status is :offered(deadline) and deadline >= today)
   }
 
   (held, calendar) = (best_offer(board, today), board.open_days())
@@ -193,5 +214,19 @@ pub proof fn waiting_is_safe(board: Board, today: Day, it: Standing, actual: [Da
     it.application.since,
     board.open_days(),
     actual.size - 1,
+  )
+}
+
+// Nor may she wait on a "safe" employer that has already missed the date of its next step.
+pub proof fn silence_is_not_safe(board: Board, today: Day, it: Standing) {
+  require standings(board, today).has(it) and it.outlook == :safe
+
+  spec next = it.application.remaining[0]
+  claim not forecast.has_run_out(
+    next,
+    it.application.since,
+    next.wait.longest,
+    board.open_days(),
+    today,
   )
 }
