@@ -1,0 +1,167 @@
+// A slow model of the whole plan, written from README.md. It knows days only as dates in March, and
+// calls none of the rules. Few values are drawn, so that bookings and deadlines often collide.
+import ./application { Application }
+import ./board { Board }
+import ./helpers { board_of, march }
+import ./plan { Outlook }
+import ./requests
+import ./steps { Kind, Step }
+
+type Few = Int where 0 <= it <= 5
+type Date = Int where 1 <= it <= 24
+type Answer = waiting | offer(Date) | no
+
+data Task { kind: Kind, shortest: Few, more: Few, booked: Date? }
+data Job { answer: Answer, since: Few, tasks: List<Task> } where 1 <= tasks.size <= 3
+
+// She's usually free on one weekday, where 0 is Sunday, and on Saturdays.
+data World { jobs: List<Job>, weekday: Few, marked: List<(Date, Bool)>, days_on: Few }
+  where jobs.size <= 5
+
+fn World.today(self) -> Int { 1 + @days_on }
+
+fn World.board(self) -> Board {
+  var made = board_of(@jobs.map(application))
+  made.calendar.usual = [if @weekday == 0 { 7 } else { @weekday }, 6]
+  for (day, is_free) in @marked { made.calendar.set_free(march(day), is_free) }
+  made
+}
+
+fn application(job: Job) -> Application {
+  Application {
+    employer: "Acme",
+    status: match job.answer {
+      :waiting => :open
+      :offer(day) => :offered(march(day))
+      :no => :closed
+    },
+    since: march(job.since),
+    remaining: job.tasks.map(it => {
+      Step(it.kind, it.shortest, it.shortest + it.more, booked: it.booked.map(day => march(day)))
+    }),
+  }
+}
+
+fn Task.is_meeting(self) -> Bool { @kind is :call | :interview | :final_round }
+
+fn World.suits(self, task: Task, day: Int) -> Bool {
+  if not task.is_meeting() { return day % 7 is 1..=5 }
+  for job in @jobs {
+    if job.answer == :waiting and job.tasks.any(it => it.is_meeting() and it.booked == day) {
+      return false
+    }
+  }
+
+  @marked.last_where(it => it.0 == day)?.1 else (day % 7 == @weekday or day % 7 == 6)
+}
+
+fn World.next_chance(self, task: Task, from: Int) -> Int {
+  var day = from
+  while not @suits(task, day) { day += 1 }
+  day
+}
+
+// Returns the day of the answer at one pace, and whether a step would already have happened.
+fn World.walk(self, job: Job, is_slow: Bool) -> (Int, Bool) {
+  var day: Int = job.since, is_behind = false
+  for task in job.tasks {
+    wait = task.shortest + if is_slow { task.more } else { 0 }
+    day = if task.booked is some(booked) and booked >= day {
+      booked
+    } else {
+      @next_chance(task, day + wait)
+    }
+
+    if day < @today() {
+      is_behind = true
+      day = @next_chance(task, @today() + if is_slow { wait } else { 0 })
+    }
+  }
+
+  (day, is_behind)
+}
+
+// The place and the deadline of her best offer.
+fn World.best(self) -> (Int, Int)? {
+  for place, job in @jobs {
+    if job.answer is :offer(day) and day >= @today() { return (place, day) }
+  }
+
+  none
+}
+
+fn World.outlook(self, place: Int) -> Outlook {
+  job = @jobs[place]
+  if job.answer == :no { return :closed }
+  if job.answer is :offer(day) and day < @today() { return :expired }
+  (best, deadline) = @best() else return :waiting
+  if place == best { return :best_offer }
+  if job.answer != :waiting { return :other_offer }
+  if place > best { return :outranked }
+  (latest, is_overdue) = @walk(job, true)
+  if @walk(job, false).0 > deadline { return :late }
+  if is_overdue { return :overdue }
+  if latest < deadline { :safe } else { :uncertain }
+}
+
+// The first working day that beats everyone within reach, or else the last of the 14 extra days.
+fn World.extension(self) -> Int? {
+  (best, deadline) = try @best()
+  var choices = List<Int>()
+  for day in deadline + 1..=deadline + 14 {
+    if day % 7 is 1..=5 { choices.push(day) }
+  }
+
+  last = try choices.last()
+  slowest = try @jobs[..best]
+    .filter(job => job.answer == :waiting and @walk(job, false).0 < last)
+    .map(job => @walk(job, true).0)
+    .max()
+  if slowest < deadline { return none }
+  choices.first_where(day => day > slowest) else last
+}
+
+// Most drawn boards would have no offer, so there's always one at the bottom.
+fn with_offer(drawn: World, deadline: Date) -> World {
+  decision = Task { kind: :decision, shortest: 0, more: 0, booked: none }
+  World {
+    ..drawn,
+    jobs: drawn.jobs[..min(drawn.jobs.size, 4)]
+      + [Job { answer: :offer(deadline), since: 0, tasks: [decision] }],
+  }
+}
+
+test "dates, verdicts and the extension agree with the model" (drawn: World, deadline: Date) {
+  world = with_offer(drawn, deadline)
+  (board, today) = (world.board(), march(world.today()))
+  standings = plan.standings(board, today)
+  for place, job in world.jobs {
+    expect standings[place].outlook == world.outlook(place)
+    if job.answer != :waiting { continue }
+    answer = standings[place].forecast?.answer()
+    expect answer?.earliest == march(world.walk(job, false).0)
+    expect answer?.latest == march(world.walk(job, true).0)
+  }
+
+  offer = plan.best_offer(board, today) else return
+  expect requests.suggested_deadline(standings, offer.deadline)
+    == world.extension().map(day => march(day))
+}
+
+test "the day worth freeing is the first that makes the model's employer safe" (
+  drawn: World,
+  deadline: Date,
+) {
+  world = with_offer(drawn, deadline)
+  (board, today) = (world.board(), march(world.today()))
+  (_, last_day) = world.best() else return
+  for it in plan.standings(board, today).filter(it => it.outlook.needs_hurry) {
+    var expected: Int? = none
+    for day in reverse world.today()..last_day {
+      freed = World { ..world, marked: world.marked + [(day, true)] }
+      if day % 7 is 1..=5 and freed.outlook(it.place) == :safe { expected = march(day) }
+    }
+
+    expect requests.day_worth_freeing(board, it, march(last_day), today) == expected
+  }
+}
