@@ -4,7 +4,7 @@ import storage
 import extra/undo
 import widgets/toasts
 import ./rules/board { Board }
-import ./rules/days { Day, EnteredDay }
+import ./rules/days { EnteredDay }
 import ./rules/example
 import ./rules/plan
 import ./rules/requests
@@ -31,10 +31,10 @@ pub live suggested_deadline = if @best_offer is some(offer) {
   none
 }
 
-pub live wanted_deadline: Day? = if @best_offer?.application.wanted is some(chosen) {
-  chosen
+pub live extension = if @best_offer is some(offer) {
+  requests.extension(offer, @standings)
 } else {
-  @suggested_deadline
+  none
 }
 
 fn local_day() -> EnteredDay {

@@ -3,7 +3,7 @@
 import ./calendar { Calendar }
 import ./days { Day }
 import ./discretion { Details }
-import ./requests
+import ./requests { Extension }
 
 const most_days_offered = 4
 const days_to_offer_from = 28
@@ -12,10 +12,10 @@ pub data Draft { subject: Text, paragraphs: List<Text> }
 
 pub fn Draft.body(self) -> Text { @paragraphs.join("\n\n") }
 
-pub fn ask_for_time(details: Details, deadline: Day, wanted: Day) -> Draft {
+pub fn ask_for_time(details: Details, asked: Extension) -> Draft {
   letter(details, "Timing of my decision", [
     "Thank you again for offering me {position(details)}. I’m excited about it, and I want to give the decision the care it deserves.",
-    "You asked for my answer by {days.long(deadline)}. Would it be possible to have until {days.long(wanted)}? You’d have a firm reply from me by then.",
+    "You asked for my answer by {days.long(asked.deadline)}. Would it be possible to have until {days.long(asked.until)}? You’d have a firm reply from me by then.",
   ])
 }
 

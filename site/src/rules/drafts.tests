@@ -1,8 +1,15 @@
 import ./application { Application }
-import ./helpers { board_of, deciding, march }
+import ./helpers { board_of, deciding, march, offered }
+import ./plan { Offer }
+
+fn until_the_15th() -> Extension {
+  application = Application { ..offered("Acme", march(10)), wanted: march(15) }
+  requests.extension(Offer { place: 0, application, deadline: march(10) }, [])
+    else panic("the 15th is after the 10th")
+}
 
 fn both_drafts(details: Details) -> Text {
-  time = ask_for_time(details, march(10), march(15))
+  time = ask_for_time(details, until_the_15th())
   speed = ask_for_speed(details, march(10), [march(2)], march(1))
   "{time.subject} {time.body()} {speed.subject} {speed.body()}"
 }
@@ -26,7 +33,7 @@ test "a draft still reads well with every detail withheld" {
     deciding("Apple", 1, 2),
   ])
   board.signature = "Fiona Apple"
-  draft = ask_for_time(discretion.details_for(board.applications[0], board), march(10), march(15))
+  draft = ask_for_time(discretion.details_for(board.applications[0], board), until_the_15th())
   expect draft.subject == "Timing of my decision"
   expect draft.body()
     .starts_with("Hello,\n\nThank you again for offering me the position on your team.")

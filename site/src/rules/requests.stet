@@ -3,7 +3,7 @@
 import ./board { Board }
 import ./days { Day, EnteredDay }
 import ./forecast
-import ./plan { Standing }
+import ./plan { Offer, Standing }
 
 // Few employers will hold an offer for longer, so no more days than this are suggested.
 pub const usual_extension_limit = 14
@@ -11,7 +11,35 @@ pub const usual_extension_limit = 14
 // How far ahead to look for a day worth freeing.
 const days_to_try = 60
 
-// The new deadline to ask for. It's the first working day that beats the longest estimate of every
+// A request for more time. Only this file can make one, and it's never for no more time, or less.
+pub type Extension { pub readonly deadline: EnteredDay, pub readonly until: Day }
+  claim @until > @deadline
+
+pub fn Extension.extra_days(self) -> Int {
+  claim result >= 1 and @deadline + result == @until
+
+  @until - @deadline
+}
+
+// She asks for the date that she chose, or else for the suggested one. A saved board may hold a
+// choice that isn't after the deadline. That's ignored, since refusing it would cost her the board.
+pub fn extension(offer: Offer, standings: [Standing]) -> Extension? {
+  claim if result is some(asked) { asked.deadline == offer.deadline }
+  claim if offer.application.wanted is some(chosen) and chosen > offer.deadline {
+    result?.until == chosen
+  } else {
+    result?.until == suggested_deadline(standings, offer.deadline)
+  }
+
+  deadline = offer.deadline
+  if offer.application.wanted is some(until) and until > deadline {
+    return Extension { deadline, until }
+  }
+
+  Extension { deadline, until: try suggested_deadline(standings, deadline) }
+}
+
+// The new deadline to suggest. It's the first working day that beats the longest estimate of every
 // preferred employer within reach, or else the last one inside the usual limit.
 pub fn suggested_deadline(standings: [Standing], deadline: EnteredDay) -> Day? {
   spec last = days.working_day_until(deadline + usual_extension_limit)

@@ -47,7 +47,7 @@ pub view Lane(standing: Standing, axis: Scale) {
         />
       } else if @application.live_deadline(axis.first) is some(deadline) {
         if standing.outlook == :best_offer
-            and state.wanted_deadline is some(wanted)
+            and state.extension?.until is some(wanted)
             and axis.shows(deadline + 1) {
           <div
             class="extension"

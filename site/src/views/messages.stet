@@ -5,7 +5,7 @@ import ../rules/days { Day }
 import ../rules/discretion
 import ../rules/drafts
 import ../rules/plan { Offer, Standing }
-import ../rules/requests
+import ../rules/requests { Extension }
 import ../rules/wording
 import ../state
 import ./editor
@@ -29,9 +29,9 @@ pub view Messages() {
       </label>
     </header>
     if state.best_offer is some(offer)
-        and (state.wanted_deadline is not none or not state.to_hurry.is_empty()) {
+        and (state.extension is not none or not state.to_hurry.is_empty()) {
       <div class="requests">
-        if state.wanted_deadline is some(wanted) { <AskForTime offer={offer} wanted={wanted}/> }
+        if state.extension is some(asked) { <AskForTime offer={offer} asked={asked}/> }
         for standing in state.to_hurry key standing.application.id {
           <AskForSpeed standing={standing} deadline={offer.deadline}/>
         }
@@ -44,29 +44,29 @@ pub view Messages() {
   </section>
 }
 
-view AskForTime(offer: Offer, wanted: Day) {
+view AskForTime(offer: Offer, asked: Extension) {
   live to = offer.application
   live details = discretion.details_for(@to, state.current)
 
   <article id="message-{@to.id}" class="request for-time paper" data-outlook="best_offer">
     <h3>
       <Icon name={icons.hourglass}/>
-      "Ask {@to.employer} for {wording.more_days(wanted - offer.deadline)}"
+      "Ask {@to.employer} for {wording.more_days(asked.extra_days())}"
     </h3>
     <div class="why">
       for standing in state.to_hurry key standing.application.id {
-        <p>"If they agree, {wording.effect(standing, wanted)}"</p>
+        <p>"If they agree, {wording.effect(standing, asked.until)}"</p>
       }
-      if wanted - offer.deadline > requests.usual_extension_limit {
+      if asked.extra_days() > requests.usual_extension_limit {
         <p>"Few employers will hold an offer for that long."</p>
       }
     </div>
-    <NewDeadline offer={offer} wanted={wanted}/>
+    <NewDeadline offer={offer} wanted={asked.until}/>
     <Letter
-      draft={drafts.ask_for_time(@details, offer.deadline, wanted)}
+      draft={drafts.ask_for_time(@details, asked)}
       to={@to}
       has_withheld={@details.has_withheld}
-      on.mark={changes.mark_sent(@to.id, value, wanted)}
+      on.mark={changes.mark_sent(@to.id, value, asked.until)}
     />
   </article>
 }

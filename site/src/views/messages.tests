@@ -1,4 +1,5 @@
 import test_tabs { css, open_tab }
+import ../rules/application { Application }
 import ../rules/helpers { deciding, march, offered, waiting }
 import ../rules/steps { Step }
 import ./driver { open_with, verdicts }
@@ -65,6 +66,21 @@ test "a date that has been sent stays put when the suggestion moves" {
   tab.click("Free on Thursday, March 4")
   expect tab.texts(css("output")) == ["Until Tue, Mar 16"]
     and tab.is_visible("Use the suggested Mar 18")
+}
+
+test "a saved date that isn't after the deadline gives way to the suggestion" {
+  offer = Application { ..offered("Cobalt", march(8)), wanted: march(each(3, 8)) }
+  tab = open_with([deciding("Acme", 1, 9), offer])
+  expect tab.texts(css(".request h3")) == ["Ask Cobalt for 3 more days", "Hurry Acme"]
+  expect tab.texts(css(".moves li"))[0] == "Ask Cobalt for 3 more days, until Thu, Mar 11"
+  expect tab.has_text(css(".for-time .letter"), "until Thursday, March 11?")
+  expect tab.texts(css(".extension")) == ["+3"]
+}
+
+test "such a date asks for nothing if nobody needs more time" {
+  tab = open_with([Application { ..offered("Cobalt", march(8)), wanted: march(3) }])
+  expect tab.count(css(".request")) == 0 and tab.count(css(".extension")) == 0
+  expect tab.texts(css(".moves li")) == ["Answer Cobalt by Mon, Mar 8, unless they agree to wait"]
 }
 
 test "a role that names another employer is left out of the draft, its copy and its link" {

@@ -40,9 +40,9 @@ view Moves(offer: Offer) {
   <div class="moves">
     <h2>"What to do next"</h2>
     <ol>
-      if state.wanted_deadline is some(wanted) {
+      if state.extension is some(asked) {
         <Request to={offer.application}>
-          "Ask {offer.application.employer} for {wording.more_days(wanted - offer.deadline)}, until {days.medium(wanted)}"
+          "Ask {offer.application.employer} for {wording.more_days(asked.extra_days())}, until {days.medium(asked.until)}"
         </Request>
       }
       for standing in state.to_hurry key standing.application.id {

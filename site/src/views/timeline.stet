@@ -10,7 +10,7 @@ import ./lane { Lane }
 
 pub view Timeline() {
   live rows = state.standings.filter(it => it.outlook != :closed)
-  live axis = scale.fitting(@rows, state.today, also: state.wanted_deadline)
+  live axis = scale.fitting(@rows, state.today, also: state.extension?.until)
 
   <section id="timeline" class="timeline paper" aria-label="Timeline">
     <div class="scroller">
