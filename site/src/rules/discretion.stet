@@ -1,9 +1,9 @@
 // Keeps other employers' names out of a draft. The only typed text that a draft can use is in its
 // `Details`, and only this file can make those.
 import text_search
-import unicode
 import ./application { Application }
 import ./board { Board }
+import ./names { Phrase }
 
 // A detail is empty if it was never entered, or if it has been withheld.
 pub type Details {
@@ -15,8 +15,8 @@ pub type Details {
 }
 
 spec fn is_discreet(text: Str, to: Application, board: Board) -> Bool {
-  every other in board.applications {
-    is_same_employer(other.employer, to.employer) or not mentions(text, other.employer)
+  text.is_empty() or every other in board.applications {
+    is_same_employer(other.employer, to.employer) or not Phrase(text).mentions(other.employer)
   }
 }
 
@@ -48,8 +48,10 @@ fn screened(text: Str, to: Application, board: Board) -> Text? {
   claim (result is not none) == is_discreet(text, to, board)
   claim if result is some(kept) { kept == text }
 
+  if text.is_empty() { return text }
+  phrase = Phrase(text)
   for other in board.applications {
-    if mentions(text, other.employer) and not is_same_employer(other.employer, to.employer) {
+    if phrase.mentions(other.employer) and not is_same_employer(other.employer, to.employer) {
       return none
     }
   }
@@ -58,20 +60,3 @@ fn screened(text: Str, to: Application, board: Board) -> Text? {
 }
 
 fn is_same_employer(one: Str, other: Str) -> Bool { text_search.equals_no_case(one, other) }
-
-// People shorten "The Halcyon Group, Inc." to "Halcyon", so a name's first word is enough. That
-// errs toward withholding, which costs a draft little.
-fn mentions(text: Str, employer: Str) -> Bool {
-  if text.is_empty() { return false }
-  (written, name) = (text_search.fold(text), text_search.fold(employer))
-  word = first_word(name) else return written.contains(name)
-
-  // Other scripts add endings to a name, or put no spaces round it, so it counts anywhere.
-  if not word.is_ascii() { return written.contains(word) }
-  unicode.split_where(written, c => c is not ('a'..='z' | '0'..='9')).has(word)
-}
-
-fn first_word(name: Str) -> Str? {
-  words = unicode.split_where(name, c => not (unicode.is_letter(c) or unicode.is_digit(c)))
-  words.first_where(word => word is not ("" | "the"))
-}

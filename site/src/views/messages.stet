@@ -16,7 +16,9 @@ pub view Messages() {
     <header>
       <div>
         <h2>"Messages"</h2>
-        <p>"The dates follow your board, and no draft names another employer that’s on it."</p>
+        <p>
+          "The dates follow your board, and the names of the other employers on it are kept out. Check for nicknames yourself."
+        </p>
       </div>
       <label>
         "Sign as"

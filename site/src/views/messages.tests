@@ -101,6 +101,21 @@ test "a role that names another employer is left out of the draft, its copy and 
   expect tab.count(css(".withheld")) == 1
 }
 
+test "a name that's run together, or cut to a later word, is left out of both drafts" {
+  (role, contact) = ("Analyst (ex-Disney)", "Jo from JPMorgan")
+  tab = open_with([
+    Application { ..deciding("Acme", 1, 9), role, contact },
+    Application { ..offered("Cobalt", march(8)), role, contact },
+    deciding("J.P. Morgan", 1, 2),
+    deciding("The Walt Disney Company", 1, 2),
+  ])
+  expect tab.texts(css(".subject")) == ["Timing of my decision", "Timing of my application"]
+  expect tab.texts(css(".subject + p")) == ["Hello,", "Hello,"]
+  expect tab.has_text(css(".for-time .letter"), "offering me the position at Cobalt.")
+  expect tab.has_text(css(".for-speed .letter"), "keen on the position at Acme,")
+  expect tab.count(css(".withheld")) == 2
+}
+
 test "an employer that no extension could reach is only hurried" {
   tab = open_with([deciding("Acme", 30, 40), deciding("Bolt", 1, 2), offered("Cove", march(5))])
   expect tab.texts(css(".request h3")) == ["Hurry Acme"]
