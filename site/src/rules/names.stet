@@ -21,37 +21,108 @@ pub fn Phrase.new(text: Str) -> Phrase {
   Phrase { written: text_search.fold(text), words: latin_words(text) }
 }
 
+spec fn run_together(words: [Text]) -> [u8] { words.flat_map(word => word.bytes) }
+
+spec fn begins_with(words: [Text], run: [u8]) -> Bool {
+  any count in 1..=words.size { run_together(words[..count]) == run }
+}
+
+// Other scripts add endings to a name, or put no spaces round it, so there it counts anywhere.
+spec fn Phrase.has_run(self, run: [u8]) -> Bool {
+  (run.any(byte => byte >= 128) and @written.bytes.contains(run))
+    or any from in 0..@words.size { begins_with(@words[from..], run) }
+}
+
+// Whether a word of a name tells which employer it is. The first does, other than "the".
+spec fn tells(name: [Text], at: Int) -> Bool {
+  is_first = name[at] != "the" and name[..at].all(word => word == "the")
+  is_first or (name[at].char_count() >= 2 and not common_words.has(name[at]))
+}
+
+spec fn Phrase.has_part_of(self, name: [Text], from: Int, until: Int) -> Bool {
+  @has_run(run_together(name[from..until])) and any at in from..until { tells(name, at) }
+}
+
 // People shorten "The Walt Disney Company" to "Disney", and run "J.P. Morgan" into "JPMorgan". So
 // any run of a name's words counts, however it's spaced, if one of them tells which employer it is.
 pub fn Phrase.mentions(self, employer: Str) -> Bool {
-  name = name_words(employer)
-  first =
-    name.find_where(word => word != "the") else return @written.contains(text_search.fold(employer))
-
-  for start in 0..name.size {
-    var run = "", is_telling = false
-    for at in start..name.size {
-      run.add(name[at])
-      is_telling = is_telling or at == first or is_distinctive(name[at])
-      if is_telling and @spells(run) { return true }
+  spec parts = name_words(employer)
+  claim if parts.all(word => word == "the") {
+    result == @written.contains(text_search.fold(employer))
+  } else {
+    result == any from in 0..parts.size {
+      any until in from + 1..=parts.size { @has_part_of(parts, from, until) }
     }
+  }
+
+  name = name_words(employer)
+  if name.all(word => word == "the") { return @written.contains(text_search.fold(employer)) }
+  for from in 0..name.size {
+    if @mentions_from(name, from) { return true }
   }
 
   false
 }
 
-fn is_distinctive(word: Str) -> Bool { word.char_count() > 1 and not common_words.has(word) }
+fn Phrase.mentions_from(self, name: [Text], from: Size) -> Bool {
+  require from < name.size
+  claim result == any until in from + 1..=name.size { @has_part_of(name, from, until) }
 
-// Whether some words in a row make up `run`.
+  var run = "", is_telling = false
+  for at in from..name.size {
+    invariant run.bytes == run_together(name[from..at])
+    invariant is_telling == any done in from..at { tells(name, done) }
+    invariant every until in from + 1..=at { not @has_part_of(name, from, until) }
+
+    run.add(name[at])
+    is_telling = is_telling or is_telling_word(name, at)
+    prove run.bytes == run_together(name[from..at + 1])
+    prove @has_part_of(name, from, at + 1) == (is_telling and @has_run(run))
+    if is_telling and @spells(run) { return true }
+  }
+
+  false
+}
+
+fn is_telling_word(name: [Text], at: Size) -> Bool {
+  require at < name.size
+  claim result == tells(name, at)
+
+  name.find_where(word => word != "the") == at
+    or (name[at].char_count() > 1 and not common_words.has(name[at]))
+}
+
 fn Phrase.spells(self, run: Str) -> Bool {
-  // Other scripts add endings to a name, or put no spaces round it, so it counts anywhere.
+  claim result == @has_run(run)
+
   if not run.is_ascii() and @written.contains(run) { return true }
-  for start in 0..@words.size {
-    var joined = ""
-    for at in start..@words.size {
-      joined.add(@words[at])
-      if joined == run { return true }
-      if joined.size > run.size { break }
+  for from in 0..@words.size {
+    if spells_first(@words[from..], run) { return true }
+  }
+
+  false
+}
+
+// Whether the first few words make up `run`.
+fn spells_first(words: [Text], run: Str) -> Bool {
+  claim result == begins_with(words, run)
+
+  var joined = ""
+  for at, word in words {
+    invariant joined.bytes == run_together(words[..at])
+    invariant every count in 1..=at { run_together(words[..count]) != run.bytes }
+
+    joined.add(word)
+    prove joined.bytes == run_together(words[..at + 1])
+    if joined == run { return true }
+    if joined.size > run.size {
+      prove every count in at + 1..=words.size {
+        run_together(words[..count]).size >= joined.size
+      } by {
+        prove words[..count] == words[..at + 1] + words[at + 1..count]
+      }
+
+      return false
     }
   }
 
