@@ -16,13 +16,33 @@ pub type Details {
 
 spec fn is_discreet(text: Str, to: Application, board: Board) -> Bool {
   text.is_empty() or every other in board.applications {
-    is_same_employer(other.employer, to.employer) or not Phrase(text).mentions(other.employer)
+    text_search.equals_no_case(other.employer, to.employer)
+      or not Phrase(text).mentions(other.employer)
   }
+}
+
+pub spec fn is_all_discreet(to: Application, board: Board) -> Bool {
+  is_discreet(to.employer, to, board)
+    and is_discreet(to.role, to, board)
+    and is_discreet(to.contact, to, board)
+    and is_discreet(board.signature, to, board)
+}
+
+// What a draft may say of a detail: all of it, or nothing.
+pub spec fn allowed(text: Str, to: Application, board: Board) -> Str {
+  if is_discreet(text, to, board) { text } else { "" }
 }
 
 pub fn details_for(to: Application, board: Board) -> Details {
   claim is_discreet(result.employer, to, board) and is_discreet(result.role, to, board)
   claim is_discreet(result.contact, to, board) and is_discreet(result.signature, to, board)
+
+  // A detail that mentions nobody else is kept as she typed it.
+  claim result.employer == allowed(to.employer, to, board)
+    and result.role == allowed(to.role, to, board)
+    and result.contact == allowed(to.contact, to, board)
+    and result.signature == allowed(board.signature, to, board)
+  claim result.has_withheld == not is_all_discreet(to, board)
 
   // Nothing is left out without her being told.
   claim result.has_withheld
@@ -51,12 +71,11 @@ fn screened(text: Str, to: Application, board: Board) -> Text? {
   if text.is_empty() { return text }
   phrase = Phrase(text)
   for other in board.applications {
-    if phrase.mentions(other.employer) and not is_same_employer(other.employer, to.employer) {
+    if phrase.mentions(other.employer)
+        and not text_search.equals_no_case(other.employer, to.employer) {
       return none
     }
   }
 
   text
 }
-
-fn is_same_employer(one: Str, other: Str) -> Bool { text_search.equals_no_case(one, other) }

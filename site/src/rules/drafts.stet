@@ -1,7 +1,7 @@
 // The two messages. This file never sees the board, so a draft holds only the wording below, dates
 // and screened details.
 import ./calendar { Calendar }
-import ./days { Day }
+import ./days { Day, EnteredDay }
 import ./discretion { Details }
 import ./requests { Extension }
 
@@ -20,7 +20,12 @@ pub fn ask_for_time(details: Details, asked: Extension) -> Draft {
 }
 
 // `free_days` is empty if no meeting remains.
-pub fn ask_for_speed(details: Details, deadline: Day, free_days: [Day], today: Day) -> Draft {
+pub fn ask_for_speed(
+  details: Details,
+  deadline: EnteredDay,
+  free_days: [Day],
+  today: EnteredDay,
+) -> Draft {
   var paragraphs: List<Text> = [
     "I’ve received an offer for another role, and I need to answer it by {days.long(deadline)}. I’m still very keen on {position(details)}, so I’d like to hear from you first.",
     "Would it be possible to reach a decision by {days.long(requests.answer_by(deadline, today))}? If not, knowing your likely timing would be very useful.",
@@ -33,7 +38,7 @@ pub fn ask_for_speed(details: Details, deadline: Day, free_days: [Day], today: D
 }
 
 // Her first few free days, from tomorrow until the day on which she wants the answer.
-pub fn days_to_offer(calendar: Calendar, deadline: Day, today: Day) -> List<Day> {
+pub fn days_to_offer(calendar: Calendar, deadline: EnteredDay, today: EnteredDay) -> List<Day> {
   claim every day in result { today < day < deadline and calendar.is_free(day) }
 
   last = min(requests.answer_by(deadline, today), deadline - 1)

@@ -2,39 +2,41 @@
 // what was screened.
 import icons { Icon }
 import widgets/toasts
-import ../rules/application { Application }
 import ../rules/days
-import ../rules/drafts { Draft }
+import ../rules/outbox { Message }
 
-pub view Letter(draft: Draft, to: Application, has_withheld: Bool, on.mark: Bool) {
+pub view Letter(message: Message, on.mark: Bool) {
+  live draft = message.draft
+  live to = message.to
+
   <div class="letter">
-    <p class="subject">{draft.subject}</p>
-    for index, paragraph in draft.paragraphs key index { <p>{paragraph}</p> }
+    <p class="subject">{@draft.subject}</p>
+    for index, paragraph in @draft.paragraphs key index { <p>{paragraph}</p> }
   </div>
-  if has_withheld {
+  if message.has_withheld {
     <p class="withheld">
       <Icon name={icons.eye_off}/>
       "A name or a role is left out, because it might point to another employer on your board."
     </p>
   }
   <div class="send">
-    <button aria-label="Copy message to {to.employer}" on.click={copy_text(draft.body())}>
+    <button aria-label="Copy message to {@to.employer}" on.click={copy_text(@draft.body())}>
       <Icon name={icons.clipboard}/>"Copy"
     </button>
     <a
       class="button"
-      href="mailto:?subject={draft.subject}&body={draft.body().replace("\n", "\r\n")}"
+      href="mailto:?subject={@draft.subject}&body={@draft.body().replace("\n", "\r\n")}"
     >
       <Icon name={icons.mail}/>"Open in email"
     </a>
     <label>
       <input
         type="checkbox"
-        aria-label="Sent to {to.employer}"
-        checked={to.asked_on is not none}
+        aria-label="Sent to {@to.employer}"
+        checked={@to.asked_on is not none}
         on.change={on.mark(checked)}
       />
-      if to.asked_on is some(day) { "Sent on {days.short(day)}" } else { "Sent" }
+      if @to.asked_on is some(day) { "Sent on {days.short(day)}" } else { "Sent" }
     </label>
   </div>
 }

@@ -1,9 +1,8 @@
 // Whom to ask for time or for speed, with a draft for each.
 import icons { Icon }
 import ../changes
-import ../rules/days { Day }
-import ../rules/discretion
-import ../rules/drafts
+import ../rules/days { Day, EnteredDay }
+import ../rules/outbox
 import ../rules/plan { Offer, Standing }
 import ../rules/requests { Extension }
 import ../rules/wording
@@ -48,7 +47,6 @@ pub view Messages() {
 
 view AskForTime(offer: Offer, asked: Extension) {
   live to = offer.application
-  live details = discretion.details_for(@to, state.current)
 
   <article id="message-{@to.id}" class="request for-time paper" data-outlook="best_offer">
     <h3>
@@ -65,9 +63,7 @@ view AskForTime(offer: Offer, asked: Extension) {
     </div>
     <NewDeadline offer={offer} wanted={asked.until}/>
     <Letter
-      draft={drafts.ask_for_time(@details, asked)}
-      to={@to}
-      has_withheld={@details.has_withheld}
+      message={outbox.for_time(state.current, offer, asked)}
       on.mark={changes.mark_sent(@to.id, value, asked.until)}
     />
   </article>
@@ -107,15 +103,8 @@ view NewDeadline(offer: Offer, wanted: Day) {
   </div>
 }
 
-view AskForSpeed(standing: Standing, deadline: Day) {
+view AskForSpeed(standing: Standing, deadline: EnteredDay) {
   live to = standing.application
-  live details = discretion.details_for(@to, state.current)
-  live free_days = if @to.has_meeting() {
-    drafts.days_to_offer(state.open_days, deadline, state.today)
-  } else {
-    []
-  }
-
   live worth_freeing = requests.day_worth_freeing(state.current, standing, deadline, state.today)
 
   <article id="message-{@to.id}" class="request for-speed paper" data-outlook={standing.outlook}>
@@ -130,9 +119,7 @@ view AskForSpeed(standing: Standing, deadline: Day) {
       </div>
     }
     <Letter
-      draft={drafts.ask_for_speed(@details, deadline, @free_days, state.today)}
-      to={@to}
-      has_withheld={@details.has_withheld}
+      message={outbox.for_speed(state.current, @to, deadline, state.today)}
       on.mark={changes.mark_sent(@to.id, value, none)}
     />
   </article>

@@ -1,0 +1,28 @@
+import ./helpers { board_of, deciding, march, offered }
+import ./plan
+
+fn described(application: Application, tag: Str) -> Application {
+  Application { ..application, role: "role{tag}", contact: "contact{tag}" }
+}
+
+test "a finished message has its own employer's details, and nobody else's" {
+  detail = each("Firm", "role", "contact")
+  var board = board_of([
+    described(deciding("Firm1", 1, 9), "1"),
+    described(offered("Firm2", march(8)), "2"),
+    described(deciding("Firm3", 1, 2), "3"),
+  ])
+  board.signature = "Ada"
+  offer = plan.best_offer(board, march(1)) else panic("there's an offer")
+  asked = requests.extension(offer, plan.standings(board, march(1))) else panic("Firm1 needs one")
+  messages = [
+    for_speed(board, board.applications[0], march(8), march(1)),
+    for_time(board, offer, asked),
+  ]
+  for place, message in messages {
+    text = "{message.draft.subject} {message.draft.body()}"
+    for n in 1..=3 { expect text.contains("{detail}{n}") == (n == place + 1) }
+
+    expect text.ends_with("Ada") and not message.has_withheld
+  }
+}
