@@ -39,13 +39,46 @@ pub fn Application.live_deadline(self, today: Day) -> EnteredDay? {
 
 // What she last asked for is settled by any change of status, such as a new deadline.
 pub fn Application.set_status(edit self, status: Status) {
+  claim self
+    == if status == old @status {
+      old self
+    } else {
+      Application { ..old self, status, asked_on: none, wanted: none }
+    }
+
   if status != @status { (@asked_on, @wanted) = (none, none) }
   @status = status
+}
+
+// Whether `after` is `before` at another stage, with all else that she entered as it was.
+pub spec fn is_moved(
+  before: Application,
+  after: Application,
+  stage: Stage,
+  today: EnteredDay,
+) -> Bool {
+  if stage == before.stage() { return after == before }
+  if stage == :closed {
+    return after == Application { ..before, status: :closed, asked_on: none, wanted: none }
+  }
+
+  stays_open = before.status == :open
+  after.stage() == stage
+    and steps.keeps_those_ahead(before.remaining, after.remaining, stage)
+    and after == Application {
+      ..before,
+      status: :open,
+      since: today,
+      remaining: after.remaining,
+      asked_on: if stays_open { before.asked_on } else { none },
+      wanted: if stays_open { before.wanted } else { none },
+    }
 }
 
 // An offer needs a deadline, so it goes through `set_status` instead.
 pub fn Application.move_to(edit self, stage: Stage, today: EnteredDay) {
   require stage != :offer
+  claim is_moved(old self, self, stage, today)
   claim @stage() == stage
 
   if stage == @stage() { return }
@@ -55,9 +88,30 @@ pub fn Application.move_to(edit self, stage: Stage, today: EnteredDay) {
   @since = today
 }
 
+// Whether `after` is `before` without its first step. The next wait begins on that step's booked
+// day, if that lay between the start of its own wait and today, and otherwise today.
+pub spec fn is_ticked_off(before: Application, after: Application, today: EnteredDay) -> Bool {
+  if before.remaining.size == 1 { return after == before }
+  since = if before.remaining[0].booked is some(day) and before.since <= day <= today {
+    day
+  } else {
+    today
+  }
+
+  after.remaining == before.remaining[1..]
+    and after == Application { ..before, since, remaining: after.remaining }
+}
+
 // The last step isn't finished in this way, since it ends in an offer or a no.
 pub fn Application.finish_step(edit self, today: EnteredDay) {
+  claim is_ticked_off(old self, self, today)
+
+  // A wait that began too soon would make the employer look quicker than it is.
+  claim if old @since <= today { old @since <= @since <= today }
+
   if @remaining.size == 1 { return }
   finished = @remaining.remove(0)
-  @since = min(finished.booked else today, today)
+
+  // As in the forecast, a booking is lost if the step before ran past it.
+  @since = if finished.booked is some(day) and day >= @since { min(day, today) } else { today }
 }

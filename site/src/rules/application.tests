@@ -37,3 +37,14 @@ test "a new deadline settles her request, and the same one doesn't" {
   application.set_status(:offered(march(12)))
   expect application.asked_on is none
 }
+
+test "a booking that the step before ran past doesn't pull the next wait back" {
+  var application = waiting("Acme", [
+    Step(:exercise, 1, 2),
+    Step(:interview, 1, 4, booked: march(3)),
+    Step(:decision, 1, 12),
+  ])
+  application.finish_step(march(8))
+  application.finish_step(march(12))
+  expect application.since == march(12)
+}

@@ -62,11 +62,22 @@ pub const usual: List<Step> = [
 
 pub fn usual_between(from: Stage, until: Stage) -> List<Step> { usual[Int(from)..Int(until)] }
 
+// Whether `after` has all of her steps, unchanged, from the first that isn't before `stage`. In
+// front of those, it has only usual steps for the stages in between.
+pub spec fn keeps_those_ahead(before: [Step], after: [Step], stage: Stage) -> Bool {
+  ahead = before[(before.find_where(step => Int(step.kind.stage) >= Int(stage)) else before.size)..]
+  added = after.size - ahead.size
+  added >= 0 and after[added..] == ahead and every step in after[..added] {
+    usual.has(step) and (ahead.is_empty() or Int(step.kind.stage) < Int(ahead[0].kind.stage))
+  }
+}
+
 // The steps that are left at another stage. Going forward drops those that have been passed, and
 // going back puts usual ones in front.
 pub fn starting_at(steps: [Step], stage: Stage) -> List<Step> {
   require stage.is_open()
   claim result.size > 0 and result[0].kind.stage == stage
+  claim keeps_those_ahead(steps, result, stage)
 
   passed = steps.find_where(step => not step.kind.stage.is_before(stage)) else steps.size
   reached = steps.get(passed)?.kind.stage else Stage.offer
