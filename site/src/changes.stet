@@ -31,13 +31,13 @@ pub fn rank(id: Int, place: Size) { state.change(board => board.rank(id, place))
 
 pub fn move(application: Application, stage: Stage) {
   today = state.today
-  change_one(application.id, it => it.move_to(stage, today))
+  state.change(board => board.move(application.id, stage, today))
   state.offer_undo("Moved {application.employer} to {stage.label}.")
 }
 
 pub fn finish_step(application: Application) {
   today = state.today
-  change_one(application.id, it => it.finish_step(today))
+  state.change(board => board.finish_step(application.id, today))
   state.offer_undo("{application.remaining[0].kind.label} done for {application.employer}.")
 }
 
@@ -57,9 +57,5 @@ pub fn replace_board(other: Board, notice: Str) {
 }
 
 fn change_one(id: Int, make_change: pure fn(edit Application)) {
-  state.change(board => {
-    var changed = copy (board.find(id) else return)
-    make_change(edit changed)
-    board.update(changed)
-  })
+  state.change(board => board.amend(id, make_change))
 }

@@ -2,7 +2,8 @@
 import json { Json }
 import ./application { Application }
 import ./calendar { Calendar }
-import ./days { Day }
+import ./days { Day, EnteredDay }
+import ./steps { Stage }
 
 pub const example_signature = "Maya Okafor"
 
@@ -33,8 +34,26 @@ pub fn Board.position_of(self, id: Int) -> Size? { @applications.find_where(it =
 
 pub fn Board.find(self, id: Int) -> read Application? { @applications[try @position_of(id)] }
 
+spec fn Board.has_same_settings(self, other: Board) -> Bool {
+  identical(@calendar, other.calendar)
+    and @signature == other.signature
+    and @is_example == other.is_example
+}
+
+// Whether the ranking, the settings and every application but this one are as they were `before`.
+spec fn Board.differs_only_in(self, id: Int, before: Board) -> Bool {
+  @has_same_settings(before)
+    and @applications.size == before.applications.size
+    and every i, was in before.applications {
+      if was.id == id { @applications[i].id == id } else { @applications[i] == was }
+    }
+}
+
 // Adds an application as her last choice, and returns the id that it's given.
 pub fn Board.add(edit self, application: Application) -> Int {
+  claim @applications == old @applications + [Application { ..application, id: result }]
+  claim @has_same_settings(old self)
+
   id = (@applications.map(it => it.id).max() else 0) + 1
   @applications.push(Application { ..application, id })
   id
@@ -42,16 +61,55 @@ pub fn Board.add(edit self, application: Application) -> Int {
 
 // Replaces the application that has the same id, unless it has been removed.
 pub fn Board.update(edit self, application: Application) {
+  claim @differs_only_in(application.id, old self)
+  claim every it in @applications { it.id != application.id or it == application }
+
   position = @position_of(application.id) else return
   @applications[position] = application
+}
+
+// Changes one application, unless it has been removed. No change can reach another by its id.
+pub fn Board.amend(edit self, id: Int, make_change: pure fn(edit Application)) {
+  claim @differs_only_in(id, old self)
+
+  var changed = copy (@find(id) else return)
+  make_change(edit changed)
+  @update(Application { ..changed, id })
+}
+
+pub fn Board.move(edit self, id: Int, stage: Stage, today: EnteredDay) {
+  require stage != :offer
+  claim @differs_only_in(id, old self)
+  claim every i, was in old @applications {
+    if was.id == id { application.is_moved(was, @applications[i], stage, today) }
+  }
+
+  @amend(id, it => it.move_to(stage, today))
+}
+
+pub fn Board.finish_step(edit self, id: Int, today: EnteredDay) {
+  claim @differs_only_in(id, old self)
+  claim every i, was in old @applications {
+    if was.id == id { application.is_ticked_off(was, @applications[i], today) }
+  }
+
+  @amend(id, it => it.finish_step(today))
 }
 
 // Saves a form's application in place of the one that it was opened on. If another tab has removed
 // that, or has given its id to another employer, it's added instead, so that nobody's work is lost.
 pub fn Board.put(edit self, application: Application, original: Application, place: Size?) {
+  spec was_at =
+    (old @applications).find_where(it => it.id == original.id and it.employer == original.employer)
+  spec others = if was_at is some(at) { (old @applications).without(at) } else { old @applications }
+  spec now_at = min(place else (was_at else others.size), others.size)
+  claim @applications.size == others.size + 1 and @applications.without(now_at) == others
+  claim @applications[now_at] == Application { ..application, id: @applications[now_at].id }
+  claim @has_same_settings(old self)
+
   var id = original.id
   if @find(id)?.employer == original.employer {
-    @update(application)
+    @update(Application { ..application, id })
   } else {
     id = @add(application)
   }
@@ -60,6 +118,9 @@ pub fn Board.put(edit self, application: Application, original: Application, pla
 }
 
 pub fn Board.remove(edit self, id: Int) {
+  claim @applications == (old @applications).filter(it => it.id != id)
+  claim @has_same_settings(old self)
+
   position = @position_of(id) else return
   _ = @applications.remove(position)
 }
@@ -67,6 +128,16 @@ pub fn Board.remove(edit self, id: Int) {
 // Moves an application to a place in her ranking, where 0 is the favorite.
 pub fn Board.rank(edit self, id: Int, place: Size) {
   claim is_permutation(@applications, old @applications)
+  claim @has_same_settings(old self)
+
+  // It lands where she put it, and the others keep their order.
+  claim if (old @applications).find_where(it => it.id == id) is some(from) {
+    to = min(place, @applications.size - 1)
+    @applications[to] == (old @applications)[from]
+      and @applications.without(to) == (old @applications).without(from)
+  } else {
+    @applications == old @applications
+  }
 
   position = @position_of(id) else return
   moved = @applications.remove(position)

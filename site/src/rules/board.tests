@@ -38,3 +38,14 @@ test "every booked meeting takes its day, unless its employer has answered" {
   ])
   expect [1, 2, 3, 4, 5, 6].filter(day => board.open_days().is_free(march(day))) == [3, 4, 5]
 }
+
+test "a change to one application can't reach another by taking its id" {
+  var board = three()
+  board.amend(1, it => (it.id, it.employer) = (2, "X"))
+  board.put(
+    Application { ..board.applications[1], employer: "Y" },
+    copy board.applications[2],
+    none,
+  )
+  expect order(board) == "XBY" and board.applications.map(it => it.id) == [1, 2, 3]
+}
