@@ -23,7 +23,7 @@ pub fn save(application: Application, original: Application, place: Size?) {
 }
 
 pub fn delete(application: Application) {
-  state.change(board => board.remove(application.id))
+  state.change(board => board.remove(application))
   state.offer_undo("Deleted {application.employer}.")
 }
 

@@ -30,6 +30,11 @@ pub fn Application.stage(self) -> Stage {
   }
 }
 
+// An id isn't enough, since another tab may have deleted this one and given its id to the next.
+pub fn Application.is_same_as(self, other: Application) -> Bool {
+  @id == other.id and @employer == other.employer
+}
+
 pub fn Application.has_meeting(self) -> Bool { @remaining.any(step => step.kind.is_meeting) }
 
 // Returns the deadline, if this is an offer that she can still accept.

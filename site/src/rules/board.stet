@@ -30,7 +30,7 @@ pub fn Board.adopt(edit self) {
   @is_example = false
 }
 
-pub fn Board.position_of(self, id: Int) -> Size? { @applications.find_where(it => it.id == id) }
+fn Board.position_of(self, id: Int) -> Size? { @applications.find_where(it => it.id == id) }
 
 pub fn Board.find(self, id: Int) -> read Application? { @applications[try @position_of(id)] }
 
@@ -108,7 +108,7 @@ pub fn Board.put(edit self, application: Application, original: Application, pla
   claim @has_same_settings(old self)
 
   var id = original.id
-  if @find(id)?.employer == original.employer {
+  if @find(id) is some(saved) and saved.is_same_as(original) {
     @update(Application { ..application, id })
   } else {
     id = @add(application)
@@ -117,11 +117,11 @@ pub fn Board.put(edit self, application: Application, original: Application, pla
   if place is some(chosen) { @rank(id, chosen) }
 }
 
-pub fn Board.remove(edit self, id: Int) {
-  claim @applications == (old @applications).filter(it => it.id != id)
+pub fn Board.remove(edit self, unwanted: Application) {
+  claim @applications == (old @applications).filter(it => it.id != unwanted.id or it.employer != unwanted.employer)
   claim @has_same_settings(old self)
 
-  position = @position_of(id) else return
+  position = @applications.find_where(it => it.is_same_as(unwanted)) else return
   _ = @applications.remove(position)
 }
 

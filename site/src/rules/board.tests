@@ -14,7 +14,7 @@ test "ranking moves one application, up or down, and leaves the rest in order" {
 test "an update doesn't bring back an application that was removed" {
   var board = three()
   second = copy board.applications[1]
-  board.remove(second.id)
+  board.remove(second)
   board.update(second)
   expect order(board) == "AC"
 }

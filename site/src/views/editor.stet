@@ -32,7 +32,7 @@ view Form(start: Entry) {
   var new_place: Size? = none
   var problem: Text? = none
 
-  live saved_place = state.current.position_of(start.original.id)
+  live saved_place = state.current.applications.find_where(it => it.is_same_as(start.original))
   live title = if @saved_place is none { "New application" } else { "Edit application" }
 
   fn save() {
@@ -73,7 +73,7 @@ view Form(start: Entry) {
         <label>"Role" <input placeholder="Optional" value={edit @form.role}/></label>
         <label>"Contact’s name" <input placeholder="Optional" value={edit @form.contact}/></label>
         <Preference
-          id={start.original.id}
+          of={start.original}
           place={@new_place else @saved_place}
           on.choose={@new_place = value}
         />
@@ -106,8 +106,8 @@ view Form(start: Entry) {
 }
 
 // An application that has no place yet goes last.
-view Preference(id: Int, place: Size?, on.choose: Size) {
-  live others = state.current.applications.filter(it => it.id != id)
+view Preference(of: Application, place: Size?, on.choose: Size) {
+  live others = state.current.applications.filter(it => not it.is_same_as(of))
 
   <label>
     "Preference"

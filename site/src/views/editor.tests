@@ -84,6 +84,7 @@ test "a deletion can be undone from its notice, until something else changes" {
 }
 
 test "a form is saved even though another tab has replaced its application" {
+  set_time_limit(120s)
   (one, two) = (open_tab("/"), open_tab("/"))
   one.click("Edit Northgate")
   one.type("Stage", "Deciding")
@@ -94,4 +95,30 @@ test "a form is saved even though another tab has replaced its application" {
   two.click("Save")
   one.click("Save")
   expect ranking(two)[5..] == ["Quill", "Northgate"]
+}
+
+test "a form can't delete the employer that another tab has put in its place" {
+  set_time_limit(120s)
+  (one, two) = (open_tab("/"), open_tab("/"))
+  one.click("Edit Northgate")
+  two.click("Edit Northgate")
+  two.click("Delete")
+  two.click("Add application")
+  two.type("Employer", "Quill")
+  two.click("Save")
+  expect not one.is_visible("Delete")
+  one.type("Stage", "Deciding")
+  one.type("Preference", "7. After Quill")
+  one.click("Save")
+  expect ranking(two)[5..] == ["Quill", "Northgate"]
+}
+
+test "saving a form keeps what another tab did to the other applications" {
+  set_time_limit(120s)
+  (one, two) = (open_tab("/"), open_tab("/"))
+  one.click("Edit Juniper Health")
+  one.type("Longest wait for step 1", "12")
+  two.click("Interview done for Halcyon Labs")
+  one.click("Save")
+  expect bars(two) == bars(one) and bars(two)[..2] == ["Mar 3 – Mar 10", "Mar 2 – Mar 10"]
 }
