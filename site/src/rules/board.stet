@@ -118,7 +118,8 @@ pub fn Board.put(edit self, application: Application, original: Application, pla
 }
 
 pub fn Board.remove(edit self, unwanted: Application) {
-  claim @applications == (old @applications).filter(it => it.id != unwanted.id or it.employer != unwanted.employer)
+  claim @applications
+    == (old @applications).filter(it => it.id != unwanted.id or it.employer != unwanted.employer)
   claim @has_same_settings(old self)
 
   position = @applications.find_where(it => it.is_same_as(unwanted)) else return

@@ -22,6 +22,8 @@ pub data Entry {
 }
 
 pub fn Entry.new(original: Application) -> Entry {
+  claim result.original == original and result.rows == original.remaining.map(row_for)
+
   Entry {
     original,
     employer: original.employer,
@@ -44,9 +46,25 @@ fn row_for(step: Step) -> StepEntry {
   }
 }
 
+// A row that she leaves alone gives back its step. Only a meeting can be booked in the form.
+pub proof fn untouched_row_is_kept(step: Step) {
+  require step.kind.is_meeting or step.booked is none
+  claim row_for(step).finished() == step
+  claim every saved: Step { row_for(step).says(saved) == (saved == step) }
+}
+
 pub fn Entry.stage(self) -> Stage { @answer else @rows[0].kind.stage }
 
 pub fn Entry.set_stage(edit self, stage: Stage, today: EnteredDay) {
+  claim self == Entry { ..old self, answer: @answer, since: @since, rows: @rows }
+  claim if not stage.is_open() { @rows == old @rows and @since == old @since }
+
+  // She loses only the rows that the new stage has passed.
+  spec ahead = (old @rows)[
+    ((old @rows).find_where(row => Int(row.kind.stage) >= Int(stage)) else (old @rows).size)..
+  ]
+  claim @rows.size >= ahead.size and @rows[@rows.size - ahead.size..] == ahead
+
   @answer = if stage.is_open() { none } else { stage }
   if not stage.is_open() { return }
   passed = @rows.find_where(row => not row.kind.stage.is_before(stage)) else @rows.size
@@ -57,11 +75,54 @@ pub fn Entry.set_stage(edit self, stage: Stage, today: EnteredDay) {
 
 // The decision always stays last.
 pub fn Entry.add_step(edit self) {
+  claim @rows.without(@rows.size - 2) == old @rows and self == Entry { ..old self, rows: @rows }
+
   @rows.insert(@rows.size - 1, row_for(Step(:interview, 2, 5)))
+}
+
+// Whether a step has the kind, the waits and the date that she typed in this row.
+spec fn StepEntry.says(self, step: Step) -> Bool {
+  step.kind == @kind
+    and @shortest.trim().to_int() == Int(step.wait.shortest)
+    and @longest.trim().to_int() == Int(step.wait.longest)
+    and step.booked == if @kind.is_meeting { @booked?.day_number() } else { none }
+}
+
+spec fn Entry.has_rows_for(self, steps: [Step]) -> Bool {
+  steps.size == @rows.size and every i, row in @rows { row.says(steps[i]) }
 }
 
 // Fails with the first thing that she has to put right.
 pub fn Entry.finished(self, today: EnteredDay) -> Application {
+  claim if succeeds {
+    result.id == @original.id
+      and result.employer == unicode.trim(@employer)
+      and result.role == unicode.trim(@role)
+      and result.contact == unicode.trim(@contact)
+  }
+
+  // It's an offer only if she says so, and then until the day that she gave.
+  claim if succeeds {
+    match result.status {
+      :open => @answer is none
+      :offered(day) => @answer is not (none | some(:closed)) and @deadline?.day_number() == day
+      :closed => @answer == :closed
+    }
+  }
+
+  // Each row gives one step. With an answer, the form shows no rows, and her steps are kept.
+  claim if succeeds {
+    if result.status == :open {
+      result.since == @since?.day_number() and @has_rows_for(result.remaining)
+    } else {
+      result.since == @original.since and result.remaining == @original.remaining
+    }
+  }
+
+  claim if succeeds and result.status == @original.status {
+    result.asked_on == @original.asked_on and result.wanted == @original.wanted
+  }
+
   var made = Application {
     ..@original,
     employer: unicode.trim(@employer),
@@ -89,6 +150,8 @@ fn Entry.status(self, today: EnteredDay) -> Status {
 
 // The day on which the wait began, and the steps that follow.
 pub fn Entry.process(self, today: EnteredDay) -> (EnteredDay, List<Step>) {
+  claim if succeeds { result.0 == @since?.day_number() and @has_rows_for(result.1) }
+
   since = @since?.day_number() else fail Problem { message: "Enter the day that the wait began." }
   if since > today {
     fail Problem { message: "The wait can’t begin in the future." }
@@ -117,6 +180,8 @@ pub fn Entry.process(self, today: EnteredDay) -> (EnteredDay, List<Step>) {
 }
 
 fn StepEntry.finished(self) -> Step {
+  claim if succeeds { @says(result) }
+
   (shortest, longest) = (wait_days(@shortest), wait_days(@longest))
   if shortest > longest {
     fail Problem { message: "the shortest wait is longer than the longest." }

@@ -13,6 +13,20 @@ test "an untouched form gives back its application" {
   expect form().finished(march(3)) == form().original
 }
 
+test "changing one wait leaves every other step as it was" (unbooked: List<(Kind, steps.Wait)>) {
+  remaining = unbooked.map(((kind, wait)) => Step { kind, wait })
+  original = Application {
+    ..waiting("Acme", [Step(:call, 1, 2, booked: march(5))] + remaining),
+    id: 7,
+    asked_on: march(2),
+  }
+
+  var entry = Entry(original)
+  entry.rows[0].longest = " 9 "
+  expect entry.finished(march(3))
+    == Application { ..original, remaining: [Step(:call, 1, 9, booked: march(5))] + remaining }
+}
+
 test "a wait has to be a whole number in range" {
   var entry = form()
   entry.rows[1].longest = each("", "-1", "366", "2.5", "a week")
