@@ -40,6 +40,7 @@ pub fn ask_for_speed(
 // Her first few free days, from tomorrow until the day on which she wants the answer.
 pub fn days_to_offer(calendar: Calendar, deadline: EnteredDay, today: EnteredDay) -> List<Day> {
   claim every day in result { today < day < deadline and calendar.is_free(day) }
+  claim every day in result { day <= requests.answer_by(deadline, today) }
 
   last = min(requests.answer_by(deadline, today), deadline - 1)
   var found = List<Day>()

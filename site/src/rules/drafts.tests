@@ -20,6 +20,10 @@ test "the days offered start tomorrow, and end before the deadline" {
   expect days_to_offer(Calendar {}, march(1), march(1)) == []
 }
 
+test "a free weekend isn't offered if she wants the answer by the Friday" {
+  expect days_to_offer(Calendar { usual: [5, 6, 7] }, march(8), march(1)) == [march(5)]
+}
+
 expect any_of([march(2), march(4), march(9)])
   == "Tuesday, March 2; Thursday, March 4; or Tuesday, March 9"
 

@@ -88,6 +88,14 @@ pub fn answer_by(deadline: EnteredDay, today: EnteredDay) -> Day {
 
 // The first working day that would make this employer safe, if she freed just that one.
 pub fn day_worth_freeing(board: Board, standing: Standing, deadline: Day, today: Day) -> Day? {
+  // It's never a day that she has promised to another interview, which freeing wouldn't open.
+  claim if result is some(day) {
+    today <= day < deadline
+      and days.is_working_day(day)
+      and not board.calendar.is_free(day)
+      and not board.is_booked(day)
+  }
+
   application = standing.application
   if not application.has_meeting() { return none }
   (open, booked) = (board.open_days(), board.booked_days())

@@ -46,6 +46,14 @@ test "when the offer expires at her midnight, the advice to withdraw goes with i
   expect not tab.screen().contains("withdraw") and tab.count(css(".request")) == 0
 }
 
+test "at that midnight, the advice moves on to the next offer" {
+  tab = open_before_midnight([offered("A", march(0)), offered("B", march(9)), deciding("C", 1, 2)])
+  advice = "Only after you’ve accepted the offer from"
+  expect tab.texts(css(".moves p")) == ["{advice} A, withdraw from B and C."]
+  wait(61m)
+  expect tab.texts(css(".moves p")) == ["{advice} B, withdraw from C."]
+}
+
 test "a safe employer stops being safe on the night that it becomes overdue" {
   call = Step(:call, 1, 2, booked: march(0))
   tab = open_before_midnight([
@@ -56,4 +64,5 @@ test "a safe employer stops being safe on the night that it becomes overdue" {
   wait(61m)
   expect heading(tab)[1] == "A should have moved by now, so don’t count on them."
   expect verdicts(tab)[0] == "Overdue" and tab.texts(css(".request h3")) == ["Hurry A"]
+  expect tab.texts(css(".next .overdue")) == ["Later than expected"]
 }
