@@ -72,11 +72,9 @@ fn Phrase.mentions_from(self, name: [Text], from: Size) -> Bool {
   for at in from..name.size {
     invariant run.bytes == run_together(name[from..at])
     invariant is_telling == any done in from..at { tells(name, done) }
-    invariant every until in from + 1..=at { not @has_part_of(name, from, until) }
 
     run.add(name[at])
     is_telling = is_telling or is_telling_word(name, at)
-    prove run.bytes == run_together(name[from..at + 1])
     prove @has_part_of(name, from, at + 1) == (is_telling and @has_run(run))
     if is_telling and @spells(run) { return true }
   }
@@ -113,17 +111,8 @@ fn spells_first(words: [Text], run: Str) -> Bool {
     invariant every count in 1..=at { run_together(words[..count]) != run.bytes }
 
     joined.add(word)
-    prove joined.bytes == run_together(words[..at + 1])
     if joined == run { return true }
-    if joined.size > run.size {
-      prove every count in at + 1..=words.size {
-        run_together(words[..count]).size >= joined.size
-      } by {
-        prove words[..count] == words[..at + 1] + words[at + 1..count]
-      }
-
-      return false
-    }
+    if joined.size > run.size { return false }
   }
 
   false
