@@ -22,31 +22,67 @@ Changes can be undone, and the foot of the page has backups.
 
 ## The rules that it keeps
 
-The proofs are about the functions in site/src/rules. What the page draws from them is only tested.
-So are the definitions that the claims share with the code: which days are working days, which are
-free, and that two names match.
+The proofs are about the functions in site/src/rules, for the calls that return. That the page
+passes them the right board and day, and what it draws from their answers, are only tested.
 
-**An employer is safely in time only if its longest estimate beats the deadline.** It's proved that
-an employer marked safe answers before the deadline's day, if each step keeps to your estimate or
-its booking, whatever the mix of quick and slow steps. It's also proved that the ones to hurry are
-exactly the open applications that you prefer to your best offer and that aren't safe. That the
-forecast isn't later than it need be, the earliest date, noticing an overdue step, and taking booked
-days out of your free ones are only tested.
+**An employer is safely in time only if its longest estimate beats the deadline.** It's proved that:
+
+- An employer marked safe answers before the deadline's day, if each step keeps to your estimate or
+  its booking, whatever the mix of quick and slow steps.
+- A day is open for an interview exactly when you're free and no open application has a call or an
+  interview booked on it.
+- Each step's earliest and latest dates are exact. Unless it's overdue, an employer could really
+  take until the latest and still keep to your estimates.
+- A forecast is overdue exactly when its next step should have happened before today, even at its
+  slowest, and such an employer is never safe.
+- The ones to hurry are exactly the open applications that you prefer to your best offer and that
+  aren't safe.
+
+Which kinds of step need a free day is only tested. It's proved that a forecast is missing only if a
+meeting remains and some year has no free day, but that it's the year in question is only tested.
 
 **It never suggests withdrawing in favor of a job that hasn't been offered.** It's proved that each
-withdrawal is in favor of an offer that hasn't expired, and is never from your best offer or from
-anything that you rank above it. That the list leaves nobody out is only tested.
+withdrawal is in favor of your best offer, which is the highest-ranked one that hasn't expired. The
+list is exactly the open applications and unexpired offers that you rank below it. The form is
+proved to make an offer only with the deadline that's in it. The sentence of advice is only tested.
 
 **A draft to one employer never names another.** A draft is made of fixed wording, dates and four
-things that you typed: the employer, the role, the contact and your name. It's proved that none of
-those four gets through if it mentions another employer on your board, and that the omission is
-flagged. Recognizing a mention, and putting the draft together, are only tested.
+details that you typed: the employer, the role, the contact and your name. It's proved that:
 
-**The suggested extension** is proved to end on a working day at most 14 days after the deadline,
-and to beat the longest estimate of every preferred employer that such a day could.
+- A detail is withheld exactly when it mentions another employer on your board, and the message is
+  flagged exactly when one is withheld.
+- Given the same dates, no other text on the board, and nothing that was withheld, can change a
+  finished subject or body.
+- Given the words of a detail and of a name, a mention is found exactly as described below.
 
-Page tests read back the verdicts, dates, drafts and the positions of the bars. They also cover the
-form, dragging, undo, backups, two tabs and the turn of midnight.
+Splitting text into words, and ignoring case and accents, are only tested. So are the wording, the
+dates as they're written, the copied text and the email link.
+
+**The date that you ask for** is proved to be after the deadline. It's your choice if that's after
+the deadline, and otherwise the suggestion. The suggestion is proved to be a working day at most 14
+days after the deadline, and to beat the longest estimate of every preferred employer that such a
+day could. A day that a draft offers is proved to be free, unbooked and before the deadline. A day
+that's suggested for freeing is proved not to be booked, but that freeing it is enough is only
+tested.
+
+**A change leaves the rest of your board as it was.** It's proved that:
+
+- Ticking off a step removes just that step, and never moves the start of the wait back, unless that
+  was in the future.
+- Moving a card drops only the steps that it has passed, and adds only usual ones in front. Which
+  stage each kind of step belongs to is only tested.
+- The form saves each step as its row reads, so a row that you leave alone keeps its step. It keeps
+  all the steps of an offer or a closed application. Typing in a row, and removing one, are only
+  tested.
+- None of those, nor ranking or deleting, changes another application, the order of the others or
+  the days that you've marked.
+
+**Checked as it runs:** a saved board or a backup is refused if it repeats an id, or has a wait or
+an application's date that's out of range.
+
+A slow model, in site/src/rules/model.tests, is compared with the dates, verdicts, extension and day
+worth freeing on generated boards. Page tests read back the verdicts, dates, drafts and the positions
+of the bars. They also cover the form, dragging, undo, backups, two tabs and the turn of midnight.
 
 ## Where the brief was silent
 
@@ -57,14 +93,23 @@ form, dragging, undo, backups, two tabs and the turn of midnight.
   to a year ahead. Any other step that falls on a weekend moves to Monday.
 - A booked date replaces its step's wait, and takes that whole day from other interviews. Two
   employers that haven't booked may both be counting on the same free day.
-- An employer whose longest wait has run out is overdue, and isn't safe until you update it. Its
-  longest wait is drawn again from today.
+- A booking is lost if the step before runs past it. Ticking off a step starts the next wait on its
+  booked day, or today if that booking was lost or is still to come.
+- An employer is overdue once its next step's booked day has gone by, or else the first day that
+  suits that step after its longest wait. It isn't safe until you update it, and its longest wait is
+  drawn again from today.
 - An extension changes no verdict until you record that it was agreed. An employer that couldn't
   answer inside 14 extra days is hurried, but doesn't lengthen the suggestion.
-- A mention is the first word of another employer's name, other than "the", in any case and with any
-  accents. So Morgan Stanley on your board keeps a contact called Morgan out of other drafts.
-  Nicknames, and employers that aren't on the board, aren't recognized. The fixed wording isn't
+- A mention is any word of another employer's name, or several in a row, in any case and with any
+  accents, spacing or punctuation. So "JPMorgan" mentions J.P. Morgan, "ex-Disney" mentions The Walt
+  Disney Company, and Morgan Stanley keeps a contact called Morgan out of other drafts. Lone letters
+  and the common words in names.stet, such as "Bank" and "Inc", don't count by themselves, unless
+  they're the name's first word other than "the". A name in Latin letters doesn't count inside a
+  longer word, such as Meta in "metadata".
+- Nicknames, initials such as "BCG", and employers that aren't on the board, aren't recognized. Two
+  applications are to the same employer if its names differ only in case. The fixed wording isn't
   screened, so a date still says "Monday" if you've applied to monday.com.
+- If two tabs change the same application, a form that's saved later replaces the other's change.
 - Drafts can't be edited on the page, so that what's copied is what was screened.
 
 ## The code
