@@ -59,3 +59,12 @@ test "a backup in which two applications share an id is refused" {
   choose(tab, tab.downloads()[0].text().replace(`"id":2`, `"id":1`))
   expect tab.is_visible("That file isn’t a backup of this board.")
 }
+
+test "her first application isn't withdrawn in favor of the example's made-up offer" {
+  tab = open_tab("/")
+  expect tab.screen().contains("withdraw")
+  tab.click("Add application")
+  tab.type("Employer", "Quill")
+  tab.click("Save")
+  expect not tab.screen().contains("withdraw") and ranking(tab) == ["Quill"]
+}
