@@ -14,12 +14,8 @@ pub fn set_usual(weekday: Weekday, is_free: Bool) {
   state.change(board => board.calendar.set_usual(weekday, is_free))
 }
 
-// Once she has put an employer in the example, it's her board, and isn't cleared without asking.
 pub fn save(application: Application, original: Application, place: Size?) {
-  state.change(board => {
-    board.put(application, original, place)
-    if application.employer != original.employer { board.adopt() }
-  })
+  state.change(board => board.save(application, original, place))
 }
 
 pub fn delete(application: Application) {

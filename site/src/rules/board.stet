@@ -5,7 +5,7 @@ import ./calendar { Calendar }
 import ./days { Day, EnteredDay }
 import ./steps { Stage }
 
-pub const example_signature = "Maya Okafor"
+const example_signature = "Maya Okafor"
 
 pub type Board {
   // In order of preference, with her favorite first.
@@ -13,7 +13,8 @@ pub type Board {
   pub calendar: Calendar = Calendar {},
   // The name that signs her messages.
   pub signature: Text = "",
-  pub is_example: Bool = false,
+  // Whether every application is made up. Only `save` turns this off.
+  pub readonly is_example: Bool = false,
 }
   // allow(slow-guard): One person has a few hundred applications at most.
   claim every i in 0..@applications.size {
@@ -24,10 +25,8 @@ pub Board is Json
 
 pub fn Board.new() -> Board { Board { applications: [] } }
 
-// Makes the example her own. Its made-up name mustn't go on to sign her messages.
-pub fn Board.adopt(edit self) {
-  if @is_example and @signature == example_signature { @signature = "" }
-  @is_example = false
+pub fn Board.empty_example() -> Board {
+  Board { applications: [], signature: example_signature, is_example: true }
 }
 
 fn Board.position_of(self, id: Int) -> Size? { @applications.find_where(it => it.id == id) }
@@ -115,6 +114,26 @@ pub fn Board.put(edit self, application: Application, original: Application, pla
   }
 
   if place is some(chosen) { @rank(id, chosen) }
+}
+
+// Saves her form. An employer of her own turns the example into her board.
+pub fn Board.save(edit self, application: Application, original: Application, place: Size?) {
+  claim @is_example == (old @is_example and application.employer == original.employer)
+  claim identical(@calendar, old @calendar)
+
+  // Nothing that's made up is left to pass for real, least of all an offer.
+  claim if old @is_example and not @is_example {
+    @applications.size == 1
+      and @applications[0] == Application { ..application, id: @applications[0].id }
+      and @signature != example_signature
+  }
+
+  if @is_example and application.employer != original.employer {
+    if @signature == example_signature { @signature = "" }
+    @is_example = false
+  }
+
+  @put(application, original, place)
 }
 
 pub fn Board.remove(edit self, unwanted: Application) {

@@ -6,10 +6,8 @@ import ./days { EnteredDay }
 import ./steps { Step }
 
 pub fn on(today: EnteredDay) -> Board {
-  var made = Board()
-  made.signature = board.example_signature
+  var made = Board.empty_example()
   made.calendar.usual = [2, 4]
-  made.is_example = true
   for it in applications(today) { _ = made.add(it) }
   made
 }
