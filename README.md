@@ -11,7 +11,8 @@ It's written in Stet, whose pages are experimental. It has been tried only in Ch
     stet run --watch    # serves it at http://127.0.0.1:8080, with Node 22.15 or later
     stet release        # writes the site to site/dist
 
-The first visit shows an example to play with. Clear it, and then:
+The first visit shows an example to play with. It goes when you clear it, or when you save an
+employer of your own. Then:
 
 1. **Add your applications,** with the shortest and longest likely wait for each remaining step, or
    an offer's last day. Tick off steps as they happen, or drag cards between stages.

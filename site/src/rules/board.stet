@@ -97,7 +97,7 @@ pub fn Board.finish_step(edit self, id: Int, today: EnteredDay) {
 
 // Saves a form's application in place of the one that it was opened on. If another tab has removed
 // that, or has given its id to another employer, it's added instead, so that nobody's work is lost.
-pub fn Board.put(edit self, application: Application, original: Application, place: Size?) {
+fn Board.put(edit self, application: Application, original: Application, place: Size?) {
   spec was_at =
     (old @applications).find_where(it => it.id == original.id and it.employer == original.employer)
   spec others = if was_at is some(at) { (old @applications).without(at) } else { old @applications }
@@ -130,6 +130,7 @@ pub fn Board.save(edit self, application: Application, original: Application, pl
 
   if @is_example and application.employer != original.employer {
     if @signature == example_signature { @signature = "" }
+    @applications.clear()
     @is_example = false
   }
 

@@ -68,6 +68,9 @@ view Form(start: Entry) {
   <dialog.Dialog class="editor" aria-label={@title} on.close={dismiss()}>
     <form on.submit={save()} on.input={@problem = none}>
       <h2>{@title}</h2>
+      if state.current.is_example {
+        <p class="muted">"Saving an employer of your own clears the example’s made-up ones."</p>
+      }
       <div class="fields">
         <label>"Employer" <input autocomplete="off" value={edit @form.employer}/></label>
         <label>"Role" <input placeholder="Optional" value={edit @form.role}/></label>

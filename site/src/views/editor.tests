@@ -1,10 +1,15 @@
-import test_tabs { css, open_tab, role }
-import ./driver { bars, ranking, verdicts }
+import test_tabs { BrowserTab, css, open_tab, role }
+import ../rules/example
+import ../rules/helpers { march }
+import ./driver { bars, open_with, ranking, verdicts }
 
 with test_tabs
 
+// The example's applications, on a board of her own, so that adding another leaves them there.
+fn open_own() -> BrowserTab { open_with(example.on(march(1)).applications) }
+
 test "a new favorite gets the dates that its form previewed" {
-  tab = open_tab("/")
+  tab = open_own()
   tab.click("Add application")
   tab.type("Employer", " Quill ")
   tab.type("Preference", "1. My favorite")
@@ -85,7 +90,7 @@ test "a deletion can be undone from its notice, until something else changes" {
 
 test "a form is saved even though another tab has replaced its application" {
   set_time_limit(120s)
-  (one, two) = (open_tab("/"), open_tab("/"))
+  (one, two) = (open_own(), open_tab("/"))
   one.click("Edit Northgate")
   one.type("Stage", "Deciding")
   two.click("Edit Northgate")
@@ -99,7 +104,7 @@ test "a form is saved even though another tab has replaced its application" {
 
 test "a form can't delete the employer that another tab has put in its place" {
   set_time_limit(120s)
-  (one, two) = (open_tab("/"), open_tab("/"))
+  (one, two) = (open_own(), open_tab("/"))
   one.click("Edit Northgate")
   two.click("Edit Northgate")
   two.click("Delete")

@@ -27,7 +27,7 @@ test "an example that she has added to is hers, and isn't cleared unasked" {
   expect tab.value("Sign as") == "" and not tab.is_visible("Clear it and start my own")
   tab.click("Clear the board")
   tab.click("Cancel")
-  expect ranking(tab).size == 6
+  expect ranking(tab) == ["Quill"]
 }
 
 test "a backup brings back a board that was cleared" {
@@ -67,4 +67,14 @@ test "her first application isn't withdrawn in favor of the example's made-up of
   tab.type("Employer", "Quill")
   tab.click("Save")
   expect not tab.screen().contains("withdraw") and ranking(tab) == ["Quill"]
+}
+
+test "renaming an example keeps just that one, and Undo brings back the rest" {
+  tab = open_tab("/")
+  tab.click("Edit Juniper Health")
+  tab.type("Employer", "Quill")
+  tab.click("Save")
+  expect ranking(tab) == ["Quill"]
+  tab.click("Undo last change")
+  expect ranking(tab).size == 5 and tab.is_visible("Clear it and start my own")
 }

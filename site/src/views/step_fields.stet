@@ -76,10 +76,10 @@ view Row(edit row: StepEntry, number: Int, is_last: Bool, on.remove) {
 
 // Tries the form on a copy of the board, so that it shows just the dates that saving would give.
 fn preview(form: Entry) -> Text {
-  named = Entry { ..form, employer: "Preview" }
+  named = if form.employer.is_blank() { Entry { ..form, employer: "Preview" } } else { form }
   finished = named.finished(state.today) catch _ { return "" }
   var trial = copy state.current
-  trial.put(finished, form.original, 0)
+  trial.save(finished, form.original, 0)
   known = plan.standings(trial, state.today)[0].forecast
     else return "You have no free day for one of these steps."
   "Expect an answer: {days.range(known.answer().earliest, known.answer().latest)}"
