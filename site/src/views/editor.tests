@@ -1,6 +1,7 @@
 import test_tabs { BrowserTab, css, open_tab, role }
 import ../rules/example
-import ../rules/helpers { march }
+import ../rules/helpers { deciding, march, offered, waiting }
+import ../rules/steps { Step }
 import ./driver { bars, open_with, ranking, verdicts }
 
 with test_tabs
@@ -126,4 +127,22 @@ test "saving a form keeps what another tab did to the other applications" {
   two.click("Interview done for Halcyon Labs")
   one.click("Save")
   expect bars(two) == bars(one) and bars(two)[..2] == ["Mar 3 – Mar 10", "Mar 2 – Mar 10"]
+}
+
+test "choosing the wrong stage and going back keeps her steps, so a late employer stays late" {
+  booked = Step(:interview, 10, 20, booked: march(19))
+  tab = open_with([waiting("Acme", [booked, Step(:decision, 1, 2)]), offered("Bolt", march(15))])
+  tab.click("Edit Acme")
+  for stage in ["Deciding", "Interviewing"] { tab.type("Stage", stage) }
+  tab.click("Save")
+  expect (verdicts(tab)[0], bars(tab)[0]) == ("Too late at this pace", "Mar 22")
+}
+
+test "nor does it start the wait again, so an overdue employer stays overdue" {
+  quiet = Application { ..deciding("Acme", 1, 2), since: march(-9) }
+  tab = open_with([quiet, offered("Bolt", march(15))])
+  tab.click("Edit Acme")
+  for stage in ["Offer", "Deciding"] { tab.type("Stage", stage) }
+  tab.click("Save")
+  expect verdicts(tab)[0] == "Overdue"
 }
