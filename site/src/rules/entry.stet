@@ -73,6 +73,24 @@ pub fn Entry.set_stage(edit self, stage: Stage, today: EnteredDay) {
   @since = Date.from_day_number(today)
 }
 
+spec fn Entry.after_choosing(self, stage: Stage, today: EnteredDay) -> Entry {
+  var form = self
+  form.set_stage(stage, today)
+  form
+}
+
+// The arrow keys choose each stage on the way, so only the one that she stops at may count.
+pub proof fn passing_a_stage_leaves_no_trace(
+  form: Entry,
+  passed: Stage,
+  chosen: Stage,
+  today: EnteredDay,
+) {
+  require form.rows.size > 0
+  claim form.after_choosing(passed, today).after_choosing(chosen, today)
+    == form.after_choosing(chosen, today)
+}
+
 // The decision always stays last.
 pub fn Entry.add_step(edit self) {
   claim @rows.without(@rows.size - 2) == old @rows and self == Entry { ..old self, rows: @rows }

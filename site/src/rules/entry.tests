@@ -62,3 +62,27 @@ test "choosing a stage does what moving the card does" {
   moved.move_to(stage, march(3))
   expect entry.finished(march(3)) == moved
 }
+
+test "and it does so whichever stages she passed on the way" (
+  kinds: List<Kind>,
+  is_closed: Bool,
+  passed: List<Stage>,
+  chosen: Stage,
+) {
+  remaining = kinds.map(kind => Step(kind, 8, 9)) + [Step(:decision, 3, 4)]
+  var moved = Application {
+    ..waiting("Acme", remaining),
+    status: if is_closed { :closed } else { :open },
+  }
+
+  var entry = Entry(moved)
+  for stage in passed + [chosen] { entry.set_stage(stage, march(3)) }
+  if chosen == :offer {
+    entry.deadline = Date.of(2027, 3, 9)
+    moved.set_status(:offered(march(9)))
+  } else {
+    moved.move_to(chosen, march(3))
+  }
+
+  expect entry.finished(march(3)) == moved
+}
