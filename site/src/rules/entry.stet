@@ -9,6 +9,9 @@ pub data Problem { message: Text }
 
 pub data StepEntry { kind: Kind, shortest: Text, longest: Text, booked: Date? }
 
+// The parts of the form that choosing a stage can change.
+pub data Progress { answer: Stage?, since: Date?, rows: List<StepEntry> } where rows.size > 0
+
 pub data Entry {
   original: Application,
   employer: Text,
@@ -19,20 +22,25 @@ pub data Entry {
   deadline: Date?,
   since: Date?,
   rows: List<StepEntry>,
+  // What those parts held before she began choosing stages.
+  unmoved: Progress,
 }
 
 pub fn Entry.new(original: Application) -> Entry {
   claim result.original == original and result.rows == original.remaining.map(row_for)
 
+  answer = if original.status == :open { none } else { some(original.stage()) }
+  (since, rows) = (Date.from_day_number(original.since), original.remaining.map(row_for))
   Entry {
     original,
     employer: original.employer,
     role: original.role,
     contact: original.contact,
-    answer: if original.status == :open { none } else { original.stage() },
+    answer,
     deadline: if original.status is :offered(day) { Date.from_day_number(day) } else { none },
-    since: Date.from_day_number(original.since),
-    rows: original.remaining.map(row_for),
+    since,
+    rows,
+    unmoved: Progress { answer, since, rows },
   }
 }
 
@@ -53,27 +61,46 @@ pub proof fn untouched_row_is_kept(step: Step) {
   claim every saved: Step { row_for(step).says(saved) == (saved == step) }
 }
 
-pub fn Entry.stage(self) -> Stage { @answer else @rows[0].kind.stage }
+fn Progress.stage(self) -> Stage { @answer else @rows[0].kind.stage }
 
-pub fn Entry.set_stage(edit self, stage: Stage, today: EnteredDay) {
-  claim self == Entry { ..old self, answer: @answer, since: @since, rows: @rows }
-  claim if not stage.is_open() { @rows == old @rows and @since == old @since }
+fn Progress.moved_to(self, stage: Stage, today: EnteredDay) -> Progress {
+  claim result.stage() == stage
+  claim if stage == @stage() { result == self }
+  claim if not stage.is_open() { result.rows == @rows and result.since == @since }
 
   // She loses only the rows that the new stage has passed.
-  spec ahead = (old @rows)[
-    ((old @rows).find_where(row => Int(row.kind.stage) >= Int(stage)) else (old @rows).size)..
-  ]
-  claim @rows.size >= ahead.size and @rows[@rows.size - ahead.size..] == ahead
+  spec ahead = @rows[(@rows.find_where(row => Int(row.kind.stage) >= Int(stage)) else @rows.size)..]
+  claim result.rows.size >= ahead.size and result.rows[result.rows.size - ahead.size..] == ahead
 
-  @answer = if stage.is_open() { none } else { stage }
-  if not stage.is_open() { return }
+  if stage == @stage() { return self }
+  if not stage.is_open() { return Progress { ..self, answer: stage } }
   passed = @rows.find_where(row => not row.kind.stage.is_before(stage)) else @rows.size
   reached = @rows.get(passed)?.kind.stage else Stage.offer
-  @rows = steps.usual_between(stage, reached).map(row_for) + @rows[passed..]
-  @since = Date.from_day_number(today)
+  Progress {
+    answer: none,
+    since: Date.from_day_number(today),
+    rows: steps.usual_between(stage, reached).map(row_for) + @rows[passed..],
+  }
 }
 
-spec fn Entry.after_choosing(self, stage: Stage, today: EnteredDay) -> Entry {
+fn Entry.progress(self) -> Progress { Progress { answer: @answer, since: @since, rows: @rows } }
+
+pub fn Entry.stage(self) -> Stage { @progress().stage() }
+
+pub fn Entry.set_stage(edit self, stage: Stage, today: EnteredDay) {
+  claim self == Entry { ..old self, answer: @answer, since: @since, rows: @rows, unmoved: @unmoved }
+  claim @progress() == @unmoved.moved_to(stage, today)
+
+  // It starts from what's in the form, unless that's nothing but the result of her last choice.
+  claim @unmoved == old @progress() or @unmoved.moved_to(old @stage(), today) == old @progress()
+
+  has_typed_since = @unmoved.moved_to(@stage(), today) != @progress()
+  if has_typed_since { @unmoved = @progress() }
+  moved = @unmoved.moved_to(stage, today)
+  (@answer, @since, @rows) = (moved.answer, moved.since, moved.rows)
+}
+
+fn Entry.after_choosing(self, stage: Stage, today: EnteredDay) -> Entry {
   var form = self
   form.set_stage(stage, today)
   form
@@ -86,9 +113,11 @@ pub proof fn passing_a_stage_leaves_no_trace(
   chosen: Stage,
   today: EnteredDay,
 ) {
-  require form.rows.size > 0
-  claim form.after_choosing(passed, today).after_choosing(chosen, today)
-    == form.after_choosing(chosen, today)
+  claim if form.after_choosing(chosen, today) returns direct {
+    if form.after_choosing(passed, today) returns midway {
+      if midway.after_choosing(chosen, today) returns roundabout { roundabout == direct }
+    }
+  }
 }
 
 // The decision always stays last.

@@ -86,3 +86,12 @@ test "and it does so whichever stages she passed on the way" (
 
   expect entry.finished(march(3)) == moved
 }
+
+test "what she types between two choices of stage is kept" {
+  var entry = form()
+  entry.set_stage(:deciding, march(3))
+  entry.rows[0].longest = "9"
+  entry.set_stage(:offer, march(3))
+  entry.set_stage(:deciding, march(3))
+  expect entry.finished(march(3)).remaining == [Step(:decision, 3, 9)]
+}
