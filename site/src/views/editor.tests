@@ -146,3 +146,18 @@ test "nor does it start the wait again, so an overdue employer stays overdue" {
   tab.click("Save")
   expect verdicts(tab)[0] == "Overdue"
 }
+
+test "a form that only changes a contact doesn't bring back an offer that another tab closed" {
+  set_time_limit(120s)
+  (one, two) = (open_with([offered("Acme", march(20)), deciding("Bolt", 1, 2)]), open_tab("/"))
+  expect two.screen().contains("withdraw")
+  one.click("Edit Acme")
+  one.type("Contact’s name", "Jo")
+  two.click("Edit Acme")
+  two.type("Stage", "Closed")
+  two.click("Save")
+  one.click("Save")
+  expect not two.screen().contains("withdraw") and ranking(two) == ["Bolt"]
+  two.click("Edit Acme")
+  expect two.value("Contact’s name") == "Jo"
+}
