@@ -106,6 +106,16 @@ fn Board.put(edit self, application: Application, original: Application, place: 
   claim @applications[now_at] == Application { ..application, id: @applications[now_at].id }
   claim @has_same_settings(old self)
 
+  // A form that she didn't change undoes nothing that another tab has saved since it opened.
+  claim if was_at is some(at) and application == original {
+    @applications[now_at] == (old @applications)[at]
+  }
+
+  // Whatever else she changed, it never makes or unmakes an offer unless she changed that.
+  claim if was_at is some(at) and application.status == original.status {
+    @applications[now_at].status == (old @applications)[at].status
+  }
+
   var id = original.id
   if @find(id) is some(saved) and saved.is_same_as(original) {
     @update(Application { ..application, id })

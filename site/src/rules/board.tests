@@ -49,3 +49,26 @@ test "a change to one application can't reach another by taking its id" {
   )
   expect order(board) == "XBY" and board.applications.map(it => it.id) == [1, 2, 3]
 }
+
+type Part = role | contact | status | process
+
+fn changed(original: Application, parts: [Part], by: Int) -> Application {
+  var it = original
+  if parts.has(:role) { it.role = "Role {by}" }
+  if parts.has(:contact) { it.contact = "Contact {by}" }
+  if parts.has(:status) { it.set_status(:offered(march(10 + by))) }
+  if parts.has(:process) {
+    (it.since, it.remaining) = (march(-by), [Step(:decision, by, 9)])
+  }
+
+  it
+}
+
+test "a form's changes land on top of another tab's" (typed: List<Part>, saved: List<Part>) {
+  var board = three()
+  original = copy board.applications[1]
+  other_tabs = Application { ..changed(original, saved, 1), asked_on: march(1) }
+  board.update(other_tabs)
+  board.save(changed(original, typed, 2), original, none)
+  expect board.applications[1] == changed(other_tabs, typed, 2)
+}
