@@ -110,7 +110,8 @@ of the bars. They also cover the form, dragging, undo, backups, two tabs and the
 - Nicknames, initials such as "BCG", and employers that aren't on the board, aren't recognized. Two
   applications are to the same employer if its names differ only in case. The fixed wording isn't
   screened, so a date still says "Monday" if you've applied to monday.com.
-- If two tabs change the same application, a form that's saved later replaces the other's change.
+- A form saves only the parts that you changed in it, so it keeps what another tab did to the rest.
+  The steps and the start of the wait are one part. If both changed a part, the later save wins.
 - Drafts can't be edited on the page, so that what's copied is what was screened.
 
 ## The code

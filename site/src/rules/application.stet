@@ -55,6 +55,34 @@ pub fn Application.set_status(edit self, status: Status) {
   @status = status
 }
 
+// Makes the changes that turned `original` into `typed`, and keeps each other part as it is here.
+pub fn Application.with_changes(self, original: Application, typed: Application) -> Application {
+  // Whatever she changed is saved.
+  claim result.id == @id and result.employer == typed.employer
+  claim typed.role == original.role or result.role == typed.role
+  claim typed.contact == original.contact or result.contact == typed.contact
+  claim typed.status == original.status or result.status == typed.status
+  claim (typed.since == original.since and typed.remaining == original.remaining)
+    or (result.since == typed.since and result.remaining == typed.remaining)
+
+  // If nothing else has changed it, it's just as the form reads.
+  claim if self == original {
+    result == Application { ..typed, id: @id, asked_on: result.asked_on, wanted: result.wanted }
+  }
+
+  var merged = Application { ..self, employer: typed.employer }
+  if typed.role != original.role { merged.role = typed.role }
+  if typed.contact != original.contact { merged.contact = typed.contact }
+  if typed.status != original.status { merged.set_status(typed.status) }
+
+  // The first wait is counted from `since`, so the two only make sense together.
+  if typed.since != original.since or typed.remaining != original.remaining {
+    (merged.since, merged.remaining) = (typed.since, typed.remaining)
+  }
+
+  merged
+}
+
 // Whether `after` is `before` at another stage, with all else that she entered as it was.
 pub spec fn is_moved(
   before: Application,

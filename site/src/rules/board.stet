@@ -95,15 +95,21 @@ pub fn Board.finish_step(edit self, id: Int, today: EnteredDay) {
   @amend(id, it => it.finish_step(today))
 }
 
-// Saves a form's application in place of the one that it was opened on. If another tab has removed
-// that, or has given its id to another employer, it's added instead, so that nobody's work is lost.
+// Makes a form's changes to the application that it was opened on. If another tab has removed that,
+// or has given its id to another employer, it's added instead, so that nobody's work is lost.
 fn Board.put(edit self, application: Application, original: Application, place: Size?) {
   spec was_at =
     (old @applications).find_where(it => it.id == original.id and it.employer == original.employer)
   spec others = if was_at is some(at) { (old @applications).without(at) } else { old @applications }
   spec now_at = min(place else (was_at else others.size), others.size)
   claim @applications.size == others.size + 1 and @applications.without(now_at) == others
-  claim @applications[now_at] == Application { ..application, id: @applications[now_at].id }
+  claim @applications[now_at]
+    == if was_at is some(at) {
+      (old @applications)[at].with_changes(original, application)
+    } else {
+      Application { ..application, id: @applications[now_at].id }
+    }
+
   claim @has_same_settings(old self)
 
   // A form that she didn't change undoes nothing that another tab has saved since it opened.
@@ -118,7 +124,7 @@ fn Board.put(edit self, application: Application, original: Application, place: 
 
   var id = original.id
   if @find(id) is some(saved) and saved.is_same_as(original) {
-    @update(Application { ..application, id })
+    @update(saved.with_changes(original, application))
   } else {
     id = @add(application)
   }
