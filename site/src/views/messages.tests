@@ -116,6 +116,21 @@ test "a name that's run together, or cut to a later word, is left out of both dr
   expect tab.count(css(".withheld")) == 2
 }
 
+test "a name that's shortened, lengthened or spaced out is left out of a draft" {
+  (contact, other) = each(
+    ("Jo (ex-Exxon)", "ExxonMobil"),
+    ("Jo (ex-Googler)", "Google"),
+    ("Jo (ex-BCG)", "Boston Consulting Group"),
+    ("Jo (삼성 전자)", "삼성전자"),
+  )
+  tab = open_with([
+    Application { ..deciding("Acme", 1, 40), contact },
+    offered("Cobalt", march(8)),
+    deciding(other, 1, 2),
+  ])
+  expect tab.texts(css(".for-speed .subject + p")) == ["Hello,"]
+}
+
 test "an employer that no extension could reach is only hurried" {
   tab = open_with([deciding("Acme", 30, 40), deciding("Bolt", 1, 2), offered("Cove", march(5))])
   expect tab.texts(css(".request h3")) == ["Hurry Acme"]
