@@ -73,3 +73,43 @@ test "a name is found with any gaps between its words" (first: Word, rest: List<
 
   expect mentions("{text})", employer)
 }
+
+// A reader would know an employer by any one of these.
+const parts: List<Text> = ["Exxon", "Mobil", "Glaxo", "Kline", "Сбербанк", "삼성전자", "ソニー"]
+
+const around_a_name: List<(Text, Text)> = [
+  ("", ""), ("Walt ", " & Co."), ("Walt", ""), ("", "Chase"), ("株式会社", "銀行"),
+]
+
+const around_a_mention: List<(Text, Text)> = [
+  ("", ""), ("ex", ""), ("", "ers"), ("jo@", "mail.com"), ("(", "2019)"),
+]
+
+type Part = Int where 0 <= it <= 6
+type Choice = Int where 0 <= it <= 4
+
+test "a part of a name is found, however the name joins it and the detail wraps it" (
+  part: Part,
+  joined: Choice,
+  wrapped: Choice,
+  gap: Gap,
+  is_shouted: Bool,
+) {
+  letters = unicode.graphemes(parts[part]).list()
+  (front, back) = around_a_mention[wrapped]
+  text = "{front}{letters[0]}{gaps[gap]}{letters[1..].join("")}{back}"
+  employer = "{around_a_name[joined].0}{parts[part]}{around_a_name[joined].1}"
+  expect mentions(if is_shouted { unicode.upper(text) } else { text }, employer)
+}
+
+test "a name is found by its initials, with or without dots" (
+  first: Part,
+  second: Part,
+  rest: List<Part>,
+  gap: Gap,
+) {
+  words = ([first, second] + rest).map(part => parts[part % 4])
+  initials = words.map(word => word.first_bytes(1)).join(gaps[gap])
+  (article, link, suffix) = each(("", " ", ""), ("The ", " of ", ", Inc."), ("", " & ", " Ltd"))
+  expect mentions("Jo (ex-{initials})", "{article}{words.join(link)}{suffix}")
+}
