@@ -54,10 +54,11 @@ details that you typed: the employer, the role, the contact and your name. It's 
   flagged exactly when one is withheld.
 - Given the same dates, no other text on the board, and nothing that was withheld, can change a
   finished subject or body.
-- Given the words of a detail and of a name, a mention is found exactly as described below.
+- Given the words of a detail, and the words and initials of a name, a mention is found exactly as
+  described below.
 
-Splitting text into words, and ignoring case and accents, are only tested. So are the wording, the
-dates as they're written, the copied text and the email link.
+Splitting text into words, taking initials, and ignoring case and accents, are only tested. So are
+the wording, the dates as they're written, the copied text and the email link.
 
 **The date that you ask for** is proved to be after the deadline. It's your choice if that's after
 the deadline, and otherwise the suggestion. The suggestion is proved to be a working day at most 14
@@ -105,10 +106,13 @@ of the bars. They also cover the form, dragging, undo, backups, two tabs and the
   accents, spacing or punctuation. So "JPMorgan" mentions J.P. Morgan, "ex-Disney" mentions The Walt
   Disney Company, and Morgan Stanley keeps a contact called Morgan out of other drafts. Lone letters
   and the common words in names.stet, such as "Bank" and "Inc", don't count by themselves, unless
-  they're the name's first word other than "the". A name in Latin letters doesn't count inside a
-  longer word, such as Meta in "metadata".
-- Nicknames, initials such as "BCG", and employers that aren't on the board, aren't recognized. Two
-  applications are to the same employer if its names differ only in case. The fixed wording isn't
+  they're the name's first word other than "the".
+- A capital or a change of script starts a word too, so "Exxon" mentions ExxonMobil. The initials of
+  a name's first two or more words count, as in "BCG".
+- A mention counts inside a longer word, as in "Googler", unless it's of four Latin letters or
+  fewer, like Meta in "metadata".
+- Two applications are to the same employer if its names differ only in case.
+- Nicknames and employers that aren't on the board aren't recognized. The fixed wording isn't
   screened, so a date still says "Monday" if you've applied to monday.com.
 - A form saves only the parts that you changed in it, so it keeps what another tab did to the rest.
   The steps and the start of the wait are one part. If both changed a part, the later save wins.

@@ -14,11 +14,22 @@ const common_words: List<Text> = [
   "technology", "university",
 ]
 
+// Initials leave these out.
+const linking_words: List<Text> = ["the", "of", "and", "for"]
+
+// Shorter runs turn up inside too many other words, as "meta" does in "metadata".
+const distinctive_length = 5
+
 // Something that she typed, in lower case and without accents, ready to be searched for many names.
-pub type Phrase { written: Text, words: List<Text> }
+// `letters` has no spaces or punctuation.
+pub type Phrase { written: Text, letters: Text, words: List<Text> }
 
 pub fn Phrase.new(text: Str) -> Phrase {
-  Phrase { written: text_search.fold(text), words: latin_words(text) }
+  Phrase {
+    written: text_search.fold(text),
+    letters: name_words(text).join(""),
+    words: latin_words(text),
+  }
 }
 
 spec fn run_together(words: [Text]) -> [u8] { words.flat_map(word => word.bytes) }
@@ -27,9 +38,10 @@ spec fn begins_with(words: [Text], run: [u8]) -> Bool {
   any count in 1..=words.size { run_together(words[..count]) == run }
 }
 
-// Other scripts add endings to a name, or put no spaces round it, so there it counts anywhere.
+// A run of five letters counts anywhere, as in "Googler". So does one in another script, since
+// those add endings to a name, or put no spaces round it.
 spec fn Phrase.has_run(self, run: [u8]) -> Bool {
-  (run.any(byte => byte >= 128) and @written.bytes.contains(run))
+  ((run.size >= 5 or run.any(byte => byte >= 128)) and @letters.bytes.contains(run))
     or any from in 0..@words.size { begins_with(@words[from..], run) }
 }
 
@@ -45,23 +57,49 @@ spec fn Phrase.has_part_of(self, name: [Text], from: Int, until: Int) -> Bool {
 
 // People shorten "The Walt Disney Company" to "Disney", and run "J.P. Morgan" into "JPMorgan". So
 // any run of a name's words counts, however it's spaced, if one of them tells which employer it is.
+spec fn Phrase.has_name(self, name: [Text]) -> Bool {
+  initials(name).any(it => @has_run(it)) or any from in 0..name.size {
+    any until in from + 1..=name.size { @has_part_of(name, from, until) }
+  }
+}
+
+// A name is tried whole and taken apart, since "ExxonMobil" is known by a part, and "DataTech"
+// isn't.
 pub fn Phrase.mentions(self, employer: Str) -> Bool {
-  spec parts = name_words(employer)
-  claim if parts.all(word => word == "the") {
+  claim if name_words(employer).all(word => word == "the") {
     result == @written.contains(text_search.fold(employer))
   } else {
-    result == any from in 0..parts.size {
-      any until in from + 1..=parts.size { @has_part_of(parts, from, until) }
-    }
+    result == (@has_name(name_words(employer)) or @has_name(name_words(taken_apart(employer))))
   }
 
   name = name_words(employer)
   if name.all(word => word == "the") { return @written.contains(text_search.fold(employer)) }
+  if @mentions_words(name) { return true }
+  apart = taken_apart(employer)
+  apart != employer and @mentions_words(name_words(apart))
+}
+
+fn Phrase.mentions_words(self, name: [Text]) -> Bool {
+  claim result == @has_name(name)
+
+  if initials(name).any(it => @spells(it)) { return true }
   for from in 0..name.size {
     if @mentions_from(name, from) { return true }
   }
 
   false
+}
+
+// The initials of a name's first two words, its first three and so on, as "Inc" may be left off.
+fn initials(name: [Text]) -> List<Text> {
+  var found = List<Text>(), letters = ""
+  for word in name {
+    if not word.is_ascii() or linking_words.has(word) { continue }
+    letters.add(word.first_bytes(1))
+    if letters.size > 1 and not common_words.has(letters) { found.push(letters) }
+  }
+
+  found
 }
 
 fn Phrase.mentions_from(self, name: [Text], from: Size) -> Bool {
@@ -93,7 +131,8 @@ fn is_telling_word(name: [Text], at: Size) -> Bool {
 fn Phrase.spells(self, run: Str) -> Bool {
   claim result == @has_run(run)
 
-  if not run.is_ascii() and @written.contains(run) { return true }
+  counts_anywhere = run.size >= distinctive_length or not run.is_ascii()
+  if counts_anywhere and @letters.contains(run) { return true }
   for from in 0..@words.size {
     if spells_first(@words[from..], run) { return true }
   }
@@ -122,16 +161,40 @@ fn name_words(employer: Str) -> List<Text> {
   words_of(employer, c => unicode.is_letter(c) or unicode.is_digit(c))
 }
 
-// A capital after a small letter starts a word too, as in "JPMorganChase".
+// A number is a word of its own here, as in "Meta2019".
 fn latin_words(text: Str) -> List<Text> {
   var spaced = "", previous = ' '
-  for c in text.chars {
-    if previous is 'a'..='z' and c is 'A'..='Z' { spaced.push(' ') }
+  for c in taken_apart(text).chars {
+    if c.is_digit() != previous.is_digit() { spaced.push(' ') }
     spaced.push_char(c)
     previous = c
   }
 
   words_of(spaced, c => c is 'a'..='z' | '0'..='9')
+}
+
+// Puts a space where a capital or another script starts a word, as in "IBMResearch" and
+// "楽天Mobile".
+fn taken_apart(text: Str) -> Text {
+  chars = text.chars.list()
+  var spaced = "", last_script = unicode.Script.common
+  for at, c in chars {
+    before = if at > 0 { chars[at - 1] } else { ' ' }
+    after = chars.get(at + 1) else ' '
+    if c is 'A'..='Z' and (before is 'a'..='z' or (before is 'A'..='Z' and after is 'a'..='z')) {
+      spaced.push(' ')
+    }
+
+    script = unicode.script(c)
+    if script is not (:common | :inherited) {
+      if last_script != :common and script != last_script { spaced.push(' ') }
+      last_script = script
+    }
+
+    spaced.push_char(c)
+  }
+
+  spaced
 }
 
 // The words are in lower case, and have no accents.

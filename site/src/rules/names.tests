@@ -113,3 +113,19 @@ test "a name is found by its initials, with or without dots" (
   (article, link, suffix) = each(("", " ", ""), ("The ", " of ", ", Inc."), ("", " & ", " Ltd"))
   expect mentions("Jo (ex-{initials})", "{article}{words.join(link)}{suffix}")
 }
+
+test "a short name is found beside a number or a capitalized word" {
+  (text, employer) =
+    each(("Jo (Meta2019)", "Meta"), ("Jo (IBMResearch)", "IBM"), ("楽天の田中", "楽天Mobile"))
+  expect mentions(text, employer)
+}
+
+test "a word that's made of common ones is found whole, and not by them" {
+  expect mentions("Jo from datatech", "Acme DataTech")
+    and not mentions("Data lead", "Acme DataTech")
+}
+
+test "initials aren't a mention inside a word, or if they make a common one" {
+  expect not mentions("Dragster designer", "Goldman Sachs")
+    and not mentions("Head of Art", "Oak Foods")
+}
