@@ -78,3 +78,11 @@ test "renaming an example keeps just that one, and Undo brings back the rest" {
   tab.click("Undo last change")
   expect ranking(tab).size == 5 and tab.is_visible("Clear it and start my own")
 }
+
+test "her name and her free days aren't replaced unasked, even with no application" {
+  tab = open_with([])
+  tab.click("Mondays")
+  tab.type("Sign as", "Ada")
+  tab.click("See an example")
+  expect tab.value("Sign as") == "Ada" and tab.is_visible("Remove it all")
+}
