@@ -2,6 +2,8 @@ import widgets/dialog
 import widgets/shortcuts
 import widgets/toasts
 import widgets/tooltips
+import ./changes
+import ./rules/board { Board }
 import ./state
 import ./views/columns { Columns }
 import ./views/editor { Editor }
@@ -10,6 +12,11 @@ import ./views/messages { Messages }
 import ./views/summary { Summary }
 import ./views/timeline { Timeline }
 import ./views/top_bar { TopBar }
+
+// Her work is never replaced unless she has agreed to it.
+claim before changes.replace_board(_, _) {
+  Board.has_own_work returned false or dialog.confirm returned true
+}
 
 type Command = undo | redo
 

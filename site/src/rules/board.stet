@@ -29,6 +29,15 @@ pub fn Board.empty_example() -> Board {
   Board { applications: [], signature: example_signature, is_example: true }
 }
 
+// Whether she'd lose anything if this board were replaced. The example is only there to play with,
+// but a name that she has signed it with is hers.
+pub fn Board.has_own_work(self) -> Bool {
+  claim result or @is_example or self == Board()
+  claim result or @signature.is_empty() or @signature == example_signature
+
+  not @is_example and not @applications.is_empty()
+}
+
 fn Board.position_of(self, id: Int) -> Size? { @applications.find_where(it => it.id == id) }
 
 pub fn Board.find(self, id: Int) -> read Application? { @applications[try @position_of(id)] }

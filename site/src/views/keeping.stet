@@ -76,7 +76,7 @@ action open_backup(file: File) {
 action replace_with(other: Board, notice: Str) {
   skip if running
 
-  if has_own_work()
+  if state.current.has_own_work()
       and not await dialog.confirm(
         "Remove everything that’s on this board?",
         accept: "Remove it all",
@@ -86,8 +86,4 @@ action replace_with(other: Board, notice: Str) {
   }
 
   changes.replace_board(other, notice)
-}
-
-fn has_own_work() -> Bool {
-  not state.current.is_example and not state.current.applications.is_empty()
 }
