@@ -79,6 +79,9 @@ tested.
 - None of those, nor ranking or deleting, changes another application, the order of the others or
   the days that you've marked.
 
+It's also proved that you're asked before your board is replaced, unless it's blank, or is the
+example and you haven't signed it.
+
 **Checked as it runs:** a saved board or a backup is refused if it repeats an id, or has a wait or
 an application's date that's out of range.
 

@@ -35,7 +35,7 @@ pub fn Board.has_own_work(self) -> Bool {
   claim result or @is_example or self == Board()
   claim result or @signature.is_empty() or @signature == example_signature
 
-  not @is_example and not @applications.is_empty()
+  if @is_example { not @signature.is_empty() and @signature != example_signature } else { self != Board() }
 }
 
 fn Board.position_of(self, id: Int) -> Size? { @applications.find_where(it => it.id == id) }
