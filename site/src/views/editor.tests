@@ -75,6 +75,21 @@ test "Escape asks before it discards typing" {
   expect not tab.is_visible(role(:dialog))
 }
 
+test "a reload asks first too, but only while there's typing to lose" {
+  tab = open_tab("/")
+  tab.click("Add application")
+  tab.reload()
+  tab.click("Add application")
+  tab.type("Employer", "Quill")
+  tab.click("Save")
+  tab.reload()
+  expect tab.browser_messages() == []
+  tab.click("Edit Quill")
+  tab.type("Longest wait for step 1", "20")
+  tab.reload()
+  expect tab.browser_messages() == ["Leave site?"]
+}
+
 test "a deletion can be undone from its notice, until something else changes" {
   tab = open_tab("/")
   tab.click("Edit Juniper Health")
