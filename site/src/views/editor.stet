@@ -1,4 +1,5 @@
 // The dialog in which an application is added or changed.
+import router
 import time
 import widgets/dialog
 import ../changes
@@ -34,6 +35,13 @@ view Form(start: Entry) {
 
   live saved_place = state.current.applications.find_where(it => it.is_same_as(start.original))
   live title = if @saved_place is none { "New application" } else { "Edit application" }
+  live has_changes = @form != start or @new_place is not none
+
+  task guard_her_typing {
+    run while @has_changes
+
+    await router.ask_before_leaving("Discard your changes?")
+  }
 
   fn save() {
     finished = @form.finished(state.today) catch found {
@@ -54,8 +62,7 @@ view Form(start: Entry) {
   action dismiss() {
     skip if running
 
-    is_untouched = @form == start and @new_place is none
-    if is_untouched
+    if not @has_changes
         or await dialog.confirm(
           "Discard your changes?",
           accept: "Discard",
