@@ -68,6 +68,16 @@ test "a date that has been sent stays put when the suggestion moves" {
     and tab.is_visible("Use the suggested Mar 18")
 }
 
+test "an employer that was told of a later deadline still has to be told of an earlier one" {
+  tab = open_with([deciding("Acme", 30, 40), offered("Bolt", march(12))])
+  tab.click("Sent to Acme")
+  tab.click("Edit Bolt")
+  tab.type("Last day to accept", "2027-03-04")
+  tab.click("Save")
+  expect tab.texts(css(".moves li"))[0] == "Ask Acme to decide by Wed, Mar 3"
+  expect not tab.is_checked("Sent to Acme")
+}
+
 test "a saved date that isn't after the deadline gives way to the suggestion" {
   offer = Application { ..offered("Cobalt", march(8)), wanted: march(each(3, 8)) }
   tab = open_with([deciding("Acme", 1, 9), offer])
