@@ -1,4 +1,4 @@
-import test_tabs { css, open_tab }
+import test_tabs { BrowserTab, css, open_tab }
 import ../rules/application { Application }
 import ../rules/helpers { deciding, march, offered, waiting }
 import ../rules/steps { Step }
@@ -76,6 +76,37 @@ test "an employer that was told of a later deadline still has to be told of an e
   tab.click("Save")
   expect tab.texts(css(".moves li"))[0] == "Ask Acme to decide by Wed, Mar 3"
   expect not tab.is_checked("Sent to Acme")
+}
+
+type Event = earlier_deadline | later_deadline | better_offer | more_time | less_time | busier_day
+
+fn happen(tab: BrowserTab, event: Event) {
+  match event {
+    :earlier_deadline => offer(tab, "Marlow Bank", "2027-03-05")
+    :later_deadline => offer(tab, "Marlow Bank", "2027-03-12")
+    :better_offer => offer(tab, "Juniper Health", "2027-03-04")
+    :more_time => tab.click("Ask for more time")
+    :less_time => tab.click("Ask for less time")
+    :busier_day => tab.click("Free on Thursday, March 4")
+  }
+}
+
+fn offer(tab: BrowserTab, employer: Str, deadline: Str) {
+  tab.click("Edit {employer}")
+  tab.type("Stage", "Offer")
+  tab.type("Last day to accept", deadline)
+  tab.click("Save")
+}
+
+test "a message is marked as sent exactly while it asks for what she sent" {
+  set_time_limit(120s)
+  tab = open_tab("/")
+  for employer in ["Marlow Bank", "Halcyon Labs"] { tab.click("Sent to {employer}") }
+  sent = tab.texts(css(".moves a"))
+  happen(tab, each(Event.all))
+  still_sent = tab.texts(css(".moves a")).filter(it => sent.has(it))
+  expect tab.texts(css(".moves .sent a")) == still_sent
+  expect tab.count(css(".send input:checked")) == still_sent.size
 }
 
 test "a saved date that isn't after the deadline gives way to the suggestion" {
