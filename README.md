@@ -105,6 +105,7 @@ of the bars. They also cover the form, dragging, undo, backups, two tabs and the
   drawn again from today.
 - An extension changes no verdict until you record that it was agreed. An employer that couldn't
   answer inside 14 extra days is hurried, but doesn't lengthen the suggestion.
+- A message stops counting as sent if the deadline that it gives, or asks for, changes.
 - A mention is any word of another employer's name, or several in a row, in any case and with any
   accents, spacing or punctuation. So "JPMorgan" mentions J.P. Morgan, "ex-Disney" mentions The Walt
   Disney Company, and Morgan Stanley keeps a contact called Morgan out of other drafts. Lone letters

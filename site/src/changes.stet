@@ -41,10 +41,9 @@ pub fn sign(name: Str) { state.change(board => board.signature = unicode.trim(na
 
 pub fn want(id: Int, deadline: EnteredDay?) { change_one(id, it => it.wanted = deadline) }
 
-// The date that she has asked for stays put, even if the suggestion moves afterward.
-pub fn mark_sent(id: Int, is_sent: Bool, wanted: EnteredDay?) {
-  asked_on = if is_sent { some(state.today) } else { none }
-  change_one(id, it => (it.asked_on, it.wanted) = (asked_on, wanted))
+pub fn mark_sent(id: Int, deadline: EnteredDay, is_sent: Bool) {
+  day = if is_sent { some(state.today) } else { none }
+  change_one(id, it => it.mark_sent(deadline, day))
 }
 
 pub fn replace_board(other: Board, notice: Str) {

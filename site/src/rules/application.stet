@@ -18,6 +18,8 @@ pub data Application {
   remaining: List<Step> = steps.usual,
   // When she asked this employer for speed, or for more time.
   asked_on: EnteredDay? = none,
+  // The deadline that she told them of, or asked them for. Older boards didn't record it.
+  asked_about: EnteredDay? = none,
   // The new deadline that she has chosen to ask for, in place of the suggested one.
   wanted: EnteredDay? = none,
 } where remaining.size > 0
@@ -42,16 +44,32 @@ pub fn Application.live_deadline(self, today: Day) -> EnteredDay? {
   if @status is :offered(deadline) and deadline >= today { deadline } else { none }
 }
 
+// When she sent this employer the message that's about this deadline, if she has.
+pub fn Application.sent_on(self, deadline: Day) -> EnteredDay? {
+  if (@asked_about else deadline) == deadline { @asked_on } else { none }
+}
+
+// `day` is none if she hasn't sent it after all.
+pub fn Application.mark_sent(edit self, deadline: EnteredDay, day: EnteredDay?) {
+  claim @sent_on(deadline) == day
+  claim every other: Day { other == deadline or @sent_on(other) is none }
+
+  (@asked_on, @asked_about) = (day, deadline)
+
+  // The date that she has asked for stays put, even if the suggestion moves afterward.
+  if @status is :offered(_) { @wanted = deadline }
+}
+
 // What she last asked for is settled by any change of status, such as a new deadline.
 pub fn Application.set_status(edit self, status: Status) {
   claim self
     == if status == old @status {
       old self
     } else {
-      Application { ..old self, status, asked_on: none, wanted: none }
+      Application { ..old self, status, asked_on: none, asked_about: none, wanted: none }
     }
 
-  if status != @status { (@asked_on, @wanted) = (none, none) }
+  if status != @status { (@asked_on, @asked_about, @wanted) = (none, none, none) }
   @status = status
 }
 
@@ -67,7 +85,13 @@ pub fn Application.with_changes(self, original: Application, typed: Application)
 
   // If nothing else has changed it, it's just as the form reads.
   claim if self == original {
-    result == Application { ..typed, id: @id, asked_on: result.asked_on, wanted: result.wanted }
+    result == Application {
+      ..typed,
+      id: @id,
+      asked_on: result.asked_on,
+      asked_about: result.asked_about,
+      wanted: result.wanted,
+    }
   }
 
   var merged = Application { ..self, employer: typed.employer }
@@ -92,7 +116,8 @@ pub spec fn is_moved(
 ) -> Bool {
   if stage == before.stage() { return after == before }
   if stage == :closed {
-    return after == Application { ..before, status: :closed, asked_on: none, wanted: none }
+    return after
+      == Application { ..before, status: :closed, asked_on: none, asked_about: none, wanted: none }
   }
 
   stays_open = before.status == :open
@@ -104,6 +129,7 @@ pub spec fn is_moved(
       since: today,
       remaining: after.remaining,
       asked_on: if stays_open { before.asked_on } else { none },
+      asked_about: if stays_open { before.asked_about } else { none },
       wanted: if stays_open { before.wanted } else { none },
     }
 }

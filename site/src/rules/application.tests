@@ -48,3 +48,8 @@ test "a booking that the step before ran past doesn't pull the next wait back" {
   application.finish_step(march(12))
   expect application.since == march(12)
 }
+
+test "a message that an older board marked as sent still is" {
+  expect Application { ..offered("Acme", march(8)), asked_on: march(2) }.sent_on(march(12))
+    == march(2)
+}

@@ -2,12 +2,15 @@
 // what was screened.
 import icons { Icon }
 import widgets/toasts
-import ../rules/days
+import ../changes
+import ../rules/days { Day }
 import ../rules/outbox { Message }
 
-pub view Letter(message: Message, on.mark: Bool) {
+// `deadline` is the one that the message tells them of, or asks them for.
+pub view Letter(message: Message, deadline: Day) {
   live draft = message.draft
   live to = message.to
+  live sent_on = @to.sent_on(deadline)
 
   <div class="letter">
     <p class="subject">{@draft.subject}</p>
@@ -33,10 +36,10 @@ pub view Letter(message: Message, on.mark: Bool) {
       <input
         type="checkbox"
         aria-label="Sent to {@to.employer}"
-        checked={@to.asked_on is not none}
-        on.change={on.mark(checked)}
+        checked={@sent_on is not none}
+        on.change={changes.mark_sent(@to.id, deadline, checked)}
       />
-      if @to.asked_on is some(day) { "Sent on {days.short(day)}" } else { "Sent" }
+      if @sent_on is some(day) { "Sent on {days.short(day)}" } else { "Sent" }
     </label>
   </div>
 }

@@ -62,10 +62,7 @@ view AskForTime(offer: Offer, asked: Extension) {
       }
     </div>
     <NewDeadline offer={offer} wanted={asked.until}/>
-    <Letter
-      message={outbox.for_time(state.current, offer, asked)}
-      on.mark={changes.mark_sent(@to.id, value, asked.until)}
-    />
+    <Letter message={outbox.for_time(state.current, offer, asked)} deadline={asked.until}/>
   </article>
 }
 
@@ -120,7 +117,7 @@ view AskForSpeed(standing: Standing, deadline: EnteredDay) {
     }
     <Letter
       message={outbox.for_speed(state.current, @to, deadline, state.today)}
-      on.mark={changes.mark_sent(@to.id, value, none)}
+      deadline={deadline}
     />
   </article>
 }

@@ -1,6 +1,6 @@
 // Where she stands, and what to do about it.
 import ../rules/application { Application }
-import ../rules/days
+import ../rules/days { Day }
 import ../rules/plan { Offer }
 import ../rules/requests
 import ../rules/wording
@@ -41,12 +41,12 @@ view Moves(offer: Offer) {
     <h2>"What to do next"</h2>
     <ol>
       if state.extension is some(asked) {
-        <Request to={offer.application}>
+        <Request to={offer.application} deadline={asked.until}>
           "Ask {offer.application.employer} for {wording.more_days(asked.extra_days())}, until {days.medium(asked.until)}"
         </Request>
       }
       for standing in state.to_hurry key standing.application.id {
-        <Request to={standing.application}>
+        <Request to={standing.application} deadline={offer.deadline}>
           "Ask {standing.application.employer} to decide by {days.medium(requests.answer_by(offer.deadline, state.today))}"
         </Request>
       }
@@ -67,9 +67,11 @@ view Moves(offer: Offer) {
   </div>
 }
 
-view Request(to: Application, children: view()) {
-  <li class.sent={to.asked_on is not none}>
+view Request(to: Application, deadline: Day, children: view()) {
+  live sent_on = to.sent_on(deadline)
+
+  <li class.sent={@sent_on is not none}>
     <a href="#message-{to.id}">children()</a>
-    if to.asked_on is some(day) { " (sent on {days.short(day)})" }
+    if @sent_on is some(day) { " (sent on {days.short(day)})" }
   </li>
 }
