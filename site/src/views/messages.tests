@@ -109,6 +109,22 @@ test "a message is marked as sent exactly while it asks for what she sent" {
   expect tab.count(css(".send input:checked")) == still_sent.size
 }
 
+test "a date that she chose but never sent asks for nothing once nobody needs more time" {
+  tab = open_with([deciding("Acme", 1, 9), offered("Bolt", march(8))])
+  tab.click("Ask for more time")
+  tab.click("No offer from Acme")
+  expect tab.texts(css(".moves li")) == ["Answer Bolt by Mon, Mar 8, unless they agree to wait"]
+}
+
+test "a request that has been sent waits for its answer, until she unmarks it" {
+  tab = open_with([deciding("Acme", 1, 9), offered("Bolt", march(8))])
+  tab.click("Sent to Bolt")
+  tab.click("No offer from Acme")
+  expect tab.is_visible("They agreed…")
+  tab.click("Sent to Bolt")
+  expect tab.count(css(".request")) == 0
+}
+
 test "a saved date that isn't after the deadline gives way to the suggestion" {
   offer = Application { ..offered("Cobalt", march(8)), wanted: march(each(3, 8)) }
   tab = open_with([deciding("Acme", 1, 9), offer])
