@@ -35,7 +35,11 @@ pub fn Board.has_own_work(self) -> Bool {
   claim result or @is_example or self == Board()
   claim result or @signature.is_empty() or @signature == example_signature
 
-  if @is_example { not @signature.is_empty() and @signature != example_signature } else { self != Board() }
+  if @is_example {
+    not @signature.is_empty() and @signature != example_signature
+  } else {
+    self != Board()
+  }
 }
 
 fn Board.position_of(self, id: Int) -> Size? { @applications.find_where(it => it.id == id) }

@@ -167,7 +167,9 @@ pub fn Entry.finished(self, today: EnteredDay) -> Application {
   }
 
   claim if succeeds and result.status == @original.status {
-    result.asked_on == @original.asked_on and result.asked_about == @original.asked_about and result.wanted == @original.wanted
+    result.asked_on == @original.asked_on
+      and result.asked_about == @original.asked_about
+      and result.wanted == @original.wanted
   }
 
   var made = Application {

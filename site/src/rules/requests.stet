@@ -25,6 +25,12 @@ pub fn Extension.extra_days(self) -> Int {
 // choice that isn't after the deadline. That's ignored, since refusing it would cost her the board.
 pub fn extension(offer: Offer, standings: [Standing]) -> Extension? {
   claim if result is some(asked) { asked.deadline == offer.deadline }
+
+  // She's never told to trouble an employer for time that nobody needs.
+  claim if result is not none and offer.application.asked_on is none {
+    any it in standings { it.outlook.needs_hurry }
+  }
+
   claim if offer.application.wanted is some(chosen) and chosen > offer.deadline {
     result?.until == chosen
   } else {
