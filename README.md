@@ -61,11 +61,11 @@ Splitting text into words, taking initials, and ignoring case and accents, are o
 the wording, the dates as they're written, the copied text and the email link.
 
 **The date that you ask for** is proved to be after the deadline. It's your choice if that's after
-the deadline, and otherwise the suggestion. The suggestion is proved to be a working day at most 14
-days after the deadline, and to beat the longest estimate of every preferred employer that such a
-day could. A day that a draft offers is proved to be free, unbooked and before the deadline. A day
-that's suggested for freeing is proved not to be booked, but that freeing it is enough is only
-tested.
+the deadline, and otherwise the suggestion. There's no request unless someone has to be hurried, or
+you've already sent one. The suggestion is proved to be a working day at most 14 days after the
+deadline, and to beat the longest estimate of every preferred employer that such a day could. A day
+that a draft offers is proved to be free, unbooked and before the deadline. A day that's suggested
+for freeing is proved not to be booked, but that freeing it is enough is only tested.
 
 **A change leaves the rest of your board as it was.** It's proved that:
 

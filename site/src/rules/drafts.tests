@@ -3,7 +3,8 @@ import ./helpers { board_of, deciding, march, offered }
 import ./plan { Offer }
 
 fn until_the_15th() -> Extension {
-  application = Application { ..offered("Acme", march(10)), wanted: march(15) }
+  var application = offered("Acme", march(10))
+  application.mark_sent(march(15), march(1))
   requests.extension(Offer { place: 0, application, deadline: march(10) }, [])
     else panic("the 15th is after the 10th")
 }

@@ -26,15 +26,19 @@ pub fn Extension.extra_days(self) -> Int {
 pub fn extension(offer: Offer, standings: [Standing]) -> Extension? {
   claim if result is some(asked) { asked.deadline == offer.deadline }
 
-  // She's never told to trouble an employer for time that nobody needs.
-  claim if result is not none and offer.application.asked_on is none {
-    any it in standings { it.outlook.needs_hurry }
-  }
-
-  claim if offer.application.wanted is some(chosen) and chosen > offer.deadline {
+  // She's never told to trouble an employer for time that nobody needs, unless she already has.
+  spec is_called_for =
+    offer.application.asked_on is not none or any it in standings { it.outlook.needs_hurry }
+  claim if not is_called_for {
+    result is none
+  } else if offer.application.wanted is some(chosen) and chosen > offer.deadline {
     result?.until == chosen
   } else {
     result?.until == suggested_deadline(standings, offer.deadline)
+  }
+
+  if offer.application.asked_on is none and not standings.any(it => it.outlook.needs_hurry) {
+    return none
   }
 
   deadline = offer.deadline
