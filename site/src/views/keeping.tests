@@ -86,3 +86,13 @@ test "her name and her free days aren't replaced unasked, even with no applicati
   tab.click("See an example")
   expect tab.value("Sign as") == "Ada" and tab.is_visible("Remove it all")
 }
+
+test "a notice doesn't offer to undo an earlier change, if its own changed nothing" {
+  tab = open_with([deciding("Acme", 1, 2), deciding("Bolt", 1, 2)])
+  tab.click("No offer from Acme")
+  expect tab.is_visible("Undo")
+  tab.click("Download a backup")
+  choose(tab, tab.downloads()[0].body)
+  tab.click("Remove it all")
+  expect tab.is_visible("Opened the backup.") and not tab.is_visible("Undo")
+}
