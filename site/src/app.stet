@@ -1,3 +1,4 @@
+import extra/undo
 import widgets/dialog
 import widgets/shortcuts
 import widgets/toasts
@@ -17,6 +18,9 @@ import ./views/top_bar { TopBar }
 claim before changes.replace_board(_, _) {
   Board.has_own_work returned false or dialog.confirm returned true
 }
+
+// A notice's Undo can only take back the change that the notice is about.
+claim before state.offer_undo(_) { undo.History.record called }
 
 type Command = undo | redo
 

@@ -27,8 +27,8 @@ pub fn extension(offer: Offer, standings: [Standing]) -> Extension? {
   claim if result is some(asked) { asked.deadline == offer.deadline }
 
   // She's never told to trouble an employer for time that nobody needs, unless she already has.
-  spec is_called_for =
-    offer.application.asked_on is not none or any it in standings { it.outlook.needs_hurry }
+  spec is_called_for = offer.application.asked_on is not none
+    or any it in standings { it.outlook.needs_hurry }
   claim if not is_called_for {
     result is none
   } else if offer.application.wanted is some(chosen) and chosen > offer.deadline {
