@@ -19,22 +19,25 @@ pub fn save(application: Application, original: Application, place: Size?) {
 }
 
 pub fn delete(application: Application) {
-  state.change(board => board.remove(application))
-  state.offer_undo("Deleted {application.employer}.")
+  state.change(board => board.remove(application), notice: "Deleted {application.employer}.")
 }
 
 pub fn rank(id: Int, place: Size) { state.change(board => board.rank(id, place)) }
 
 pub fn move(application: Application, stage: Stage) {
   today = state.today
-  state.change(board => board.move(application.id, stage, today))
-  state.offer_undo("Moved {application.employer} to {stage.label}.")
+  state.change(
+    board => board.move(application.id, stage, today),
+    notice: "Moved {application.employer} to {stage.label}.",
+  )
 }
 
 pub fn finish_step(application: Application) {
   today = state.today
-  state.change(board => board.finish_step(application.id, today))
-  state.offer_undo("{application.remaining[0].kind.label} done for {application.employer}.")
+  state.change(
+    board => board.finish_step(application.id, today),
+    notice: "{application.remaining[0].kind.label} done for {application.employer}.",
+  )
 }
 
 pub fn sign(name: Str) { state.change(board => board.signature = unicode.trim(name)) }
@@ -47,8 +50,7 @@ pub fn mark_sent(id: Int, deadline: EnteredDay, is_sent: Bool) {
 }
 
 pub fn replace_board(other: Board, notice: Str) {
-  state.change(board => board = other)
-  state.offer_undo(notice)
+  state.change(board => board = other, notice: notice)
 }
 
 fn change_one(id: Int, make_change: pure fn(edit Application)) {

@@ -49,8 +49,8 @@ task follow_the_date {
   }
 }
 
-// Saves a change, as one step that can be undone.
-pub fn change(make_change: pure fn(edit Board)) {
+// Saves a change, as one step that can be undone, and shows its notice if it has one.
+pub fn change(make_change: pure fn(edit Board), notice: Str? = none) {
   before = @slot.change(saved => {
     unchanged = copy saved
     make_change(edit saved)
@@ -58,7 +58,12 @@ pub fn change(make_change: pure fn(edit Board)) {
   })
 
   offer_undo.stop()
-  if before != @current { @history.record(before) }
+  if before != @current {
+    @history.record(before)
+    if notice is some(text) { offer_undo(text) }
+  } else if notice is some(text) {
+    toasts.show(text)
+  }
 }
 
 // Any later change takes the notice away, so that its button can't undo the wrong thing.
