@@ -1,4 +1,4 @@
-import test_tabs { BrowserTab, css, open_tab }
+import test_tabs { BrowserTab, css, open_tab, role, wait }
 import ../rules/helpers { deciding, march, offered }
 import ./driver { open_with, ranking, verdicts }
 
@@ -47,4 +47,11 @@ test "ranking an employer above the offer gives it a verdict, whatever is closed
 test "an answer that's beyond the timeline is written out" {
   tab = open_with([deciding("A", 200, 210)])
   expect tab.texts(css(".track")) == ["Answer Sep 17 – Sep 27"]
+}
+
+test "the keyboard can find out a step's date" {
+  tab = open_tab("/")
+  tab.press_in("Open Halcyon Labs", "tab")
+  wait(1s)
+  expect tab.texts(role(:tooltip)) == ["Interview: Tue, Mar 2 at the earliest"]
 }
