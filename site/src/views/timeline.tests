@@ -55,3 +55,9 @@ test "the keyboard can find out a step's date" {
   wait(1s)
   expect tab.texts(role(:tooltip)) == ["Interview: Tue, Mar 2 at the earliest"]
 }
+
+test "everything that has a tooltip can take the focus" {
+  tab = open_tab("/")
+  expect tab.count(css("[data-tip]")) > 0
+  expect tab.count(css(`[data-tip]:not(button):not([tabindex="0"])`)) == 0
+}
