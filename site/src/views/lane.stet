@@ -51,6 +51,7 @@ pub view Lane(standing: Standing, axis: Scale) {
             and axis.shows(deadline + 1) {
           <div
             class="extension"
+            tabindex="0"
             data-tip="The extension to ask for, until {days.medium(wanted)}"
             style.left="{axis.end_of(deadline)}%"
             style.width="{axis.width_of(deadline + 1, wanted)}%"
@@ -95,6 +96,7 @@ view Route(pace: Pace, steps: [Step], forecast: Forecast, axis: Scale) {
       <span
         class="stop"
         role="img"
+        tabindex="0"
         aria-label={tip}
         data-tip={tip}
         style.left="{axis.middle_of(day)}%"
