@@ -1,4 +1,5 @@
 import test_tabs { BrowserTab, css, open_tab }
+import ../rules/application { Application }
 import ../rules/helpers { deciding, march, waiting }
 import ../rules/steps { Step }
 import ./driver { bars, open_with, ranking, verdicts }
@@ -75,4 +76,12 @@ test "a card gives its booked date, and its answer follows from that" {
   tab = open_with([waiting("Acme", [Step(:call, 1, 2, booked: march(9)), Step(:decision, 1, 3)])])
   expect tab.texts(css(".next p > *")) == ["Screening call", "Tue, Mar 9"]
   expect tab.texts(css(".dates")) == ["Answer Mar 10 – Mar 12"]
+}
+
+test "a card doesn't give a booking that has been lost" {
+  interview = Step(:interview, 1, 2, booked: march(-3))
+  remaining = [Step(:exercise, 1, 2), interview, Step(:decision, 1, 2)]
+  tab = open_with([Application { employer: "Acme", since: march(-9), remaining }])
+  tab.click("Take-home task done for Acme")
+  expect tab.texts(css(".next p > *")) == ["Interview", "1–2 days from Mar 1"]
 }
