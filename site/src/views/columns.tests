@@ -1,5 +1,6 @@
 import test_tabs { BrowserTab, css, open_tab }
 import ../rules/application { Application }
+import ../rules/days
 import ../rules/helpers { deciding, march, waiting }
 import ../rules/steps { Step }
 import ./driver { bars, open_with, ranking, verdicts }
@@ -84,4 +85,14 @@ test "a card doesn't give a booking that has been lost" {
   tab = open_with([Application { employer: "Acme", since: march(-9), remaining }])
   tab.click("Take-home task done for Acme")
   expect tab.texts(css(".next p > *")) == ["Interview", "1–2 days from Mar 1"]
+}
+
+test "a card gives a date exactly when the timeline puts its step on that date" {
+  set_time_limit(120s)
+  (since, booked) = (march(each(-1, 1)), march(each(0, 1, 4)))
+  remaining = [Step(:call, 8, 9, booked: booked), Step(:decision, 1, 2)]
+  tab = open_with([Application { employer: "Acme", since, remaining }])
+  date = days.medium(booked)
+  expect (tab.texts(css(".next span")) == [date])
+    == (tab.name_of(css(".slow .stop")) == "Screening call: {date} at the latest")
 }
