@@ -170,7 +170,5 @@ pub fn Application.finish_step(edit self, today: EnteredDay) {
 
   if @remaining.size == 1 { return }
   finished = @remaining.remove(0)
-
-  // As in the forecast, a booking is lost if the step before ran past it.
-  @since = if finished.booked is some(day) and day >= @since { min(day, today) } else { today }
+  @since = if finished.booking(@since) is some(day) { min(day, today) } else { today }
 }

@@ -62,9 +62,8 @@ fn next_span(previous: Span, step: Step, calendar: Calendar, today: Day) -> Span
   Span { earliest: min(earliest, latest), latest, is_overdue }
 }
 
-// A booking holds unless the step before it runs past that date.
 fn due_day(step: Step, from: Day, wait: Int, calendar: Calendar) -> Day? {
-  if step.booked is some(day) and day >= from { return day }
+  if step.booking(from) is some(day) { return day }
   first_day_for(step, from + wait, calendar)
 }
 

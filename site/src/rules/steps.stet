@@ -1,5 +1,5 @@
 // The steps of a hiring process, and the stages that they belong to.
-import ./days { EnteredDay }
+import ./days { Day, EnteredDay }
 
 pub table Stage | label: Str {
   applied       | "Applied"
@@ -50,6 +50,11 @@ pub fn Step.new(
   require shortest <= longest
 
   Step { kind, wait: Wait { shortest, longest }, booked }
+}
+
+// The booked date, unless the step before has run past it, and so put this one's wait after it.
+pub fn Step.booking(self, wait_began: Day) -> EnteredDay? {
+  if @booked is some(day) and day >= wait_began { day } else { none }
 }
 
 // A first guess for a new application, with one step for each open stage.

@@ -44,7 +44,7 @@ view NextStep(of: Application, is_overdue: Bool) {
       <b>{@step.kind.label}</b>
       if is_overdue {
         <span class="overdue">"Later than expected"</span>
-      } else if @step.booked is some(day) {
+      } else if @step.booking(of.since) is some(day) {
         <span>{days.medium(day)}</span>
       } else {
         <span>"{@step.wait.label()} from {days.short(of.since)}"</span>
