@@ -1,7 +1,7 @@
 import test_tabs { css, open_tab }
 import ./rules/application { Application }
 import ./rules/helpers { deciding, march, offered, waiting }
-import ./rules/steps
+import ./rules/steps { Step }
 import ./views/driver { open_with }
 
 with test_tabs
@@ -21,6 +21,26 @@ test "the first and last dates that can be entered are drawn" {
   tab = open_with([ancient, offered("Bolt", 2_932_896)])
   expect driver.verdicts(tab) == ["Overdue", "Your best offer"]
   expect tab.count(css(".letter")) == 1
+}
+
+test "no time is asked for past the last date that can be entered" {
+  last_day = 2_932_896
+  remaining = [Step(:call, 1, 1, booked: last_day - 2), Step(:decision, 0, 0)]
+  tab = open_with([waiting("Acme", remaining), offered("Bolt", last_day - 2)])
+  for _ in 0..2 { tab.click("Ask for more time") }
+  tab.click("Sent to Bolt")
+  tab.click("They agreed…")
+  expect tab.value("Last day to accept") == "9999-12-31"
+}
+
+test "a saved board with the largest id can be added to" {
+  tab = open_with([deciding("Acme", 1, 2)])
+  saved = tab.stored(:local, "board") else panic("it was just stored")
+  tab.store(:local, "board", saved.replace(`"id":1`, `"id":9223372036854775807`))
+  tab.click("Add application")
+  tab.type("Employer", "Quill")
+  tab.click("Save")
+  expect driver.ranking(tab) == ["Acme", "Quill"]
 }
 
 test "a long search gets a lane and a draft for each employer" {
