@@ -72,3 +72,11 @@ test "a form's changes land on top of another tab's" (typed: List<Part>, saved: 
   board.save(changed(original, typed, 2), original, none)
   expect board.applications[1] == changed(other_tabs, typed, 2)
 }
+
+test "an application can be added whatever ids a saved board has" (drawn: Int) {
+  id = each(drawn, Int.max_value(), Int.max_value() - 1, Int.min_value(), -1, 0)
+  var board =
+    json.try_decode<Board>(json.encode(three()).replace(`"id":2`, `"id":` + "{id}")) else return
+  for name in ["D", "E"] { _ = board.add(deciding(name, 1, 2)) }
+  expect order(board) == "ABCDE"
+}

@@ -12,7 +12,7 @@ pub const usual_extension_limit = 14
 const days_to_try = 60
 
 // A request for more time. Only this file can make one, and it's never for no more time, or less.
-pub type Extension { pub readonly deadline: EnteredDay, pub readonly until: Day }
+pub type Extension { pub readonly deadline: EnteredDay, pub readonly until: EnteredDay }
   claim @until > @deadline
 
 pub fn Extension.extra_days(self) -> Int {

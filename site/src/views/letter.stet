@@ -3,11 +3,11 @@
 import icons { Icon }
 import widgets/toasts
 import ../changes
-import ../rules/days { Day }
+import ../rules/days { EnteredDay }
 import ../rules/outbox { Message }
 
 // `deadline` is the one that the message tells them of, or asks them for.
-pub view Letter(message: Message, deadline: Day) {
+pub view Letter(message: Message, deadline: EnteredDay) {
   live draft = message.draft
   live to = message.to
   live sent_on = @to.sent_on(deadline)

@@ -66,7 +66,7 @@ view AskForTime(offer: Offer, asked: Extension) {
   </article>
 }
 
-view NewDeadline(offer: Offer, wanted: Day) {
+view NewDeadline(offer: Offer, wanted: EnteredDay) {
   live id = offer.application.id
   live earlier = days.working_day_until(wanted - 1)
 
