@@ -27,7 +27,8 @@ test "no time is asked for past the last date that can be entered" {
   last_day = 2_932_896
   remaining = [Step(:call, 1, 1, booked: last_day - 2), Step(:decision, 0, 0)]
   tab = open_with([waiting("Acme", remaining), offered("Bolt", last_day - 2)])
-  for _ in 0..2 { tab.click("Ask for more time") }
+  tab.click("Ask for more time")
+  expect tab.is_disabled("Ask for more time")
   tab.click("Sent to Bolt")
   tab.click("They agreed…")
   expect tab.value("Last day to accept") == "9999-12-31"

@@ -66,7 +66,9 @@ pub fn Board.add(edit self, application: Application) -> Int {
   claim @applications == old @applications + [Application { ..application, id: result }]
   claim @has_same_settings(old self)
 
-  id = (@applications.map(it => it.id).max() else 0) + 1
+  // A backup may have any ids, including the largest.
+  var id = (@applications.map(it => it.id).max() else 0).checked_add(1) else 1
+  while @applications.any(it => it.id == id) { id += 1 }
   @applications.push(Application { ..application, id })
   id
 }

@@ -33,8 +33,10 @@ pub fn extension(offer: Offer, standings: [Standing]) -> Extension? {
     result is none
   } else if offer.application.wanted is some(chosen) and chosen > offer.deadline {
     result?.until == chosen
+  } else if suggested_deadline(standings, offer.deadline) is some(suggested) {
+    result?.until == EnteredDay.of(suggested)
   } else {
-    result?.until == suggested_deadline(standings, offer.deadline)
+    result is none
   }
 
   if offer.application.asked_on is none and not standings.any(it => it.outlook.needs_hurry) {
@@ -46,7 +48,7 @@ pub fn extension(offer: Offer, standings: [Standing]) -> Extension? {
     return Extension { deadline, until }
   }
 
-  Extension { deadline, until: try suggested_deadline(standings, deadline) }
+  Extension { deadline, until: try EnteredDay.of(try suggested_deadline(standings, deadline)) }
 }
 
 // The new deadline to suggest. It's the first working day that beats the longest estimate of every

@@ -37,3 +37,11 @@ test "a day is worth freeing only if that's enough, and it isn't booked" {
   standings = plan.standings(board, march(1))
   expect day_worth_freeing(board, standings[0], deadline, march(1)) == expected
 }
+
+test "nothing is suggested beyond the last date that can be entered" {
+  last_day = 2_932_896
+  call = Step(:call, 1, 1, booked: last_day)
+  board = board_of([waiting("A", [call, Step(:decision, 1, 1)]), offered("B", last_day)])
+  offer = plan.best_offer(board, march(1)) else panic("there's an offer")
+  expect extension(offer, plan.standings(board, march(1))) is none
+}

@@ -69,6 +69,7 @@ view AskForTime(offer: Offer, asked: Extension) {
 view NewDeadline(offer: Offer, wanted: EnteredDay) {
   live id = offer.application.id
   live earlier = days.working_day_until(wanted - 1)
+  live later = EnteredDay.of(days.working_day_from(wanted + 1))
 
   <div class="options">
     <div class="stepper" role="group" aria-label="New deadline">
@@ -84,7 +85,8 @@ view NewDeadline(offer: Offer, wanted: EnteredDay) {
       <button
         class="ghost icon small"
         aria-label="Ask for more time"
-        on.click={changes.want(@id, days.working_day_from(wanted + 1))}
+        disabled={@later is none}
+        on.click={changes.want(@id, @later)}
       >
         <Icon name={icons.plus}/>
       </button>
