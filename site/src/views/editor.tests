@@ -176,3 +176,12 @@ test "a form that only changes a contact doesn't bring back an offer that anothe
   two.click("Edit Acme")
   expect two.value("Contact’s name") == "Jo"
 }
+
+test "a form previews no answer once another tab has closed its application" {
+  set_time_limit(120s)
+  (one, two) = (open_with([deciding("Acme", 1, 2)]), open_tab("/"))
+  one.click("Edit Acme")
+  expect one.texts(css(".preview")) == ["Expect an answer: Mar 2 – Mar 3"]
+  two.click("No offer from Acme")
+  expect one.texts(css(".preview")) == ["Another tab has moved this application to Closed."]
+}
