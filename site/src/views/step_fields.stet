@@ -80,7 +80,11 @@ fn preview(form: Entry) -> Text {
   finished = named.finished(state.today) catch _ { return "" }
   var trial = copy state.current
   trial.save(finished, form.original, 0)
-  known = plan.standings(trial, state.today)[0].forecast
-    else return "You have no free day for one of these steps."
+  standing = plan.standings(trial, state.today)[0]
+  if standing.application.status != :open {
+    return "Another tab has moved this application to {standing.application.stage().label}."
+  }
+
+  known = standing.forecast else return "You have no free day for one of these steps."
   "Expect an answer: {days.range(known.answer().earliest, known.answer().latest)}"
 }
