@@ -152,6 +152,15 @@ pub fn Board.save(edit self, application: Application, original: Application, pl
   claim @is_example == (old @is_example and application.employer == original.employer)
   claim identical(@calendar, old @calendar)
 
+  // Unless it clears the example, the others stay as they were, and in their order.
+  spec was_at = (old @applications).find_where(it => it.is_same_as(original))
+  spec others = if was_at is some(at) { (old @applications).without(at) } else { old @applications }
+  claim if @is_example == old @is_example {
+    @has_same_settings(old self)
+      and @applications.size == others.size + 1
+      and @applications.without(min(place else (was_at else others.size), others.size)) == others
+  }
+
   // Nothing that's made up is left to pass for real, least of all an offer.
   claim if old @is_example and not @is_example {
     @applications.size == 1

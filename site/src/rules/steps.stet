@@ -52,7 +52,7 @@ pub fn Step.new(
   Step { kind, wait: Wait { shortest, longest }, booked }
 }
 
-// The booked date, unless the step before has run past it, and so put this one's wait after it.
+// A booking holds unless the step before it runs past that date.
 pub fn Step.booking(self, wait_began: Day) -> EnteredDay? {
   if @booked is some(day) and day >= wait_began { day } else { none }
 }
