@@ -6,6 +6,26 @@ drafts both messages. It has no server, and your board stays in your browser.
 
 It's written in Stet, whose pages are experimental. It has been tried only in Chromium.
 
+## Open questions for the owner
+
+The brief doesn't settle these, and each of them can harm someone.
+
+1. **Should two employers be safe on the strength of the same free day?** With one free day before
+   the deadline, both are, and booking either takes it from the other. Days could instead be shared
+   out in order of preference, which would show more employers as late.
+2. **Should a change to the usual week apply to the past?** It does, so an employer whose interview
+   was due last Friday goes from overdue to safe if you untick Fridays. The alternative is to keep
+   past days as they were, or to call a meeting overdue as soon as its longest wait is over.
+3. **How far should "never names another" go?** A draft can still hold a nickname ("PwC"), another
+   spelling ("Mueller"), a short name inside a word ("acmecorp"), an employer that isn't on the
+   board, or "Monday" when you've applied to monday.com. Leaving out the role and the contact, or
+   asking for each employer's other names, would close most of that.
+4. **Should it suggest more than 14 extra days?** If your favorite can't answer inside them, there's
+   no draft that asks for time. It could offer one, with a warning.
+5. **Is the browser's ordinary storage enough?** A browser that's killed can lose its last minute of
+   saves, and if two tabs change the same part of an application, the later save wins. Stet's
+   `:unsent` area would mend the first, but saved boards would have to be moved there.
+
 ## Using it
 
     stet run --watch    # serves it at http://127.0.0.1:8080, with Node 22.15 or later
@@ -29,7 +49,7 @@ passes them the right board and day, and what it draws from their answers, are o
 **An employer is safely in time only if its longest estimate beats the deadline.** It's proved that:
 
 - An employer marked safe answers before the deadline's day, if each step keeps to your estimate or
-  its booking, whatever the mix of quick and slow steps.
+  its booking, whatever the mix of quick and slow steps, and your open days stay as they are.
 - A day is open for an interview exactly when you're free and no open application has a call or an
   interview booked on it.
 - Each step's earliest and latest dates are exact. Unless it's overdue, an employer could really
@@ -45,7 +65,8 @@ meeting remains and some year has no free day, but that it's the year in questio
 **It never suggests withdrawing in favor of a job that hasn't been offered.** It's proved that each
 withdrawal is in favor of your best offer, which is the highest-ranked one that hasn't expired. The
 list is exactly the open applications and unexpired offers that you rank below it. The form is
-proved to make an offer only with the deadline that's in it. The sentence of advice is only tested.
+proved to make an offer only with the deadline that's in it, and the example's made-up offer to go
+when the example becomes your board. The sentence of advice is only tested.
 
 **A draft to one employer never names another.** A draft is made of fixed wording, dates and four
 details that you typed: the employer, the role, the contact and your name. It's proved that:
@@ -64,8 +85,9 @@ the wording, the dates as they're written, the copied text and the email link.
 the deadline, and otherwise the suggestion. There's no request unless someone has to be hurried, or
 you've already sent one. The suggestion is proved to be a working day at most 14 days after the
 deadline, and to beat the longest estimate of every preferred employer that such a day could. A day
-that a draft offers is proved to be free, unbooked and before the deadline. A day that's suggested
-for freeing is proved not to be booked, but that freeing it is enough is only tested.
+that a draft offers is proved to be free, unbooked and before the deadline, and one that's suggested
+for freeing not to be booked. That any such day is found, and that freeing it is enough, are only
+tested.
 
 **A change leaves the rest of your board as it was.** It's proved that:
 
@@ -73,21 +95,26 @@ for freeing is proved not to be booked, but that freeing it is enough is only te
   was in the future.
 - Moving a card drops only the steps that it has passed, and adds only usual ones in front. Which
   stage each kind of step belongs to is only tested.
-- The form saves each step as its row reads, so a row that you leave alone keeps its step. It keeps
-  all the steps of an offer or a closed application. Typing in a row, and removing one, are only
-  tested.
+- A form that's accepted gives each step as its row reads, so a row that you leave alone keeps its
+  step. It keeps all the steps of an offer or a closed application. Which forms are accepted, typing
+  in a row, and removing one, are only tested.
+- Choosing one stage in the form and then another is the same as choosing just the second.
+- Saving keeps whatever you changed in the form. If you changed nothing, it undoes nothing that
+  another tab has saved, and it never changes an offer or a closing that you left alone. That it
+  keeps the other tab's other changes is only tested.
 - None of those, nor ranking or deleting, changes another application, the order of the others or
-  the days that you've marked.
-
-It's also proved that you're asked before your board is replaced, unless it's blank, or is the
-example and you haven't signed it.
+  the days that you've marked. The exception is that saving an employer of your own in the example
+  removes all of the made-up ones.
+- You're asked before the board is cleared, or replaced by a backup or the example. That's skipped
+  only if it's blank, or is the example and you haven't signed it.
 
 **Checked as it runs:** a saved board or a backup is refused if it repeats an id, or has a wait or
 an application's date that's out of range.
 
 A slow model, in site/src/rules/model.tests, is compared with the dates, verdicts, extension and day
 worth freeing on generated boards. Page tests read back the verdicts, dates, drafts and the positions
-of the bars. They also cover the form, dragging, undo, backups, two tabs and the turn of midnight.
+of the bars. They also cover the form, dragging, undo, backups, two tabs, the marks on sent messages
+and the turn of midnight.
 
 ## Where the brief was silent
 
@@ -116,10 +143,8 @@ of the bars. They also cover the form, dragging, undo, backups, two tabs and the
 - A mention counts inside a longer word, as in "Googler", unless it's of four Latin letters or
   fewer, like Meta in "metadata".
 - Two applications are to the same employer if its names differ only in case.
-- Nicknames and employers that aren't on the board aren't recognized. The fixed wording isn't
-  screened, so a date still says "Monday" if you've applied to monday.com.
 - A form saves only the parts that you changed in it, so it keeps what another tab did to the rest.
-  The steps and the start of the wait are one part. If both changed a part, the later save wins.
+  The steps and the start of the wait are one part.
 - Drafts can't be edited on the page, so that what's copied is what was screened.
 
 ## The code
