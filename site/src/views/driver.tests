@@ -1,14 +1,21 @@
 import json
 import test_tabs { BrowserTab, css, open_blank_tab }
 import ../rules/application { Application }
+import ../rules/days { Weekday }
 import ../rules/helpers { board_of }
 
-// Opens the page with these applications saved, and with every working day free.
-pub fn open_with(applications: [Application], zone: Str? = none) -> BrowserTab {
+// Opens the page with these applications saved. Every working day is free, unless `usual` is given.
+pub fn open_with(
+  applications: [Application],
+  zone: Str? = none,
+  usual: List<Weekday> = [1, 2, 3, 4, 5],
+) -> BrowserTab {
+  var board = board_of(applications)
+  board.calendar.usual = usual
   tab = open_blank_tab()
   if zone is some(name) { tab.set_time_zone(name) }
   tab.visit("/")
-  tab.store(:local, "board", json.encode(board_of(applications)))
+  tab.store(:local, "board", json.encode(board))
   tab
 }
 
