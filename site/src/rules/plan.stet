@@ -217,16 +217,29 @@ pub proof fn waiting_is_safe(board: Board, today: Day, it: Standing, actual: [Da
   )
 }
 
-// Nor may she wait on a "safe" employer that has already missed the date of its next step.
+// Nor may she wait on a "safe" employer that has let a booked day go by, or a working day after its
+// longest wait.
 pub proof fn silence_is_not_safe(board: Board, today: Day, it: Standing) {
   require standings(board, today).has(it) and it.outlook == :safe
 
   spec next = it.application.remaining[0]
-  claim not forecast.has_run_out(
-    next,
-    it.application.since,
-    next.wait.longest,
-    board.open_days(),
-    today,
-  )
+  claim if next.booked is some(booked) and booked >= it.application.since {
+    booked >= today
+  } else {
+    every day in it.application.since + next.wait.longest..today { not days.is_working_day(day) }
+  }
+}
+
+// Only a change to its own card can clear an overdue employer. The two boards may differ in all
+// else, including her free days and the other employers' bookings.
+pub proof fn overdue_stays_unsafe(
+  board: Board,
+  other: Board,
+  today: Day,
+  before: Standing,
+  after: Standing,
+) {
+  require standings(board, today).has(before) and before.outlook == :overdue
+  require standings(other, today).has(after) and after.application == before.application
+  claim after.outlook is not (:safe | :uncertain | :no_free_day)
 }
