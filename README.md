@@ -54,8 +54,9 @@ passes them the right board and day, and what it draws from their answers, are o
   interview booked on it.
 - Each step's earliest and latest dates are exact. Unless it's overdue, an employer could really
   take until the latest and still keep to your estimates.
-- A forecast is overdue exactly when its next step should have happened before today, even at its
-  slowest, and such an employer is never safe.
+- An employer is overdue exactly when its next step's booked day has gone by, or else a working day
+  after its longest wait, and it's then never safe. No change to your free days, or to another
+  employer's bookings, makes it so.
 - The ones to hurry are exactly the open applications that you prefer to your best offer and that
   aren't safe.
 
@@ -121,15 +122,18 @@ and the turn of midnight.
 - An answer on the deadline's own day is possible, but isn't safe.
 - With several offers, the deadline is that of the highest-ranked one that hasn't expired. The
   others are drawn too, and one that ends sooner is pointed out.
-- Waits are in calendar days, up to 365. A call or an interview takes your next free day, looking up
-  to a year ahead. Any other step that falls on a weekend moves to Monday.
+- Waits are in calendar days, up to 365. A call or an interview takes your first open day from the
+  end of its wait, or from today if that's later, looking up to a year ahead. Any other step that
+  falls on a weekend moves to Monday.
 - A booked date replaces its step's wait, and takes that whole day from other interviews. Two
   employers that haven't booked may both be counting on the same free day.
 - A booking is lost if the step before runs past it. Ticking off a step starts the next wait on its
   booked day, or today if that booking was lost or is still to come.
-- An employer is overdue once its next step's booked day has gone by, or else the first day that
-  suits that step after its longest wait. It isn't safe until you update it, and its longest wait is
-  drawn again from today.
+- An employer is overdue once its next step's booked day has gone by, or else the first working day
+  on or after the end of its longest wait. Your free days play no part in that. It isn't safe until
+  you update it or enter its booking, and its longest wait is drawn again from today.
+- An overdue employer reads "Overdue" even if no dates can be drawn. "Too late at this pace" comes
+  first, where there are dates to show it.
 - An extension changes no verdict until you record that it was agreed. An employer that couldn't
   answer inside 14 extra days is hurried, but doesn't lengthen the suggestion.
 - A message stops counting as sent if the deadline that it gives, or asks for, changes.

@@ -4,8 +4,8 @@ import ./calendar { Calendar }
 import ./days { Day }
 import ./steps { Step }
 
-// The days between which a step will happen. It's overdue if even its longest wait has run out.
-pub data Span { earliest: Day, latest: Day, is_overdue: Bool = false } where earliest <= latest
+// The days between which a step will happen.
+pub data Span { earliest: Day, latest: Day } where earliest <= latest
 
 // There's a span for each step.
 pub data Forecast { spans: List<Span> } where spans.size > 0
@@ -16,20 +16,20 @@ pub fn Forecast.answer(self) -> Span {
   @spans[@spans.size - 1]
 }
 
-pub fn Forecast.is_overdue(self) -> Bool { @spans.any(span => span.is_overdue) }
+// Whether a step should have happened before today, even at its slowest. It isn't given her
+// calendar, which says when she's free now, and not when she was.
+pub fn is_overdue(step: Step, wait_began: Day, today: Day) -> Bool {
+  claim result == has_run_out(step, wait_began, today)
+
+  (step.booking(wait_began) else days.working_day_from(wait_began + step.wait.longest)) < today
+}
 
 // Returns none if a meeting finds no free day.
 pub fn of(steps: [Step], since: Day, calendar: Calendar, today: Day) -> Forecast? {
   require steps.size > 0
-  claim if result is some(forecast) { leaves_room(steps, forecast.spans, since, calendar) }
+  claim if result is some(forecast) { leaves_room(steps, forecast.spans, since, calendar, today) }
   claim if result is some(forecast) { is_exact(steps, forecast.spans, since, calendar, today) }
   claim if result is some(forecast) { forecast.answer().earliest >= today }
-
-  // It's overdue just when the next step should have happened before today, even at its slowest.
-  claim if result is some(forecast) {
-    forecast.is_overdue() == has_run_out(steps[0], since, steps[0].wait.longest, calendar, today)
-  }
-
   claim if steps.all(step => not step.kind.is_meeting) { result is not none }
   claim if result is none { calendar.has_busy_year() }
 
@@ -45,26 +45,24 @@ pub fn of(steps: [Step], since: Day, calendar: Calendar, today: Day) -> Forecast
 fn next_span(previous: Span, step: Step, calendar: Calendar, today: Day) -> Span? {
   claim if result is some(span) {
     span.earliest >= today
-      and is_late_enough(step, previous.latest, span.latest, calendar)
+      and is_late_enough(step, previous.latest, span.latest, calendar, today)
       and follows(previous.earliest, previous.latest, step, span, calendar, today)
   }
 
-  var earliest = try due_day(step, previous.earliest, step.wait.shortest, calendar)
-  var latest = try due_day(step, previous.latest, step.wait.longest, calendar)
-  if earliest < today { earliest = try first_day_for(step, today, calendar) }
-
-  // Her estimate has turned out wrong, and the best guess left is that the wait starts over.
-  is_overdue = latest < today
-  if is_overdue {
-    latest = try first_day_for(step, today + step.wait.longest, calendar)
+  earliest = try due_day(step, previous.earliest, step.wait.shortest, calendar, today)
+  latest = if is_overdue(step, previous.latest, today) {
+    // Her estimate has turned out wrong, and the best guess left is that the wait starts over.
+    try first_day_for(step, today + step.wait.longest, calendar)
+  } else {
+    try due_day(step, previous.latest, step.wait.longest, calendar, today)
   }
 
-  Span { earliest: min(earliest, latest), latest, is_overdue }
+  Span { earliest: min(earliest, latest), latest }
 }
 
-fn due_day(step: Step, from: Day, wait: Int, calendar: Calendar) -> Day? {
-  if step.booking(from) is some(day) { return day }
-  first_day_for(step, from + wait, calendar)
+fn due_day(step: Step, from: Day, wait: Int, calendar: Calendar, today: Day) -> Day? {
+  booked = step.booking(from) else return first_day_for(step, max(from + wait, today), calendar)
+  if booked >= today { booked } else { first_day_for(step, today, calendar) }
 }
 
 fn first_day_for(step: Step, from: Day, calendar: Calendar) -> Day? {
@@ -76,18 +74,25 @@ spec fn can_happen_on(step: Step, day: Day, calendar: Calendar) -> Bool {
 }
 
 // Whether `day` allows for the step's booking, or else for its whole wait and a day that suits it.
-spec fn is_late_enough(step: Step, from: Day, day: Day, calendar: Calendar) -> Bool {
+spec fn is_late_enough(step: Step, from: Day, day: Day, calendar: Calendar, today: Day) -> Bool {
   if step.booked is some(booked) and booked >= from { return day >= booked }
-  day >= from + step.wait.longest and can_happen_on(step, day, calendar)
+  day >= max(from + step.wait.longest, today) and can_happen_on(step, day, calendar)
 }
 
-pub spec fn leaves_room(steps: [Step], spans: [Span], since: Day, calendar: Calendar) -> Bool {
+pub spec fn leaves_room(
+  steps: [Step],
+  spans: [Span],
+  since: Day,
+  calendar: Calendar,
+  today: Day,
+) -> Bool {
   spans.size == steps.size and every i in 0..steps.size {
     is_late_enough(
       steps[i],
       if i == 0 { since } else { spans[i - 1].latest },
       spans[i].latest,
       calendar,
+      today,
     )
   }
 }
@@ -98,15 +103,25 @@ spec fn is_first_chance(step: Step, from: Day, day: Day, calendar: Calendar) -> 
     and every skipped in from..day { not can_happen_on(step, skipped, calendar) }
 }
 
-// Whether the step would have happened before today, if its wait had been `wait`.
-pub spec fn has_run_out(step: Step, from: Day, wait: Int, calendar: Calendar, today: Day) -> Bool {
+// Whether the step's booked day has gone by, or else a working day after its longest wait.
+pub spec fn has_run_out(step: Step, from: Day, today: Day) -> Bool {
   if step.booked is some(booked) and booked >= from { return booked < today }
-  any missed in from + wait..today { can_happen_on(step, missed, calendar) }
+  any missed in from + step.wait.longest..today { days.is_working_day(missed) }
 }
 
-spec fn is_due_on(step: Step, from: Day, wait: Int, day: Day, calendar: Calendar) -> Bool {
-  if step.booked is some(booked) and booked >= from { return day == booked }
-  is_first_chance(step, from + wait, day, calendar)
+spec fn is_due_on(
+  step: Step,
+  from: Day,
+  wait: Int,
+  day: Day,
+  calendar: Calendar,
+  today: Day,
+) -> Bool {
+  if step.booked is some(booked) and booked >= from {
+    return if booked >= today { day == booked } else { is_first_chance(step, today, day, calendar) }
+  }
+
+  is_first_chance(step, max(from + wait, today), day, calendar)
 }
 
 // Whether `span` is just right for a step whose wait begins between `quick` and `slow`.
@@ -118,21 +133,13 @@ spec fn follows(
   calendar: Calendar,
   today: Day,
 ) -> Bool {
-  is_earliest_right = if has_run_out(step, quick, step.wait.shortest, calendar, today) {
-    is_first_chance(step, today, span.earliest, calendar)
-  } else {
-    is_due_on(step, quick, step.wait.shortest, span.earliest, calendar)
-  }
-
-  is_latest_right = if span.is_overdue {
+  is_latest_right = if has_run_out(step, slow, today) {
     is_first_chance(step, today + step.wait.longest, span.latest, calendar)
   } else {
-    is_due_on(step, slow, step.wait.longest, span.latest, calendar)
+    is_due_on(step, slow, step.wait.longest, span.latest, calendar, today)
   }
 
-  is_earliest_right
-    and is_latest_right
-    and span.is_overdue == has_run_out(step, slow, step.wait.longest, calendar, today)
+  is_latest_right and is_due_on(step, quick, step.wait.shortest, span.earliest, calendar, today)
 }
 
 // Whether no date is a day earlier or later than it should be.
@@ -156,11 +163,12 @@ pub spec fn is_exact(
 }
 
 // Whether a step that really happened on `day` kept to her estimate. It did if it kept its booking,
-// or if no day that suited it went by after its longest wait.
-spec fn kept_to_estimate(step: Step, from: Day, day: Day, calendar: Calendar) -> Bool {
+// or if, from today on, no day that suited it went by after its longest wait.
+spec fn kept_to_estimate(step: Step, from: Day, day: Day, calendar: Calendar, today: Day) -> Bool {
   if step.booked is some(booked) and booked >= from { return day <= booked }
   every missed: Day {
-    not (from + step.wait.longest <= missed < day and can_happen_on(step, missed, calendar))
+    not (max(from + step.wait.longest, today) <= missed < day
+      and can_happen_on(step, missed, calendar))
   }
 }
 
@@ -170,9 +178,16 @@ pub spec fn kept_to_estimates(
   actual: [Day],
   since: Day,
   calendar: Calendar,
+  today: Day,
 ) -> Bool {
   actual.size == steps.size and every i in 0..steps.size {
-    kept_to_estimate(steps[i], if i == 0 { since } else { actual[i - 1] }, actual[i], calendar)
+    kept_to_estimate(
+      steps[i],
+      if i == 0 { since } else { actual[i - 1] },
+      actual[i],
+      calendar,
+      today,
+    )
   }
 }
 
@@ -184,14 +199,15 @@ pub proof fn is_never_later(
   actual: [Day],
   since: Day,
   calendar: Calendar,
+  today: Day,
   step: Size,
 ) {
-  require leaves_room(steps, spans, since, calendar)
-  require kept_to_estimates(steps, actual, since, calendar) and step < steps.size
+  require leaves_room(steps, spans, since, calendar, today)
+  require kept_to_estimates(steps, actual, since, calendar, today) and step < steps.size
   claim actual[step] <= spans[step].latest
 
   if step > 0 {
-    is_never_later(steps, spans, actual, since, calendar, step - 1)
+    is_never_later(steps, spans, actual, since, calendar, today, step - 1)
   }
 }
 
@@ -204,6 +220,7 @@ pub proof fn could_be_that_late(
   calendar: Calendar,
   today: Day,
 ) {
-  require is_exact(steps, known.spans, since, calendar, today) and not known.is_overdue()
-  claim kept_to_estimates(steps, known.spans.map(span => span.latest), since, calendar)
+  require is_exact(steps, known.spans, since, calendar, today)
+    and not has_run_out(steps[0], since, today)
+  claim kept_to_estimates(steps, known.spans.map(span => span.latest), since, calendar, today)
 }

@@ -33,15 +33,25 @@ test "a booking is lost if the step before runs past it" {
 
 test "a wait is overdue from the day after its longest, and then starts over" {
   steps = [Step(:decision, 1, 2)]
-  expect of(steps, march(1), Calendar {}, march(3))?.is_overdue() == false
-  expect of(steps, march(1), Calendar {}, march(4))?.is_overdue() == true
+  expect not is_overdue(steps[0], march(1), march(3)) and is_overdue(steps[0], march(1), march(4))
   expect dates(steps, today: 4) == [(4, 8)]
 }
 
-test "a meeting isn't overdue until the first free day after its longest wait has gone by" {
-  (today, expected) = each((4, false), (5, true))
-  found = of([Step(:call, 1, 2)], march(1), tuesdays_and_thursdays, march(today))
-  expect found?.is_overdue() == expected
+test "no step is overdue until the first working day from the end of its wait has gone by" {
+  (longest, last_day) = each((2, 3), (4, 5), (5, 8), (6, 8), (7, 8))
+  step = Step(each(Kind.all), 1, longest)
+  expect not is_overdue(step, march(1), march(last_day))
+  expect is_overdue(step, march(1), march(last_day + 1))
+}
+
+test "a booked step is overdue from the day after its booking, whatever its wait" {
+  step = Step(:call, 1, each(1, 20), booked: march(6))
+  expect not is_overdue(step, march(1), march(6)) and is_overdue(step, march(1), march(7))
+}
+
+test "a free Saturday that has gone by doesn't start the wait over" {
+  found = of([Step(:call, 5, 5)], march(1), Calendar { usual: [2, 6] }, march(8))
+  expect found?.answer() == Span { earliest: march(9), latest: march(9) }
 }
 
 test "there's no forecast if the slow pace misses her only free day" {

@@ -14,15 +14,20 @@ type Answer = waiting | offer(Date) | no
 data Task { kind: Kind, shortest: Few, more: Few, booked: Date? }
 data Job { answer: Answer, since: Few, tasks: List<Task> } where 1 <= tasks.size <= 3
 
-// She's usually free on one weekday, where 0 is Sunday, and on Saturdays.
-data World { jobs: List<Job>, weekday: Few, marked: List<(Date, Bool)>, days_on: Few }
-  where jobs.size <= 5
+// She's usually free on one weekday, where 0 is Sunday, and on Saturdays, or else on no day at all.
+data World { jobs: List<Job>, weekday: Few?, marked: List<(Date, Bool)>, days_on: Int }
+  where jobs.size <= 5 and 0 <= days_on <= 9
 
 fn World.today(self) -> Int { 1 + @days_on }
 
 fn World.board(self) -> Board {
   var made = board_of(@jobs.map(application))
-  made.calendar.usual = [if @weekday == 0 { 7 } else { @weekday }, 6]
+  made.calendar.usual = if @weekday is some(day) {
+    [if day == 0 { 7 } else { day }, 6]
+  } else {
+    []
+  }
+
   for (day, is_free) in @marked { made.calendar.set_free(march(day), is_free) }
   made
 }
@@ -52,33 +57,51 @@ fn World.suits(self, task: Task, day: Int) -> Bool {
     }
   }
 
-  @marked.last_where(it => it.0 == day)?.1 else (day % 7 == @weekday or day % 7 == 6)
+  @marked.last_where(it => it.0 == day)?.1
+    else (@weekday is some(usual) and (day % 7 == usual or day % 7 == 6))
 }
 
-fn World.next_chance(self, task: Task, from: Int) -> Int {
-  var day = from
-  while not @suits(task, day) { day += 1 }
-  day
-}
-
-// Returns the day of the answer at one pace, and whether a step would already have happened.
-fn World.walk(self, job: Job, is_slow: Bool) -> (Int, Bool) {
-  var day: Int = job.since, is_behind = false
-  for task in job.tasks {
-    wait = task.shortest + if is_slow { task.more } else { 0 }
-    day = if task.booked is some(booked) and booked >= day {
-      booked
-    } else {
-      @next_chance(task, day + wait)
-    }
-
-    if day < @today() {
-      is_behind = true
-      day = @next_chance(task, @today() + if is_slow { wait } else { 0 })
-    }
+// No day is marked or booked after March, so a longer search would find nothing new.
+fn World.next_chance(self, task: Task, from: Int) -> Int? {
+  for day in from..from + 40 {
+    if @suits(task, day) { return day }
   }
 
-  (day, is_behind)
+  none
+}
+
+fn World.is_overdue(self, job: Job) -> Bool {
+  task = job.tasks[0]
+  if task.booked is some(booked) and booked >= job.since { return booked < @today() }
+  var due: Int = job.since + task.shortest + task.more
+  while due % 7 is not 1..=5 { due += 1 }
+  due < @today()
+}
+
+// The day of each step at one pace, up to the first meeting that finds no day.
+fn World.walk(self, job: Job, is_slow: Bool) -> List<Int> {
+  var found = List<Int>()
+  for task in job.tasks {
+    began = found.last() else job.since
+    wait = task.shortest + if is_slow { task.more } else { 0 }
+    day = if is_slow and found.is_empty() and @is_overdue(job) {
+      @next_chance(task, @today() + wait)
+    } else if task.booked is some(booked) and booked >= began {
+      if booked >= @today() { some(Int(booked)) } else { @next_chance(task, @today()) }
+    } else {
+      @next_chance(task, max(began + wait, @today()))
+    }
+
+    found.push(day else break)
+  }
+
+  found
+}
+
+// The earliest and the latest day of the answer.
+fn World.answer(self, job: Job) -> (Int, Int)? {
+  last = job.tasks.size - 1
+  (try @walk(job, false).get(last), try @walk(job, true).get(last))
 }
 
 // The place and the deadline of her best offer.
@@ -98,9 +121,10 @@ fn World.outlook(self, place: Int) -> Outlook {
   if place == best { return :best_offer }
   if job.answer != :waiting { return :other_offer }
   if place > best { return :outranked }
-  (latest, is_overdue) = @walk(job, true)
-  if @walk(job, false).0 > deadline { return :late }
-  if is_overdue { return :overdue }
+  (earliest, latest) = @answer(job)
+    else return if @is_overdue(job) { :overdue } else { :no_free_day }
+  if earliest > deadline { return :late }
+  if @is_overdue(job) { return :overdue }
   if latest < deadline { :safe } else { :uncertain }
 }
 
@@ -114,8 +138,10 @@ fn World.extension(self) -> Int? {
 
   last = try choices.last()
   slowest = try @jobs[..best]
-    .filter(job => job.answer == :waiting and @walk(job, false).0 < last)
-    .map(job => @walk(job, true).0)
+    .filter(job => job.answer == :waiting)
+    .filter_map(job => @answer(job))
+    .filter(answer => answer.0 < last)
+    .map(answer => answer.1)
     .max()
   if slowest < deadline { return none }
   choices.first_where(day => day > slowest) else last
@@ -139,8 +165,9 @@ test "dates, verdicts and the extension agree with the model" (drawn: World, dea
     expect standings[place].outlook == world.outlook(place)
     if job.answer != :waiting { continue }
     answer = standings[place].forecast?.answer()
-    expect answer?.earliest == march(world.walk(job, false).0)
-    expect answer?.latest == march(world.walk(job, true).0)
+    expect answer?.earliest == world.answer(job).map(it => march(it.0))
+    expect answer?.latest == world.answer(job).map(it => march(it.1))
+    expect standings[place].is_overdue == world.is_overdue(job)
   }
 
   offer = plan.best_offer(board, today) else return

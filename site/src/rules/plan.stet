@@ -23,8 +23,14 @@ pub table Outlook | label: Str              | needs_hurry: Bool {
 // `place` is its position in her ranking, from 0.
 pub data Offer { place: Size, application: Application, deadline: EnteredDay }
 
-// Where one application stands. Only an open one has a forecast.
-pub data Standing { place: Size, application: Application, forecast: Forecast?, outlook: Outlook }
+// Where one application stands. Only an open one has a forecast, or can be overdue.
+pub data Standing {
+  place: Size,
+  application: Application,
+  forecast: Forecast?,
+  is_overdue: Bool,
+  outlook: Outlook,
+}
 
 pub data Withdrawal { from: Application, in_favor_of: Application }
 
@@ -51,28 +57,27 @@ pub fn best_offer(board: Board, today: Day) -> Offer? {
 }
 
 // An answer on the deadline's own day may come too late to act on, so a tie isn't safe.
-pub fn judge(forecast: Forecast?, deadline: Day) -> Outlook {
+pub fn judge(forecast: Forecast?, is_overdue: Bool, deadline: Day) -> Outlook {
   claim (result == :safe)
-    == (forecast is some(it) and it.answer().latest < deadline and not it.is_overdue())
+    == (forecast is some(it) and it.answer().latest < deadline and not is_overdue)
   claim (result == :late) == (forecast is some(it) and it.answer().earliest > deadline)
-  claim (result == :no_free_day) == (forecast is none)
-  claim (result == :overdue) == (result != :late and forecast is some(it) and it.is_overdue())
+  claim (result == :overdue) == (is_overdue and result != :late)
+  claim (result == :no_free_day) == (forecast is none and not is_overdue)
   claim result.needs_hurry == (result != :safe)
 
-  known = forecast else return :no_free_day
-  if known.answer().earliest > deadline { return :late }
-  if known.is_overdue() { return :overdue }
-  if known.answer().latest < deadline { :safe } else { :uncertain }
+  if forecast is some(known) and known.answer().earliest > deadline { return :late }
+  if is_overdue { return :overdue }
+  answer = forecast?.answer() else return :no_free_day
+  if answer.latest < deadline { :safe } else { :uncertain }
 }
 
 spec fn has_right_forecast(it: Standing, calendar: Calendar, today: Day) -> Bool {
-  if it.application.status != :open { return it.forecast is none }
+  if it.application.status != :open { return it.forecast is none and not it.is_overdue }
   (steps, since) = (it.application.remaining, it.application.since)
+  if it.is_overdue != forecast.has_run_out(steps[0], since, today) { return false }
   known =
     it.forecast else return steps.any(step => step.kind.is_meeting) and calendar.has_busy_year()
   forecast.is_exact(steps, known.spans, since, calendar, today)
-    and known.is_overdue()
-      == forecast.has_run_out(steps[0], since, steps[0].wait.longest, calendar, today)
 }
 
 // Every application's standing, in her order of preference.
@@ -93,6 +98,7 @@ pub fn standings(board: Board, today: Day) -> List<Standing> {
           known.spans,
           it.application.since,
           board.open_days(),
+          today,
         )
     }
   }
@@ -100,7 +106,7 @@ pub fn standings(board: Board, today: Day) -> List<Standing> {
   // Each open application that she prefers is judged by the deadline that she really has.
   claim every place, it in result {
     if best is some(offer) and place < offer.place and it.application.status == :open {
-      it.outlook == judge(it.forecast, offer.deadline)
+      it.outlook == judge(it.forecast, it.is_overdue, offer.deadline)
     }
   }
 
@@ -140,19 +146,21 @@ fn standing(
     none
   }
 
+  is_overdue = application.status == :open
+    and forecast.is_overdue(application.remaining[0], application.since, today)
   outlook: Outlook = match (application.status, best) {
     (:closed, _) => :closed
     (:offered(deadline), _) if deadline < today => :expired
     (:offered(_), _) => if best?.place == place { :best_offer } else { :other_offer }
     (:open, some(offer)) => if place < offer.place {
-      judge(expected, offer.deadline)
+      judge(expected, is_overdue, offer.deadline)
     } else {
       :outranked
     }
     (:open, none) => :waiting
   }
 
-  Standing { place, application, forecast: expected, outlook }
+  Standing { place, application, forecast: expected, is_overdue, outlook }
 }
 
 spec fn is_still_going(application: Application, today: Day) -> Bool {
@@ -203,6 +211,7 @@ pub proof fn waiting_is_safe(board: Board, today: Day, it: Standing, actual: [Da
     actual,
     it.application.since,
     board.open_days(),
+    today,
   )
   claim best_offer(board, today) is some(offer) and actual[actual.size - 1] < offer.deadline
 
@@ -213,6 +222,7 @@ pub proof fn waiting_is_safe(board: Board, today: Day, it: Standing, actual: [Da
     actual,
     it.application.since,
     board.open_days(),
+    today,
     actual.size - 1,
   )
 }

@@ -26,6 +26,12 @@ test "an employer that has gone quiet isn't safe, however far off the deadline i
     == [:overdue, :best_offer]
 }
 
+test "being too late comes before being overdue" {
+  quiet = waiting("A", [Step(:interview, 1, 2), Step(:decision, 7, 7)])
+  expect outlooks([quiet, offered("B", march(10))], today: 4)[0] == :late
+  expect outlooks([quiet, offered("B", march(11))], today: 4)[0] == :overdue
+}
+
 test "when the best offer expires, the next one takes over" {
   applications = [offered("A", march(3)), deciding("B", 1, 9), offered("C", march(12))]
   expect outlooks(applications, today: 3) == [:best_offer, :outranked, :other_offer]

@@ -116,7 +116,7 @@ pub fn day_worth_freeing(board: Board, standing: Standing, deadline: Day, today:
     var freed = copy open
     freed.set_free(day, true)
     expected = forecast.of(application.remaining, application.since, freed, today)
-    if plan.judge(expected, deadline) == :safe { return day }
+    if plan.judge(expected, standing.is_overdue, deadline) == :safe { return day }
   }
 
   none

@@ -9,13 +9,16 @@ pub fn more_days(count: Int) -> Text { count.with_noun("more day", "more days") 
 
 // Why an employer needs to be hurried.
 pub fn reason(standing: Standing, deadline: Day) -> Text {
-  known = standing.forecast
+  if standing.outlook == :overdue {
+    return "A step has run past your longest estimate. If it has happened, update their card. If it’s booked, enter the booking."
+  }
+
+  answer = standing.forecast?.answer()
     else return "You have no free day for a step, so there’s no telling when they’d answer."
-  answer = known.answer()
-  match standing.outlook {
-    :late => "Even at their quickest they’d answer on {days.medium(answer.earliest)}, {miss(answer.earliest, deadline)}."
-    :overdue => "A step has run past your longest estimate. If it has happened, update their card."
-    else => "At their slowest they’d answer on {days.medium(answer.latest)}, {miss(answer.latest, deadline)}."
+  if standing.outlook == :late {
+    "Even at their quickest they’d answer on {days.medium(answer.earliest)}, {miss(answer.earliest, deadline)}."
+  } else {
+    "At their slowest they’d answer on {days.medium(answer.latest)}, {miss(answer.latest, deadline)}."
   }
 }
 
@@ -26,15 +29,17 @@ fn miss(answer: Day, deadline: Day) -> Text {
 
 // What a new deadline would do for an employer, if it were granted.
 pub fn effect(standing: Standing, wanted: Day) -> Text {
-  "{standing.application.employer} {if_granted(plan.judge(standing.forecast, wanted))}."
+  outlook = plan.judge(standing.forecast, standing.is_overdue, wanted)
+  "{standing.application.employer} {if_granted(outlook, standing.forecast is not none)}."
 }
 
-table if_granted(outlook: Outlook) -> Str {
-  :safe      => "would answer in time, even at their slowest"
-  :uncertain => "could go either way"
-  :late      => "would still be too late"
-  :overdue   => "could make it, but is already overdue"
-  else       => "would still need a free day"
+table if_granted(outlook: Outlook, has_dates: Bool) -> Str {
+  :safe      | _     => "would answer in time, even at their slowest"
+  :uncertain | _     => "could go either way"
+  :late      | _     => "would still be too late"
+  :overdue   | true  => "could make it, but is already overdue"
+  :overdue   | false => "would still be overdue"
+  _          | _     => "would still need a free day"
 }
 
 pub fn headline(offer: Offer, today: Day) -> Text {

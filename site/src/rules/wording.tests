@@ -35,7 +35,7 @@ test "each employer that's hurried has its own reason" {
   expect standings()[1..5].map(it => reason(it, march(10))) == [
     "At their slowest they’d answer on Mon, Mar 15, 5 days after your deadline.",
     "Even at their quickest they’d answer on Mon, Mar 22, 12 days after your deadline.",
-    "A step has run past your longest estimate. If it has happened, update their card.",
+    "A step has run past your longest estimate. If it has happened, update their card. If it’s booked, enter the booking.",
     "You have no free day for a step, so there’s no telling when they’d answer.",
   ]
 }
@@ -48,6 +48,11 @@ test "an extension is said to be enough only if it beats the longest estimate" {
     "Quiet could make it, but is already overdue.",
     "Stuck would still need a free day.",
   ]
+}
+
+test "an overdue employer with no dates isn't said to be able to make it" {
+  expect effect(plan.standings(every_verdict(), march(8))[4], march(16))
+    == "Stuck would still be overdue."
 }
 
 test "advice to withdraw from the offer's own employer says which role it means" {

@@ -31,7 +31,7 @@ pub view Card(standing: Standing) {
       </div>
     }
     if @applied.status == :open {
-      <NextStep of={@applied} is_overdue={standing.forecast?.is_overdue() else false}/>
+      <NextStep of={@applied} is_overdue={standing.is_overdue}/>
     }
   </div>
 }

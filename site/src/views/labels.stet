@@ -27,6 +27,7 @@ pub fn dates(standing: Standing) -> Text {
     (:offered(deadline), _) if standing.outlook == :expired => "Ended {days.medium(deadline)}"
     (:offered(deadline), _) => "Until {days.medium(deadline)}"
     (:open, some(known)) => "Answer {days.range(known.answer().earliest, known.answer().latest)}"
+    (:open, none) if standing.is_overdue => "No dates to go by"
     (:open, none) => "No free day to meet"
     (:closed, _) => ""
   }
