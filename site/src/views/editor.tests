@@ -134,6 +134,25 @@ test "a form can't delete the employer that another tab has put in its place" {
   expect ranking(two)[5..] == ["Quill", "Northgate"]
 }
 
+test "nor is a new application to the same employer taken for the one that she opened" {
+  set_time_limit(120s)
+  designer = Application { ..deciding("Acme", 1, 2), role: "Designer" }
+  (one, two) = (open_with([deciding("Borealis", 1, 2), designer]), open_tab("/"))
+  one.click("Edit Acme")
+  two.click("Edit Acme")
+  two.click("Delete")
+  two.click("Add application")
+  two.type("Employer", "Acme")
+  two.type("Role", "Writer")
+  two.click("Save")
+  one.type("Stage", "Closed")
+  one.click("Save")
+  expect two.texts(css("[data-stage=closed] .application .muted")) == ["Designer"]
+  expect two.texts(css("[data-stage=applied] .application .muted")) == ["Writer"]
+  expect ranking(two) == ["Borealis", "Acme"]
+  expect two.texts(css("[data-stage=closed] .rank")) == ["Choice 3"]
+}
+
 test "saving a form keeps what another tab did to the other applications" {
   set_time_limit(120s)
   (one, two) = (open_tab("/"), open_tab("/"))
