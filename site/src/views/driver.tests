@@ -19,6 +19,11 @@ pub fn open_with(
   tab
 }
 
+pub fn choose_backup(tab: BrowserTab, contents: [u8]) {
+  tab.add_file("backup.json", "application/json", contents)
+  tab.type(css("input[type=file]"), "backup.json")
+}
+
 pub fn verdicts(tab: BrowserTab) -> List<Text> { tab.texts(css(".lane .verdict")) }
 pub fn bars(tab: BrowserTab) -> List<Text> { tab.texts(css(".bar")) }
 pub fn ranking(tab: BrowserTab) -> List<Text> { tab.texts(css(".lane strong")) }

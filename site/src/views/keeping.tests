@@ -1,13 +1,8 @@
-import test_tabs { BrowserTab, css, open_tab, role }
+import test_tabs { css, open_tab, role }
 import ../rules/helpers { deciding }
-import ./driver { open_with, ranking }
+import ./driver { choose_backup, open_with, ranking }
 
 with test_tabs
-
-fn choose(tab: BrowserTab, contents: [u8]) {
-  tab.add_file("backup.json", "application/json", contents)
-  tab.type(css("input[type=file]"), "backup.json")
-}
 
 test "the example gives way to an empty board, which stays after a reload" {
   tab = open_tab("/")
@@ -36,13 +31,13 @@ test "a backup brings back a board that was cleared" {
   tab.click("Clear the board")
   tab.click("Remove it all")
   expect ranking(tab) == [] and tab.downloads()[0].name == "offer-board-2027-03-01.json"
-  choose(tab, tab.downloads()[0].body)
+  choose_backup(tab, tab.downloads()[0].body)
   expect ranking(tab) == ["Acme"]
 }
 
 test "a file that isn't a backup changes nothing" {
   tab = open_with([deciding("Acme", 1, 2)])
-  choose(tab, each("a résumé", `{"name":"other"}`))
+  choose_backup(tab, each("a résumé", `{"name":"other"}`))
   expect tab.is_visible("That file isn’t a backup of this board.") and ranking(tab) == ["Acme"]
 }
 
@@ -56,7 +51,7 @@ test "a saved board that can't be read is reported" {
 test "a backup in which two applications share an id is refused" {
   tab = open_tab("/")
   tab.click("Download a backup")
-  choose(tab, tab.downloads()[0].text().replace(`"id":2`, `"id":1`))
+  choose_backup(tab, tab.downloads()[0].text().replace(`"id":2`, `"id":1`))
   expect tab.is_visible("That file isn’t a backup of this board.")
 }
 
@@ -92,7 +87,7 @@ test "a notice doesn't offer to undo an earlier change, if its own changed nothi
   tab.click("No offer from Acme")
   expect tab.is_visible("Undo")
   tab.click("Download a backup")
-  choose(tab, tab.downloads()[0].body)
+  choose_backup(tab, tab.downloads()[0].body)
   tab.click("Remove it all")
   expect tab.is_visible("Opened the backup.") and not tab.is_visible("Undo")
 }

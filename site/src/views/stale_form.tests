@@ -1,0 +1,87 @@
+// A form that's left open while another tab puts a look-alike in its application's place. These
+// tests know an application only by what became of it, and not by how the page tells them apart.
+import json
+import test_tabs { BrowserTab, open_tab }
+import ../rules/application { Application }
+import ../rules/board { Board }
+import ../rules/helpers { board_of, deciding }
+import ./driver { choose_backup, open_with }
+
+with test_tabs
+
+type Arrival = saved_by_older_page | typed | from_older_backup
+type Departure = deleted | undone | cleared
+
+// Every one of them has the same employer and role, and is first on its board.
+fn arrive(tab: BrowserTab, how: Arrival, contact: Str) {
+  older = json.encode(board_of([Application { ..deciding("Acme", 1, 2), contact }]))
+  match how {
+    :saved_by_older_page => tab.store(:local, "board", older)
+    :from_older_backup => choose_backup(tab, older)
+    :typed => {
+      tab.click("Add application")
+      tab.type("Employer", "Acme")
+      tab.type("Contact’s name", contact)
+      tab.click("Save")
+    }
+  }
+}
+
+fn depart(tab: BrowserTab, how: Departure) {
+  presses: List<Str> = match how {
+    :deleted => ["Edit Acme", "Delete"]
+    :undone => ["Undo last change"]
+    :cleared => ["Clear the board", "Remove it all"]
+  }
+
+  for button in presses { tab.click(button) }
+}
+
+fn saved(tab: BrowserTab) -> List<Application> {
+  text = tab.stored(:local, "board") else panic("nothing is saved")
+  copy (json.try_decode<Board>(text) else panic("it can't be read")).applications
+}
+
+test "however its application left and another came, a form leaves the newcomer alone" {
+  set_time_limit(240s)
+  (opened, departure) = each<(Arrival, Departure)>(
+    (:saved_by_older_page, :deleted),
+    (:saved_by_older_page, :cleared),
+    (:typed, :deleted),
+    (:typed, :undone),
+    (:typed, :cleared),
+    (:from_older_backup, :undone),
+  )
+  other = open_with([])
+  arrive(other, opened, "Ann")
+  form = open_tab("/")
+  form.click("Edit Acme")
+  expect form.is_visible("Delete")
+  depart(other, departure)
+  arrive(other, each(Arrival.typed, Arrival.from_older_backup), "Bob")
+  newcomer = copy saved(other)[0]
+  expect not form.is_visible("Delete")
+  form.type("Stage", "Closed")
+  form.click("Save")
+  expect saved(other)[0] == newcomer
+  expect saved(other).map(it => "{it.contact}: {it.stage().label}")[1..] == ["Ann: Closed"]
+}
+
+test "a form still finds its own application after Undo or a backup has brought it back" {
+  set_time_limit(120s)
+  other = open_with([])
+  arrive(other, each(Arrival.typed, Arrival.from_older_backup), "Ann")
+  other.click("Download a backup")
+  form = open_tab("/")
+  form.click("Edit Acme")
+  depart(other, :deleted)
+  if each(true, false) {
+    other.click("Undo last change")
+  } else {
+    choose_backup(other, other.downloads()[0].body)
+  }
+
+  form.type("Stage", "Closed")
+  form.click("Save")
+  expect saved(other).map(it => "{it.contact}: {it.stage().label}") == ["Ann: Closed"]
+}
