@@ -149,6 +149,9 @@ and the turn of midnight.
 - Two applications are to the same employer if its names differ only in case.
 - A form saves only the parts that you changed in it, so it keeps what another tab did to the rest.
   The steps and the start of the wait are one part.
+- If another tab has deleted a form's application, or renamed its employer, saving adds it back as a
+  new one. A form knows its application by a random stamp. One that an older page added has none, so
+  its copy in a backup counts as another application, unless it's on the board exactly as it was.
 - Drafts can't be edited on the page, so that what's copied is what was screened.
 
 ## The code

@@ -1,4 +1,5 @@
 // Each thing that she can do to the board.
+import clock
 import unicode
 import ./rules/application { Application }
 import ./rules/board { Board }
@@ -15,7 +16,8 @@ pub fn set_usual(weekday: Weekday, is_free: Bool) {
 }
 
 pub fn save(application: Application, original: Application, place: Size?) {
-  state.change(board => board.save(application, original, place))
+  stamp = new_stamp()
+  state.change(board => board.save(application, original, place, stamp))
 }
 
 pub fn delete(application: Application) {
@@ -50,8 +52,11 @@ pub fn mark_sent(id: Int, deadline: EnteredDay, is_sent: Bool) {
 }
 
 pub fn replace_board(other: Board, notice: Str) {
-  state.change(board => board = other, notice: notice)
+  stamp = new_stamp()
+  state.change(board => board.replace_with(other, stamp), notice: notice)
 }
+
+fn new_stamp() -> Int { clock.random_id(Int.max_value()) }
 
 fn change_one(id: Int, make_change: pure fn(edit Application)) {
   state.change(board => board.amend(id, make_change))

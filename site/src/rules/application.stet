@@ -8,6 +8,8 @@ pub type Status = open | offered(deadline: EnteredDay) | closed
 pub data Application {
   // The board gives it an id when it is added.
   key id: Int = 0,
+  // Drawn at random when it joins the board. One that an older page saved has none.
+  stamp: Int? = none,
   employer: Text,
   role: Text = "",
   contact: Text = "",
@@ -32,9 +34,10 @@ pub fn Application.stage(self) -> Stage {
   }
 }
 
-// An id isn't enough, since another tab may have deleted this one and given its id to the next.
+// An id isn't enough, since another tab may have deleted this one and given its id to the next. A
+// counter wouldn't do for the stamp, since Undo or a backup would set it back.
 pub fn Application.is_same_as(self, other: Application) -> Bool {
-  @id == other.id and @employer == other.employer
+  @id == other.id and @stamp == other.stamp and @employer == other.employer
 }
 
 pub fn Application.has_meeting(self) -> Bool { @remaining.any(step => step.kind.is_meeting) }
@@ -76,7 +79,7 @@ pub fn Application.set_status(edit self, status: Status) {
 // Makes the changes that turned `original` into `typed`, and keeps each other part as it is here.
 pub fn Application.with_changes(self, original: Application, typed: Application) -> Application {
   // Whatever she changed is saved.
-  claim result.id == @id and result.employer == typed.employer
+  claim result.id == @id and result.stamp == @stamp and result.employer == typed.employer
   claim typed.role == original.role or result.role == typed.role
   claim typed.contact == original.contact or result.contact == typed.contact
   claim typed.status == original.status or result.status == typed.status
@@ -88,6 +91,7 @@ pub fn Application.with_changes(self, original: Application, typed: Application)
     result == Application {
       ..typed,
       id: @id,
+      stamp: @stamp,
       asked_on: result.asked_on,
       asked_about: result.asked_about,
       wanted: result.wanted,

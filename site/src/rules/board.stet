@@ -110,11 +110,14 @@ pub fn Board.finish_step(edit self, id: Int, today: EnteredDay) {
   @amend(id, it => it.finish_step(today))
 }
 
+spec fn is_the_one(it: Application, opened: Application) -> Bool {
+  it.id == opened.id and it.stamp == opened.stamp and it.employer == opened.employer
+}
+
 // Makes a form's changes to the application that it was opened on. If another tab has removed that,
-// or has given its id to another employer, it's added instead, so that nobody's work is lost.
-fn Board.put(edit self, application: Application, original: Application, place: Size?) {
-  spec was_at =
-    (old @applications).find_where(it => it.id == original.id and it.employer == original.employer)
+// it's added instead, so that nobody's work is lost.
+fn Board.put(edit self, application: Application, original: Application, place: Size?, stamp: Int) {
+  spec was_at = (old @applications).find_where(it => is_the_one(it, original))
   spec others = if was_at is some(at) { (old @applications).without(at) } else { old @applications }
   spec now_at = min(place else (was_at else others.size), others.size)
   claim @applications.size == others.size + 1 and @applications.without(now_at) == others
@@ -122,7 +125,7 @@ fn Board.put(edit self, application: Application, original: Application, place: 
     == if was_at is some(at) {
       (old @applications)[at].with_changes(original, application)
     } else {
-      Application { ..application, id: @applications[now_at].id }
+      Application { ..application, id: @applications[now_at].id, stamp }
     }
 
   claim @has_same_settings(old self)
@@ -141,19 +144,26 @@ fn Board.put(edit self, application: Application, original: Application, place: 
   if @find(id) is some(saved) and saved.is_same_as(original) {
     @update(saved.with_changes(original, application))
   } else {
-    id = @add(application)
+    id = @add(Application { ..application, stamp })
   }
 
   if place is some(chosen) { @rank(id, chosen) }
 }
 
-// Saves her form. An employer of her own turns the example into her board.
-pub fn Board.save(edit self, application: Application, original: Application, place: Size?) {
+// Saves her form. An employer of her own turns the example into her board. `stamp` is newly
+// drawn, for the application to have if it's added.
+pub fn Board.save(
+  edit self,
+  application: Application,
+  original: Application,
+  place: Size?,
+  stamp: Int,
+) {
   claim @is_example == (old @is_example and application.employer == original.employer)
   claim identical(@calendar, old @calendar)
 
   // Unless it clears the example, the others stay as they were, and in their order.
-  spec was_at = (old @applications).find_where(it => it.is_same_as(original))
+  spec was_at = (old @applications).find_where(it => is_the_one(it, original))
   spec others = if was_at is some(at) { (old @applications).without(at) } else { old @applications }
   claim if @is_example == old @is_example {
     @has_same_settings(old self)
@@ -161,10 +171,15 @@ pub fn Board.save(edit self, application: Application, original: Application, pl
       and @applications.without(min(place else (was_at else others.size), others.size)) == others
   }
 
+  // Whatever it adds has the new stamp, so no form that's already open can take it for its own.
+  claim every it in @applications {
+    it.stamp == stamp or any was in old @applications { was.id == it.id and was.stamp == it.stamp }
+  }
+
   // Nothing that's made up is left to pass for real, least of all an offer.
   claim if old @is_example and not @is_example {
     @applications.size == 1
-      and @applications[0] == Application { ..application, id: @applications[0].id }
+      and @applications[0] == Application { ..application, id: @applications[0].id, stamp }
       and @signature != example_signature
   }
 
@@ -174,16 +189,31 @@ pub fn Board.save(edit self, application: Application, original: Application, pl
     @is_example = false
   }
 
-  @put(application, original, place)
+  @put(application, original, place, stamp)
 }
 
 pub fn Board.remove(edit self, unwanted: Application) {
-  claim @applications
-    == (old @applications).filter(it => it.id != unwanted.id or it.employer != unwanted.employer)
+  claim @applications == (old @applications).filter(it => not is_the_one(it, unwanted))
   claim @has_same_settings(old self)
 
   position = @applications.find_where(it => it.is_same_as(unwanted)) else return
   _ = @applications.remove(position)
+}
+
+// Puts a backup, the example or a blank board in this one's place. An application with no stamp
+// could pass for one that a form has open, so it's given `stamp`, unless it's already here.
+pub fn Board.replace_with(edit self, other: Board, stamp: Int) {
+  claim @has_same_settings(other) and @applications.size == other.applications.size
+  claim every i, given in other.applications {
+    is_known = given.stamp is not none or (old @applications).has(given)
+    @applications[i] == if is_known { given } else { Application { ..given, stamp } }
+  }
+
+  applications = other.applications.map(it => {
+    if it.stamp is none and not @applications.has(it) { Application { ..it, stamp } } else { it }
+  })
+
+  self = Board { ..other, applications }
 }
 
 // Moves an application to a place in her ranking, where 0 is the favorite.

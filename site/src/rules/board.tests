@@ -46,6 +46,7 @@ test "a change to one application can't reach another by taking its id" {
     Application { ..board.applications[1], employer: "Y" },
     copy board.applications[2],
     none,
+    stamp: 1,
   )
   expect order(board) == "XBY" and board.applications.map(it => it.id) == [1, 2, 3]
 }
@@ -69,8 +70,22 @@ test "a form's changes land on top of another tab's" (typed: List<Part>, saved: 
   original = copy board.applications[1]
   other_tabs = Application { ..changed(original, saved, 1), asked_on: march(1) }
   board.update(other_tabs)
-  board.save(changed(original, typed, 2), original, none)
+  board.save(changed(original, typed, 2), original, none, stamp: 1)
   expect board.applications[1] == changed(other_tabs, typed, 2)
+}
+
+test "a board that was saved before there were stamps still opens" {
+  saved = `{"applications":[{"id":1,"employer":"A","since":20878}]}`
+  expect json.try_decode<Board>(saved) == board_of([waiting("A", steps.usual)])
+}
+
+test "a form can't delete a newcomer that has its id and its employer" {
+  var board = three()
+  opened = copy board.applications[2]
+  board.remove(opened)
+  board.save(deciding("C", 1, 2), deciding("", 1, 2), none, stamp: 1)
+  board.remove(opened)
+  expect order(board) == "ABC" and board.applications[2].id == opened.id
 }
 
 test "an application can be added whatever ids a saved board has" (drawn: Int) {
