@@ -85,3 +85,15 @@ test "a form still finds its own application after Undo or a backup has brought 
   form.click("Save")
   expect saved(other).map(it => "{it.contact}: {it.stage().label}") == ["Ann: Closed"]
 }
+
+test "her own application isn't added back among the example's, for another form to clear away" {
+  set_time_limit(120s)
+  (form, other) = (open_tab("/"), open_tab("/"))
+  arrive(other, :typed, "Ann")
+  form.click("Edit Acme")
+  depart(other, :undone)
+  form.click("Save")
+  expect saved(other).map(it => it.employer) == ["Acme"]
+  arrive(other, :typed, "Bob")
+  expect saved(other).map(it => it.contact) == ["Ann", "Bob"]
+}
