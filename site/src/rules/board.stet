@@ -3,6 +3,7 @@ import json { Json }
 import ./application { Application }
 import ./calendar { Calendar }
 import ./days { Day, EnteredDay }
+import ./example
 import ./steps { Stage }
 
 const example_signature = "Maya Okafor"
@@ -174,6 +175,14 @@ pub fn Board.save(
   // Whatever it adds has the new stamp, so no form that's already open can take it for its own.
   claim every it in @applications {
     it.stamp == stamp or any was in old @applications { was.id == it.id and was.stamp == it.stamp }
+  }
+
+  // Nothing of her own joins the example, where it would be cleared away with the rest.
+  claim if @is_example {
+    every it in @applications {
+      example.has_employer(it.employer)
+        or any was in old @applications { was.employer == it.employer }
+    }
   }
 
   // Nothing that's made up is left to pass for real, least of all an offer.
