@@ -160,11 +160,13 @@ pub fn Board.save(
   place: Size?,
   stamp: Int,
 ) {
-  claim @is_example == (old @is_example and application.employer == original.employer)
+  spec was_at = (old @applications).find_where(it => is_the_one(it, original))
+  spec is_made_up = was_at is not none or example.has_employer(original.employer)
+  claim @is_example
+    == (old @is_example and application.employer == original.employer and is_made_up)
   claim identical(@calendar, old @calendar)
 
   // Unless it clears the example, the others stay as they were, and in their order.
-  spec was_at = (old @applications).find_where(it => is_the_one(it, original))
   spec others = if was_at is some(at) { (old @applications).without(at) } else { old @applications }
   claim if @is_example == old @is_example {
     @has_same_settings(old self)
@@ -192,7 +194,10 @@ pub fn Board.save(
       and @signature != example_signature
   }
 
-  if @is_example and application.employer != original.employer {
+  // Another tab may have brought the example back since she opened an application of her own.
+  is_stranger = not @applications.any(it => it.is_same_as(original))
+    and not example.has_employer(original.employer)
+  if @is_example and (application.employer != original.employer or is_stranger) {
     if @signature == example_signature { @signature = "" }
     @applications.clear()
     @is_example = false

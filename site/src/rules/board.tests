@@ -88,6 +88,14 @@ test "a form can't delete a newcomer that has its id and its employer" {
   expect order(board) == "ABC" and board.applications[2].id == opened.id
 }
 
+test "a made-up offer that a form adds back to the example is still made up" {
+  var board = example.on(march(1))
+  offer = copy board.applications[2]
+  board.remove(offer)
+  board.save(offer, offer, none, stamp: 1)
+  expect board.is_example and board.applications.size == 6
+}
+
 test "an application can be added whatever ids a saved board has" (drawn: Int) {
   id = each(drawn, Int.max_value(), Int.max_value() - 1, Int.min_value(), -1, 0)
   var board =
