@@ -6,26 +6,6 @@ drafts both messages. It has no server, and your board stays in your browser.
 
 It's written in Stet, whose pages are experimental. It has been tried only in Chromium.
 
-## Open questions for the owner
-
-The brief doesn't settle these, and each of them can harm someone.
-
-1. **Should two employers be safe on the strength of the same free day?** With one free day before
-   the deadline, both are, and booking either takes it from the other. Days could instead be shared
-   out in order of preference, which would show more employers as late.
-2. **Should a change to the usual week apply to the past?** It does, so an employer whose interview
-   was due last Friday goes from overdue to safe if you untick Fridays. The alternative is to keep
-   past days as they were, or to call a meeting overdue as soon as its longest wait is over.
-3. **How far should "never names another" go?** A draft can still hold a nickname ("PwC"), another
-   spelling ("Mueller"), a short name inside a word ("acmecorp"), an employer that isn't on the
-   board, or "Monday" when you've applied to monday.com. Leaving out the role and the contact, or
-   asking for each employer's other names, would close most of that.
-4. **Should it suggest more than 14 extra days?** If your favorite can't answer inside them, there's
-   no draft that asks for time. It could offer one, with a warning.
-5. **Is the browser's ordinary storage enough?** A browser that's killed can lose its last minute of
-   saves, and if two tabs change the same part of an application, the later save wins. Stet's
-   `:unsent` area would mend the first, but saved boards would have to be moved there.
-
 ## Using it
 
     stet run --watch    # serves it at http://127.0.0.1:8080, with Node 22.15 or later
@@ -125,8 +105,14 @@ and the turn of midnight.
 - Waits are in calendar days, up to 365. A call or an interview takes your first open day from the
   end of its wait, or from today if that's later, looking up to a year ahead. Any other step that
   falls on a weekend moves to Monday.
-- A booked date replaces its step's wait, and takes that whole day from other interviews. Two
-  employers that haven't booked may both be counting on the same free day.
+- A booked date replaces its step's wait, and takes that whole day from other interviews.
+- Two employers may be safe on the same free day, but you're told. Of the open applications that you
+  rank above your best offer, take those with a call or an interview whose latest date is that day,
+  and which has no booking that holds. If there are two or more, and one is safe, "What to do next"
+  names them in your order of preference. There's a note for each such day, in date order, and it
+  changes no verdict or draft.
+- For those notes, a meeting counts even if a later one finds no free day, so that its employer has
+  no dates drawn. One whose booked day has gone by doesn't count, since it has probably happened.
 - A booking is lost if the step before runs past it. Ticking off a step starts the next wait on its
   booked day, or today if that booking was lost or is still to come.
 - An employer is overdue once its next step's booked day has gone by, or else the first working day
@@ -135,7 +121,9 @@ and the turn of midnight.
 - An overdue employer reads "Overdue" even if no dates can be drawn. "Too late at this pace" comes
   first, where there are dates to show it.
 - An extension changes no verdict until you record that it was agreed. An employer that couldn't
-  answer inside 14 extra days is hurried, but doesn't lengthen the suggestion.
+  answer inside 14 extra days is hurried, but doesn't lengthen the suggestion. If nobody else calls
+  for a suggestion, it's the last working day inside them, with a warning that the employer would
+  have to speed up too. An employer with no dates calls for none.
 - A message stops counting as sent if the deadline that it gives, or asks for, changes.
 - A mention is any word of another employer's name, or several in a row, in any case and with any
   accents, spacing or punctuation. So "JPMorgan" mentions J.P. Morgan, "ex-Disney" mentions The Walt
@@ -153,6 +141,15 @@ and the turn of midnight.
   new one. A form knows its application by a random stamp. One that an older page added has none, so
   its copy in a backup counts as another application, unless it's on the board exactly as it was.
 - Drafts can't be edited on the page, so that what's copied is what was screened.
+
+## Limits
+
+- The screening of names sometimes withholds too much. And a draft can still hold a nickname
+  ("PwC"), another spelling ("Mueller"), a short name inside a word ("acmecorp"), an employer that
+  isn't on the board, or "Monday" when you've applied to monday.com.
+- The board is in the browser's ordinary storage, so a browser that's killed can lose its last minute
+  of saves. If two tabs change the same part of an application, the later save wins.
+- No more than 14 extra days are ever suggested, though you can choose a later date.
 
 ## The code
 
