@@ -8,6 +8,7 @@ import ./rules/days { EnteredDay }
 import ./rules/example
 import ./rules/plan
 import ./rules/requests
+import ./rules/sharing
 
 pub var today = local_day()
 
@@ -24,6 +25,7 @@ pub live standings = plan.standings(@current, @today)
 pub live best_offer = plan.best_offer(@current, @today)
 pub live open_days = @current.open_days()
 pub live to_hurry = @standings.filter(it => it.outlook.needs_hurry)
+pub live shared_days = sharing.shared_days(@standings, @open_days, @today)
 
 pub live suggested_deadline = if @best_offer is some(offer) {
   requests.suggested_deadline(@standings, offer.deadline)

@@ -33,13 +33,27 @@ pub fn of(steps: [Step], since: Day, calendar: Calendar, today: Day) -> Forecast
   claim if steps.all(step => not step.kind.is_meeting) { result is not none }
   claim if result is none { calendar.has_busy_year() }
 
+  spans = spans_for(steps, since, calendar, today)
+  if spans.size == steps.size { Forecast { spans } } else { none }
+}
+
+// A span for each step, up to the first meeting that finds no free day.
+pub fn spans_for(steps: [Step], since: Day, calendar: Calendar, today: Day) -> List<Span> {
+  claim result.size <= steps.size
+  claim leaves_room(steps[..result.size], result, since, calendar, today)
+  claim is_exact(steps[..result.size], result, since, calendar, today)
+  claim every span in result { span.earliest >= today }
+  claim if steps.get(result.size) is some(stuck) {
+    stuck.kind.is_meeting and calendar.has_busy_year()
+  }
+
   var spans = List<Span>()
   for step in steps {
     previous = spans.last() else Span { earliest: since, latest: since }
-    spans.push(try next_span(previous, step, calendar, today))
+    spans.push(next_span(previous, step, calendar, today) else break)
   }
 
-  Forecast { spans }
+  spans
 }
 
 fn next_span(previous: Span, step: Step, calendar: Calendar, today: Day) -> Span? {

@@ -5,6 +5,7 @@ import ./board { Board }
 import ./helpers { board_of, march }
 import ./plan { Outlook }
 import ./requests
+import ./sharing
 import ./steps { Kind, Step }
 
 type Few = Int where 0 <= it <= 5
@@ -147,6 +148,37 @@ fn World.extension(self) -> Int? {
   choices.first_where(day => day > slowest) else last
 }
 
+// Whether this job, at its slowest, has a meeting on that day with no booking that holds.
+fn World.needs(self, job: Job, day: Int) -> Bool {
+  var began: Int = job.since
+  for index, latest in @walk(job, true) {
+    task = job.tasks[index]
+    is_booked = task.booked is some(booked) and booked >= began
+    if latest == day and task.is_meeting() and not is_booked { return true }
+    began = latest
+  }
+
+  false
+}
+
+// Each day that she should be told of, with the places of those who need it.
+fn World.shared_days(self) -> List<(Int, List<Int>)> {
+  var found = List<(Int, List<Int>)>()
+  (best, _) = @best() else return found
+  for day in 1..120 {
+    var places = List<Int>()
+    for place, job in @jobs[..best] {
+      if job.answer == :waiting and @needs(job, day) { places.push(place) }
+    }
+
+    if places.size >= 2 and places.any(place => @outlook(place) == :safe) {
+      found.push((march(day), places))
+    }
+  }
+
+  found
+}
+
 // Most drawn boards would have no offer, so there's always one at the bottom.
 fn with_offer(drawn: World, deadline: Date) -> World {
   decision = Task { kind: :decision, shortest: 0, more: 0, booked: none }
@@ -173,6 +205,17 @@ test "dates, verdicts and the extension agree with the model" (drawn: World, dea
   offer = plan.best_offer(board, today) else return
   expect requests.suggested_deadline(standings, offer.deadline)
     == world.extension().map(day => march(day))
+}
+
+test "the shared days agree with the model" (drawn: World, deadline: Date) {
+  // Few drawn boards have a day that's shared, unless they're all still open.
+  reopened = World { ..drawn, jobs: drawn.jobs.map(job => Job { ..job, answer: :waiting }) }
+  for world in [with_offer(drawn, deadline), with_offer(reopened, 24)] {
+    (board, today) = (world.board(), march(world.today()))
+    shared = sharing.shared_days(plan.standings(board, today), board.open_days(), today)
+    expect shared.map(it => (it.day, it.rivals.map(rival => Int(rival.place))))
+      == world.shared_days()
+  }
 }
 
 test "the day worth freeing is the first that makes the model's employer safe" (

@@ -2,6 +2,7 @@
 import ./application { Application }
 import ./days { Day }
 import ./plan { Offer, Outlook, Standing, Withdrawal }
+import ./sharing { SharedDay }
 
 pub fn day_count(count: Int) -> Text { count.with_noun("day", "days") }
 
@@ -66,6 +67,11 @@ table prospect(outlook: Outlook) -> Str? {
   :overdue     => "should have moved by now, so don’t count on them"
   :no_free_day => "can’t finish until you free a day to meet"
   else         => none
+}
+
+pub fn same_day(shared: SharedDay) -> Text {
+  names = listed(shared.rivals.map(it => it.application.employer))
+  "{names} are counting on the same day, {days.medium(shared.day)}. Book them early, or free another day."
 }
 
 // Two applications may be to one employer, so this says which role it means.

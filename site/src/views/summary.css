@@ -14,5 +14,6 @@ li { margin: 0 }
 li::marker { color: #f0b443; font-weight: 700 }
 a { color: inherit; outline-color: #fff; text-decoration-color: #ffffff70; text-underline-offset: 3px }
 .moves p { color: #c9c8ee; font-size: 0.8rem }
+.moves .shared { color: #f0b443; font-size: 0.9rem }
 .sent { color: #c9c8ee }
 .sent a { text-decoration-line: line-through }

@@ -54,6 +54,9 @@ view Moves(offer: Offer) {
         "Answer {offer.application.employer} by {days.medium(offer.deadline)}, unless they agree to wait"
       </li>
     </ol>
+    for shared in state.shared_days key shared.day {
+      <p class="shared">{wording.same_day(shared)}</p>
+    }
     for standing in state.standings key standing.application.id {
       if standing.application.live_deadline(state.today) is some(day) and day < offer.deadline {
         <p>

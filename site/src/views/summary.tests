@@ -1,5 +1,5 @@
 import test_tabs { BrowserTab, css, open_tab, wait }
-import ../rules/helpers { deciding, march, offered }
+import ../rules/helpers { deciding, march, offered, waiting }
 import ../rules/steps { Step }
 import ./driver { open_with, verdicts }
 
@@ -30,6 +30,51 @@ test "a backup offer's earlier deadline is pointed out" {
     "Your backup offer from B ends sooner, on Thu, Mar 4.",
     "Only after you’ve accepted the offer from A, withdraw from B, C and D.",
   ]
+}
+
+// An interview in 1 or 2 days, and then a decision.
+fn interviewing(employer: Str, longest_decision: Int) -> Application {
+  waiting(employer, [Step(:interview, 1, 2), Step(:decision, 1, longest_decision)])
+}
+
+fn open_on_thursdays(acme: Int, borealis: Int) -> BrowserTab {
+  open_with(
+    [interviewing("Acme", acme), interviewing("Borealis", borealis), offered("Cobalt", march(10))],
+    usual: [4],
+  )
+}
+
+fn notes(tab: BrowserTab) -> List<Text> { tab.texts(css(".moves .shared")) }
+
+const same_thursday = "Acme and Borealis are counting on the same day, Thu, Mar 4. Book them early, or free another day."
+
+test "she's told when two safe employers need one day, until she books it" {
+  tab = open_on_thursdays(2, 2)
+  expect verdicts(tab)[..2] == ["Safely in time", "Safely in time"]
+  expect notes(tab) == [same_thursday] and tab.count(css(".request")) == 0
+  tab.click("Edit Acme")
+  tab.type("Date of step 1, if booked", "2027-03-04")
+  tab.click("Save")
+  expect verdicts(tab)[..2] == ["Safely in time", "Too late at this pace"] and notes(tab) == []
+}
+
+test "an employer that she ranks below her offer shares no day" {
+  tab = open_on_thursdays(2, 2)
+  tab.click("Edit Borealis")
+  tab.type("Preference", "3. After Cobalt")
+  tab.click("Save")
+  expect verdicts(tab) == ["Safely in time", "Your best offer", "Below your offer"]
+  expect notes(tab) == []
+}
+
+test "a shared day is pointed out only if one of the employers is safe" {
+  tab = open_on_thursdays(9, 2)
+  expect verdicts(tab)[..2] == ["Could go either way", "Safely in time"]
+  expect notes(tab) == [same_thursday]
+  tab.click("Edit Borealis")
+  tab.type("Longest wait for step 2", "9")
+  tab.click("Save")
+  expect verdicts(tab)[..2] == ["Could go either way", "Could go either way"] and notes(tab) == []
 }
 
 // At the start of a test, it's 11 at night on February 28 in Honolulu.
