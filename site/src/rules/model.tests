@@ -138,13 +138,9 @@ fn World.extension(self) -> Int? {
   }
 
   last = try choices.last()
-  slowest = try @jobs[..best]
-    .filter(job => job.answer == :waiting)
-    .filter_map(job => @answer(job))
-    .filter(answer => answer.0 < last)
-    .map(answer => answer.1)
-    .max()
-  if slowest < deadline { return none }
+  answers = @jobs[..best].filter(job => job.answer == :waiting).filter_map(job => @answer(job))
+  slowest = answers.filter(it => it.0 < last and it.1 >= deadline).map(it => it.1).max()
+    else return if answers.any(it => it.0 >= last) { last } else { none }
   choices.first_where(day => day > slowest) else last
 }
 

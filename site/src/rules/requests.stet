@@ -52,7 +52,8 @@ pub fn extension(offer: Offer, standings: [Standing]) -> Extension? {
 }
 
 // The new deadline to suggest. It's the first working day that beats the longest estimate of every
-// preferred employer within reach, or else the last one inside the usual limit.
+// preferred employer within reach, or else the last one inside the usual limit. It's that last one
+// too if the only employers that need more time are out of reach.
 pub fn suggested_deadline(standings: [Standing], deadline: EnteredDay) -> Day? {
   spec last = days.working_day_until(deadline + usual_extension_limit)
   claim if result is some(day) { deadline < day <= deadline + 14 and days.is_working_day(day) }
@@ -75,15 +76,70 @@ pub fn suggested_deadline(standings: [Standing], deadline: EnteredDay) -> Day? {
     }
   }
 
+  // One that's out of reach never lengthens what another calls for, and otherwise gets the most.
+  claim if any it in standings { calls_for_time(it, deadline, last) } {
+    result is some(day) and any it in standings {
+      calls_for_time(it, deadline, last)
+        and it.forecast is some(known)
+        and known.answer().latest >= days.working_day_until(day - 1)
+    }
+  } else if any it in standings { cannot_answer_before(it, last) } {
+    result == last
+  } else {
+    result is none
+  }
+
+  if deadline_within_reach(standings, deadline) is some(day) { return day }
+  limit = last_day_to_suggest(deadline)
+  if standings.any(it => is_out_of_reach(it, limit)) { limit } else { none }
+}
+
+spec fn cannot_answer_before(it: Standing, day: Day) -> Bool {
+  it.outlook.needs_hurry and it.forecast is some(known) and known.answer().earliest >= day
+}
+
+// Whether it might miss the deadline, but could answer before `last`.
+spec fn calls_for_time(it: Standing, deadline: Day, last: Day) -> Bool {
+  it.outlook.needs_hurry
+    and it.forecast is some(known)
+    and known.answer().latest >= deadline
+    and known.answer().earliest < last
+}
+
+fn last_day_to_suggest(deadline: Day) -> Day {
+  days.working_day_until(deadline + usual_extension_limit)
+}
+
+fn is_out_of_reach(standing: Standing, day: Day) -> Bool {
+  standing.outlook.needs_hurry
+    and standing.forecast?.answer() is some(answer)
+    and answer.earliest >= day
+}
+
+fn deadline_within_reach(standings: [Standing], deadline: Day) -> Day? {
   standings.filter_map(it => deadline_needed(it, deadline)).max()
 }
 
 fn deadline_needed(standing: Standing, deadline: Day) -> Day? {
-  if not standing.outlook.needs_hurry { return none }
+  limit = last_day_to_suggest(deadline)
+  if not standing.outlook.needs_hurry or is_out_of_reach(standing, limit) { return none }
   answer = (try standing.forecast).answer()
-  limit = days.working_day_until(deadline + usual_extension_limit)
-  if answer.latest < deadline or answer.earliest >= limit { return none }
+  if answer.latest < deadline { return none }
   min(days.working_day_from(answer.latest + 1), limit)
+}
+
+// The employers that the suggestion is made for, though more time alone won't bring them in.
+pub fn must_speed_up(standings: [Standing], asked: Extension) -> List<Standing> {
+  spec last = days.working_day_until(asked.deadline + 14)
+  claim if any it in standings { calls_for_time(it, asked.deadline, last) } {
+    result.is_empty()
+  } else {
+    result == standings.filter(it => cannot_answer_before(it, max(last, asked.until)))
+  }
+
+  if deadline_within_reach(standings, asked.deadline) is not none { return [] }
+  day = max(last_day_to_suggest(asked.deadline), asked.until)
+  standings.filter(it => is_out_of_reach(it, day))
 }
 
 // The day by which to ask for an answer. It leaves her a night to think, unless there's no working

@@ -17,10 +17,30 @@ test "the extension runs to the working day after the slowest answer" {
   expect suggested([deciding("A", 1, 9), deciding("B", 1, 11)]) == march(15)
 }
 
-test "the extension stops at two weeks, and ignores an employer that's out of reach" {
+test "the extension stops at two weeks, and one that's out of reach doesn't lengthen it" {
   expect suggested([deciding("A", 22, 60)]) == march(24)
-  expect suggested([deciding("A", 23, 60)]) is none
   expect suggested([deciding("A", 23, 60), deciding("B", 1, 9)]) == march(11)
+}
+
+test "if nobody else calls for time, one that's out of reach gets the last working day" {
+  quiet = Application { ..deciding("Quiet", 1, 1), since: march(-9) }
+  expect suggested([quiet]) is none
+  expect suggested([deciding("A", each(23, 24, 60), 60), deciding("Safe", 1, 2), quiet])
+    == march(24)
+  board = board_of([deciding("A", 30, 40), offered("B", march(each(6, 7)))])
+  offer = plan.best_offer(board, march(1)) else panic("there's an offer")
+  expect extension(offer, plan.standings(board, march(1)))?.until == march(19)
+}
+
+test "the warning names those that couldn't answer before the date that she asks for" {
+  (wanted, expected) =
+    each<(Int?, Str)>((none, "AB"), (march(15), "AB"), (march(32), "B"), (march(60), ""))
+  offer = Application { ..offered("C", march(12)), wanted }
+  board = board_of([deciding("A", 30, 40), deciding("B", 50, 50), offer, deciding("D", 30, 40)])
+  standings = plan.standings(board, march(1))
+  best = plan.best_offer(board, march(1)) else panic("there's an offer")
+  asked = extension(best, standings) else panic("there's a request")
+  expect must_speed_up(standings, asked).map(it => it.application.employer).join("") == expected
 }
 
 test "an answer is wanted by the working day before the deadline, but never in the past" {

@@ -43,6 +43,12 @@ table if_granted(outlook: Outlook, has_dates: Bool) -> Str {
   _          | _     => "would still need a free day"
 }
 
+pub fn speeding_up(too_slow: [Standing], wanted: Day) -> Text? {
+  if too_slow.is_empty() { return none }
+  names = listed(too_slow.map(it => it.application.employer))
+  "To answer before {days.medium(wanted)}, {names} would have to speed up too."
+}
+
 pub fn headline(offer: Offer, today: Day) -> Text {
   "Your offer from {offer.application.employer} expires {days.from_now(offer.deadline - today)}."
 }

@@ -13,6 +13,7 @@ header label { display: flex; align-items: center; gap: 0.6rem; white-space: now
 }
 
 h3 { display: flex; align-items: center; gap: 0.5rem; color: var(--tone); font-size: 1.1rem }
+.why .warning { color: var(--amber); font-weight: 600 }
 .options { display: flex; flex-wrap: wrap; align-items: center; gap: 0.4rem 0.7rem }
 .stepper { display: flex; align-items: center; border: 1px solid var(--border); border-radius: 8px }
 .stepper output { min-width: 8.5rem; font-weight: 600; text-align: center }

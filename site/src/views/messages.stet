@@ -57,6 +57,10 @@ view AskForTime(offer: Offer, asked: Extension) {
       for standing in state.to_hurry key standing.application.id {
         <p>"If they agree, {wording.effect(standing, asked.until)}"</p>
       }
+      if wording.speeding_up(requests.must_speed_up(state.standings, asked), asked.until)
+          is some(warning) {
+        <p class="warning">{warning}</p>
+      }
       if asked.extra_days() > requests.usual_extension_limit {
         <p>"Few employers will hold an offer for that long."</p>
       }

@@ -74,7 +74,7 @@ test "an employer that was told of a later deadline still has to be told of an e
   tab.click("Edit Bolt")
   tab.type("Last day to accept", "2027-03-04")
   tab.click("Save")
-  expect tab.texts(css(".moves li"))[0] == "Ask Acme to decide by Wed, Mar 3"
+  expect tab.texts(css(".moves li"))[1] == "Ask Acme to decide by Wed, Mar 3"
   expect not tab.is_checked("Sent to Acme")
 }
 
@@ -188,13 +188,33 @@ test "a name that's shortened, lengthened or spaced out is left out of a draft" 
   expect tab.texts(css(".for-speed .subject + p")) == ["Hello,"]
 }
 
-test "an employer that no extension could reach is only hurried" {
+test "an employer that no extension could reach is hurried, and she asks for time too" {
   tab = open_with([deciding("Acme", 30, 40), deciding("Bolt", 1, 2), offered("Cove", march(5))])
-  expect tab.texts(css(".request h3")) == ["Hurry Acme"]
+  expect tab.texts(css(".request h3")) == ["Ask Cove for 14 more days", "Hurry Acme"]
   expect tab.is_visible(
     "Even at their quickest they’d answer on Wed, Mar 31, 26 days after your deadline."
   )
-  expect not tab.has_text(css(".letter"), "free to talk")
+  expect not tab.texts(css(".letter")).any(it => it.contains("free to talk"))
+}
+
+test "a favorite beyond 14 days gets them all, with a warning, until another calls for fewer" {
+  tab = open_with([
+    deciding("Acme", 30, 40), offered("Cobalt", march(12)), deciding("Borealis", 5, 14),
+  ])
+  expect tab.texts(css(".moves li"))[0] == "Ask Cobalt for 14 more days, until Fri, Mar 26"
+  expect tab.has_text(css(".for-time .letter"), "until Friday, March 26?")
+  expect tab.texts(css(".for-time .why p")) == [
+    "If they agree, Acme would still be too late.",
+    "To answer before Fri, Mar 26, Acme would have to speed up too.",
+  ]
+  tab.click("Edit Borealis")
+  tab.type("Preference", "2. After Acme")
+  tab.click("Save")
+  expect tab.texts(css(".moves li"))[0] == "Ask Cobalt for 4 more days, until Tue, Mar 16"
+  expect tab.texts(css(".for-time .why p")) == [
+    "If they agree, Acme would still be too late.",
+    "If they agree, Borealis would answer in time, even at their slowest.",
+  ]
 }
 
 test "freeing the suggested day makes the employer safe" {
