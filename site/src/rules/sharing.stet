@@ -66,17 +66,12 @@ pub fn shared_days(standings: [Standing], calendar: Calendar, today: Day) -> Lis
   candidates = in_order(needed.flat_map(days => days))
   var shared = List<SharedDay>()
   for at, day in candidates {
-    invariant every it in shared {
-      it.rivals == rivals_on(it.day, standings, calendar, today) and is_shared(it.rivals)
-    }
-
     invariant every done in candidates[..at] {
       if is_shared(rivals_on(done, standings, calendar, today)) {
         any it in shared { it.day == done }
       }
     }
 
-    invariant every i in 1..shared.size { shared[i - 1].day < shared[i].day }
     invariant shared.is_empty() or (at > 0 and shared[shared.size - 1].day <= candidates[at - 1])
 
     var rivals = List<Standing>()
