@@ -35,13 +35,19 @@ passes them the right board and day, and what it draws from their answers, are o
 - Each step's earliest and latest dates are exact. Unless it's overdue, an employer could really
   take until the latest and still keep to your estimates.
 - An employer is overdue exactly when its next step's booked day has gone by, or else a working day
-  after its longest wait, and it's then never safe. No change to your free days, or to another
-  employer's bookings, makes it so.
+  on or after the end of its longest wait. No change to your free days, or to another employer's
+  bookings, makes an overdue employer safe.
 - The ones to hurry are exactly the open applications that you prefer to your best offer and that
   aren't safe.
 
 Which kinds of step need a free day is only tested. It's proved that a forecast is missing only if a
 meeting remains and some year has no free day, but that it's the year in question is only tested.
+
+**You're told when a safe employer shares a day.** It's proved that if a safe employer and another
+that you prefer to your offer need one day for unbooked meetings, at their slowest, there's a note
+for that day with both in it. The notes are exactly those described below, in date order. For an
+employer with no dates, that all of its meetings up to the stuck one are counted is only tested. So
+is the sentence.
 
 **It never suggests withdrawing in favor of a job that hasn't been offered.** It's proved that each
 withdrawal is in favor of your best offer, which is the highest-ranked one that hasn't expired. The
@@ -65,10 +71,14 @@ the wording, the dates as they're written, the copied text and the email link.
 **The date that you ask for** is proved to be after the deadline. It's your choice if that's after
 the deadline, and otherwise the suggestion. There's no request unless someone has to be hurried, or
 you've already sent one. The suggestion is proved to be a working day at most 14 days after the
-deadline, and to beat the longest estimate of every preferred employer that such a day could. A day
-that a draft offers is proved to be free, unbooked and before the deadline, and one that's suggested
-for freeing not to be booked. That any such day is found, and that freeing it is enough, are only
-tested.
+deadline, and to beat the longest estimate of every preferred employer that such a day could. It's
+proved that an employer beyond those days never lengthens what another calls for, and otherwise gets
+the last working day inside them. The warning is proved to be about just those employers, unless you
+ask for a date that they could beat. Its wording is only tested.
+
+A day that a draft offers is proved to be free, unbooked and before the deadline, and one that's
+suggested for freeing not to be booked. That any such day is found, and that freeing it is enough,
+are only tested.
 
 **A change leaves the rest of your board as it was.** It's proved that:
 
@@ -86,16 +96,19 @@ tested.
 - None of those, nor ranking or deleting, changes another application, the order of the others or
   the days that you've marked. The exception is that saving an employer of your own in the example
   removes all of the made-up ones.
+- A form changes or deletes only the application with the id, the employer and the stamp of the one
+  that you opened. Whatever a form adds gets a new stamp, and so does any newcomer in a backup that
+  has none. That the page draws a different stamp each time is only tested.
 - You're asked before the board is cleared, or replaced by a backup or the example. That's skipped
   only if it's blank, or is the example and you haven't signed it.
 
 **Checked as it runs:** a saved board or a backup is refused if it repeats an id, or has a wait or
 an application's date that's out of range.
 
-A slow model, in site/src/rules/model.tests, is compared with the dates, verdicts, extension and day
-worth freeing on generated boards. Page tests read back the verdicts, dates, drafts and the positions
-of the bars. They also cover the form, dragging, undo, backups, two tabs, the marks on sent messages
-and the turn of midnight.
+A slow model, in site/src/rules/model.tests, is compared with the dates, verdicts, extension, shared
+days and day worth freeing on generated boards. Page tests read back the verdicts, dates, notes,
+drafts and the positions of the bars. They also cover the form, dragging, undo, backups, two tabs,
+the marks on sent messages and the turn of midnight.
 
 ## Where the brief was silent
 
@@ -149,6 +162,8 @@ and the turn of midnight.
   isn't on the board, or "Monday" when you've applied to monday.com.
 - The board is in the browser's ordinary storage, so a browser that's killed can lose its last minute
   of saves. If two tabs change the same part of an application, the later save wins.
+- A form that's open on one of the example's applications adds it to your own board, if another tab
+  has cleared the example and you then press Save.
 - No more than 14 extra days are ever suggested, though you can choose a later date.
 
 ## The code
