@@ -110,6 +110,39 @@ days and day worth freeing on generated boards. Page tests read back the verdict
 drafts and the positions of the bars. They also cover the form, dragging, undo, backups, two tabs,
 the marks on sent messages and the turn of midnight.
 
+## Their replies, and the end of the search
+
+**A promised day** is recorded, changed or removed in an open application's form. A new one can't be
+before today, and it ends with an offer or a closing.
+
+- It never shortens your estimate, and never makes an employer safe. If it's after your latest date
+  for the answer, it becomes that date.
+- A preferred employer that isn't safe, and has promised a day before your deadline, is "Promised in
+  time" and isn't hurried. That holds even if a step is overdue, or your estimates are too late. It
+  still counts in the notes on shared days.
+- For a hurried employer, the suggested extension and its warning go by the promised day, in place
+  of both of your estimates.
+- Once that day has gone by, the employer is overdue until you change or remove the promise. Your
+  estimates count again, so "Too late at this pace" still comes first.
+- Before that, an employer with no dates keeps its verdict, and calls for no extension.
+
+**A firm deadline** is marked by "They said no". Nothing asks that employer for time until you remove
+the mark from its card, or the deadline changes. You're still told whom to hurry.
+
+**Accepting** begins with "Accept…", on any offer, even an expired one. That shows a draft, and names
+the open applications and unexpired offers that you rank higher.
+
+- Nothing changes until you press "I’ve accepted". That's refused if another offer has been accepted
+  by then, or this is no longer an offer. At most one is ever accepted.
+- An accepted offer never expires, and nobody is asked for time or speed. Accepting closes nothing.
+- You're to decline every other unexpired offer, soonest deadline first and then by preference, and
+  to withdraw from every open application, by preference. A withdrawal cancels each call or
+  interview that's booked for today or later. Ticking "Sent" closes that application.
+- An acceptance ends when you take it back, or move its card out of Offer. What you've closed stays
+  closed. Changing its deadline doesn't end it.
+- A form never accepts an offer. If it adds back one that another tab has deleted, that's a plain
+  offer again.
+
 ## Where the brief was silent
 
 - An answer on the deadline's own day is possible, but isn't safe.
