@@ -24,6 +24,8 @@ pub data Application {
   asked_about: EnteredDay? = none,
   // The new deadline that she has chosen to ask for, in place of the suggested one.
   wanted: EnteredDay? = none,
+  // The day by which they've promised to decide, while it's open.
+  promised: EnteredDay? = none,
 } where remaining.size > 0
 
 pub fn Application.stage(self) -> Stage {
@@ -63,16 +65,17 @@ pub fn Application.mark_sent(edit self, deadline: EnteredDay, day: EnteredDay?) 
   if @status is :offered(_) { @wanted = deadline }
 }
 
-// What she last asked for is settled by any change of status, such as a new deadline.
-pub fn Application.set_status(edit self, status: Status) {
-  claim self
-    == if status == old @status {
-      old self
-    } else {
-      Application { ..old self, status, asked_on: none, asked_about: none, wanted: none }
-    }
+// Any change of status, such as a new deadline, settles what she asked for and what they said.
+spec fn Application.with_status(self, status: Status) -> Application {
+  if status == @status { return self }
+  Application { ..self, status, asked_on: none, asked_about: none, wanted: none, promised: none }
+}
 
-  if status != @status { (@asked_on, @asked_about, @wanted) = (none, none, none) }
+pub fn Application.set_status(edit self, status: Status) {
+  claim self == (old self).with_status(status)
+
+  if status == @status { return }
+  (@asked_on, @asked_about, @wanted, @promised) = (none, none, none, none)
   @status = status
 }
 
@@ -86,6 +89,13 @@ pub fn Application.with_changes(self, original: Application, typed: Application)
   claim (typed.since == original.since and typed.remaining == original.remaining)
     or (result.since == typed.since and result.remaining == typed.remaining)
 
+  // So is a promise, unless an offer or a closing has ended it, whichever tab recorded that.
+  claim if typed.promised != original.promised and result.status == :open {
+    result.promised == typed.promised
+  } else {
+    result.promised == if result.status == @status { @promised } else { none }
+  }
+
   // If nothing else has changed it, it's just as the form reads.
   claim if self == original {
     result == Application {
@@ -95,6 +105,7 @@ pub fn Application.with_changes(self, original: Application, typed: Application)
       asked_on: result.asked_on,
       asked_about: result.asked_about,
       wanted: result.wanted,
+      promised: result.promised,
     }
   }
 
@@ -102,6 +113,9 @@ pub fn Application.with_changes(self, original: Application, typed: Application)
   if typed.role != original.role { merged.role = typed.role }
   if typed.contact != original.contact { merged.contact = typed.contact }
   if typed.status != original.status { merged.set_status(typed.status) }
+  if typed.promised != original.promised and merged.status == :open {
+    merged.promised = typed.promised
+  }
 
   // The first wait is counted from `since`, so the two only make sense together.
   if typed.since != original.since or typed.remaining != original.remaining {
@@ -119,23 +133,11 @@ pub spec fn is_moved(
   today: EnteredDay,
 ) -> Bool {
   if stage == before.stage() { return after == before }
-  if stage == :closed {
-    return after
-      == Application { ..before, status: :closed, asked_on: none, asked_about: none, wanted: none }
-  }
-
-  stays_open = before.status == :open
+  if stage == :closed { return after == before.with_status(:closed) }
   after.stage() == stage
     and steps.keeps_those_ahead(before.remaining, after.remaining, stage)
-    and after == Application {
-      ..before,
-      status: :open,
-      since: today,
-      remaining: after.remaining,
-      asked_on: if stays_open { before.asked_on } else { none },
-      asked_about: if stays_open { before.asked_about } else { none },
-      wanted: if stays_open { before.wanted } else { none },
-    }
+    and after
+      == Application { ..before.with_status(:open), since: today, remaining: after.remaining }
 }
 
 // An offer needs a deadline, so it goes through `set_status` instead.

@@ -1,4 +1,4 @@
-import ./helpers { march, offered, waiting }
+import ./helpers { march, offered, promising, waiting }
 
 const late_rounds: List<Step> = [
   Step(:interview, 1, 2), Step(:final_round, 3, 4), Step(:decision, 5, 6),
@@ -52,4 +52,17 @@ test "a booking that the step before ran past doesn't pull the next wait back" {
 test "a message that an older board marked as sent still is" {
   expect Application { ..offered("Acme", march(8)), asked_on: march(2) }.sent_on(march(12))
     == march(2)
+}
+
+test "a promise lasts through the steps and the open stages" {
+  var application = promising(waiting("Acme", late_rounds), march(10))
+  application.finish_step(march(2))
+  application.move_to(:deciding, march(3))
+  expect application.promised == march(10)
+}
+
+test "a form's promise isn't put on an application that another tab has closed" {
+  opened = waiting("Acme", late_rounds)
+  closed = Application { ..opened, status: :closed }
+  expect closed.with_changes(opened, promising(opened, march(10))) == closed
 }

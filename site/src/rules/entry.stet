@@ -20,6 +20,7 @@ pub data Entry {
   // It's the offer stage or the closed one. Otherwise the first step decides the stage.
   answer: Stage?,
   deadline: Date?,
+  promised: Date?,
   since: Date?,
   rows: List<StepEntry>,
   // What those parts held before she began choosing stages.
@@ -38,6 +39,7 @@ pub fn Entry.new(original: Application) -> Entry {
     contact: original.contact,
     answer,
     deadline: if original.status is :offered(day) { Date.from_day_number(day) } else { none },
+    promised: original.promised.map(day => Date.from_day_number(day)),
     since,
     rows,
     unmoved: Progress { answer, since, rows },
@@ -172,6 +174,16 @@ pub fn Entry.finished(self, today: EnteredDay) -> Application {
       and result.wanted == @original.wanted
   }
 
+  // The promise is the one in the form, and a new one is never in the past. An answer ends it.
+  claim if succeeds and result.status == :open {
+    result.promised == @promised?.day_number()
+      and (result.promised == @original.promised or (result.promised else today) >= today)
+  }
+
+  claim if succeeds and result.status != :open and @original.status == :open {
+    result.promised is none
+  }
+
   var made = Application {
     ..@original,
     employer: unicode.trim(@employer),
@@ -181,8 +193,22 @@ pub fn Entry.finished(self, today: EnteredDay) -> Application {
 
   if made.employer.is_empty() { fail Problem { message: "Enter the employer’s name." } }
   made.set_status(@status(today))
-  if made.status == :open { (made.since, made.remaining) = @process(today) }
+  if made.status == :open {
+    made.promised = @promise(today)
+    (made.since, made.remaining) = @process(today)
+  }
+
   made
+}
+
+// One that has gone by can stay, so that she can still change the rest of the form.
+fn Entry.promise(self, today: EnteredDay) -> EnteredDay? {
+  day = (try @promised).day_number()
+  if day < today and day != @original.promised {
+    fail Problem { message: "A new promise can’t be before today." }
+  }
+
+  day
 }
 
 fn Entry.status(self, today: EnteredDay) -> Status {

@@ -15,6 +15,10 @@ pub fn deciding(employer: Str, shortest: Int, longest: Int) -> Application {
   waiting(employer, [Step(:decision, shortest, longest)])
 }
 
+pub fn promising(application: Application, day: EnteredDay) -> Application {
+  Application { ..application, promised: day }
+}
+
 pub fn offered(employer: Str, deadline: EnteredDay) -> Application {
   Application { ..deciding(employer, 0, 0), status: :offered(deadline) }
 }

@@ -5,7 +5,7 @@ import ../rules/application { Application }
 import ../rules/days
 import ../rules/plan { Standing }
 import ./editor
-import ./labels { Rank, Verdict }
+import ./labels { Promise, Rank, Verdict }
 
 pub view Card(standing: Standing) {
   live applied = standing.application
@@ -28,6 +28,7 @@ pub view Card(standing: Standing) {
       <div class="outcome">
         if standing.outlook != :waiting { <Verdict outlook={standing.outlook}/> }
         <p class="dates">{labels.dates(standing)}</p>
+        <Promise of={@applied}/>
       </div>
     }
     if @applied.status == :open {

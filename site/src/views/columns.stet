@@ -32,7 +32,7 @@ pub view Columns() {
     <header>
       <h2>"Applications"</h2>
       <p>
-        "Tick off each step as it happens, or drag a card to its stage. Click a name to change its waits."
+        "Tick off each step as it happens, or drag a card to its stage. Click a name to change its waits, or to record a promised day."
       </p>
     </header>
     <div class="stages">

@@ -2,6 +2,7 @@
 h2 { font: 600 1.5rem var(--font-serif) }
 form { max-width: none }
 .fields { display: grid; grid-template-columns: repeat(3, minmax(0, 1fr)); gap: 0.8rem }
+.forget { align-self: end; justify-self: start }
 footer { justify-content: end }
 .delete { margin-right: auto }
 

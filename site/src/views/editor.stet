@@ -94,7 +94,10 @@ view Form(start: Entry) {
           </select>
         </label>
         match @form.answer {
-          none => <label>"Waiting since" <input type="date" value={edit @form.since}/></label>
+          none => {
+            <label>"Waiting since" <input type="date" value={edit @form.since}/></label>
+            <Promise day={edit @form.promised}/>
+          }
           some(:offer) => <label>
             "Last day to accept"
             <input type="date" autofocus={start.answer == :offer} value={edit @form.deadline}/>
@@ -113,6 +116,14 @@ view Form(start: Entry) {
       </footer>
     </form>
   </dialog.Dialog>
+}
+
+// Not every browser's date field can be emptied, so there's a button for that.
+view Promise(edit day: time.Date?) {
+  <label>"Promised to decide by" <input type="date" value={edit @day}/></label>
+  if @day is not none {
+    <button type="button" class="ghost forget" on.click={@day = none}>"Remove the promise"</button>
+  }
 }
 
 // An application that has no place yet goes last.

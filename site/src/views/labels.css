@@ -19,3 +19,6 @@
   font-size: 0.8rem;
   font-weight: 600;
 }
+
+.promise { color: var(--muted-foreground); font-size: 0.75rem }
+.promise.broken { color: var(--amber); font-weight: 600 }

@@ -1,7 +1,9 @@
 // The small labels that the timeline and the columns share.
 import icons { Icon }
+import ../rules/application { Application }
 import ../rules/days
 import ../rules/plan { Outlook, Standing }
+import ../state
 
 pub view Rank(place: Size) {
   <span class="rank"><span class="sr-only">"Choice "</span>"{place + 1}"</span>
@@ -19,6 +21,15 @@ pub view Verdict(outlook: Outlook) {
     }
     {outlook.label}
   </span>
+}
+
+pub view Promise(of: Application) {
+  if of.status == :open and of.promised is some(day) {
+    <span class="promise" class.broken={day < state.today}>
+      if day < state.today { "Was promised by " } else { "Promised by " }
+      {days.medium(day)}
+    </span>
+  }
 }
 
 // When the answer is expected, or when the offer ends.
