@@ -8,6 +8,7 @@
   --paper: light-dark(#fff, #22201d);
   --well: light-dark(#eeeae1, #1c1b18);
   --green: light-dark(#17754f, #63d0a0);
+  --teal: light-dark(#0f6c80, #6cc9dc);
   --amber: light-dark(#965c00, #f0b443);
   --red: light-dark(#b8342c, #ff8f85);
   --indigo: light-dark(#4644b8, #aaa9ff);
@@ -20,6 +21,7 @@ h1, h2, h3, h4, p { margin: 0 }
 /* An outlook has the same color wherever it's shown: --tone for text, and --fill for shapes. */
 [data-outlook] { --tone: var(--muted-foreground); --fill: light-dark(#bdb7ab, #66615a) }
 [data-outlook=safe] { --tone: var(--green); --fill: #3fb383 }
+[data-outlook=promised] { --tone: var(--teal); --fill: #45a9bd }
 [data-outlook=uncertain], [data-outlook=overdue] { --tone: var(--amber); --fill: #eba92f }
 [data-outlook=late], [data-outlook=no_free_day] { --tone: var(--red); --fill: #e5675d }
 [data-outlook=best_offer], [data-outlook=waiting] { --tone: var(--indigo); --fill: #7f7de6 }

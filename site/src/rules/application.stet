@@ -1,5 +1,6 @@
 // One application, and how it moves along.
 import ./days { Day, EnteredDay }
+import ./forecast
 import ./steps { Stage, Step }
 
 // An offer can be accepted up to the end of its deadline's day.
@@ -43,6 +44,14 @@ pub fn Application.is_same_as(self, other: Application) -> Bool {
 }
 
 pub fn Application.has_meeting(self) -> Bool { @remaining.any(step => step.kind.is_meeting) }
+
+pub fn Application.has_overdue_step(self, today: Day) -> Bool {
+  @status == :open and forecast.is_overdue(@remaining[0], @since, today)
+}
+
+pub fn Application.has_broken_promise(self, today: Day) -> Bool {
+  @status == :open and @promised is some(day) and day < today
+}
 
 // Returns the deadline, if this is an offer that she can still accept.
 pub fn Application.live_deadline(self, today: Day) -> EnteredDay? {

@@ -10,10 +10,13 @@ import ./steps { Kind, Step }
 
 type Few = Int where 0 <= it <= 5
 type Date = Int where 1 <= it <= 24
+type Promise = Int where 1 <= it <= 40
 type Answer = waiting | offer(Date) | no
 
 data Task { kind: Kind, shortest: Few, more: Few, booked: Date? }
-data Job { answer: Answer, since: Few, tasks: List<Task> } where 1 <= tasks.size <= 3
+
+data Job { answer: Answer, since: Few, tasks: List<Task>, promised: Promise? = none }
+  where 1 <= tasks.size <= 3
 
 // She's usually free on one weekday, where 0 is Sunday, and on Saturdays, or else on no day at all.
 data World { jobs: List<Job>, weekday: Few?, marked: List<(Date, Bool)>, days_on: Int }
@@ -42,6 +45,7 @@ fn application(job: Job) -> Application {
       :no => :closed
     },
     since: march(job.since),
+    promised: job.promised.map(day => march(day)),
     remaining: job.tasks.map(it => {
       Step(it.kind, it.shortest, it.shortest + it.more, booked: it.booked.map(day => march(day)))
     }),
@@ -72,6 +76,14 @@ fn World.next_chance(self, task: Task, from: Int) -> Int? {
 }
 
 fn World.is_overdue(self, job: Job) -> Bool {
+  (job.promised is some(day) and day < @today()) or @is_step_overdue(job)
+}
+
+fn World.promise(self, job: Job) -> Int? {
+  if job.promised is some(day) and day >= @today() { day } else { none }
+}
+
+fn World.is_step_overdue(self, job: Job) -> Bool {
   task = job.tasks[0]
   if task.booked is some(booked) and booked >= job.since { return booked < @today() }
   var due: Int = job.since + task.shortest + task.more
@@ -85,7 +97,7 @@ fn World.walk(self, job: Job, is_slow: Bool) -> List<Int> {
   for task in job.tasks {
     began = found.last() else job.since
     wait = task.shortest + if is_slow { task.more } else { 0 }
-    day = if is_slow and found.is_empty() and @is_overdue(job) {
+    day = if is_slow and found.is_empty() and @is_step_overdue(job) {
       @next_chance(task, @today() + wait)
     } else if task.booked is some(booked) and booked >= began {
       if booked >= @today() { some(Int(booked)) } else { @next_chance(task, @today()) }
@@ -102,7 +114,8 @@ fn World.walk(self, job: Job, is_slow: Bool) -> List<Int> {
 // The earliest and the latest day of the answer.
 fn World.answer(self, job: Job) -> (Int, Int)? {
   last = job.tasks.size - 1
-  (try @walk(job, false).get(last), try @walk(job, true).get(last))
+  (earliest, latest) = (try @walk(job, false).get(last), try @walk(job, true).get(last))
+  if @promise(job) is some(day) and day > latest { (earliest, day) } else { (earliest, latest) }
 }
 
 // The place and the deadline of her best offer.
@@ -115,6 +128,16 @@ fn World.best(self) -> (Int, Int)? {
 }
 
 fn World.outlook(self, place: Int) -> Outlook {
+  (job, by_dates) = (@jobs[place], @outlook_by_dates(place))
+  if by_dates is not (:uncertain | :late | :overdue) or @answer(job) is none { return by_dates }
+  if @promise(job) is some(day) and @best() is some((_, deadline)) and day < deadline {
+    return :promised
+  }
+
+  by_dates
+}
+
+fn World.outlook_by_dates(self, place: Int) -> Outlook {
   job = @jobs[place]
   if job.answer == :no { return :closed }
   if job.answer is :offer(day) and day < @today() { return :expired }
@@ -138,7 +161,13 @@ fn World.extension(self) -> Int? {
   }
 
   last = try choices.last()
-  answers = @jobs[..best].filter(job => job.answer == :waiting).filter_map(job => @answer(job))
+  var answers = List<(Int, Int)>()
+  for place, job in @jobs[..best] {
+    if @outlook(place) is not (:uncertain | :late | :overdue) { continue }
+    own = @answer(job) else continue
+    answers.push(if @promise(job) is some(day) { (day, day) } else { own })
+  }
+
   slowest = answers.filter(it => it.0 < last and it.1 >= deadline).map(it => it.1).max()
     else return if answers.any(it => it.0 >= last) { last } else { none }
   choices.first_where(day => day > slowest) else last
@@ -192,7 +221,7 @@ test "dates, verdicts and the extension agree with the model" (drawn: World, dea
   for place, job in world.jobs {
     expect standings[place].outlook == world.outlook(place)
     if job.answer != :waiting { continue }
-    answer = standings[place].forecast?.answer()
+    answer = standings[place].answer()
     expect answer?.earliest == world.answer(job).map(it => march(it.0))
     expect answer?.latest == world.answer(job).map(it => march(it.1))
     expect standings[place].is_overdue == world.is_overdue(job)

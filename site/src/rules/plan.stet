@@ -3,11 +3,12 @@ import ./application { Application }
 import ./board { Board }
 import ./calendar { Calendar }
 import ./days { Day, EnteredDay }
-import ./forecast { Forecast }
+import ./forecast { Forecast, Span }
 
 pub table Outlook | label: Str              | needs_hurry: Bool {
-  // These five are for the open applications that she prefers to her best offer.
+  // These six are for the open applications that she prefers to her best offer.
   safe            | "Safely in time"        | false
+  promised        | "Promised in time"      | false
   uncertain       | "Could go either way"   | true
   late            | "Too late at this pace" | true
   overdue         | "Overdue"               | true
@@ -23,13 +24,31 @@ pub table Outlook | label: Str              | needs_hurry: Bool {
 // `place` is its position in her ranking, from 0.
 pub data Offer { place: Size, application: Application, deadline: EnteredDay }
 
-// Where one application stands. Only an open one has a forecast, or can be overdue.
+// Where one application stands. Only an open one has a forecast or a promise, or can be overdue.
 pub data Standing {
   place: Size,
   application: Application,
+  // By her own estimates alone.
   forecast: Forecast?,
+  // The day that they've promised, until it has gone by.
+  promise: EnteredDay?,
   is_overdue: Bool,
   outlook: Outlook,
+}
+
+// The dates that she's shown for the answer.
+pub fn Standing.answer(self) -> Span? { answer_dates(@forecast, @promise) }
+
+// A promise can put off her latest date, and never brings a date forward.
+fn answer_dates(forecast: Forecast?, promise: EnteredDay?) -> Span? {
+  claim result?.earliest == forecast?.answer().earliest
+  claim if forecast is some(known) {
+    own = known.answer().latest
+    result?.latest == if promise is some(day) and day > own { day } else { own }
+  }
+
+  own = (try forecast).answer()
+  Span { ..own, latest: max(own.latest, promise else own.latest) }
 }
 
 pub data Withdrawal { from: Application, in_favor_of: Application }
@@ -57,24 +76,42 @@ pub fn best_offer(board: Board, today: Day) -> Offer? {
 }
 
 // An answer on the deadline's own day may come too late to act on, so a tie isn't safe.
-pub fn judge(forecast: Forecast?, is_overdue: Bool, deadline: Day) -> Outlook {
+pub fn judge(
+  forecast: Forecast?,
+  promise: EnteredDay?,
+  is_overdue: Bool,
+  deadline: Day,
+) -> Outlook {
+  spec is_in_time = promise is some(day) and day < deadline
   claim (result == :safe)
-    == (forecast is some(it) and it.answer().latest < deadline and not is_overdue)
-  claim (result == :late) == (forecast is some(it) and it.answer().earliest > deadline)
-  claim (result == :overdue) == (is_overdue and result != :late)
+    == (forecast is some(it)
+      and it.answer().latest < deadline
+      and not is_overdue
+      and (promise is none or is_in_time))
+  claim (result == :promised) == (is_in_time and forecast is not none and result != :safe)
+  claim (result == :late)
+    == (forecast is some(it) and it.answer().earliest > deadline and not is_in_time)
+  claim (result == :overdue) == (is_overdue and result is not (:late | :promised))
   claim (result == :no_free_day) == (forecast is none and not is_overdue)
-  claim result.needs_hurry == (result != :safe)
+  claim result.needs_hurry == (result is not (:safe | :promised))
 
-  if forecast is some(known) and known.answer().earliest > deadline { return :late }
-  if is_overdue { return :overdue }
-  answer = forecast?.answer() else return :no_free_day
-  if answer.latest < deadline { :safe } else { :uncertain }
+  answer = answer_dates(forecast, promise)
+    else return if is_overdue { :overdue } else { :no_free_day }
+  if answer.latest < deadline and not is_overdue { return :safe }
+  if promise is some(day) and day < deadline { return :promised }
+  if answer.earliest > deadline { return :late }
+  if is_overdue { :overdue } else { :uncertain }
 }
 
 spec fn has_right_forecast(it: Standing, calendar: Calendar, today: Day) -> Bool {
-  if it.application.status != :open { return it.forecast is none and not it.is_overdue }
+  if it.application.status != :open {
+    return it.forecast is none and it.promise is none and not it.is_overdue
+  }
+
+  is_broken = it.application.promised is some(day) and day < today
+  if it.promise != (if is_broken { none } else { it.application.promised }) { return false }
   (steps, since) = (it.application.remaining, it.application.since)
-  if it.is_overdue != forecast.has_run_out(steps[0], since, today) { return false }
+  if it.is_overdue != (is_broken or forecast.has_run_out(steps[0], since, today)) { return false }
   known =
     it.forecast else return steps.any(step => step.kind.is_meeting) and calendar.has_busy_year()
   forecast.is_exact(steps, known.spans, since, calendar, today)
@@ -106,17 +143,18 @@ pub fn standings(board: Board, today: Day) -> List<Standing> {
   // Each open application that she prefers is judged by the deadline that she really has.
   claim every place, it in result {
     if best is some(offer) and place < offer.place and it.application.status == :open {
-      it.outlook == judge(it.forecast, it.is_overdue, offer.deadline)
+      it.outlook == judge(it.forecast, it.promise, it.is_overdue, offer.deadline)
     }
   }
 
-  // She's told to hurry just those that are open, preferred to her offer, and not safe.
+  // She's told to hurry just those that are open, preferred to her offer, and neither safe nor
+  // promised in time.
   claim every place, it in result {
     it.outlook.needs_hurry
       == (best is some(offer)
         and place < offer.place
         and it.application.status == :open
-        and it.outlook != :safe)
+        and it.outlook is not (:safe | :promised))
   }
 
   // Only an offer that she can still accept is labeled as one, and only the best as her best.
@@ -140,27 +178,29 @@ fn standing(
   calendar: Calendar,
   today: Day,
 ) -> Standing {
-  expected = if application.status == :open {
+  is_open = application.status == :open
+  expected = if is_open {
     forecast.of(application.remaining, application.since, calendar, today)
   } else {
     none
   }
 
-  is_overdue = application.status == :open
-    and forecast.is_overdue(application.remaining[0], application.since, today)
+  is_broken = application.has_broken_promise(today)
+  promise = if is_open and not is_broken { application.promised } else { none }
+  is_overdue = is_broken or application.has_overdue_step(today)
   outlook: Outlook = match (application.status, best) {
     (:closed, _) => :closed
     (:offered(deadline), _) if deadline < today => :expired
     (:offered(_), _) => if best?.place == place { :best_offer } else { :other_offer }
     (:open, some(offer)) => if place < offer.place {
-      judge(expected, is_overdue, offer.deadline)
+      judge(expected, promise, is_overdue, offer.deadline)
     } else {
       :outranked
     }
     (:open, none) => :waiting
   }
 
-  Standing { place, application, forecast: expected, is_overdue, outlook }
+  Standing { place, application, forecast: expected, promise, is_overdue, outlook }
 }
 
 spec fn is_still_going(application: Application, today: Day) -> Bool {
@@ -238,6 +278,17 @@ pub proof fn silence_is_not_safe(board: Board, today: Day, it: Standing) {
   } else {
     every day in it.application.since + next.wait.longest..today { not days.is_working_day(day) }
   }
+}
+
+// Nor may she wait on their word alone. An employer that's safe would be so without its promise,
+// and that promise is neither broken nor for too late a day.
+pub proof fn a_promise_makes_nobody_safe(board: Board, today: Day, it: Standing) {
+  require standings(board, today).has(it) and it.outlook == :safe
+
+  spec own = it.application
+  claim best_offer(board, today) is some(offer)
+    and judge(it.forecast, none, own.has_overdue_step(today), offer.deadline) == :safe
+    and if own.promised is some(day) { today <= day < offer.deadline }
 }
 
 // Only a change to its own card can clear an overdue employer. The two boards may differ in all

@@ -1,4 +1,4 @@
-import ./helpers { board_of, deciding, march, offered, waiting }
+import ./helpers { board_of, deciding, march, offered, promising, waiting }
 import ./steps { Step }
 
 fn outlooks(applications: [Application], today: Int = 1) -> List<Outlook> {
@@ -67,4 +67,15 @@ test "with several offers, everything is let go for the highest that hasn't expi
   expect let_go(applications, today: 2) == ["B for A", "C for A", "E for A"]
   expect let_go(applications, today: 3) == ["C for B", "E for B"]
   expect let_go([]) == []
+}
+
+test "a promise in time outweighs a slow estimate or an overdue step, but makes neither safe" {
+  acme = promising(each(deciding("A", 30, 40), deciding("A", 1, 2)), march(9))
+  expect outlooks([acme, offered("B", march(10))], today: 4)[0] == :promised
+}
+
+test "once a promise has gone by, her estimates count again, but can't make it safe" {
+  (shortest, expected) = each<(Int, Outlook)>((7, :overdue), (30, :late))
+  acme = promising(deciding("A", shortest, shortest), march(3))
+  expect outlooks([acme, offered("B", march(10))], today: 4)[0] == expected
 }

@@ -2,7 +2,7 @@
 // free day.
 import ./board { Board }
 import ./days { Day, EnteredDay }
-import ./forecast
+import ./forecast { Span }
 import ./plan { Offer, Standing }
 
 // Few employers will hold an offer for longer, so no more days than this are suggested.
@@ -51,9 +51,9 @@ pub fn extension(offer: Offer, standings: [Standing]) -> Extension? {
   Extension { deadline, until: try EnteredDay.of(try suggested_deadline(standings, deadline)) }
 }
 
-// The new deadline to suggest. It's the first working day that beats the longest estimate of every
-// preferred employer within reach, or else the last one inside the usual limit. It's that last one
-// too if the only employers that need more time are out of reach.
+// The new deadline to suggest. It's the first working day that beats the promise, or else the
+// longest estimate, of every hurried employer within reach. Otherwise it's the last one inside the
+// usual limit. It's that last one too if the only employers that need more time are out of reach.
 pub fn suggested_deadline(standings: [Standing], deadline: EnteredDay) -> Day? {
   spec last = days.working_day_until(deadline + usual_extension_limit)
   claim if result is some(day) { deadline < day <= deadline + 14 and days.is_working_day(day) }
@@ -62,8 +62,8 @@ pub fn suggested_deadline(standings: [Standing], deadline: EnteredDay) -> Day? {
   claim every it in standings {
     if it.outlook.needs_hurry
         and it.forecast is some(known)
-        and deadline <= known.answer().latest < last {
-      result is some(day) and known.answer().latest < day
+        and deadline <= (it.promise else known.answer().latest) < last {
+      result is some(day) and (it.promise else known.answer().latest) < day
     }
   }
 
@@ -72,7 +72,7 @@ pub fn suggested_deadline(standings: [Standing], deadline: EnteredDay) -> Day? {
     any it in standings {
       it.outlook.needs_hurry
         and it.forecast is some(known)
-        and known.answer().latest >= days.working_day_until(day - 1)
+        and (it.promise else known.answer().latest) >= days.working_day_until(day - 1)
     }
   }
 
@@ -81,7 +81,7 @@ pub fn suggested_deadline(standings: [Standing], deadline: EnteredDay) -> Day? {
     result is some(day) and any it in standings {
       calls_for_time(it, deadline, last)
         and it.forecast is some(known)
-        and known.answer().latest >= days.working_day_until(day - 1)
+        and (it.promise else known.answer().latest) >= days.working_day_until(day - 1)
     }
   } else if any it in standings { cannot_answer_before(it, last) } {
     result == last
@@ -95,24 +95,32 @@ pub fn suggested_deadline(standings: [Standing], deadline: EnteredDay) -> Day? {
 }
 
 spec fn cannot_answer_before(it: Standing, day: Day) -> Bool {
-  it.outlook.needs_hurry and it.forecast is some(known) and known.answer().earliest >= day
+  it.outlook.needs_hurry
+    and it.forecast is some(known)
+    and (it.promise else known.answer().earliest) >= day
 }
 
 // Whether it might miss the deadline, but could answer before `last`.
 spec fn calls_for_time(it: Standing, deadline: Day, last: Day) -> Bool {
   it.outlook.needs_hurry
     and it.forecast is some(known)
-    and known.answer().latest >= deadline
-    and known.answer().earliest < last
+    and (it.promise else known.answer().latest) >= deadline
+    and (it.promise else known.answer().earliest) < last
 }
 
 fn last_day_to_suggest(deadline: Day) -> Day {
   days.working_day_until(deadline + usual_extension_limit)
 }
 
+// A promised day takes the place of both of her estimates, if there are any.
+fn dates_to_go_by(standing: Standing) -> Span? {
+  estimate = (try standing.forecast).answer()
+  if standing.promise is some(day) { Span { earliest: day, latest: day } } else { estimate }
+}
+
 fn is_out_of_reach(standing: Standing, day: Day) -> Bool {
   standing.outlook.needs_hurry
-    and standing.forecast?.answer() is some(answer)
+    and dates_to_go_by(standing) is some(answer)
     and answer.earliest >= day
 }
 
@@ -123,7 +131,7 @@ fn deadline_within_reach(standings: [Standing], deadline: Day) -> Day? {
 fn deadline_needed(standing: Standing, deadline: Day) -> Day? {
   limit = last_day_to_suggest(deadline)
   if not standing.outlook.needs_hurry or is_out_of_reach(standing, limit) { return none }
-  answer = (try standing.forecast).answer()
+  answer = try dates_to_go_by(standing)
   if answer.latest < deadline { return none }
   min(days.working_day_from(answer.latest + 1), limit)
 }
@@ -172,7 +180,7 @@ pub fn day_worth_freeing(board: Board, standing: Standing, deadline: Day, today:
     var freed = copy open
     freed.set_free(day, true)
     expected = forecast.of(application.remaining, application.since, freed, today)
-    if plan.judge(expected, standing.is_overdue, deadline) == :safe { return day }
+    if plan.judge(expected, standing.promise, standing.is_overdue, deadline) == :safe { return day }
   }
 
   none

@@ -12,7 +12,7 @@ pub data Scale { first: Day, size: Int } where fewest_days <= size <= most_days
 pub fn fitting(standings: [Standing], today: Day, also: Day? = none) -> Scale {
   var last = also else today
   for it in standings {
-    if it.forecast is some(known) { last = max(last, known.answer().latest) }
+    if it.answer() is some(answer) { last = max(last, answer.latest) }
     if it.application.live_deadline(today) is some(deadline) { last = max(last, deadline) }
   }
 

@@ -37,8 +37,8 @@ fn days_needed(it: Application, calendar: Calendar, today: Day) -> List<Day> {
   needed
 }
 
-// Only the open applications that she prefers to her best offer are safe, or to be hurried.
-fn is_preferred(it: Standing) -> Bool { it.outlook == :safe or it.outlook.needs_hurry }
+// Only the open applications that she prefers to her best offer have one of these verdicts.
+fn is_preferred(it: Standing) -> Bool { it.outlook is :safe | :promised or it.outlook.needs_hurry }
 
 spec fn rivals_on(day: Day, standings: [Standing], calendar: Calendar, today: Day) -> [Standing] {
   standings.filter(it => is_preferred(it) and needs(it.application, day, calendar, today))

@@ -11,13 +11,19 @@ pub fn more_days(count: Int) -> Text { count.with_noun("more day", "more days") 
 // Why an employer needs to be hurried.
 pub fn reason(standing: Standing, deadline: Day) -> Text {
   if standing.outlook == :overdue {
+    if standing.promise is none and standing.application.promised is some(day) {
+      return "They promised to decide by {days.medium(day)}, and that day has gone by. If you’ve heard from them, change or remove the promise."
+    }
+
     return "A step has run past your longest estimate. If it has happened, update their card. If it’s booked, enter the booking."
   }
 
-  answer = standing.forecast?.answer()
+  answer = standing.answer()
     else return "You have no free day for a step, so there’s no telling when they’d answer."
   if standing.outlook == :late {
     "Even at their quickest they’d answer on {days.medium(answer.earliest)}, {miss(answer.earliest, deadline)}."
+  } else if standing.promise is some(day) {
+    "They’ve promised to decide by {days.medium(day)}, {miss(day, deadline)}."
   } else {
     "At their slowest they’d answer on {days.medium(answer.latest)}, {miss(answer.latest, deadline)}."
   }
@@ -30,12 +36,13 @@ fn miss(answer: Day, deadline: Day) -> Text {
 
 // What a new deadline would do for an employer, if it were granted.
 pub fn effect(standing: Standing, wanted: Day) -> Text {
-  outlook = plan.judge(standing.forecast, standing.is_overdue, wanted)
+  outlook = plan.judge(standing.forecast, standing.promise, standing.is_overdue, wanted)
   "{standing.application.employer} {if_granted(outlook, standing.forecast is not none)}."
 }
 
 table if_granted(outlook: Outlook, has_dates: Bool) -> Str {
   :safe      | _     => "would answer in time, even at their slowest"
+  :promised  | _     => "would answer in time, if they keep their word"
   :uncertain | _     => "could go either way"
   :late      | _     => "would still be too late"
   :overdue   | true  => "could make it, but is already overdue"
@@ -68,6 +75,7 @@ pub fn overview(standings: [Standing]) -> Text {
 
 table prospect(outlook: Outlook) -> Str? {
   :safe        => "should answer in time, even at their slowest"
+  :promised    => "promised to decide in time, but that’s only their word"
   :uncertain   => "could answer in time, but might not"
   :late        => "won’t answer in time at this pace"
   :overdue     => "should have moved by now, so don’t count on them"

@@ -4,6 +4,7 @@ import ../changes
 import ../rules/application { Application }
 import ../rules/days
 import ../rules/plan { Standing }
+import ../state
 import ./editor
 import ./labels { Promise, Rank, Verdict }
 
@@ -32,7 +33,7 @@ pub view Card(standing: Standing) {
       </div>
     }
     if @applied.status == :open {
-      <NextStep of={@applied} is_overdue={standing.is_overdue}/>
+      <NextStep of={@applied} is_overdue={@applied.has_overdue_step(state.today)}/>
     }
   </div>
 }

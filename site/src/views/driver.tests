@@ -1,5 +1,5 @@
 import json
-import test_tabs { BrowserTab, css, open_blank_tab }
+import test_tabs { BrowserTab, css, open_blank_tab, open_tab, wait }
 import ../rules/application { Application }
 import ../rules/days { Weekday }
 import ../rules/helpers { board_of }
@@ -19,6 +19,13 @@ pub fn open_with(
   tab
 }
 
+// The page is closed meanwhile, so that its timer needn't tick through every day.
+pub fn come_back_after(tab: BrowserTab, days: Int = 1) -> BrowserTab {
+  tab.close()
+  wait(24h * days)
+  open_tab("/")
+}
+
 pub fn choose_backup(tab: BrowserTab, contents: [u8]) {
   tab.add_file("backup.json", "application/json", contents)
   tab.type(css("input[type=file]"), "backup.json")
@@ -26,4 +33,5 @@ pub fn choose_backup(tab: BrowserTab, contents: [u8]) {
 
 pub fn verdicts(tab: BrowserTab) -> List<Text> { tab.texts(css(".lane .verdict")) }
 pub fn bars(tab: BrowserTab) -> List<Text> { tab.texts(css(".bar")) }
+pub fn moves(tab: BrowserTab) -> List<Text> { tab.texts(css(".moves li")) }
 pub fn ranking(tab: BrowserTab) -> List<Text> { tab.texts(css(".lane strong")) }

@@ -13,6 +13,7 @@ pub view Verdict(outlook: Outlook) {
   <span class="verdict" data-outlook={outlook}>
     match outlook {
       :safe => <Icon name={icons.circle_check}/>
+      :promised => <Icon name={icons.handshake}/>
       :uncertain => <Icon name={icons.scale}/>
       :late | :overdue => <Icon name={icons.clock_alert}/>
       :no_free_day => <Icon name={icons.calendar_x}/>
@@ -25,8 +26,9 @@ pub view Verdict(outlook: Outlook) {
 
 pub view Promise(of: Application) {
   if of.status == :open and of.promised is some(day) {
-    <span class="promise" class.broken={day < state.today}>
-      if day < state.today { "Was promised by " } else { "Promised by " }
+    is_broken = of.has_broken_promise(state.today)
+    <span class="promise" class.broken={is_broken}>
+      if is_broken { "Was promised by " } else { "Promised by " }
       {days.medium(day)}
     </span>
   }
@@ -34,10 +36,10 @@ pub view Promise(of: Application) {
 
 // When the answer is expected, or when the offer ends.
 pub fn dates(standing: Standing) -> Text {
-  match (standing.application.status, standing.forecast) {
+  match (standing.application.status, standing.answer()) {
     (:offered(deadline), _) if standing.outlook == :expired => "Ended {days.medium(deadline)}"
     (:offered(deadline), _) => "Until {days.medium(deadline)}"
-    (:open, some(known)) => "Answer {days.range(known.answer().earliest, known.answer().latest)}"
+    (:open, some(answer)) => "Answer {days.range(answer.earliest, answer.latest)}"
     (:open, none) if standing.is_overdue => "No dates to go by"
     (:open, none) => "No free day to meet"
     (:closed, _) => ""

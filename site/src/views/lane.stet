@@ -1,6 +1,6 @@
 // One application's row in the timeline.
 import ../rules/days { Day }
-import ../rules/forecast { Forecast }
+import ../rules/forecast { Forecast, Span }
 import ../rules/plan { Standing }
 import ../rules/scale { Scale }
 import ../rules/steps { Step }
@@ -34,10 +34,9 @@ pub view Lane(standing: Standing, axis: Scale) {
       </div>
     </div>
     <div class="track">
-      if standing.forecast is some(known) and axis.shows(known.answer().earliest) {
-        answer = known.answer()
+      if standing.forecast is some(known) and standing.answer() is some(answer) and axis.shows(answer.earliest) {
         for pace in Pace.all key pace {
-          <Route pace={pace} steps={@application.remaining} forecast={known} axis={axis}/>
+          <Route pace={pace} steps={@application.remaining} forecast={known} answer={answer} axis={axis}/>
         }
         <Bar
           first={answer.earliest}
@@ -86,8 +85,9 @@ view Bar(first: Day, last: Day, label: Str, axis: Scale) {
 }
 
 // A line from today to one end of the answer's bar, with a dot for each step on the way.
-view Route(pace: Pace, steps: [Step], forecast: Forecast, axis: Scale) {
-  live stops = forecast.spans.map(span => if pace == :quick { span.earliest } else { span.latest })
+view Route(pace: Pace, steps: [Step], forecast: Forecast, answer: Span, axis: Scale) {
+  live spans = forecast.spans[..forecast.spans.size - 1] + [answer]
+  live stops = @spans.map(span => if pace == :quick { span.earliest } else { span.latest })
 
   <div class="route {pace.name}">
     <div class="line" style.width="{axis.middle_of(@stops[@stops.size - 1])}%"></div>

@@ -1,8 +1,9 @@
 // The day by which an employer has promised to decide.
 import test_tabs { BrowserTab, css, open_tab, role }
 import ../rules/application { Application }
-import ../rules/helpers { deciding, march, offered, promising }
-import ./driver { open_with }
+import ../rules/helpers { deciding, march, offered, promising, waiting }
+import ../rules/steps { Step }
+import ./driver { bars, moves, open_with, verdicts }
 
 with test_tabs
 
@@ -67,4 +68,77 @@ test "a form leaves alone the promise that another tab has recorded" {
   form.type("Role", "Designer")
   form.click("Save")
   expect on_card(form) == ["Promised by Wed, Mar 10"]
+}
+
+// Acme's verdict and dates.
+fn acme(tab: BrowserTab) -> (Text, Text) { (verdicts(tab)[0], bars(tab)[0]) }
+
+const answer_cobalt = "Answer Cobalt by Fri, Mar 12, unless they agree to wait"
+const hurry_acme = "Ask Acme to decide by Thu, Mar 11"
+
+test "a promise before the deadline ends the hurrying, until its day has gone by" {
+  var tab = open_above_cobalt(deciding("Acme", 5, 24))
+  expect acme(tab) == ("Could go either way", "Mar 8 – Mar 25")
+  promise(tab, "2027-03-10")
+  expect acme(tab) == ("Promised in time", "Mar 8 – Mar 25") and moves(tab) == [answer_cobalt]
+  expect tab.texts(css("hgroup p"))
+    == ["Acme promised to decide in time, but that’s only their word."]
+  tab = driver.come_back_after(tab, days: 9)
+  expect verdicts(tab)[0] == "Promised in time"
+  tab = driver.come_back_after(tab, days: 1)
+  expect acme(tab) == ("Overdue", "Mar 11 – Mar 25")
+  expect moves(tab) == ["Ask Cobalt for 14 more days, until Fri, Mar 26", hurry_acme, answer_cobalt]
+  expect tab.texts(css(".for-speed .why p")) == [
+    "They promised to decide by Wed, Mar 10, and that day has gone by. If you’ve heard from them, change or remove the promise.",
+  ]
+  expect tab.texts(css(".next span")) == ["5–24 days from Mar 1"]
+  promise(tab, "2027-02-26")
+  expect tab.texts(css("dialog .alert")) == ["A new promise can’t be before today."]
+  tab.click("Remove the promise")
+  tab.click("Save")
+  expect verdicts(tab)[0] == "Could go either way"
+}
+
+test "the extension goes by a promise after the deadline, and brings it in time" {
+  tab = open_above_cobalt(deciding("Acme", 5, 24))
+  promise(tab, "2027-03-16")
+  expect verdicts(tab)[0] == "Could go either way"
+  expect moves(tab)[0] == "Ask Cobalt for 5 more days, until Wed, Mar 17"
+  expect tab.texts(css(".why p")) == [
+    "If they agree, Acme would answer in time, if they keep their word.",
+    "They’ve promised to decide by Tue, Mar 16, 4 days after your deadline.",
+  ]
+  tab.click("They agreed…")
+  tab.click("Save")
+  expect verdicts(tab)[0] == "Promised in time"
+}
+
+test "a promise for the deadline's own day isn't in time" {
+  tab = open_above_cobalt(promising(deciding("Acme", 5, 24), march(12)))
+  expect verdicts(tab)[0] == "Could go either way"
+  expect moves(tab)[0] == "Ask Cobalt for 3 more days, until Mon, Mar 15"
+}
+
+test "a promise after her latest date takes its place" {
+  tab = open_above_cobalt(deciding("Acme", 1, 3))
+  expect acme(tab) == ("Safely in time", "Mar 2 – Mar 4")
+  promise(tab, "2027-03-10")
+  expect acme(tab) == ("Safely in time", "Mar 2 – Mar 10")
+  promise(tab, "2027-03-15")
+  expect acme(tab) == ("Could go either way", "Mar 2 – Mar 15")
+  expect moves(tab)[0] == "Ask Cobalt for 4 more days, until Tue, Mar 16"
+  expect tab.count(css(".why .warning")) == 0
+  promise(tab, "2027-03-31")
+  expect moves(tab)[0] == "Ask Cobalt for 14 more days, until Fri, Mar 26"
+  expect tab.texts(css(".why .warning"))
+    == ["To answer before Fri, Mar 26, Acme would have to speed up too."]
+  expect tab.texts(css(".dates"))[0] == "Answer Mar 2 – Mar 31"
+  tab.click("Edit Acme")
+  expect tab.texts(css(".preview")) == ["Expect an answer: Mar 2 – Mar 31"]
+}
+
+test "an employer with no dates keeps its verdict, and calls for no extension" {
+  stuck = waiting("Acme", [Step(:interview, 1, 2), Step(:decision, 1, 2)])
+  tab = open_with([promising(stuck, march(each(10, 16))), offered("Cobalt", march(12))], usual: [])
+  expect verdicts(tab)[0] == "Needs a free day" and moves(tab) == [hurry_acme, answer_cobalt]
 }

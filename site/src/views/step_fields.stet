@@ -85,10 +85,10 @@ fn preview(form: Entry) -> Text {
     return "Another tab has moved this application to {standing.application.stage().label}."
   }
 
-  if standing.is_overdue and standing.forecast is none {
+  if standing.application.has_overdue_step(state.today) and standing.forecast is none {
     return "The first step is overdue, and there are no dates to go by."
   }
 
-  known = standing.forecast else return "You have no free day for one of these steps."
-  "Expect an answer: {days.range(known.answer().earliest, known.answer().latest)}"
+  answer = standing.answer() else return "You have no free day for one of these steps."
+  "Expect an answer: {days.range(answer.earliest, answer.latest)}"
 }

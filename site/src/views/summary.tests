@@ -1,5 +1,5 @@
 import test_tabs { BrowserTab, css, open_tab, wait }
-import ../rules/helpers { deciding, march, offered, waiting }
+import ../rules/helpers { deciding, march, offered, promising, waiting }
 import ../rules/steps { Step }
 import ./driver { open_with, verdicts }
 
@@ -75,6 +75,13 @@ test "a shared day is pointed out only if one of the employers is safe" {
   tab.type("Longest wait for step 2", "9")
   tab.click("Save")
   expect verdicts(tab)[..2] == ["Could go either way", "Could go either way"] and notes(tab) == []
+}
+
+test "an employer that has promised in time still shares its day" {
+  acme = promising(interviewing("Acme", 9), march(9))
+  tab = open_with([acme, interviewing("Borealis", 2), offered("Cobalt", march(10))], usual: [4])
+  expect verdicts(tab)[..2] == ["Promised in time", "Safely in time"]
+  expect notes(tab) == [same_thursday]
 }
 
 // At the start of a test, it's 11 at night on February 28 in Honolulu.
