@@ -13,6 +13,7 @@ pub fn fitting(standings: [Standing], today: Day, also: Day? = none) -> Scale {
   var last = also else today
   for it in standings {
     if it.answer() is some(answer) { last = max(last, answer.latest) }
+    if it.promise is some(day) { last = max(last, day) }
     if it.application.live_deadline(today) is some(deadline) { last = max(last, deadline) }
   }
 

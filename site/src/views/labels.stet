@@ -28,8 +28,7 @@ pub view Promise(of: Application) {
   if of.status == :open and of.promised is some(day) {
     is_broken = of.has_broken_promise(state.today)
     <span class="promise" class.broken={is_broken}>
-      if is_broken { "Was promised by " } else { "Promised by " }
-      {days.medium(day)}
+      if is_broken { "Missed promise: {days.short(day)}" } else { "Promised by {days.medium(day)}" }
     </span>
   }
 }

@@ -67,12 +67,16 @@
 .quick .stop { top: -5px; background: var(--fill) }
 .slow .stop { bottom: -5px; background: var(--paper) }
 
+/* It sits on the bar's upper edge, clear of the dates that are written in it. */
+.promised-day { position: absolute; z-index: 2; bottom: calc(50% + 0.7rem); width: 11px; height: 11px; margin-left: -5.5px; rotate: 45deg; background: var(--foreground); box-shadow: 0 0 0 2px var(--paper) }
+
 @media (prefers-reduced-motion: no-preference) {
   .bar, .line, .stop { transition: left 0.25s, width 0.25s, background-color 0.25s }
 }
 
 @media (width < 40rem) {
-  .lane { grid-template: 2.25rem 3.75rem / 1fr }
+  .lane { grid-template: minmax(2.25rem, auto) 3.75rem / 1fr }
   .who { justify-self: start; width: calc(100vw - 1.5rem); border: 0 }
-  .who div { display: flex; align-items: center; gap: 0.6rem; white-space: nowrap }
+  .who div { grid-template-columns: auto auto; align-items: center; column-gap: 0.6rem; white-space: nowrap }
+  .who div > :global(.promise) { grid-column: 1 / -1 }
 }

@@ -6,7 +6,7 @@ import ../rules/scale { Scale }
 import ../rules/steps { Step }
 import ../state
 import ./editor
-import ./labels { Rank, Verdict }
+import ./labels { Promise, Rank, Verdict }
 
 // A bar of fewer days has no room for its dates, so they go beside it.
 const days_for_a_label = 5
@@ -31,6 +31,7 @@ pub view Lane(standing: Standing, axis: Scale) {
           <strong>{@application.employer}</strong>
         </button>
         <Verdict outlook={standing.outlook}/>
+        <Promise of={@application}/>
       </div>
     </div>
     <div class="track">
@@ -65,6 +66,17 @@ pub view Lane(standing: Standing, axis: Scale) {
         <Bar first={axis.first} last={deadline} label={labels.dates(standing)} axis={axis}/>
       } else {
         <p class="remark">{labels.dates(standing)}</p>
+      }
+      if standing.promise is some(day) and axis.shows(day) {
+        tip = "Promised to decide by {days.medium(day)}"
+        <span
+          class="promised-day"
+          role="img"
+          tabindex="0"
+          aria-label={tip}
+          data-tip={tip}
+          style.left="{axis.middle_of(day)}%"
+        ></span>
       }
     </div>
   </div>

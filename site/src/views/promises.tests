@@ -41,7 +41,7 @@ test "a new promise can't be in the past, but an old one doesn't stop her saving
   tab.type("Promised to decide by", "2027-02-28")
   tab.type("Role", "Designer")
   tab.click("Save")
-  expect not tab.is_visible(role(:dialog)) and on_card(tab) == ["Was promised by Sun, Feb 28"]
+  expect not tab.is_visible(role(:dialog)) and on_card(tab) == ["Missed promise: Feb 28"]
 }
 
 test "a promise ends with an offer or a closing, and doesn't come back with the application" {

@@ -71,6 +71,7 @@ footer {
 .legend i { width: 0.65rem; height: 0.65rem; border: 2px solid; border-radius: 1rem }
 .legend .key-answer { width: 1.5rem; border-radius: 3px; background: currentColor }
 .legend .key-quick { background: currentColor }
+.legend .key-promise { border-radius: 0; background: currentColor; rotate: 45deg }
 
 /* On a phone each name goes above its lane, so that the days get the whole width. */
 @media (width < 40rem) {

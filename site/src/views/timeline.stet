@@ -44,6 +44,9 @@ pub view Timeline() {
         <li><i class="key-answer"></i>"When the answer could come"</li>
         <li><i class="key-quick"></i>"Steps, at their quickest"</li>
         <li><i class="key-slow"></i>"At their slowest"</li>
+        if @rows.any(it => it.promise is not none) {
+          <li><i class="key-promise"></i>"Promised day"</li>
+        }
       </ul>
     </footer>
   </section>

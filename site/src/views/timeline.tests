@@ -1,5 +1,5 @@
 import test_tabs { BrowserTab, css, open_tab, role, wait }
-import ../rules/helpers { deciding, march, offered }
+import ../rules/helpers { deciding, march, offered, promising }
 import ./driver { open_with, ranking, verdicts }
 
 with test_tabs
@@ -60,4 +60,18 @@ test "everything that has a tooltip can take the focus" {
   tab = open_tab("/")
   expect tab.count(css("[data-tip]")) > 0
   expect tab.count(css(`[data-tip]:not(button):not([tabindex="0"])`)) == 0
+}
+
+test "a promise is written in its lane, and drawn under its date while that's on the timeline" {
+  tab = open_with([
+    promising(deciding("A", 5, 24), march(10)),
+    promising(deciding("B", 1, 3), march(40)),
+    promising(deciding("C", 1, 3), march(0)),
+    offered("D", march(12)),
+  ])
+  expect tab.texts(css(".lane .promise"))
+    == ["Promised by Wed, Mar 10", "Promised by Fri, Apr 9", "Missed promise: Feb 28"]
+  expect middles(tab, ".promised-day") == ["9.5", "39.5"]
+  ends = tab.bounding_boxes(css(".slow .line")).map(line => days_across(tab, line.x + line.width))
+  expect ends == ["24.5", "39.5", "3.5"]
 }
