@@ -4,6 +4,7 @@ import unicode
 import ./rules/application { Application }
 import ./rules/board { Board }
 import ./rules/days { Day, EnteredDay, Weekday }
+import ./rules/plan { Offer }
 import ./rules/steps { Stage }
 import ./state
 
@@ -50,6 +51,15 @@ pub fn mark_sent(id: Int, deadline: EnteredDay, is_sent: Bool) {
   day = if is_sent { some(state.today) } else { none }
   change_one(id, it => it.mark_sent(deadline, day))
 }
+
+pub fn mark_firm(offer: Offer) {
+  state.change(
+    board => board.amend(offer.application.id, it => it.mark_firm(offer.deadline)),
+    notice: "Marked {offer.application.employer}’s deadline as firm.",
+  )
+}
+
+pub fn unmark_firm(id: Int) { change_one(id, it => it.is_firm = false) }
 
 pub fn replace_board(other: Board, notice: Str) {
   stamp = new_stamp()

@@ -27,6 +27,8 @@ pub data Application {
   wanted: EnteredDay? = none,
   // The day by which they've promised to decide, while it's open.
   promised: EnteredDay? = none,
+  // Whether they've refused to move their offer's deadline.
+  is_firm: Bool = false,
 } where remaining.size > 0
 
 pub fn Application.stage(self) -> Stage {
@@ -74,17 +76,31 @@ pub fn Application.mark_sent(edit self, deadline: EnteredDay, day: EnteredDay?) 
   if @status is :offered(_) { @wanted = deadline }
 }
 
+// Their no was about one deadline, and another tab may have changed that.
+pub fn Application.mark_firm(edit self, deadline: EnteredDay) {
+  if @status == :offered(deadline) { @is_firm = true }
+}
+
 // Any change of status, such as a new deadline, settles what she asked for and what they said.
 spec fn Application.with_status(self, status: Status) -> Application {
   if status == @status { return self }
-  Application { ..self, status, asked_on: none, asked_about: none, wanted: none, promised: none }
+  Application {
+    ..self,
+    status,
+    asked_on: none,
+    asked_about: none,
+    wanted: none,
+    promised: none,
+    is_firm: false,
+  }
 }
 
 pub fn Application.set_status(edit self, status: Status) {
   claim self == (old self).with_status(status)
 
   if status == @status { return }
-  (@asked_on, @asked_about, @wanted, @promised) = (none, none, none, none)
+  (@asked_on, @asked_about, @wanted) = (none, none, none)
+  (@promised, @is_firm) = (none, false)
   @status = status
 }
 
@@ -105,6 +121,9 @@ pub fn Application.with_changes(self, original: Application, typed: Application)
     result.promised == if result.status == @status { @promised } else { none }
   }
 
+  // A deadline stays firm exactly until it changes.
+  claim result.is_firm == (@is_firm and result.status == @status)
+
   // If nothing else has changed it, it's just as the form reads.
   claim if self == original {
     result == Application {
@@ -115,6 +134,7 @@ pub fn Application.with_changes(self, original: Application, typed: Application)
       asked_about: result.asked_about,
       wanted: result.wanted,
       promised: result.promised,
+      is_firm: result.is_firm,
     }
   }
 

@@ -66,3 +66,9 @@ test "a form's promise isn't put on an application that another tab has closed" 
   closed = Application { ..opened, status: :closed }
   expect closed.with_changes(opened, promising(opened, march(10))) == closed
 }
+
+test "a no to one deadline doesn't make another firm" {
+  var application = offered("Acme", march(15))
+  application.mark_firm(march(12))
+  expect not application.is_firm
+}

@@ -29,7 +29,9 @@ pub fn extension(offer: Offer, standings: [Standing]) -> Extension? {
   // She's never told to trouble an employer for time that nobody needs, unless she already has.
   spec is_called_for = offer.application.asked_on is not none
     or any it in standings { it.outlook.needs_hurry }
-  claim if not is_called_for {
+
+  // Nor does she ask again once they've said no.
+  claim if offer.application.is_firm or not is_called_for {
     result is none
   } else if offer.application.wanted is some(chosen) and chosen > offer.deadline {
     result?.until == chosen
@@ -39,6 +41,7 @@ pub fn extension(offer: Offer, standings: [Standing]) -> Extension? {
     result is none
   }
 
+  if offer.application.is_firm { return none }
   if offer.application.asked_on is none and not standings.any(it => it.outlook.needs_hurry) {
     return none
   }

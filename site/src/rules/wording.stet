@@ -60,6 +60,16 @@ pub fn headline(offer: Offer, today: Day) -> Text {
   "Your offer from {offer.application.employer} expires {days.from_now(offer.deadline - today)}."
 }
 
+pub fn last_move(offer: Offer) -> Text {
+  ending = if offer.application.is_firm {
+    ". That date is firm"
+  } else {
+    ", unless they agree to wait"
+  }
+
+  "Answer {offer.application.employer} by {days.medium(offer.deadline)}{ending}"
+}
+
 // A sentence for each group of the employers that she prefers to her offer.
 pub fn overview(standings: [Standing]) -> Text {
   var sentences = List<Text>()

@@ -4,6 +4,7 @@ h4 { font-size: 0.9rem; line-height: 1.2 }
 h4 button { white-space: normal }
 h4 button:hover { text-decoration: underline }
 .outcome { display: grid; margin-top: 0.2rem }
+.firm { display: flex; align-items: center; justify-content: space-between; font-weight: 600 }
 
 .next { display: flex; flex-wrap: wrap; align-items: center; gap: 0.4rem 0.2rem; margin-top: 0.2rem; padding-top: 0.5rem; border-top: 1px solid var(--border) }
 .next p { display: grid; flex: 1 }

@@ -34,7 +34,23 @@ pub view Card(standing: Standing) {
     }
     if @applied.status == :open {
       <NextStep of={@applied} is_overdue={@applied.has_overdue_step(state.today)}/>
+    } else if @applied.stage() == :offer and @applied.is_firm {
+      <Firm of={@applied}/>
     }
+  </div>
+}
+
+view Firm(of: Application) {
+  <div class="firm">
+    <p>"Deadline is firm"</p>
+    <button
+      class="ghost small icon"
+      aria-label="Remove the firm mark from {of.employer}"
+      data-tip="Remove this mark"
+      on.click={changes.unmark_firm(of.id)}
+    >
+      <Icon name={icons.x}/>
+    </button>
   </div>
 }
 

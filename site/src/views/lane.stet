@@ -35,9 +35,17 @@ pub view Lane(standing: Standing, axis: Scale) {
       </div>
     </div>
     <div class="track">
-      if standing.forecast is some(known) and standing.answer() is some(answer) and axis.shows(answer.earliest) {
+      if standing.forecast is some(known)
+          and standing.answer() is some(answer)
+          and axis.shows(answer.earliest) {
         for pace in Pace.all key pace {
-          <Route pace={pace} steps={@application.remaining} forecast={known} answer={answer} axis={axis}/>
+          <Route
+            pace={pace}
+            steps={@application.remaining}
+            forecast={known}
+            answer={answer}
+            axis={axis}
+          />
         }
         <Bar
           first={answer.earliest}

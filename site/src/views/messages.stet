@@ -98,6 +98,7 @@ view NewDeadline(offer: Offer, wanted: EnteredDay) {
     <button class="small" on.click={editor.open_as_offer(offer.application, deadline: wanted)}>
       "They agreed…"
     </button>
+    <button class="small" on.click={changes.mark_firm(offer)}>"They said no"</button>
     if state.suggested_deadline is some(suggested) and suggested != wanted {
       <button class="link" on.click={changes.want(@id, none)}>
         "Use the suggested {days.short(suggested)}"

@@ -50,9 +50,7 @@ view Moves(offer: Offer) {
           "Ask {standing.application.employer} to decide by {days.medium(requests.answer_by(offer.deadline, state.today))}"
         </Request>
       }
-      <li>
-        "Answer {offer.application.employer} by {days.medium(offer.deadline)}, unless they agree to wait"
-      </li>
+      <li>{wording.last_move(offer)}</li>
     </ol>
     for shared in state.shared_days key shared.day {
       <p class="shared">{wording.same_day(shared)}</p>
