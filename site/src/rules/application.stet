@@ -6,6 +6,9 @@ import ./steps { Stage, Step }
 // An offer can be accepted up to the end of its deadline's day.
 pub type Status = open | offered(deadline: EnteredDay) | closed
 
+// Her own last word. She accepts an offer, and closes an application by declining or withdrawing.
+pub type Choice = accepted | declined | withdrawn
+
 pub data Application {
   // The board gives it an id when it is added.
   key id: Int = 0,
@@ -29,6 +32,7 @@ pub data Application {
   promised: EnteredDay? = none,
   // Whether they've refused to move their offer's deadline.
   is_firm: Bool = false,
+  choice: Choice? = none,
 } where remaining.size > 0
 
 pub fn Application.stage(self) -> Stage {
@@ -45,6 +49,15 @@ pub fn Application.is_same_as(self, other: Application) -> Bool {
   @id == other.id and @stamp == other.stamp and @employer == other.employer
 }
 
+pub fn Application.is_accepted(self) -> Bool { @status is :offered(_) and @choice == :accepted }
+
+pub fn Application.take_back_acceptance(edit self) {
+  claim self
+    == if (old self).is_accepted() { Application { ..old self, choice: none } } else { old self }
+
+  if @is_accepted() { @choice = none }
+}
+
 pub fn Application.has_meeting(self) -> Bool { @remaining.any(step => step.kind.is_meeting) }
 
 pub fn Application.has_overdue_step(self, today: Day) -> Bool {
@@ -57,7 +70,11 @@ pub fn Application.has_broken_promise(self, today: Day) -> Bool {
 
 // Returns the deadline, if this is an offer that she can still accept.
 pub fn Application.live_deadline(self, today: Day) -> EnteredDay? {
-  if @status is :offered(deadline) and deadline >= today { deadline } else { none }
+  if @status is :offered(deadline) and deadline >= today and not @is_accepted() {
+    deadline
+  } else {
+    none
+  }
 }
 
 // When she sent this employer the message that's about this deadline, if she has.
@@ -81,7 +98,8 @@ pub fn Application.mark_firm(edit self, deadline: EnteredDay) {
   if @status == :offered(deadline) { @is_firm = true }
 }
 
-// Any change of status, such as a new deadline, settles what she asked for and what they said.
+// Any change of status, such as a new deadline, settles what she asked for and what they said. An
+// acceptance lasts for as long as it's an offer.
 spec fn Application.with_status(self, status: Status) -> Application {
   if status == @status { return self }
   Application {
@@ -92,6 +110,7 @@ spec fn Application.with_status(self, status: Status) -> Application {
     wanted: none,
     promised: none,
     is_firm: false,
+    choice: if @is_accepted() and status is :offered(_) { Choice.accepted } else { none },
   }
 }
 
@@ -101,6 +120,7 @@ pub fn Application.set_status(edit self, status: Status) {
   if status == @status { return }
   (@asked_on, @asked_about, @wanted) = (none, none, none)
   (@promised, @is_firm) = (none, false)
+  if not (@is_accepted() and status is :offered(_)) { @choice = none }
   @status = status
 }
 
@@ -124,6 +144,10 @@ pub fn Application.with_changes(self, original: Application, typed: Application)
   // A deadline stays firm exactly until it changes.
   claim result.is_firm == (@is_firm and result.status == @status)
 
+  // A form accepts nothing, and ends an acceptance only by moving it out of Offer.
+  claim result.is_accepted() == (@is_accepted() and result.status is :offered(_))
+  claim if result.status == @status { result.choice == @choice }
+
   // If nothing else has changed it, it's just as the form reads.
   claim if self == original {
     result == Application {
@@ -135,6 +159,7 @@ pub fn Application.with_changes(self, original: Application, typed: Application)
       wanted: result.wanted,
       promised: result.promised,
       is_firm: result.is_firm,
+      choice: result.choice,
     }
   }
 

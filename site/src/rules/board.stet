@@ -8,6 +8,9 @@ import ./steps { Stage }
 
 const example_signature = "Maya Okafor"
 
+// Why an offer can't be accepted.
+pub type Obstacle = removed | not_an_offer | accepted_another(employer: Text)
+
 pub type Board {
   // In order of preference, with her favorite first.
   pub readonly applications: List<Application>,
@@ -21,6 +24,8 @@ pub type Board {
   claim every i in 0..@applications.size {
     every j in 0..i { @applications[i].id != @applications[j].id }
   }
+  // She never holds two jobs.
+  claim @applications.count(it => it.is_accepted()) <= 1
 
 pub Board is Json
 
@@ -47,6 +52,13 @@ fn Board.position_of(self, id: Int) -> Size? { @applications.find_where(it => it
 
 pub fn Board.find(self, id: Int) -> read Application? { @applications[try @position_of(id)] }
 
+pub fn Board.accepted(self) -> read Application? {
+  claim (result is none) == every it in @applications { not it.is_accepted() }
+  claim if result is some(job) { @applications.has(job) and job.is_accepted() }
+
+  @applications.first_where(it => it.is_accepted())
+}
+
 spec fn Board.has_same_settings(self, other: Board) -> Bool {
   identical(@calendar, other.calendar)
     and @signature == other.signature
@@ -64,6 +76,7 @@ spec fn Board.differs_only_in(self, id: Int, before: Board) -> Bool {
 
 // Adds an application as her last choice, and returns the id that it's given.
 pub fn Board.add(edit self, application: Application) -> Int {
+  require not application.is_accepted() or @accepted() is none
   claim @applications == old @applications + [Application { ..application, id: result }]
   claim @has_same_settings(old self)
 
@@ -76,6 +89,7 @@ pub fn Board.add(edit self, application: Application) -> Int {
 
 // Replaces the application that has the same id, unless it has been removed.
 pub fn Board.update(edit self, application: Application) {
+  require not application.is_accepted() or (@accepted()?.id else application.id) == application.id
   claim @differs_only_in(application.id, old self)
   claim every it in @applications { it.id != application.id or it == application }
 
@@ -115,6 +129,39 @@ spec fn is_the_one(it: Application, opened: Application) -> Bool {
   it.id == opened.id and it.stamp == opened.stamp and it.employer == opened.employer
 }
 
+// `offer` is as it was when she began to accept it. Another tab may have changed anything since.
+pub fn Board.obstacle_to_accepting(self, offer: Application) -> Obstacle? {
+  claim (result is none)
+    == ((any it in @applications { is_the_one(it, offer) and it.status is :offered(_) })
+      and every it in @applications { it.id == offer.id or not it.is_accepted() })
+
+  saved = @applications.first_where(it => it.is_same_as(offer)) else return :removed
+  if saved.status is not :offered(_) { return :not_an_offer }
+  if @accepted() is some(job) and job.id != offer.id { return :accepted_another(job.employer) }
+  none
+}
+
+// It changes nothing if there's an obstacle. An expired offer has none, since she may have phoned.
+pub fn Board.accept(edit self, offer: Application) {
+  spec is_allowed = (old self).obstacle_to_accepting(offer) is none
+  claim @differs_only_in(offer.id, old self)
+  claim every i, was in old @applications {
+    @applications[i]
+      == if is_allowed and was.id == offer.id {
+        Application { ..was, choice: :accepted }
+      } else {
+        was
+      }
+  }
+
+  if @obstacle_to_accepting(offer) is none { @amend(offer.id, it => it.choice = :accepted) }
+}
+
+// She may have accepted another job since the form opened, so what it adds is never accepted.
+spec fn as_added(it: Application, id: Int, stamp: Int) -> Application {
+  Application { ..it, id, stamp, choice: if it.is_accepted() { none } else { it.choice } }
+}
+
 // Makes a form's changes to the application that it was opened on. If another tab has removed that,
 // it's added instead, so that nobody's work is lost.
 fn Board.put(edit self, application: Application, original: Application, place: Size?, stamp: Int) {
@@ -126,7 +173,7 @@ fn Board.put(edit self, application: Application, original: Application, place: 
     == if was_at is some(at) {
       (old @applications)[at].with_changes(original, application)
     } else {
-      Application { ..application, id: @applications[now_at].id, stamp }
+      as_added(application, @applications[now_at].id, stamp)
     }
 
   claim @has_same_settings(old self)
@@ -145,7 +192,9 @@ fn Board.put(edit self, application: Application, original: Application, place: 
   if @find(id) is some(saved) and saved.is_same_as(original) {
     @update(saved.with_changes(original, application))
   } else {
-    id = @add(Application { ..application, stamp })
+    var added = Application { ..application, stamp }
+    added.take_back_acceptance()
+    id = @add(added)
   }
 
   if place is some(chosen) { @rank(id, chosen) }
@@ -179,6 +228,9 @@ pub fn Board.save(
     it.stamp == stamp or any was in old @applications { was.id == it.id and was.stamp == it.stamp }
   }
 
+  // It accepts nothing.
+  claim if @accepted() is some(job) { (old self).accepted()?.id == job.id }
+
   // Nothing of her own joins the example, where it would be cleared away with the rest.
   claim if @is_example {
     every it in @applications {
@@ -190,7 +242,7 @@ pub fn Board.save(
   // Nothing that's made up is left to pass for real, least of all an offer.
   claim if old @is_example and not @is_example {
     @applications.size == 1
-      and @applications[0] == Application { ..application, id: @applications[0].id, stamp }
+      and @applications[0] == as_added(application, @applications[0].id, stamp)
       and @signature != example_signature
   }
 

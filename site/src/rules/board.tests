@@ -1,4 +1,4 @@
-import ./helpers { board_of, deciding, march, waiting }
+import ./helpers { accepted, board_of, deciding, march, offered, waiting }
 import ./steps { Step }
 
 fn three() -> Board { board_of(["A", "B", "C"].map(name => deciding(name, 1, 2))) }
@@ -102,4 +102,58 @@ test "an application can be added whatever ids a saved board has" (drawn: Int) {
     json.try_decode<Board>(json.encode(three()).replace(`"id":2`, `"id":` + "{id}")) else return
   for name in ["D", "E"] { _ = board.add(deciding(name, 1, 2)) }
   expect order(board) == "ABCDE"
+}
+
+fn two_offers() -> Board { board_of([offered("A", march(9)), offered("B", march(-3))]) }
+
+test "an offer is accepted, even if it has expired, and then no other is" {
+  var board = two_offers()
+  (first, second) = (copy board.applications[0], copy board.applications[1])
+  board.accept(second)
+  board.accept(first)
+  expect board.applications.map(it => it.is_accepted()) == [false, true]
+  expect board.obstacle_to_accepting(first) == :accepted_another("B")
+  expect board.obstacle_to_accepting(second) is none
+}
+
+test "an offer isn't accepted once it's closed, nor is a newcomer in its place" {
+  var board = two_offers()
+  opened = copy board.applications[1]
+  board.move(opened.id, :closed, march(1))
+  expect board.obstacle_to_accepting(opened) == :not_an_offer
+  board.remove(opened)
+  board.save(offered("B", march(9)), deciding("", 1, 2), none, stamp: 1)
+  board.accept(opened)
+  expect board.obstacle_to_accepting(opened) == :removed and board.accepted() is none
+}
+
+test "a saved board with two accepted offers isn't read" {
+  saved = json.encode(board_of([accepted("A", march(9)), offered("B", march(9))]))
+  expect json.try_decode<Board>(saved)?.accepted()?.employer == "A"
+  expect json.try_decode<Board>(saved.replace(`"B"`, `"B","choice":"accepted"`)) is none
+}
+
+test "a form that was opened on an accepted offer never accepts it a second time" {
+  var board = board_of([accepted("A", march(9)), offered("B", march(9))])
+  opened = copy board.applications[0]
+  if each(true, false) {
+    board.remove(opened)
+  } else {
+    board.amend(1, it => it.take_back_acceptance())
+  }
+
+  board.accept(copy (board.find(2) else panic("B is still there")))
+  board.save(Application { ..opened, status: :offered(march(each(9, 10))) }, opened, none, stamp: 1)
+  expect board.applications.size == 2 and board.accepted()?.employer == "B"
+}
+
+test "an acceptance outlasts a new deadline from an older form, but not a closing" {
+  var board = two_offers()
+  opened = copy board.applications[0]
+  board.accept(opened)
+  board.save(Application { ..opened, status: :offered(march(15)) }, opened, none, stamp: 1)
+  expect board.accepted()?.status == :offered(march(15))
+  board.move(opened.id, :closed, march(1))
+  board.amend(opened.id, it => it.set_status(:offered(march(15))))
+  expect board.accepted() is none
 }

@@ -23,6 +23,10 @@ pub fn offered(employer: Str, deadline: EnteredDay) -> Application {
   Application { ..deciding(employer, 0, 0), status: :offered(deadline) }
 }
 
+pub fn accepted(employer: Str, deadline: EnteredDay) -> Application {
+  Application { ..offered(employer, deadline), choice: :accepted }
+}
+
 // The ids count from 1, in order of preference.
 pub fn board_of(applications: [Application]) -> Board {
   var board = Board()
