@@ -20,7 +20,7 @@ h1, h2, h3, h4, p { margin: 0 }
 
 /* An outlook has the same color wherever it's shown: --tone for text, and --fill for shapes. */
 [data-outlook] { --tone: var(--muted-foreground); --fill: light-dark(#bdb7ab, #66615a) }
-[data-outlook=safe] { --tone: var(--green); --fill: #3fb383 }
+[data-outlook=safe], [data-outlook=accepted] { --tone: var(--green); --fill: #3fb383 }
 [data-outlook=promised] { --tone: var(--teal); --fill: #45a9bd }
 [data-outlook=uncertain], [data-outlook=overdue] { --tone: var(--amber); --fill: #eba92f }
 [data-outlook=late], [data-outlook=no_free_day] { --tone: var(--red); --fill: #e5675d }

@@ -6,6 +6,7 @@ import widgets/tooltips
 import ./changes
 import ./rules/board { Board }
 import ./state
+import ./views/accepting { Accepting }
 import ./views/columns { Columns }
 import ./views/editor { Editor }
 import ./views/keeping { Keeping, Notice }
@@ -43,6 +44,7 @@ view Page() {
       <Keeping/>
     </main>
     <Editor/>
+    <Accepting/>
     <dialog.ConfirmDialog/>
     <toasts.ToastList/>
     <tooltips.Tooltips/>

@@ -61,6 +61,19 @@ pub fn mark_firm(offer: Offer) {
 
 pub fn unmark_firm(id: Int) { change_one(id, it => it.is_firm = false) }
 
+// Returns false if it's refused. That goes by the newest saved board, and not by what was drawn.
+pub fn accept(offer: Application) -> Bool {
+  state.change(board => board.accept(offer))
+  state.current.obstacle_to_accepting(offer) is none
+}
+
+pub fn take_back_acceptance(job: Application) {
+  state.change(
+    board => board.amend(job.id, it => it.take_back_acceptance()),
+    notice: "The offer from {job.employer} is no longer marked as accepted.",
+  )
+}
+
 pub fn replace_board(other: Board, notice: Str) {
   stamp = new_stamp()
   state.change(board => board.replace_with(other, stamp), notice: notice)

@@ -77,6 +77,10 @@ pub fn Application.live_deadline(self, today: Day) -> EnteredDay? {
   }
 }
 
+pub fn Application.is_in_play(self, today: Day) -> Bool {
+  @status == :open or @live_deadline(today) is not none
+}
+
 // When she sent this employer the message that's about this deadline, if she has.
 pub fn Application.sent_on(self, deadline: Day) -> EnteredDay? {
   if (@asked_about else deadline) == deadline { @asked_on } else { none }

@@ -1,4 +1,4 @@
-// The two messages. This file never sees the board, so a draft holds only the wording below, dates
+// The messages. This file never sees the board, so a draft holds only the wording below, dates
 // and screened details.
 import ./calendar { Calendar }
 import ./days { Day, EnteredDay }
@@ -35,6 +35,13 @@ pub fn ask_for_speed(
   }
 
   letter(details, "Timing of my application", paragraphs)
+}
+
+pub fn accept(details: Details) -> Draft {
+  letter(details, "Accepting your offer", [
+    "Thank you for offering me {position(details)}. I’m delighted to accept.",
+    "Would you please confirm this in writing, and let me know what you need from me?",
+  ])
 }
 
 // Her first few free days, from tomorrow until the day on which she wants the answer.

@@ -27,6 +27,18 @@ pub fn accepted(employer: Str, deadline: EnteredDay) -> Application {
   Application { ..offered(employer, deadline), choice: :accepted }
 }
 
+// The end of a search, with three offers that she can still accept and one that has expired.
+pub fn six_employers() -> List<Application> {
+  [
+    waiting("Acme", [Step(:interview, 1, 2, booked: march(4)), Step(:decision, 5, 24)]),
+    offered("Borealis", march(19)),
+    offered("Cobalt", march(12)),
+    offered("Dynamo", march(5)),
+    offered("Evergreen", march(-2)),
+    Application { ..deciding("Fathom", 1, 2), role: "Designer, ex-Cobalt" },
+  ]
+}
+
 // The ids count from 1, in order of preference.
 pub fn board_of(applications: [Application]) -> Board {
   var board = Board()

@@ -37,6 +37,14 @@ pub fn for_speed(
   Message { to, draft, has_withheld: details.has_withheld }
 }
 
+pub fn for_accepting(board: Board, to: Application) -> Message {
+  claim result.to == to
+  claim result.has_withheld == not discretion.is_all_discreet(to, board)
+
+  details = discretion.details_for(to, board)
+  Message { to, draft: drafts.accept(details), has_withheld: details.has_withheld }
+}
+
 fn free_days(board: Board, to: Application, deadline: EnteredDay, today: EnteredDay) -> List<Day> {
   // She never offers a day on which she's busy, or has another interview.
   claim every day in result {
@@ -83,5 +91,18 @@ pub proof fn asking_for_speed_tells_no_more(
 
   spec one = for_speed(board, to, deadline, today).draft
   spec two = for_speed(other, other_to, deadline, today).draft
+  claim one.subject == two.subject and one.body() == two.body()
+}
+
+pub proof fn accepting_tells_no_more(
+  board: Board,
+  to: Application,
+  other: Board,
+  other_to: Application,
+) {
+  require allow_the_same(to, board, other_to, other)
+
+  spec one = for_accepting(board, to).draft
+  spec two = for_accepting(other, other_to).draft
   claim one.subject == two.subject and one.body() == two.body()
 }

@@ -17,6 +17,10 @@ pub table Outlook | label: Str              | needs_hurry: Bool {
   outranked       | "Below your offer"      | false
   best_offer      | "Your best offer"       | false
   other_offer     | "Backup offer"          | false
+  // Once she has accepted an offer, these three take the place of all those above.
+  accepted        | "Accepted"              | false
+  to_decline      | "To decline"            | false
+  to_withdraw     | "To withdraw"           | false
   expired         | "Offer expired"         | false
   closed          | "Closed"                | false
 }
@@ -53,7 +57,8 @@ fn answer_dates(forecast: Forecast?, promise: EnteredDay?) -> Span? {
 
 pub data Withdrawal { from: Application, in_favor_of: Application }
 
-// The offer that she ranks highest, of those that haven't expired.
+// The offer that she ranks highest, of those that haven't expired. Once she has accepted one,
+// there's none left to plan by.
 pub fn best_offer(board: Board, today: Day) -> Offer? {
   claim if result is some(offer) {
     board.applications.get(offer.place) == offer.application
@@ -62,10 +67,15 @@ pub fn best_offer(board: Board, today: Day) -> Offer? {
       and deadline == offer.deadline
   }
 
-  claim every better in board.applications[..(result?.place else board.applications.size)] {
-    if better.status is :offered(deadline) { deadline < today }
+  claim if board.accepted() is none {
+    every better in board.applications[..(result?.place else board.applications.size)] {
+      if better.status is :offered(deadline) { deadline < today }
+    }
+  } else {
+    result is none
   }
 
+  if board.accepted() is not none { return none }
   for place, application in board.applications {
     if application.live_deadline(today) is some(deadline) {
       return Offer { place, application, deadline }
@@ -120,6 +130,7 @@ spec fn has_right_forecast(it: Standing, calendar: Calendar, today: Day) -> Bool
 // Every application's standing, in her order of preference.
 pub fn standings(board: Board, today: Day) -> List<Standing> {
   spec best = best_offer(board, today)
+  spec has_job = board.accepted() is not none
   claim result.map(it => it.application) == board.applications
   claim every place, it in result { it.place == place }
   claim every it in result { has_right_forecast(it, board.open_days(), today) }
@@ -161,13 +172,25 @@ pub fn standings(board: Board, today: Day) -> List<Standing> {
   claim every place, it in result {
     (it.outlook == :best_offer) == (best?.place == place)
       and (it.outlook is :best_offer | :other_offer)
-        == (it.application.status is :offered(deadline) and deadline >= today)
+        == (it.application.status is :offered(deadline) and deadline >= today and not has_job)
+  }
+
+  // An accepted offer reads so on any day, and only then is anything else to be let go.
+  claim every it in result {
+    (it.outlook == :accepted) == it.application.is_accepted()
+      and (it.outlook == :to_withdraw) == (has_job and it.application.status == :open)
+      and (it.outlook == :to_decline)
+        == (has_job
+          and it.outlook != :accepted
+          and it.application.status is :offered(deadline)
+          and deadline >= today)
   }
 
   (held, calendar) = (best_offer(board, today), board.open_days())
+  has_accepted = board.accepted() is not none
   List.filled_by(
     board.applications.size,
-    place => standing(board.applications[place], place, held, calendar, today),
+    place => standing(board.applications[place], place, held, has_accepted, calendar, today),
   )
 }
 
@@ -175,6 +198,7 @@ fn standing(
   application: Application,
   place: Size,
   best: Offer?,
+  has_accepted: Bool,
   calendar: Calendar,
   today: Day,
 ) -> Standing {
@@ -190,7 +214,9 @@ fn standing(
   is_overdue = is_broken or application.has_overdue_step(today)
   outlook: Outlook = match (application.status, best) {
     (:closed, _) => :closed
+    _ if application.is_accepted() => :accepted
     (:offered(deadline), _) if deadline < today => :expired
+    _ if has_accepted => if is_open { :to_withdraw } else { :to_decline }
     (:offered(_), _) => if best?.place == place { :best_offer } else { :other_offer }
     (:open, some(offer)) => if place < offer.place {
       judge(expected, promise, is_overdue, offer.deadline)
@@ -238,8 +264,19 @@ pub fn withdrawals(board: Board, today: Day) -> List<Withdrawal> {
 
   best = best_offer(board, today) else return []
   board.applications[best.place + 1..]
-    .filter(it => it.status == :open or it.live_deadline(today) is not none)
+    .filter(it => it.is_in_play(today))
     .map(it => Withdrawal { from: it, in_favor_of: best.application })
+}
+
+// What she ranks above this offer, and would give up by accepting it.
+pub fn still_preferred(board: Board, offer: Application, today: Day) -> List<Application> {
+  claim if board.accepted() is none
+      and board.applications.find_where(it => it.id == offer.id) is some(place) {
+    result == board.applications[..place].filter(it => is_still_going(it, today))
+  }
+
+  place = board.applications.find_where(it => it.id == offer.id) else return []
+  board.applications[..place].filter(it => it.is_in_play(today))
 }
 
 // The harm to rule out is that she waits for a "safe" employer, which keeps to every estimate that

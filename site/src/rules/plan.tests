@@ -1,4 +1,4 @@
-import ./helpers { board_of, deciding, march, offered, promising, waiting }
+import ./helpers { accepted, board_of, deciding, march, offered, promising, waiting }
 import ./steps { Step }
 
 fn outlooks(applications: [Application], today: Int = 1) -> List<Outlook> {
@@ -78,4 +78,14 @@ test "once a promise has gone by, her estimates count again, but can't make it s
   (shortest, expected) = each<(Int, Outlook)>((7, :overdue), (30, :late))
   acme = promising(deciding("A", shortest, shortest), march(3))
   expect outlooks([acme, offered("B", march(10))], today: 4)[0] == expected
+}
+
+test "once she has accepted, all that's still going is to be let go, however she ranked it" {
+  applications = [
+    deciding("A", 1, 30), offered("B", march(9)), accepted("C", march(2)), offered("D", march(3)),
+    deciding("E", 1, 2),
+  ]
+  expect outlooks(applications, today: 4)
+    == [:to_withdraw, :to_decline, :accepted, :expired, :to_withdraw]
+  expect let_go(applications) == []
 }

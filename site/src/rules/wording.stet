@@ -1,5 +1,6 @@
 // The plan, in sentences for her to read.
 import ./application { Application }
+import ./board { Obstacle }
 import ./days { Day }
 import ./plan { Offer, Outlook, Standing, Withdrawal }
 import ./sharing { SharedDay }
@@ -103,6 +104,20 @@ pub fn letting_go(withdrawals: [Withdrawal]) -> Text? {
   kept = (try withdrawals.first()).in_favor_of
   names = listed(withdrawals.map(it => with_role(it.from)))
   "Only after you’ve accepted the offer from {kept.employer}, withdraw from {names}."
+}
+
+pub fn giving_up(preferred: [Application]) -> Text? {
+  if preferred.is_empty() { return none }
+  "Still open or on offer, and higher in your ranking: {listed(preferred.map(with_role))}."
+}
+
+pub fn refusal(obstacle: Obstacle, employer: Str) -> Text {
+  match obstacle {
+    :removed => "This offer from {employer} is no longer on your board."
+    :not_an_offer => "{employer} is no longer an offer."
+    :accepted_another(other) =>
+      "You’ve already accepted the offer from {other}. Take that back first."
+  }
 }
 
 fn with_role(application: Application) -> Text {

@@ -5,6 +5,7 @@ import ../rules/application { Application }
 import ../rules/days
 import ../rules/plan { Standing }
 import ../state
+import ./accepting
 import ./editor
 import ./labels { Promise, Rank, Verdict }
 
@@ -34,9 +35,39 @@ pub view Card(standing: Standing) {
     }
     if @applied.status == :open {
       <NextStep of={@applied} is_overdue={@applied.has_overdue_step(state.today)}/>
-    } else if @applied.stage() == :offer and @applied.is_firm {
-      <Firm of={@applied}/>
+    } else if @applied.is_accepted() {
+      <WaysOut of={@applied}/>
+    } else if @applied.stage() == :offer {
+      if @applied.is_firm { <Firm of={@applied}/> }
+      <div class="next answers">
+        <button
+          class="small"
+          aria-label="Accept the offer from {@applied.employer}"
+          on.click={accepting.open(@applied)}
+        >
+          "Accept…"
+        </button>
+      </div>
     }
+  </div>
+}
+
+view WaysOut(of: Application) {
+  <div class="next answers">
+    <button
+      class="small"
+      aria-label="Take back accepting {of.employer}"
+      on.click={changes.take_back_acceptance(of)}
+    >
+      "Take it back"
+    </button>
+    <button
+      class="small"
+      aria-label="It fell through with {of.employer}"
+      on.click={changes.move(of, :closed)}
+    >
+      "It fell through"
+    </button>
   </div>
 }
 

@@ -26,6 +26,11 @@ pub fn come_back_after(tab: BrowserTab, days: Int = 1) -> BrowserTab {
   open_tab("/")
 }
 
+pub fn accept(tab: BrowserTab, employer: Str) {
+  tab.click("Accept the offer from {employer}")
+  tab.click("I’ve accepted")
+}
+
 pub fn choose_backup(tab: BrowserTab, contents: [u8]) {
   tab.add_file("backup.json", "application/json", contents)
   tab.type(css("input[type=file]"), "backup.json")

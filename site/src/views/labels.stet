@@ -18,6 +18,7 @@ pub view Verdict(outlook: Outlook) {
       :late | :overdue => <Icon name={icons.clock_alert}/>
       :no_free_day => <Icon name={icons.calendar_x}/>
       :best_offer => <Icon name={icons.flag}/>
+      :accepted => <Icon name={icons.party_popper}/>
       else => {}
     }
     {outlook.label}
@@ -36,6 +37,7 @@ pub view Promise(of: Application) {
 // When the answer is expected, or when the offer ends.
 pub fn dates(standing: Standing) -> Text {
   match (standing.application.status, standing.answer()) {
+    _ if standing.outlook == :accepted => "No deadline to meet"
     (:offered(deadline), _) if standing.outlook == :expired => "Ended {days.medium(deadline)}"
     (:offered(deadline), _) => "Until {days.medium(deadline)}"
     (:open, some(answer)) => "Answer {days.range(answer.earliest, answer.latest)}"

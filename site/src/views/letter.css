@@ -13,4 +13,4 @@
 .subject { padding-bottom: 0.6rem; border-bottom: 1px solid var(--border); font: 600 0.85rem var(--font-sans) }
 .withheld { display: flex; align-items: center; gap: 0.5rem; color: var(--amber); font-size: 0.8rem }
 .send { display: flex; flex-wrap: wrap; align-items: center; gap: 0.5rem }
-.send label { margin-left: auto }
+.sent-mark { margin-left: auto }

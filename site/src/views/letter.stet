@@ -3,14 +3,14 @@
 import icons { Icon }
 import widgets/toasts
 import ../changes
+import ../rules/application { Application }
 import ../rules/days { EnteredDay }
 import ../rules/outbox { Message }
 
-// `deadline` is the one that the message tells them of, or asks them for.
-pub view Letter(message: Message, deadline: EnteredDay) {
+// `children` go after the ways to send it.
+pub view Letter(message: Message, children: view()) {
   live draft = message.draft
   live to = message.to
-  live sent_on = @to.sent_on(deadline)
 
   <div class="letter">
     <p class="subject">{@draft.subject}</p>
@@ -23,7 +23,11 @@ pub view Letter(message: Message, deadline: EnteredDay) {
     </p>
   }
   <div class="send">
-    <button aria-label="Copy message to {@to.employer}" on.click={copy_text(@draft.body())}>
+    <button
+      type="button"
+      aria-label="Copy message to {@to.employer}"
+      on.click={copy_text(@draft.body())}
+    >
       <Icon name={icons.clipboard}/>"Copy"
     </button>
     <a
@@ -32,16 +36,23 @@ pub view Letter(message: Message, deadline: EnteredDay) {
     >
       <Icon name={icons.mail}/>"Open in email"
     </a>
-    <label>
-      <input
-        type="checkbox"
-        aria-label="Sent to {@to.employer}"
-        checked={@sent_on is not none}
-        on.change={changes.mark_sent(@to.id, deadline, checked)}
-      />
-      if @sent_on is some(day) { "Sent on {days.short(day)}" } else { "Sent" }
-    </label>
+    children()
   </div>
+}
+
+// `deadline` is the one that the request tells them of, or asks them for.
+pub view SentMark(to: Application, deadline: EnteredDay) {
+  live sent_on = to.sent_on(deadline)
+
+  <label class="sent-mark">
+    <input
+      type="checkbox"
+      aria-label="Sent to {to.employer}"
+      checked={@sent_on is not none}
+      on.change={changes.mark_sent(to.id, deadline, checked)}
+    />
+    if @sent_on is some(day) { "Sent on {days.short(day)}" } else { "Sent" }
+  </label>
 }
 
 action copy_text(text: Str) {

@@ -8,7 +8,7 @@ import ../rules/requests { Extension }
 import ../rules/wording
 import ../state
 import ./editor
-import ./letter { Letter }
+import ./letter { Letter, SentMark }
 
 pub view Messages() {
   <section id="messages" class="part">
@@ -66,7 +66,9 @@ view AskForTime(offer: Offer, asked: Extension) {
       }
     </div>
     <NewDeadline offer={offer} wanted={asked.until}/>
-    <Letter message={outbox.for_time(state.current, offer, asked)} deadline={asked.until}/>
+    <Letter message={outbox.for_time(state.current, offer, asked)}>
+      <SentMark to={@to} deadline={asked.until}/>
+    </Letter>
   </article>
 }
 
@@ -122,9 +124,8 @@ view AskForSpeed(standing: Standing, deadline: EnteredDay) {
         "That day alone would bring them in on time."
       </div>
     }
-    <Letter
-      message={outbox.for_speed(state.current, @to, deadline, state.today)}
-      deadline={deadline}
-    />
+    <Letter message={outbox.for_speed(state.current, @to, deadline, state.today)}>
+      <SentMark to={@to} deadline={deadline}/>
+    </Letter>
   </article>
 }

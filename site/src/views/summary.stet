@@ -9,7 +9,9 @@ import ./editor
 
 pub view Summary() {
   <section class="summary">
-    if state.best_offer is some(offer) {
+    if state.accepted is some(job) {
+      <hgroup><h1>"You’ve accepted the offer from {job.employer}."</h1></hgroup>
+    } else if state.best_offer is some(offer) {
       <hgroup>
         <h1>{wording.headline(offer, state.today)}</h1>
         <p>{wording.overview(state.standings)}</p>
