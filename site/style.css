@@ -24,7 +24,7 @@ h1, h2, h3, h4, p { margin: 0 }
 [data-outlook=promised] { --tone: var(--teal); --fill: #45a9bd }
 [data-outlook=uncertain], [data-outlook=overdue] { --tone: var(--amber); --fill: #eba92f }
 [data-outlook=late], [data-outlook=no_free_day] { --tone: var(--red); --fill: #e5675d }
-[data-outlook=best_offer], [data-outlook=waiting] { --tone: var(--indigo); --fill: #7f7de6 }
+[data-outlook=best_offer], [data-outlook=waiting], [data-outlook=to_decline], [data-outlook=to_withdraw] { --tone: var(--indigo); --fill: #7f7de6 }
 
 .part { display: grid; grid-template-columns: minmax(0, 1fr); gap: 0.9rem }
 .part > header h2 { font: 600 1.6rem/1.2 var(--font-serif) }

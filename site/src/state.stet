@@ -6,6 +6,7 @@ import widgets/toasts
 import ./rules/board { Board }
 import ./rules/days { EnteredDay }
 import ./rules/example
+import ./rules/farewells
 import ./rules/plan
 import ./rules/requests
 import ./rules/sharing
@@ -24,6 +25,7 @@ pub live can_redo = @history.can_redo()
 pub live standings = plan.standings(@current, @today)
 pub live best_offer = plan.best_offer(@current, @today)
 pub live accepted = @current.accepted()
+pub live last_letters = farewells.owed(@current, @today)
 pub live open_days = @current.open_days()
 pub live to_hurry = @standings.filter(it => it.outlook.needs_hurry)
 pub live shared_days = sharing.shared_days(@standings, @open_days, @today)

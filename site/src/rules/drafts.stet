@@ -31,7 +31,7 @@ pub fn ask_for_speed(
     "Would it be possible to reach a decision by {days.long(requests.answer_by(deadline, today))}? If not, knowing your likely timing would be very useful.",
   ]
   if not free_days.is_empty() {
-    paragraphs.push("If it helps, I’m free to talk on {any_of(free_days)}.")
+    paragraphs.push("If it helps, I’m free to talk on {listed(free_days, "or")}.")
   }
 
   letter(details, "Timing of my application", paragraphs)
@@ -42,6 +42,29 @@ pub fn accept(details: Details) -> Draft {
     "Thank you for offering me {position(details)}. I’m delighted to accept.",
     "Would you please confirm this in writing, and let me know what you need from me?",
   ])
+}
+
+pub fn decline(details: Details) -> Draft {
+  letter(details, "Declining your offer", [
+    "Thank you for offering me {position(details)}. I’ve accepted another position, so I have to decline.",
+    "I’m grateful for the time you’ve given me.",
+  ])
+}
+
+// `meetings` has the day of each call or interview that she's canceling.
+pub fn withdraw(details: Details, meetings: [Day]) -> Draft {
+  var paragraphs: List<Text> = [
+    "Thank you for considering me for {position(details)}. I’ve accepted another position, so I’m withdrawing my application.",
+  ]
+  if not meetings.is_empty() {
+    var dates = meetings.sorted()
+    dates.dedup()
+    noun = if meetings.size == 1 { "meeting" } else { "meetings" }
+    paragraphs.push("Please cancel our {noun} on {listed(dates, "and")}.")
+  }
+
+  paragraphs.push("I’m grateful for the time you’ve given me.")
+  letter(details, "Withdrawing my application", paragraphs)
 }
 
 // Her first few free days, from tomorrow until the day on which she wants the answer.
@@ -76,8 +99,8 @@ fn position(details: Details) -> Text {
 }
 
 // A date has a comma in it, so three or more are set apart by semicolons.
-fn any_of(choices: [Day]) -> Text {
+fn listed(choices: [Day], conjunction: Str) -> Text {
   dates = choices.map(days.long)
-  if dates.size <= 2 { return dates.join(" or ") }
-  "{dates[..dates.size - 1].join("; ")}; or {dates[dates.size - 1]}"
+  if dates.size <= 2 { return dates.join(" {conjunction} ") }
+  "{dates[..dates.size - 1].join("; ")}; {conjunction} {dates[dates.size - 1]}"
 }

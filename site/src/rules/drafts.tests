@@ -9,10 +9,11 @@ fn until_the_15th() -> Extension {
     else panic("the 15th is after the 10th")
 }
 
-fn both_drafts(details: Details) -> Text {
+fn every_draft(details: Details) -> Text {
   time = ask_for_time(details, until_the_15th())
   speed = ask_for_speed(details, march(10), [march(2)], march(1))
-  "{time.subject} {time.body()} {speed.subject} {speed.body()}"
+  all = [time, speed, accept(details), decline(details), withdraw(details, [march(2)])]
+  all.map(it => "{it.subject} {it.body()}").join(" ")
 }
 
 test "the days offered start tomorrow, and end before the deadline" {
@@ -25,7 +26,7 @@ test "a free weekend isn't offered if she wants the answer by the Friday" {
   expect days_to_offer(Calendar { usual: [5, 6, 7] }, march(8), march(1)) == [march(5)]
 }
 
-expect any_of([march(2), march(4), march(9)])
+expect listed([march(2), march(4), march(9)], "or")
   == "Tuesday, March 2; Thursday, March 4; or Tuesday, March 9"
 
 test "a draft still reads well with every detail withheld" {
@@ -47,7 +48,7 @@ test "a draft still reads well with every detail withheld" {
 
 test "a second application to the same employer doesn't hide its name" {
   board = board_of([deciding("Acme", 1, 2), deciding("ACME", 1, 2)])
-  expect both_drafts(discretion.details_for(board.applications[0], board)).contains("at Acme")
+  expect every_draft(discretion.details_for(board.applications[0], board)).contains("at Acme")
 }
 
 type Name = acme | borealis | cobalt
@@ -65,7 +66,7 @@ test "no draft names another employer, wherever she typed its name" (
 
   board.signature = "Sam of {signature.name}"
   for place, to in board.applications {
-    text = both_drafts(discretion.details_for(to, board)).lower_ascii()
+    text = every_draft(discretion.details_for(to, board)).lower_ascii()
     for name in entered.map(it => it.employer) {
       expect text.contains(name.name) == (name == entered[place].employer)
     }

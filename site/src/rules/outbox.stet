@@ -5,6 +5,7 @@ import ./board { Board }
 import ./days { Day, EnteredDay }
 import ./discretion { allowed }
 import ./drafts { Draft }
+import ./farewells { Farewell }
 import ./plan { Offer }
 import ./requests { Extension }
 
@@ -43,6 +44,37 @@ pub fn for_accepting(board: Board, to: Application) -> Message {
 
   details = discretion.details_for(to, board)
   Message { to, draft: drafts.accept(details), has_withheld: details.has_withheld }
+}
+
+pub fn for_farewell(board: Board, farewell: Farewell, today: Day) -> Message {
+  claim result.to == farewell.to
+  claim result.has_withheld == not discretion.is_all_discreet(result.to, board)
+
+  details = discretion.details_for(farewell.to, board)
+  draft = if farewell.deadline is none {
+    drafts.withdraw(details, meetings_to_cancel(farewell.to, today))
+  } else {
+    drafts.decline(details)
+  }
+
+  Message { to: farewell.to, draft, has_withheld: details.has_withheld }
+}
+
+// The employer still expects her on a booked day, even if the forecast has given that booking up.
+fn meetings_to_cancel(to: Application, today: Day) -> List<Day> {
+  claim every day: Day {
+    result.has(day)
+      == (day >= today and any step in to.remaining {
+        step.kind.is_meeting and step.booked is some(booked) and booked == day
+      })
+  }
+
+  var found = List<Day>()
+  for step in to.remaining {
+    if step.kind.is_meeting and step.booked is some(day) and day >= today { found.push(day) }
+  }
+
+  found
 }
 
 fn free_days(board: Board, to: Application, deadline: EnteredDay, today: EnteredDay) -> List<Day> {
@@ -104,5 +136,21 @@ pub proof fn accepting_tells_no_more(
 
   spec one = for_accepting(board, to).draft
   spec two = for_accepting(other, other_to).draft
+  claim one.subject == two.subject and one.body() == two.body()
+}
+
+pub proof fn a_farewell_tells_no_more(
+  board: Board,
+  farewell: Farewell,
+  other: Board,
+  other_farewell: Farewell,
+  today: Day,
+) {
+  require allow_the_same(farewell.to, board, other_farewell.to, other)
+  require (farewell.deadline is none) == (other_farewell.deadline is none)
+  require meetings_to_cancel(farewell.to, today) == meetings_to_cancel(other_farewell.to, today)
+
+  spec one = for_farewell(board, farewell, today).draft
+  spec two = for_farewell(other, other_farewell, today).draft
   claim one.subject == two.subject and one.body() == two.body()
 }

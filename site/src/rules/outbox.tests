@@ -1,5 +1,6 @@
-import ./helpers { board_of, deciding, march, offered }
+import ./helpers { accepted, board_of, deciding, march, offered, waiting }
 import ./plan
+import ./steps { Step }
 
 fn described(application: Application, tag: Str) -> Application {
   Application { ..application, role: "role{tag}", contact: "contact{tag}" }
@@ -25,4 +26,27 @@ test "a finished message has its own employer's details, and nobody else's" {
 
     expect text.ends_with("Ada") and not message.has_withheld
   }
+}
+
+test "a withdrawal cancels each meeting from today on, by its date" {
+  (today, expected) = each<(Int, List<Text>)>(
+    (
+      2,
+      ["Please cancel our meetings on Tuesday, March 2; Thursday, March 4; and Tuesday, March 9."],
+    ),
+    (3, ["Please cancel our meetings on Thursday, March 4 and Tuesday, March 9."]),
+    (9, ["Please cancel our meeting on Tuesday, March 9."]),
+    (10, []),
+  )
+  remaining = [
+    Step(:call, 1, 2, booked: march(2)),
+    Step(:exercise, 20, 20),
+    Step(:interview, 1, 2, booked: march(4)),
+    Step(:interview, 1, 2, booked: march(4)),
+    Step(:final_round, 1, 2, booked: march(9)),
+    Step(:decision, 1, 2),
+  ]
+  board = board_of([waiting("A", remaining), accepted("B", march(9))])
+  draft = for_farewell(board, farewells.owed(board, march(today))[0], march(today)).draft
+  expect draft.paragraphs.filter(it => it.contains("cancel")) == expected
 }

@@ -2,6 +2,7 @@
 import ./application { Application }
 import ./board { Obstacle }
 import ./days { Day }
+import ./farewells { Farewell }
 import ./plan { Offer, Outlook, Standing, Withdrawal }
 import ./sharing { SharedDay }
 
@@ -69,6 +70,11 @@ pub fn last_move(offer: Offer) -> Text {
   }
 
   "Answer {offer.application.employer} by {days.medium(offer.deadline)}{ending}"
+}
+
+pub fn farewell(owed: Farewell) -> Text {
+  deadline = owed.deadline else return "Withdraw from {owed.to.employer}"
+  "Decline {owed.to.employer} by {days.medium(deadline)}"
 }
 
 // A sentence for each group of the employers that she prefers to her offer.

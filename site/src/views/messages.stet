@@ -2,6 +2,7 @@
 import icons { Icon }
 import ../changes
 import ../rules/days { Day, EnteredDay }
+import ../rules/farewells { Farewell }
 import ../rules/outbox
 import ../rules/plan { Offer, Standing }
 import ../rules/requests { Extension }
@@ -29,7 +30,13 @@ pub view Messages() {
         />
       </label>
     </header>
-    if state.best_offer is some(offer)
+    if not state.last_letters.is_empty() {
+      <div class="requests">
+        for owed in state.last_letters key owed.to.id { <LastLetter owed={owed}/> }
+      </div>
+    } else if state.accepted is not none {
+      <p class="nothing">"There’s nothing left to send."</p>
+    } else if state.best_offer is some(offer)
         and (state.extension is not none or not state.to_hurry.is_empty()) {
       <div class="requests">
         if state.extension is some(asked) { <AskForTime offer={offer} asked={asked}/> }
@@ -127,5 +134,14 @@ view AskForSpeed(standing: Standing, deadline: EnteredDay) {
     <Letter message={outbox.for_speed(state.current, @to, deadline, state.today)}>
       <SentMark to={@to} deadline={deadline}/>
     </Letter>
+  </article>
+}
+
+view LastLetter(owed: Farewell) {
+  live outlook: plan.Outlook = if owed.deadline is none { :to_withdraw } else { :to_decline }
+
+  <article id="message-{owed.to.id}" class="request farewell paper" data-outlook={@outlook}>
+    <h3><Icon name={icons.door_open}/>{wording.farewell(owed)}</h3>
+    <Letter message={outbox.for_farewell(state.current, owed, state.today)}/>
   </article>
 }

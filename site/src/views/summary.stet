@@ -10,7 +10,13 @@ import ./editor
 pub view Summary() {
   <section class="summary">
     if state.accepted is some(job) {
-      <hgroup><h1>"You’ve accepted the offer from {job.employer}."</h1></hgroup>
+      <hgroup>
+        <h1>"You’ve accepted the offer from {job.employer}."</h1>
+        if not state.last_letters.is_empty() {
+          <p>"Congratulations. All that’s left is to tell the others."</p>
+        }
+      </hgroup>
+      <LastMoves/>
     } else if state.best_offer is some(offer) {
       <hgroup>
         <h1>{wording.headline(offer, state.today)}</h1>
@@ -66,6 +72,21 @@ view Moves(offer: Offer) {
     }
     if wording.letting_go(plan.withdrawals(state.current, state.today)) is some(advice) {
       <p>{advice}</p>
+    }
+  </div>
+}
+
+view LastMoves() {
+  <div class="moves">
+    <h2>"What to do next"</h2>
+    if state.last_letters.is_empty() {
+      <div class="done">"You’re done. There’s nobody left to write to."</div>
+    } else {
+      <ol>
+        for owed in state.last_letters key owed.to.id {
+          <li><a href="#message-{owed.to.id}">{wording.farewell(owed)}</a></li>
+        }
+      </ol>
     }
   </div>
 }

@@ -1,0 +1,50 @@
+// The last letters, which she owes the others once she has accepted an offer.
+import ./application { Application }
+import ./board { Board }
+import ./days { Day, EnteredDay }
+
+// Only this file can make one, and there's no draft to decline or withdraw without one.
+pub type Farewell {
+  pub readonly to: Application,
+  // The deadline of the offer to decline, or none if it's an application to withdraw from.
+  pub readonly deadline: EnteredDay?,
+}
+
+spec fn is_to_decline(it: Application, today: Day) -> Bool {
+  it.status is :offered(deadline) and deadline >= today and it.choice != :accepted
+}
+
+// The offers to decline, soonest first, and then the applications to withdraw from.
+pub fn owed(board: Board, today: Day) -> List<Farewell> {
+  // She never lets anything go without a job, and never the job itself.
+  claim every it in result {
+    any job in board.applications {
+      job.status is :offered(_) and job.choice == :accepted and job.id != it.to.id
+    }
+  }
+
+  claim every it in result { not it.to.is_accepted() }
+
+  // Each letter is of the right kind, and goes to someone who's still waiting for her.
+  claim every it in result {
+    board.applications.has(it.to) and match it.deadline {
+      some(day) => is_to_decline(it.to, today) and it.to.status == :offered(day)
+      none => it.to.status == :open
+    }
+  }
+
+  // Nobody is left waiting.
+  claim if board.accepted() is not none {
+    every waiting in board.applications {
+      if waiting.status == :open or is_to_decline(waiting, today) {
+        any it in result { it.to == waiting }
+      }
+    }
+  }
+
+  if board.accepted() is none { return [] }
+  in_play = board.applications.filter(it => it.is_in_play(today))
+  in_play
+    .map(to => Farewell { to, deadline: to.live_deadline(today) })
+    .sorted_by(it => it.deadline else Int.max_value())
+}
