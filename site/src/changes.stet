@@ -74,6 +74,14 @@ pub fn take_back_acceptance(job: Application) {
   )
 }
 
+pub fn let_go(application: Application) {
+  today = state.today
+  state.change(
+    board => board.let_go(application.id, today),
+    notice: "Moved {application.employer} to Closed.",
+  )
+}
+
 pub fn replace_board(other: Board, notice: Str) {
   stamp = new_stamp()
   state.change(board => board.replace_with(other, stamp), notice: notice)

@@ -128,6 +128,28 @@ pub fn Application.set_status(edit self, status: Status) {
   @status = status
 }
 
+// Whether `after` is `before`, closed by her own letter if it was still in play.
+pub spec fn is_let_go(before: Application, after: Application, today: Day) -> Bool {
+  closed = before.with_status(:closed)
+  after == match before.status {
+    :open => Application { ..closed, choice: :withdrawn }
+    :offered(deadline) if deadline >= today and before.choice != :accepted => Application {
+      ..closed,
+      choice: :declined,
+    }
+    else => before
+  }
+}
+
+pub fn Application.let_go(edit self, today: Day) {
+  claim is_let_go(old self, self, today)
+
+  if not @is_in_play(today) { return }
+  choice: Choice = if @status == :open { :withdrawn } else { :declined }
+  @set_status(:closed)
+  @choice = choice
+}
+
 // Makes the changes that turned `original` into `typed`, and keeps each other part as it is here.
 pub fn Application.with_changes(self, original: Application, typed: Application) -> Application {
   // Whatever she changed is saved.

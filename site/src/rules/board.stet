@@ -157,6 +157,21 @@ pub fn Board.accept(edit self, offer: Application) {
   if @obstacle_to_accepting(offer) is none { @amend(offer.id, it => it.choice = :accepted) }
 }
 
+// Closes an application that she has sent her last letter to, unless another tab has taken the
+// acceptance back.
+pub fn Board.let_go(edit self, id: Int, today: Day) {
+  claim @differs_only_in(id, old self)
+  claim every i, was in old @applications {
+    if was.id == id and (old self).accepted() is not none {
+      application.is_let_go(was, @applications[i], today)
+    } else {
+      @applications[i] == was
+    }
+  }
+
+  if @accepted() is not none { @amend(id, it => it.let_go(today)) }
+}
+
 // She may have accepted another job since the form opened, so what it adds is never accepted.
 spec fn as_added(it: Application, id: Int, stamp: Int) -> Application {
   Application { ..it, id, stamp, choice: if it.is_accepted() { none } else { it.choice } }

@@ -127,6 +127,14 @@ test "an offer isn't accepted once it's closed, nor is a newcomer in its place" 
   expect board.obstacle_to_accepting(opened) == :removed and board.accepted() is none
 }
 
+test "a last letter closes nothing unless another offer is accepted" {
+  var board = board_of([offered("A", march(9)), deciding("B", 1, 2)])
+  board.let_go(2, march(1))
+  board.accept(copy board.applications[0])
+  board.let_go(1, march(1))
+  expect board.applications.map(it => it.stage()) == [:offer, :deciding]
+}
+
 test "a saved board with two accepted offers isn't read" {
   saved = json.encode(board_of([accepted("A", march(9)), offered("B", march(9))]))
   expect json.try_decode<Board>(saved)?.accepted()?.employer == "A"

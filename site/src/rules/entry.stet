@@ -172,6 +172,8 @@ pub fn Entry.finished(self, today: EnteredDay) -> Application {
     result.asked_on == @original.asked_on
       and result.asked_about == @original.asked_about
       and result.wanted == @original.wanted
+      and result.is_firm == @original.is_firm
+      and result.choice == @original.choice
   }
 
   // The promise is the one in the form, and a new one is never in the past. An answer ends it.

@@ -2,6 +2,7 @@
 // calls none of the rules. Few values are drawn, so that bookings and deadlines often collide.
 import ./application { Application }
 import ./board { Board }
+import ./farewells
 import ./helpers { board_of, march }
 import ./plan { Outlook }
 import ./requests
@@ -258,5 +259,49 @@ test "the day worth freeing is the first that makes the model's employer safe" (
     }
 
     expect requests.day_worth_freeing(board, it, march(last_day), today) == expected
+  }
+}
+
+// How a job reads, once she has accepted the offer that's at `taken`.
+fn World.outlook_after_accepting(self, place: Int, taken: Int) -> Outlook {
+  if place == taken { return :accepted }
+  match @jobs[place].answer {
+    :waiting => :to_withdraw
+    :offer(day) => if day < @today() { :expired } else { :to_decline }
+    :no => :closed
+  }
+}
+
+// The places of those that she then has to write to, in order.
+fn World.last_letters(self, taken: Int) -> List<Int> {
+  var places = List<Int>()
+  for day in @today()..=24 {
+    for place, job in @jobs {
+      if job.answer == :offer(day) and place != taken { places.push(place) }
+    }
+  }
+
+  for place, job in @jobs {
+    if job.answer == :waiting { places.push(place) }
+  }
+
+  places
+}
+
+test "accepting any offer gives the model's labels and last letters" (
+  drawn: World,
+  deadline: Date,
+) {
+  world = with_offer(drawn, deadline)
+  today = march(world.today())
+  for taken, job in world.jobs {
+    if job.answer is not :offer(_) { continue }
+    var board = world.board()
+    board.accept(copy board.applications[taken])
+    for it in plan.standings(board, today) {
+      expect it.outlook == world.outlook_after_accepting(it.place, taken)
+    }
+
+    expect farewells.owed(board, today).map(it => it.to.id - 1) == world.last_letters(taken)
   }
 }

@@ -23,6 +23,8 @@ pub table Outlook | label: Str              | needs_hurry: Bool {
   to_withdraw     | "To withdraw"           | false
   expired         | "Offer expired"         | false
   closed          | "Closed"                | false
+  declined        | "Declined"              | false
+  withdrawn       | "Withdrawn"             | false
 }
 
 // `place` is its position in her ranking, from 0.
@@ -213,6 +215,8 @@ fn standing(
   promise = if is_open and not is_broken { application.promised } else { none }
   is_overdue = is_broken or application.has_overdue_step(today)
   outlook: Outlook = match (application.status, best) {
+    (:closed, _) if application.choice == :declined => :declined
+    (:closed, _) if application.choice == :withdrawn => :withdrawn
     (:closed, _) => :closed
     _ if application.is_accepted() => :accepted
     (:offered(deadline), _) if deadline < today => :expired

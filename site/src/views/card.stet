@@ -29,7 +29,7 @@ pub view Card(standing: Standing) {
     if standing.outlook != :closed {
       <div class="outcome">
         if standing.outlook != :waiting { <Verdict outlook={standing.outlook}/> }
-        <p class="dates">{labels.dates(standing)}</p>
+        if @applied.status != :closed { <p class="dates">{labels.dates(standing)}</p> }
         <Promise of={@applied}/>
       </div>
     }

@@ -1,6 +1,6 @@
 import test_tabs { BrowserTab, css }
 import ../rules/helpers { march, offered, six_employers }
-import ./driver { accept, moves, open_with, verdicts }
+import ./driver { accept, come_back_after, moves, open_with, ranking, verdicts }
 
 with test_tabs
 
@@ -66,4 +66,61 @@ test "she's done at once if nobody else is waiting" {
   tab = open_with([offered("A", march(0)), offered("B", march(9))])
   accept(tab, "B")
   expect tab.texts(css(".done")) == ["You’re done. There’s nobody left to write to."]
+}
+
+fn closed(tab: BrowserTab) -> List<Text> { tab.texts(css("[data-stage=closed] :is(h4, .verdict)")) }
+
+test "a letter that's sent closes its application, which stays closed if the job falls through" {
+  var tab = open_with(six_employers())
+  accept(tab, "Cobalt")
+  tab.click("Sent to Dynamo")
+  expect closed(tab) == ["Dynamo", "Declined"] and not ranking(tab).has("Dynamo")
+  expect moves(tab)
+    == ["Decline Borealis by Fri, Mar 19", "Withdraw from Acme", "Withdraw from Fathom"]
+  tab = come_back_after(tab, days: 14)
+  expect verdicts(tab)[..3] == ["To withdraw", "To decline", "Accepted"]
+  tab.click("It fell through with Cobalt")
+  expect (ranking(tab)[1], verdicts(tab)[1]) == ("Borealis", "Your best offer")
+  expect closed(tab) == ["Cobalt", "Dynamo", "Declined"] and drafts(tab) == []
+}
+
+test "she's done when the last letter is sent, and Undo brings it back unticked" {
+  tab = open_with(six_employers())
+  accept(tab, "Cobalt")
+  for employer in ["Fathom", "Borealis", "Dynamo"] { tab.click("Sent to {employer}") }
+  expect tab.count(css(".done")) == 0
+  tab.click("Sent to Acme")
+  expect tab.count(css(".done")) == 1 and moves(tab) == [] and drafts(tab) == []
+  expect closed(tab)
+    == ["Acme", "Withdrawn", "Borealis", "Declined", "Dynamo", "Declined", "Fathom", "Withdrawn"]
+  tab.click("Undo last change")
+  expect moves(tab) == ["Withdraw from Acme"] and not tab.is_checked("Sent to Acme")
+}
+
+test "a card reads Declined through a change to its form, until it's opened again" {
+  tab = open_with(six_employers())
+  accept(tab, "Cobalt")
+  tab.click("Sent to Dynamo")
+  for (stage, expected) in [("Closed", "Dynamo Declined"), ("Deciding", ""), ("Closed", "Dynamo")] {
+    tab.click("Edit Dynamo")
+    tab.type("Role", "Designer {expected.size}")
+    tab.type("Stage", stage)
+    tab.click("Save")
+    expect closed(tab).join(" ") == expected
+  }
+}
+
+test "a double click on Sent closes just one application, though the next takes its place" {
+  set_time_limit(120s)
+  tab = open_with([
+    offered("A", march(9)), offered("B", march(9)), offered("C", march(9)), offered("D", march(9)),
+  ])
+  accept(tab, "A")
+  tab.resize(1300, 500)
+  target = each("Sent to B", css("#message-2 label"))
+  tab.hover(target)
+  place = tab.bounding_box("Sent to B")
+  tab.double_click(target)
+  expect closed(tab) == ["B", "Declined"]
+  expect tab.bounding_box("Sent to C") == place
 }

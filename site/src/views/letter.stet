@@ -55,6 +55,14 @@ pub view SentMark(to: Application, deadline: EnteredDay) {
   </label>
 }
 
+// It's never seen ticked, since its letter goes when the application closes.
+pub view ClosingMark(to: Application) {
+  <label class="sent-mark">
+    <input type="checkbox" aria-label="Sent to {to.employer}" on.change={changes.let_go(to)}/>
+    "Sent"
+  </label>
+}
+
 action copy_text(text: Str) {
   restart if running
 

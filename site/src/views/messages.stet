@@ -9,7 +9,7 @@ import ../rules/requests { Extension }
 import ../rules/wording
 import ../state
 import ./editor
-import ./letter { Letter, SentMark }
+import ./letter { ClosingMark, Letter, SentMark }
 
 pub view Messages() {
   <section id="messages" class="part">
@@ -142,6 +142,8 @@ view LastLetter(owed: Farewell) {
 
   <article id="message-{owed.to.id}" class="request farewell paper" data-outlook={@outlook}>
     <h3><Icon name={icons.door_open}/>{wording.farewell(owed)}</h3>
-    <Letter message={outbox.for_farewell(state.current, owed, state.today)}/>
+    <Letter message={outbox.for_farewell(state.current, owed, state.today)}>
+      <ClosingMark to={owed.to}/>
+    </Letter>
   </article>
 }

@@ -13,7 +13,9 @@ pub view Summary() {
       <hgroup>
         <h1>"You’ve accepted the offer from {job.employer}."</h1>
         if not state.last_letters.is_empty() {
-          <p>"Congratulations. All that’s left is to tell the others."</p>
+          <p>
+            "Congratulations. All that’s left is to tell the others. Ticking “Sent” under a letter closes its application."
+          </p>
         }
       </hgroup>
       <LastMoves/>

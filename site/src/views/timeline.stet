@@ -9,7 +9,7 @@ import ./free_days { DayStrip, UsualWeek }
 import ./lane { Lane }
 
 pub view Timeline() {
-  live rows = state.standings.filter(it => it.outlook != :closed)
+  live rows = state.standings.filter(it => it.application.status != :closed)
   live axis = scale.fitting(@rows, state.today, also: state.extension?.until)
 
   <section id="timeline" class="timeline paper" aria-label="Timeline">
