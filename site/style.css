@@ -12,8 +12,12 @@
   --amber: light-dark(#965c00, #f0b443);
   --red: light-dark(#b8342c, #ff8f85);
   --indigo: light-dark(#4644b8, #aaa9ff);
+  --top-bar: 3.1875rem;
   scroll-padding-top: 4.5rem;
 }
+
+/* Buttons are taller under a finger. */
+@media (pointer: coarse) { :root { --top-bar: 3.9375rem } }
 
 html, body { background: var(--desk) }
 h1, h2, h3, h4, p { margin: 0 }

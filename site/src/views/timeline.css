@@ -1,6 +1,7 @@
-.timeline { --names: 15.5rem; --free: color-mix(in srgb, #3d9be0 13%, transparent); overflow: hidden }
+.timeline { --names: 15.5rem; --free: color-mix(in srgb, #3d9be0 13%, transparent); overflow: clip }
 
 .scroller { overflow-x: auto }
+.pinned { position: sticky; top: var(--top-bar); z-index: 5; background: var(--paper); scrollbar-width: none }
 .chart { min-width: calc(var(--names) + var(--days) * 1.5rem) }
 .head { display: grid; grid-template-columns: var(--names) 1fr; border-bottom: 1px solid var(--border) }
 
@@ -16,6 +17,8 @@
 }
 
 .lanes { position: relative }
+/* What takes the focus is scrolled clear of the dates. */
+.lanes :global(:is(button, [tabindex])) { scroll-margin-top: 4.5rem }
 .no-lanes { width: var(--names); padding: 1.5rem 0.9rem; color: var(--muted-foreground) }
 
 /* A row and its handle take no width from a lane, which has to line up with the days above it. */

@@ -1,4 +1,5 @@
 // The applications in order of preference, laid against deadlines and free days.
+import browser
 import extra/sortable { Sortable }
 import ../changes
 import ../rules/days { Day }
@@ -9,17 +10,33 @@ import ./free_days { DayStrip, UsualWeek }
 import ./lane { Lane }
 
 pub view Timeline() {
+  var scrolled = 0.0
+
   live rows = state.standings.filter(it => it.application.status != :closed)
   live axis = scale.fitting(@rows, state.today, also: state.extension?.until)
 
+  // The other box reports this scroll in its turn. Passing that back would stop a swipe short.
+  fn follow(left: F64, other: Str) {
+    if (left - @scrolled).abs() < 1.0 { return }
+    @scrolled = left
+    if document.get_element_by_id(other) is some(box) { box.scroll_left = left }
+  }
+
   <section id="timeline" class="timeline paper" aria-label="Timeline">
-    <div class="scroller">
-      <div class="chart" style.--days={@axis.size}>
-        <div class="head">
+    <div style.--days={@axis.size}>
+      // A box that scrolls sideways can't hold anything to the window, so the dates have their own.
+      <div
+        id="timeline-dates"
+        class="scroller pinned"
+        on.scroll={follow(event.left, "timeline-lanes")}
+      >
+        <div class="chart head">
           <p class="corner">"Your ranking" <small class="muted">"Drag to reorder"</small></p>
           <DayStrip axis={@axis}/>
         </div>
-        <div class="lanes">
+      </div>
+      <div id="timeline-lanes" class="scroller" on.scroll={follow(event.left, "timeline-dates")}>
+        <div class="chart lanes">
           <Backdrop rows={@rows} axis={@axis}/>
           if @rows.is_empty() {
             <p class="no-lanes">"Each open application gets a lane here."</p>

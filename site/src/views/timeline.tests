@@ -75,3 +75,36 @@ test "a promise is written in its lane, and drawn under its date while that's on
   ends = tab.bounding_boxes(css(".slow .line")).map(line => days_across(tab, line.x + line.width))
   expect ends == ["24.5", "39.5", "3.5"]
 }
+
+fn open_long_board() -> BrowserTab {
+  open_with(List.filled_by(25, n => deciding("Firm{n}", 8, 100)))
+}
+
+test "the dates stay just under the top bar as she scrolls down a long board" {
+  set_time_limit(120s)
+  tab = open_long_board()
+  tab.resize(each(1300, 390), 700)
+  tab.hover("Open Firm20")
+  expect tab.bounding_box("Open Firm0").y < 0.0
+  (bar, day) =
+    (tab.bounding_box(css("header:has(nav)")), tab.bounding_box(css(`[data-day="Mar 2"]`)))
+  expect day.y == bar.y + bar.height
+
+  // Nothing covers them, and they don't cover a lane that takes the focus.
+  tab.click("Free on Tuesday, March 2")
+  expect tab.attribute("Free on Tuesday, March 2", "aria-pressed") == "false"
+  tab.focus("Open Firm20")
+  for _ in 0..24 {
+    tab.press("shift+tab")
+    expect tab.bounding_box(css(".lanes :focus")).y >= day.y + day.height
+  }
+}
+
+test "the dates and the lanes scroll sideways together, whichever she moves" {
+  set_time_limit(120s)
+  tab = open_long_board()
+  tab.scroll_by(each(css(".pinned"), "Open Firm0"), 300.0, 0.0)
+  wait(1s)
+  bar = tab.bounding_boxes(css(".bar"))[0]
+  expect tab.bounding_box(css(`[data-day="Mar 1"]`)).x < 0.0 and days_across(tab, bar.x) == "8.0"
+}

@@ -5,7 +5,8 @@ header {
   display: flex;
   align-items: center;
   gap: 0 clamp(0.5rem, 3vw, 2.5rem);
-  padding: 0.55rem calc(max(0px, 50% - 43rem) + clamp(0.75rem, 2.5vw, 2rem));
+  height: var(--top-bar);
+  padding: 0 calc(max(0px, 50% - 43rem) + clamp(0.75rem, 2.5vw, 2rem));
   border-bottom: 1px solid var(--border);
   background: var(--paper);
 }
