@@ -244,7 +244,11 @@ pub fn Board.save(
   }
 
   // It accepts nothing.
-  claim if @accepted() is some(job) { (old self).accepted()?.id == job.id }
+  claim every it in @applications {
+    if it.is_accepted() {
+      any was in old @applications { was.id == it.id and was.is_accepted() }
+    }
+  }
 
   // Nothing of her own joins the example, where it would be cleared away with the rest.
   claim if @is_example {

@@ -42,6 +42,11 @@ pub fn owed(board: Board, today: Day) -> List<Farewell> {
     }
   }
 
+  // No offer comes after one that ends later, or after a withdrawal.
+  claim every i in 1..result.size {
+    if result[i].deadline is some(day) { result[i - 1].deadline is some(sooner) and sooner <= day }
+  }
+
   if board.accepted() is none { return [] }
   in_play = board.applications.filter(it => it.is_in_play(today))
   in_play
