@@ -16,6 +16,17 @@ test "the page and its form fit a phone, even with a very long name" {
   expect not tab.overflows_horizontally(css("dialog"))
 }
 
+test "accepting and the last letters fit a phone too" {
+  set_time_limit(120s)
+  name = "Verylongname".repeat(8)
+  tab = open_with([waiting(name, steps.usual), offered("Other{name}", march(9))])
+  tab.resize(360, 800)
+  tab.click("Accept the offer from Other{name}")
+  expect not tab.overflows_horizontally(css("dialog"))
+  tab.click("I’ve accepted")
+  expect tab.count(css(".farewell")) == 1 and not tab.overflows_horizontally(css("html"))
+}
+
 test "the first and last dates that can be entered are drawn" {
   ancient = Application { ..deciding("Acme", 0, 365), since: -719_528 }
   tab = open_with([ancient, offered("Bolt", 2_932_896)])
