@@ -2,7 +2,8 @@
 
 An offer has come from your third choice, and your favorite is still interviewing. This page shows
 who could answer before the offer expires, whom to hurry and how much more time to ask for, and it
-drafts both messages. It has no server, and your board stays in your browser.
+drafts both messages. When you accept a job, it drafts the last letters too. It has no server, and
+your board stays in your browser.
 
 It's written in Stet, whose pages are experimental. It has been tried only in Chromium.
 
@@ -17,7 +18,9 @@ employer of your own. Then:
 1. **Add your applications,** with the shortest and longest likely wait for each remaining step, or
    an offer's last day. Tick off steps as they happen, or drag cards between stages.
 2. **Rank them** by dragging the timeline's rows, and click the days on which you can interview.
-3. **Send the drafts.** When an extension is granted, press "They agreed…".
+3. **Send the drafts, and record the replies.** Press "They agreed…" or "They said no" for an
+   extension, and put a promised day in the application's form.
+4. **Accept an offer** from its card, and send the letters that decline or withdraw from the rest.
 
 Changes can be undone, and the foot of the page has backups.
 
@@ -32,13 +35,17 @@ passes them the right board and day, and what it draws from their answers, are o
   its booking, whatever the mix of quick and slow steps, and your open days stay as they are.
 - A day is open for an interview exactly when you're free and no open application has a call or an
   interview booked on it.
-- Each step's earliest and latest dates are exact. Unless it's overdue, an employer could really
-  take until the latest and still keep to your estimates.
-- An employer is overdue exactly when its next step's booked day has gone by, or else a working day
-  on or after the end of its longest wait. No change to your free days, or to another employer's
-  bookings, makes an overdue employer safe.
+- Each step's earliest and latest dates are exact, by your estimates. Unless it's overdue, an
+  employer could really take until the latest and still keep to them.
+- A promise changes only the latest date of the answer, and only to a later promised day. It makes
+  nobody safe: a safe employer would be so without it, and has promised no day that has gone by or
+  that isn't before the deadline.
+- An employer is overdue exactly when its promised day has gone by, or its next step's booked day,
+  or else a working day on or after the end of its longest wait. No change to your free days, or to
+  another employer's bookings, makes one that reads "Overdue" safe.
 - The ones to hurry are exactly the open applications that you prefer to your best offer and that
-  aren't safe.
+  are neither safe nor "Promised in time". That's read by exactly those of them that have dates,
+  aren't safe, and have promised a day from today to the eve of the deadline.
 
 Which kinds of step need a free day is only tested. It's proved that a forecast is missing only if a
 meeting remains and some year has no free day, but that it's the year in question is only tested.
@@ -49,11 +56,27 @@ for that day with both in it. The notes are exactly those described below, in da
 employer with no dates, that all of its meetings up to the stuck one are counted is only tested. So
 is the sentence.
 
-**It never suggests withdrawing in favor of a job that hasn't been offered.** It's proved that each
-withdrawal is in favor of your best offer, which is the highest-ranked one that hasn't expired. The
-list is exactly the open applications and unexpired offers that you rank below it. The form is
-proved to make an offer only with the deadline that's in it, and the example's made-up offer to go
-when the example becomes your board. The sentence of advice is only tested.
+**It never suggests withdrawing in favor of a job that hasn't been offered.** Until you accept one,
+it's proved that each withdrawal is in favor of your best offer, which is the highest-ranked one
+that hasn't expired. The list is exactly the open applications and unexpired offers that you rank
+below it. The form is proved to make an offer only with the deadline that's in it, and the example's
+made-up offer to go when the example becomes your board. The sentence of advice is only tested.
+
+**At most one offer is accepted, and the last letters wait for it.** It's proved that:
+
+- No board has two accepted offers. For a saved board or a backup, that's checked as it's read.
+- Accepting succeeds exactly when the application that you opened is still an offer, and no other is
+  accepted. It changes nothing else, and nothing at all if it's refused. Saving a form accepts
+  nothing.
+- An accepted offer reads "Accepted" on any day, and nobody is then hurried.
+- There's a letter to decline or withdraw only if another application is accepted. Every other
+  unexpired offer then has one that declines, soonest first, and every open application one that
+  withdraws. Nothing else has either.
+- The days that a withdrawal cancels are exactly those of its calls and interviews from today on.
+- Ticking "Sent" closes just that application, and only while another is accepted.
+
+That the letters follow your ranking, that nobody gets two, and that each has the right wording, are
+only tested. So are the reasons for a refusal, and the labels "Declined" and "Withdrawn".
 
 **A draft to one employer never names another.** A draft is made of fixed wording, dates and four
 details that you typed: the employer, the role, the contact and your name. It's proved that:
@@ -70,11 +93,12 @@ the wording, the dates as they're written, the copied text and the email link.
 
 **The date that you ask for** is proved to be after the deadline. It's your choice if that's after
 the deadline, and otherwise the suggestion. There's no request unless someone has to be hurried, or
-you've already sent one. The suggestion is proved to be a working day at most 14 days after the
-deadline, and to beat the longest estimate of every preferred employer that such a day could. It's
-proved that an employer beyond those days never lengthens what another calls for, and otherwise gets
-the last working day inside them. The warning is proved to be about just those employers, unless you
-ask for a date that they could beat. Its wording is only tested.
+you've already sent one, and never for a firm deadline. The suggestion is proved to be a working day
+at most 14 days after the deadline, and to beat the promised day, or else the longest estimate, of
+every hurried employer that has dates and that such a day could. It's proved that an employer beyond
+those days never lengthens what another calls for, and otherwise gets the last working day inside
+them. The warning is proved to be about just those employers, unless you ask for a date that they
+could beat. Its wording is only tested, and so is that "They said no" marks the deadline.
 
 A day that a draft offers is proved to be free, unbooked and before the deadline, and one that's
 suggested for freeing not to be booked. That any such day is found, and that freeing it is enough,
@@ -90,9 +114,12 @@ are only tested.
   step. It keeps all the steps of an offer or a closed application. Which forms are accepted, typing
   in a row, and removing one, are only tested.
 - Choosing one stage in the form and then another is the same as choosing just the second.
-- Saving keeps whatever you changed in the form. If you changed nothing, it undoes nothing that
-  another tab has saved, and it never changes an offer or a closing that you left alone. That it
-  keeps the other tab's other changes is only tested.
+- Saving keeps whatever you changed in the form, apart from a promise on an application that's no
+  longer open. If you changed nothing, it undoes nothing that another tab has saved, and it never
+  changes an offer or a closing that you left alone. That it keeps the other tab's other changes is
+  only tested.
+- A form takes no new promise that's before today. A change of status or deadline ends a promise and
+  a firm mark.
 - None of those, nor ranking or deleting, changes another application, the order of the others or
   the days that you've marked. The exception is that saving an employer of your own in the example
   removes all of the made-up ones.
@@ -102,13 +129,13 @@ are only tested.
 - You're asked before the board is cleared, or replaced by a backup or the example. That's skipped
   only if it's blank, or is the example and you haven't signed it.
 
-**Checked as it runs:** a saved board or a backup is refused if it repeats an id, or has a wait or
-an application's date that's out of range.
+**Checked as it runs:** a saved board or a backup is refused if it repeats an id, has two accepted
+offers, or has a wait or an application's date that's out of range.
 
 A slow model, in site/src/rules/model.tests, is compared with the dates, verdicts, extension, shared
-days and day worth freeing on generated boards. Page tests read back the verdicts, dates, notes,
-drafts and the positions of the bars. They also cover the form, dragging, undo, backups, two tabs,
-the marks on sent messages and the turn of midnight.
+days, day worth freeing and last letters on generated boards. Page tests read back the verdicts,
+dates, notes, drafts and the positions of the bars. They also cover the form, dragging, scrolling,
+undo, backups, two tabs, the marks on sent messages and the turn of midnight.
 
 ## Their replies, and the end of the search
 
@@ -133,13 +160,15 @@ the mark from its card, or the deadline changes. You're still told whom to hurry
 the open applications and unexpired offers that you rank higher.
 
 - Nothing changes until you press "I’ve accepted". That's refused if another offer has been accepted
-  by then, or this is no longer an offer. At most one is ever accepted.
+  by then, or this is no longer an offer. The reason takes the draft's place as soon as it's known.
 - An accepted offer never expires, and nobody is asked for time or speed. Accepting closes nothing.
 - You're to decline every other unexpired offer, soonest deadline first and then by preference, and
   to withdraw from every open application, by preference. A withdrawal cancels each call or
   interview that's booked for today or later. Ticking "Sent" closes that application.
+- Another application to the employer that you've accepted gets its letter like any other.
 - An acceptance ends when you take it back, or move its card out of Offer. What you've closed stays
   closed. Changing its deadline doesn't end it.
+- A card reads "Declined" or "Withdrawn" until you open it again.
 - A form never accepts an offer. If it adds back one that another tab has deleted, that's a plain
   offer again.
 
@@ -197,6 +226,10 @@ the open applications and unexpired offers that you rank higher.
   of saves. If two tabs change the same part of an application, the later save wins.
 - A form that's open on one of the example's applications adds it to your own board, if another tab
   has cleared the example and you then press Save.
+- If another tab renames an employer while its form is open, saving leaves you with both. If that
+  was the offer that you've accepted, you're then told to decline the copy. Delete it instead.
+- An older version of the page ignores promises, firm marks and acceptances, and drops them if it
+  saves the board.
 - No more than 14 extra days are ever suggested, though you can choose a later date.
 
 ## The code
