@@ -72,7 +72,8 @@ made-up offer to go when the example becomes your board. The sentence of advice 
 - There's a letter to decline or withdraw only if another application is accepted. Every other
   unexpired offer then has one that declines, soonest first, and every open application one that
   withdraws. Nothing else has either.
-- The days that a withdrawal cancels are exactly those of its calls and interviews from today on.
+- The days found for a withdrawal to cancel are exactly those of its calls and interviews that are
+  booked for today or later.
 - Ticking "Sent" closes just that application, and only while another is accepted.
 
 That the letters follow your ranking, that nobody gets two, and that each has the right wording, are
@@ -243,8 +244,8 @@ and shortcuts widgets. These parts might have fit, and were left:
 
 - **extra/data_table,** since the timeline is a drawing whose rows are dragged, and the steps are a
   form. Neither is sorted or filtered.
-- **extra/zoomable and extra/panes,** since the timeline scrolls with its names pinned, and its
-  dates are buttons that should keep their size.
+- **extra/zoomable and extra/panes,** since the timeline scrolls with its names and dates pinned,
+  and its dates are buttons that should keep their size.
 - **tabs and menus,** since the drafts are meant to be seen with the timeline, and every command has
   room for a button.
 - **range_slider,** since a wait of up to a year is easier to type exactly.

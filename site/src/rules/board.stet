@@ -76,7 +76,7 @@ spec fn Board.differs_only_in(self, id: Int, before: Board) -> Bool {
 
 // Adds an application as her last choice, and returns the id that it's given.
 pub fn Board.add(edit self, application: Application) -> Int {
-  require not application.is_accepted() or @accepted() is none
+  proved require not application.is_accepted() or @accepted() is none
   claim @applications == old @applications + [Application { ..application, id: result }]
   claim @has_same_settings(old self)
 
@@ -89,7 +89,8 @@ pub fn Board.add(edit self, application: Application) -> Int {
 
 // Replaces the application that has the same id, unless it has been removed.
 pub fn Board.update(edit self, application: Application) {
-  require not application.is_accepted() or (@accepted()?.id else application.id) == application.id
+  proved require not application.is_accepted()
+    or (@accepted()?.id else application.id) == application.id
   claim @differs_only_in(application.id, old self)
   claim every it in @applications { it.id != application.id or it == application }
 
@@ -154,7 +155,9 @@ pub fn Board.accept(edit self, offer: Application) {
       }
   }
 
-  if @obstacle_to_accepting(offer) is none { @amend(offer.id, it => it.choice = :accepted) }
+  if @obstacle_to_accepting(offer) is none and @find(offer.id) is some(saved) {
+    @update(Application { ..saved, choice: :accepted })
+  }
 }
 
 // Closes an application that she has sent her last letter to, unless another tab has taken the
