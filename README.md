@@ -173,6 +173,24 @@ the open applications and unexpired offers that you rank higher.
 - A form never accepts an offer. If it adds back one that another tab has deleted, that's a plain
   offer again.
 
+## A line of your own
+
+Every draft has a box, "Add a line of your own". The line becomes a paragraph just before the closing
+"Thank you", on the page, in what you copy and in the email.
+
+- **A line that mentions another employer on your board is left out,** since a draft never names
+  another. It stays in its box, and you're told which employer it might point to. It's screened each
+  time the draft is made, so adding or deleting an employer can take it out or bring it back.
+- It has up to 300 characters, counted as Unicode code points once the spaces at its ends are
+  dropped. The box turns down a key or a paste that would make it longer. A line break becomes a space.
+- The draft follows as you type. The line is saved, as one change that can be undone, when you leave
+  the box or press Enter, or when its draft goes, as it does if you close "Accept…" with Escape.
+- It belongs to one application and one of the five kinds of letter. It stays through any change of
+  dates, stage or name, until you change it or delete the application, and it's kept in backups.
+- Whatever a form adds has no lines. That includes an application that another tab has deleted, and
+  one of the example's that you rename to make your own.
+- Writing one changes no verdict, date, move or "Sent" mark, and never accepts an offer.
+
 ## Where the brief was silent
 
 - An answer on the deadline's own day is possible, but isn't safe.
@@ -216,7 +234,8 @@ the open applications and unexpired offers that you rank higher.
 - If another tab has deleted a form's application, or renamed its employer, saving adds it back as a
   new one. A form knows its application by a random stamp. One that an older page added has none, so
   its copy in a backup counts as another application, unless it's on the board exactly as it was.
-- Drafts can't be edited on the page, so that what's copied is what was screened.
+- Apart from your own line, drafts can't be edited on the page, so that what's copied is what was
+  screened.
 
 ## Limits
 
