@@ -1,6 +1,7 @@
 // One application, and how it moves along.
 import ./days { Day, EnteredDay }
 import ./forecast
+import ./lines { Lines }
 import ./steps { Stage, Step }
 
 // An offer can be accepted up to the end of its deadline's day.
@@ -33,6 +34,8 @@ pub data Application {
   // Whether they've refused to move their offer's deadline.
   is_firm: Bool = false,
   choice: Choice? = none,
+  // What she adds to each kind of letter. No change of status or date touches these.
+  lines: Lines = Lines {},
 } where remaining.size > 0
 
 pub fn Application.stage(self) -> Stage {
@@ -174,6 +177,9 @@ pub fn Application.with_changes(self, original: Application, typed: Application)
   claim result.is_accepted() == (@is_accepted() and result.status is :offered(_))
   claim if result.status == @status { result.choice == @choice }
 
+  // A form has no part in her lines.
+  claim result.lines == @lines
+
   // If nothing else has changed it, it's just as the form reads.
   claim if self == original {
     result == Application {
@@ -186,6 +192,7 @@ pub fn Application.with_changes(self, original: Application, typed: Application)
       promised: result.promised,
       is_firm: result.is_firm,
       choice: result.choice,
+      lines: @lines,
     }
   }
 

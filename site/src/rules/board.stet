@@ -4,6 +4,7 @@ import ./application { Application }
 import ./calendar { Calendar }
 import ./days { Day, EnteredDay }
 import ./example
+import ./lines { Line, Lines, Purpose }
 import ./steps { Stage }
 
 const example_signature = "Maya Okafor"
@@ -175,9 +176,31 @@ pub fn Board.let_go(edit self, id: Int, today: Day) {
   if @accepted() is not none { @amend(id, it => it.let_go(today)) }
 }
 
-// She may have accepted another job since the form opened, so what it adds is never accepted.
+// `to` is as it was when she wrote the line. If that has gone, nobody else gets it.
+pub fn Board.write_line(edit self, to: Application, purpose: Purpose, line: Line) {
+  claim @differs_only_in(to.id, old self)
+  claim every i, was in old @applications {
+    @applications[i]
+      == if is_the_one(was, to) {
+        Application { ..was, lines: was.lines.with_line(purpose, line) }
+      } else {
+        was
+      }
+  }
+
+  // It accepts nothing, and takes no acceptance back.
+  claim every i, was in old @applications { @applications[i].is_accepted() == was.is_accepted() }
+
+  if @find(to.id) is some(saved) and saved.is_same_as(to) {
+    @update(Application { ..saved, lines: saved.lines.with_line(purpose, line) })
+  }
+}
+
+// She may have accepted another job since the form opened, so what it adds is never accepted. It's
+// a new application, so no line was written for it.
 spec fn as_added(it: Application, id: Int, stamp: Int) -> Application {
-  Application { ..it, id, stamp, choice: if it.is_accepted() { none } else { it.choice } }
+  choice = if it.is_accepted() { none } else { it.choice }
+  Application { ..it, id, stamp, choice, lines: Lines {} }
 }
 
 // Makes a form's changes to the application that it was opened on. If another tab has removed that,
@@ -210,7 +233,7 @@ fn Board.put(edit self, application: Application, original: Application, place: 
   if @find(id) is some(saved) and saved.is_same_as(original) {
     @update(saved.with_changes(original, application))
   } else {
-    var added = Application { ..application, stamp }
+    var added = Application { ..application, stamp, lines: Lines {} }
     added.take_back_acceptance()
     id = @add(added)
   }
