@@ -1,5 +1,5 @@
 // Keeps other employers' names out of a draft. The only typed text that a draft can use is in its
-// `Details`, and only this file can make those.
+// `Details` and its `ScreenedLine`, and only this file can make those.
 import text_search
 import ./application { Application }
 import ./board { Board }
@@ -14,7 +14,14 @@ pub type Details {
   pub readonly has_withheld: Bool,
 }
 
-spec fn is_discreet(text: Str, to: Application, board: Board) -> Bool {
+// A line of her own. Its text is empty if it has been withheld.
+pub type ScreenedLine {
+  pub readonly text: Text,
+  // The other employer that it mentions, so that she can tell what to reword.
+  pub readonly points_to: Text?,
+}
+
+pub spec fn is_discreet(text: Str, to: Application, board: Board) -> Bool {
   text.is_empty() or every other in board.applications {
     text_search.equals_no_case(other.employer, to.employer)
       or not Phrase(text).mentions(other.employer)
@@ -64,18 +71,32 @@ pub fn details_for(to: Application, board: Board) -> Details {
   }
 }
 
+pub fn screen_line(line: Str, to: Application, board: Board) -> ScreenedLine {
+  claim result.text == allowed(line, to, board) and is_discreet(result.text, to, board)
+  claim (result.points_to is none) == is_discreet(line, to, board)
+
+  points_to = other_mentioned(line, to, board)
+  ScreenedLine { text: if points_to is none { line } else { "" }, points_to }
+}
+
 fn screened(text: Str, to: Application, board: Board) -> Text? {
   claim (result is not none) == is_discreet(text, to, board)
   claim if result is some(kept) { kept == text }
 
-  if text.is_empty() { return text }
+  if other_mentioned(text, to, board) is none { text } else { none }
+}
+
+fn other_mentioned(text: Str, to: Application, board: Board) -> Text? {
+  claim (result is none) == is_discreet(text, to, board)
+
+  if text.is_empty() { return none }
   phrase = Phrase(text)
   for other in board.applications {
     if phrase.mentions(other.employer)
         and not text_search.equals_no_case(other.employer, to.employer) {
-      return none
+      return other.employer
     }
   }
 
-  text
+  none
 }

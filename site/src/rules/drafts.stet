@@ -1,8 +1,8 @@
-// The messages. This file never sees the board, so a draft holds only the wording below, dates
-// and screened details.
+// The messages. This file never sees the board, so a draft holds only the wording below, dates,
+// screened details and a screened line of her own.
 import ./calendar { Calendar }
 import ./days { Day, EnteredDay }
-import ./discretion { Details }
+import ./discretion { Details, ScreenedLine }
 import ./requests { Extension }
 
 const most_days_offered = 4
@@ -11,6 +11,13 @@ const days_to_offer_from = 28
 pub data Draft { subject: Text, paragraphs: List<Text> }
 
 pub fn Draft.body(self) -> Text { @paragraphs.join("\n\n") }
+
+// Her line goes just before the closing, which is the last paragraph.
+pub fn Draft.with_line(self, line: ScreenedLine) -> Draft {
+  var paragraphs = @paragraphs
+  if not line.text.is_empty() { paragraphs.insert(paragraphs.size - 1, line.text) }
+  Draft { subject: @subject, paragraphs }
+}
 
 pub fn ask_for_time(details: Details, asked: Extension) -> Draft {
   letter(details, "Timing of my decision", [

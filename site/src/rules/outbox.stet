@@ -3,25 +3,66 @@
 import ./application { Application }
 import ./board { Board }
 import ./days { Day, EnteredDay }
-import ./discretion { allowed }
+import ./discretion { Details, allowed }
 import ./drafts { Draft }
 import ./farewells { Farewell }
+import ./lines { Purpose }
 import ./plan { Offer }
 import ./requests { Extension }
 
 pub type Message {
   pub readonly to: Application,
+  pub readonly purpose: Purpose,
   pub readonly draft: Draft,
+  // Whether one of the four details is left out.
   pub readonly has_withheld: Bool,
+  // The other employer that her line mentions, if it's left out for that.
+  pub readonly line_points_to: Text?,
+  // The draft without her line.
+  plain: Draft,
+}
+
+// Whether it's the plain draft with this line before the closing, and nothing more. A line that
+// mentions another employer is left out, and flagged.
+spec fn Message.carries(self, line: Str, board: Board) -> Bool {
+  is_discreet = discretion.is_discreet(line, @to, board)
+  closing_at = @plain.paragraphs.size - 1
+  @draft.subject == @plain.subject
+    and (@line_points_to is none) == is_discreet
+    and if is_discreet and not line.is_empty() {
+      @draft.paragraphs.size == closing_at + 2
+        and @draft.paragraphs[closing_at] == line
+        and @draft.paragraphs.without(closing_at) == @plain.paragraphs
+    } else {
+      @draft.paragraphs == @plain.paragraphs
+    }
+}
+
+fn finished(
+  board: Board,
+  to: Application,
+  purpose: Purpose,
+  details: Details,
+  plain: Draft,
+) -> Message {
+  line = discretion.screen_line(to.lines.get(purpose), to, board)
+  Message {
+    to,
+    purpose,
+    draft: plain.with_line(line),
+    has_withheld: details.has_withheld,
+    line_points_to: line.points_to,
+    plain,
+  }
 }
 
 pub fn for_time(board: Board, offer: Offer, asked: Extension) -> Message {
-  claim result.to == offer.application
+  claim result.to == offer.application and result.purpose == :time
+  claim result.carries(offer.application.lines.time, board)
   claim result.has_withheld == not discretion.is_all_discreet(result.to, board)
 
   details = discretion.details_for(offer.application, board)
-  draft = drafts.ask_for_time(details, asked)
-  Message { to: offer.application, draft, has_withheld: details.has_withheld }
+  finished(board, offer.application, :time, details, drafts.ask_for_time(details, asked))
 }
 
 pub fn for_speed(
@@ -30,34 +71,41 @@ pub fn for_speed(
   deadline: EnteredDay,
   today: EnteredDay,
 ) -> Message {
-  claim result.to == to
+  claim result.to == to and result.purpose == :speed
+  claim result.carries(to.lines.speed, board)
   claim result.has_withheld == not discretion.is_all_discreet(to, board)
 
   details = discretion.details_for(to, board)
   draft = drafts.ask_for_speed(details, deadline, free_days(board, to, deadline, today), today)
-  Message { to, draft, has_withheld: details.has_withheld }
+  finished(board, to, :speed, details, draft)
 }
 
 pub fn for_accepting(board: Board, to: Application) -> Message {
-  claim result.to == to
+  claim result.to == to and result.purpose == :accepting
+  claim result.carries(to.lines.accepting, board)
   claim result.has_withheld == not discretion.is_all_discreet(to, board)
 
   details = discretion.details_for(to, board)
-  Message { to, draft: drafts.accept(details), has_withheld: details.has_withheld }
+  finished(board, to, :accepting, details, drafts.accept(details))
 }
 
 pub fn for_farewell(board: Board, farewell: Farewell, today: Day) -> Message {
   claim result.to == farewell.to
+  claim if farewell.deadline is none {
+    result.purpose == :withdrawing and result.carries(farewell.to.lines.withdrawing, board)
+  } else {
+    result.purpose == :declining and result.carries(farewell.to.lines.declining, board)
+  }
+
   claim result.has_withheld == not discretion.is_all_discreet(result.to, board)
 
   details = discretion.details_for(farewell.to, board)
-  draft = if farewell.deadline is none {
-    drafts.withdraw(details, meetings_to_cancel(farewell.to, today))
+  if farewell.deadline is none {
+    draft = drafts.withdraw(details, meetings_to_cancel(farewell.to, today))
+    finished(board, farewell.to, :withdrawing, details, draft)
   } else {
-    drafts.decline(details)
+    finished(board, farewell.to, :declining, details, drafts.decline(details))
   }
-
-  Message { to: farewell.to, draft, has_withheld: details.has_withheld }
 }
 
 // The employer still expects her on a booked day, even if the forecast has given that booking up.
@@ -86,10 +134,18 @@ fn free_days(board: Board, to: Application, deadline: EnteredDay, today: Entered
   if to.has_meeting() { drafts.days_to_offer(board.open_days(), deadline, today) } else { [] }
 }
 
-// Whether the same four details get through the screen. The boards may differ in everything else,
-// including the other employers and whatever was withheld.
-spec fn allow_the_same(to: Application, board: Board, other_to: Application, other: Board) -> Bool {
-  allowed(to.employer, to, board) == allowed(other_to.employer, other_to, other)
+// Whether the same four details, and the same line for this kind of letter, get through the screen.
+// The boards may differ in everything else, including her other lines, the other employers and
+// whatever was withheld.
+spec fn allow_the_same(
+  purpose: Purpose,
+  to: Application,
+  board: Board,
+  other_to: Application,
+  other: Board,
+) -> Bool {
+  allowed(to.lines.get(purpose), to, board) == allowed(other_to.lines.get(purpose), other_to, other)
+    and allowed(to.employer, to, board) == allowed(other_to.employer, other_to, other)
     and allowed(to.role, to, board) == allowed(other_to.role, other_to, other)
     and allowed(to.contact, to, board) == allowed(other_to.contact, other_to, other)
     and allowed(board.signature, to, board) == allowed(other.signature, other_to, other)
@@ -103,7 +159,7 @@ pub proof fn asking_for_time_tells_no_more(
   other_offer: Offer,
   asked: Extension,
 ) {
-  require allow_the_same(offer.application, board, other_offer.application, other)
+  require allow_the_same(:time, offer.application, board, other_offer.application, other)
 
   spec one = for_time(board, offer, asked).draft
   spec two = for_time(other, other_offer, asked).draft
@@ -118,7 +174,7 @@ pub proof fn asking_for_speed_tells_no_more(
   deadline: EnteredDay,
   today: EnteredDay,
 ) {
-  require allow_the_same(to, board, other_to, other)
+  require allow_the_same(:speed, to, board, other_to, other)
   require free_days(board, to, deadline, today) == free_days(other, other_to, deadline, today)
 
   spec one = for_speed(board, to, deadline, today).draft
@@ -132,7 +188,7 @@ pub proof fn accepting_tells_no_more(
   other: Board,
   other_to: Application,
 ) {
-  require allow_the_same(to, board, other_to, other)
+  require allow_the_same(:accepting, to, board, other_to, other)
 
   spec one = for_accepting(board, to).draft
   spec two = for_accepting(other, other_to).draft
@@ -146,7 +202,13 @@ pub proof fn a_farewell_tells_no_more(
   other_farewell: Farewell,
   today: Day,
 ) {
-  require allow_the_same(farewell.to, board, other_farewell.to, other)
+  require allow_the_same(
+    if farewell.deadline is none { :withdrawing } else { :declining },
+    farewell.to,
+    board,
+    other_farewell.to,
+    other,
+  )
   require (farewell.deadline is none) == (other_farewell.deadline is none)
   require meetings_to_cancel(farewell.to, today) == meetings_to_cancel(other_farewell.to, today)
 

@@ -1,4 +1,5 @@
 import ./helpers { accepted, board_of, deciding, march, offered, waiting }
+import ./lines { Lines }
 import ./plan
 import ./steps { Step }
 
@@ -49,4 +50,50 @@ test "a withdrawal cancels each meeting from today on, by its date" {
   board = board_of([waiting("A", remaining), accepted("B", march(9))])
   draft = for_farewell(board, farewells.owed(board, march(today))[0], march(today)).draft
   expect draft.paragraphs.filter(it => it.contains("cancel")) == expected
+}
+
+// One letter of each kind, to Acme or to Cobalt, whose offer she passes over for Dynamo's.
+fn five_letters(acme: Lines, cobalt: Lines) -> List<Message> {
+  var board = board_of([
+    Application { ..deciding("Acme", 5, 24), lines: acme },
+    Application { ..offered("Cobalt", march(12)), lines: cobalt },
+    offered("Dynamo", march(19)),
+  ])
+  offer = plan.best_offer(board, march(1)) else panic("there's an offer")
+  asked = requests.extension(offer, plan.standings(board, march(1))) else panic("Acme needs one")
+  before: List<Message> = [
+    for_time(board, offer, asked),
+    for_speed(board, board.applications[0], march(12), march(1)),
+    for_accepting(board, offer.application),
+  ]
+  board.accept(copy board.applications[2])
+  before + farewells.owed(board, march(1)).map(it => for_farewell(board, it, march(1)))
+}
+
+fn all_lines(tag: Str) -> Lines {
+  Lines {
+    time: "{tag} time",
+    speed: "{tag} speed",
+    accepting: "{tag} yes",
+    declining: "{tag} no",
+    withdrawing: "{tag} bye",
+  }
+}
+
+test "each letter gains its own line before the closing, and nothing else" {
+  plain = five_letters(Lines {}, Lines {})
+  added = five_letters(all_lines("Acme"), all_lines("Cobalt"))
+  for at, line in ["Cobalt time", "Acme speed", "Cobalt yes", "Cobalt no", "Acme bye"] {
+    expect added[at].draft.subject == plain[at].draft.subject
+    expect added[at].draft.body()
+      == plain[at].draft.body().replace("\n\nThank you.", "\n\n{line}\n\nThank you.")
+    expect added[at].draft != plain[at].draft and added[at].line_points_to is none
+  }
+}
+
+test "a line that mentions another employer is left out of every kind of letter, and flagged" {
+  lines = all_lines(each("I prefer you to Dynamo.", "ex-DYNAMO", "Dynamos"))
+  letters = five_letters(lines, lines)
+  expect letters.map(it => it.draft) == five_letters(Lines {}, Lines {}).map(it => it.draft)
+  expect letters.all(it => it.line_points_to == "Dynamo" and not it.has_withheld)
 }
