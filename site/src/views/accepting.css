@@ -1,4 +1,4 @@
 .accepting { width: 38rem; max-width: calc(100vw - 1rem); overflow-wrap: anywhere }
 h2 { font: 600 1.5rem var(--font-serif) }
-form { max-width: none }
-footer { justify-content: end }
+.stack { gap: 1rem }
+footer { justify-content: end; margin-top: 0.25rem }

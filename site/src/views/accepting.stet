@@ -28,7 +28,8 @@ view Acceptance(offer: Application) {
   }
 
   <dialog.Dialog class="accepting" aria-label={@title} on.close={@opened = none}>
-    <form on.submit={record()}>
+    // It isn't a form, so that Enter in a field can never accept.
+    <div class="stack">
       <h2>{@title}</h2>
       // She's told at once, and isn't given a draft that she shouldn't send.
       if state.current.obstacle_to_accepting(offer) is some(obstacle) {
@@ -41,10 +42,10 @@ view Acceptance(offer: Application) {
         <Letter message={outbox.for_accepting(state.current, latest)}/>
         <p class="muted">"Nothing changes here until you say that you’ve accepted."</p>
       }
-      <footer>
+      <footer class="row">
         <button type="button" on.click={@opened = none}>"Cancel"</button>
-        <button class="primary">"I’ve accepted"</button>
+        <button type="button" class="primary" on.click={record()}>"I’ve accepted"</button>
       </footer>
-    </form>
+    </div>
   </dialog.Dialog>
 }
