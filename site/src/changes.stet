@@ -4,6 +4,7 @@ import unicode
 import ./rules/application { Application }
 import ./rules/board { Board }
 import ./rules/days { Day, EnteredDay, Weekday }
+import ./rules/lines { Line, Purpose }
 import ./rules/plan { Offer }
 import ./rules/steps { Stage }
 import ./state
@@ -50,6 +51,10 @@ pub fn want(id: Int, deadline: EnteredDay?) { change_one(id, it => it.wanted = d
 pub fn mark_sent(id: Int, deadline: EnteredDay, is_sent: Bool) {
   day = if is_sent { some(state.today) } else { none }
   change_one(id, it => it.mark_sent(deadline, day))
+}
+
+pub fn write_line(to: Application, purpose: Purpose, line: Line) {
+  state.change(board => board.write_line(to, purpose, line))
 }
 
 pub fn mark_firm(offer: Offer) {

@@ -17,7 +17,7 @@ pub data Lines {
   withdrawing: Line = "",
 }
 
-pub fn Lines.get(self, purpose: Purpose) -> read Line {
+pub fn Lines.get(self, purpose: Purpose) -> Line {
   match purpose {
     :time => @time
     :speed => @speed

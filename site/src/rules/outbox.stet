@@ -6,7 +6,7 @@ import ./days { Day, EnteredDay }
 import ./discretion { Details, allowed }
 import ./drafts { Draft }
 import ./farewells { Farewell }
-import ./lines { Purpose }
+import ./lines { Line, Purpose }
 import ./plan { Offer }
 import ./requests { Extension }
 
@@ -38,6 +38,15 @@ spec fn Message.carries(self, line: Str, board: Board) -> Bool {
     }
 }
 
+// The message as it will be once the line that she's typing is saved.
+pub fn Message.with_line(self, line: Line, board: Board) -> Message {
+  claim result.carries(line, board)
+  claim result == Message { ..self, draft: result.draft, line_points_to: result.line_points_to }
+
+  screened = discretion.screen_line(line, @to, board)
+  Message { ..self, draft: @plain.with_line(screened), line_points_to: screened.points_to }
+}
+
 fn finished(
   board: Board,
   to: Application,
@@ -45,15 +54,9 @@ fn finished(
   details: Details,
   plain: Draft,
 ) -> Message {
-  line = discretion.screen_line(to.lines.get(purpose), to, board)
-  Message {
-    to,
-    purpose,
-    draft: plain.with_line(line),
-    has_withheld: details.has_withheld,
-    line_points_to: line.points_to,
-    plain,
-  }
+  has_withheld = details.has_withheld
+  bare = Message { to, purpose, draft: plain, has_withheld, line_points_to: none, plain }
+  bare.with_line(to.lines.get(purpose), board)
 }
 
 pub fn for_time(board: Board, offer: Offer, asked: Extension) -> Message {

@@ -11,6 +11,6 @@
 }
 
 .subject { padding-bottom: 0.6rem; border-bottom: 1px solid var(--border); font: 600 0.85rem var(--font-sans) }
-.withheld { display: flex; align-items: center; gap: 0.5rem; color: var(--amber); font-size: 0.8rem }
+.withheld, .too-long { display: flex; align-items: center; gap: 0.5rem; color: var(--amber); font-size: 0.8rem }
 .send { display: flex; flex-wrap: wrap; align-items: center; gap: 0.5rem }
 .sent-mark { margin-left: auto }

@@ -1,16 +1,52 @@
-// A draft, and the ways to send it. It can't be edited here, so what leaves the page is always
-// what was screened.
+// A draft, and the ways to send it. All that she can edit is a line of her own, which is screened
+// too, so what leaves the page is always what was screened.
 import icons { Icon }
 import widgets/toasts
 import ../changes
 import ../rules/application { Application }
 import ../rules/days { EnteredDay }
+import ../rules/lines
 import ../rules/outbox { Message }
+import ../state
 
 // `children` go after the ways to send it.
 pub view Letter(message: Message, children: view()) {
-  live draft = message.draft
   live to = message.to
+
+  // If another letter takes this one's place, it doesn't get what she was typing.
+  <OneLetter key={(@to.id, @to.stamp, @to.employer, message.purpose)} message={message}>
+    children()
+  </OneLetter>
+}
+
+view OneLetter(message: Message, children: view()) {
+  // What's in the box, until it's saved.
+  var typed: Text? = none
+  var was_too_long = false
+
+  live to = message.to
+  live unsaved = if @typed is some(text) { lines.from_typed(text) } else { none }
+
+  // The draft follows her typing. If it only grew as she left the box, "Copy" would move out from
+  // under her press.
+  live shown = if @unsaved is some(line) { message.with_line(line, state.current) } else { message }
+  live draft = @shown.draft
+
+  fn enter(text: Str) {
+    @was_too_long = lines.from_typed(text) is none
+    if not @was_too_long { @typed = text }
+  }
+
+  fn save() {
+    if @unsaved is some(line) { changes.write_line(@to, message.purpose, line) }
+    @typed = none
+  }
+
+  // A box that's taken away, as by Escape in a dialog, is never told that she has left it.
+  task save_on_going {
+    on_exit(() => save())
+    loop { await sleep(24h) }
+  }
 
   <div class="letter">
     <p class="subject">{@draft.subject}</p>
@@ -22,9 +58,30 @@ pub view Letter(message: Message, children: view()) {
       "A name or a role is left out, because it might point to another employer on your board."
     </p>
   }
+  <label>
+    "Add a line of your own"
+    <input
+      autocomplete="off"
+      value={@typed else @to.lines.get(message.purpose)}
+      on.input={enter(value)}
+      on.blur={save()}
+      on.keydown={if event.key == "Enter" { save() }}
+    />
+  </label>
+  if @was_too_long {
+    <p class="too-long" role="alert">"A line can have up to {lines.max_length} characters."</p>
+  }
+  if @shown.line_points_to is some(employer) {
+    <p class="withheld" role="status">
+      <Icon name={icons.eye_off}/>
+      "Your line is left out, because it might point to {employer}. Try other words."
+    </p>
+  }
   <div class="send">
+    // A dialog would otherwise start in the box, and a phone's keyboard would cover the draft.
     <button
       type="button"
+      autofocus={message.purpose == :accepting}
       aria-label="Copy message to {@to.employer}"
       on.click={copy_text(@draft.body())}
     >

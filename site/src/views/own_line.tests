@@ -1,0 +1,152 @@
+// The line that she adds to a draft.
+import test_tabs { BrowserTab, css, open_tab, role }
+import ../rules/helpers { deciding, march, offered }
+import ./driver { choose_backup, open_with }
+
+with test_tabs
+
+const enjoyed = "I really enjoyed meeting the design team."
+
+fn open_board() -> BrowserTab {
+  tab = open_with([deciding("Acme", 5, 24), offered("Cobalt", march(12))])
+  tab.type("Sign as", "Sam")
+  tab.press("enter")
+  tab
+}
+
+// `letter` selects what holds a draft, such as ".for-speed" or "dialog".
+fn box(letter: Str) -> Text { css("{letter} input:not([type=checkbox])") }
+fn paragraphs(tab: BrowserTab, letter: Str) -> List<Text> { tab.texts(css("{letter} .letter p")) }
+fn link(tab: BrowserTab, letter: Str) -> Text { tab.attribute(css("{letter} a"), "href") else "" }
+
+fn before_closing(tab: BrowserTab, letter: Str) -> Text {
+  all = paragraphs(tab, letter)
+  all[all.size - 2]
+}
+
+fn write(tab: BrowserTab, letter: Str, line: Str) {
+  tab.type(box(letter), line)
+  tab.press("enter")
+}
+
+test "a line is in what she copies straight after typing it, and outlasts a reload" {
+  tab = open_board()
+  (acme, cobalt) = (paragraphs(tab, ".for-speed"), paragraphs(tab, ".for-time"))
+  expect tab.name_of(box(".for-speed")) == "Add a line of your own"
+  tab.type(box(".for-speed"), "  {enjoyed} ")
+  tab.click("Copy message to Acme")
+  expect tab.copied() is some(text) and text.ends_with("useful.\n\n{enjoyed}\n\nThank you,\nSam")
+  tab.reload()
+  expect paragraphs(tab, ".for-speed") == acme[..acme.size - 1] + [enjoyed, "Thank you, Sam"]
+  expect acme[0] == "Timing of my application" and paragraphs(tab, ".for-time") == cobalt
+  expect tab.value(box(".for-speed")) == enjoyed
+}
+
+test "a line is whole in the email link, and outlasts a change of dates" {
+  tab = open_board()
+  line = "I’m 100% keen on the R&D work, and have #1 question: when?"
+  tab.type(box(".for-time"), line)
+  expect link(tab, ".for-time").ends_with(
+    "%0D%0A%0D%0AI%E2%80%99m%20100%25%20keen%20on%20the%20R%26D%20work%2C%20and%20have%20%231%20question%3A%20when%3F%0D%0A%0D%0AThank%20you%2C%0D%0ASam"
+  )
+  tab.click("Ask for less time")
+  expect tab.has_text(css(".for-time .letter"), "until Thursday, March 25?")
+  expect before_closing(tab, ".for-time") == line
+}
+
+test "a line leaves the Sent mark alone, an empty box adds nothing, and Undo brings it back" {
+  tab = open_board()
+  start = paragraphs(tab, ".for-speed")
+  tab.click("Sent to Acme")
+  write(tab, ".for-speed", enjoyed)
+  expect tab.is_visible("Sent on Mar 1") and before_closing(tab, ".for-speed") == enjoyed
+  write(tab, ".for-speed", each("", "   "))
+  expect paragraphs(tab, ".for-speed") == start and tab.value(box(".for-speed")) == ""
+  tab.click("Undo last change")
+  expect before_closing(tab, ".for-speed") == enjoyed and tab.value(box(".for-speed")) == enjoyed
+  tab.click("Undo last change")
+  expect paragraphs(tab, ".for-speed") == start and tab.is_visible("Sent on Mar 1")
+}
+
+test "a request that goes and comes back has its line" {
+  tab = open_board()
+  tab.type(box(".for-time"), enjoyed)
+  tab.click("They said no")
+  expect tab.count(css(".for-time")) == 0
+  tab.click("Remove the firm mark from Cobalt")
+  expect before_closing(tab, ".for-time") == enjoyed
+}
+
+test "each kind of letter has its own line, and one for an acceptance accepts nothing" {
+  tab = open_board()
+  write(tab, ".for-speed", "For speed.")
+  write(tab, ".for-time", "For time.")
+  tab.click("Accept the offer from Cobalt")
+  expect tab.value(box("dialog")) == "" and tab.is_focused(css("dialog .send button"))
+  tab.type(box("dialog"), "I can start in April.")
+  tab.press(each("enter", "shift+enter"))
+  expect before_closing(tab, "dialog") == "I can start in April."
+  expect (tab.stored(:local, "board") else "").contains("I can start in April.")
+  expect driver.verdicts(tab) == ["Could go either way", "Your best offer"]
+  tab.click("Cancel")
+  tab.click("Accept the offer from Cobalt")
+  expect before_closing(tab, "dialog") == "I can start in April."
+  tab.click("I’ve accepted")
+  expect before_closing(tab, ".farewell") == "I’m grateful for the time you’ve given me."
+  expect tab.value(box(".farewell")) == ""
+  tab.click("Take back accepting Cobalt")
+  expect before_closing(tab, ".for-speed") == "For speed."
+  expect before_closing(tab, ".for-time") == "For time."
+}
+
+test "a line for an acceptance is kept if she closes the dialog straight after typing it" {
+  tab = open_board()
+  tab.click("Accept the offer from Cobalt")
+  tab.type(box("dialog"), "I can start in April.")
+  if each(true, false) { tab.click("Cancel") } else { tab.press("escape") }
+  expect not tab.is_visible(role(:dialog))
+  tab.reload()
+  tab.click("Accept the offer from Cobalt")
+  expect before_closing(tab, "dialog") == "I can start in April."
+}
+
+test "a line of 300 characters is whole, and comes back from a backup" {
+  set_time_limit(120s)
+  tab = open_board()
+  line = "é😀" + "a".repeat(298)
+  write(tab, ".for-speed", line)
+  expect before_closing(tab, ".for-speed") == line and tab.count(css(".too-long")) == 0
+  tab.click("Download a backup")
+  tab.click("Clear the board")
+  tab.click("Remove it all")
+  choose_backup(tab, tab.downloads()[0].body)
+  expect before_closing(tab, ".for-speed") == line
+}
+
+test "the box takes no 301st character, typed or pasted, and says so" {
+  set_time_limit(120s)
+  tab = open_board()
+  tab.paste(box(".for-speed"), "a".repeat(301))
+  expect tab.value(box(".for-speed")) == ""
+  expect tab.texts(css(".too-long")) == ["A line can have up to 300 characters."]
+  tab.type(box(".for-speed"), "a".repeat(301))
+  tab.click("Copy message to Acme")
+  expect tab.value(box(".for-speed")) == "a".repeat(300) and tab.count(css(".too-long")) == 1
+  tab.reload()
+  expect before_closing(tab, ".for-speed") == "a".repeat(300)
+}
+
+test "a line that names another employer stays in its box, and out of the draft, copy and link" {
+  tab = open_board()
+  start = (paragraphs(tab, ".for-speed"), link(tab, ".for-speed"))
+  tab.type(box(".for-speed"), "I like you more than cobalt.")
+  expect (paragraphs(tab, ".for-speed"), link(tab, ".for-speed")) == start
+  tab.click("Copy message to Acme")
+  expect tab.copied() is some(text) and text.ends_with("useful.\n\nThank you,\nSam")
+  expect (paragraphs(tab, ".for-speed"), link(tab, ".for-speed")) == start
+  expect tab.texts(css(".withheld"))
+    == ["Your line is left out, because it might point to Cobalt. Try other words."]
+  expect tab.value(box(".for-speed")) == "I like you more than cobalt."
+  write(tab, ".for-speed", "I like Acme.")
+  expect before_closing(tab, ".for-speed") == "I like Acme." and tab.count(css(".withheld")) == 0
+}
