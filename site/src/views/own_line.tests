@@ -1,5 +1,5 @@
 // The line that she adds to a draft.
-import test_tabs { BrowserTab, css, open_tab, role }
+import test_tabs { BrowserTab, css, open_tab, role, wait }
 import ../rules/helpers { deciding, march, offered }
 import ./driver { choose_backup, open_with }
 
@@ -149,4 +149,93 @@ test "a line that names another employer stays in its box, and out of the draft,
   expect tab.value(box(".for-speed")) == "I like you more than cobalt."
   write(tab, ".for-speed", "I like Acme.")
   expect before_closing(tab, ".for-speed") == "I like Acme." and tab.count(css(".withheld")) == 0
+}
+
+test "a line is screened again when an employer is added or deleted" {
+  tab = open_board()
+  write(tab, ".for-speed", "I used to work at Quill.")
+  tab.click("Add application")
+  tab.type("Employer", "Quill")
+  tab.click("Save")
+  expect not tab.has_text(css(".for-speed .letter"), "Quill") and tab.count(css(".withheld")) == 1
+  tab.click("Edit Quill")
+  tab.click("Delete")
+  expect tab.has_text(css(".for-speed .letter"), "Quill") and tab.count(css(".withheld")) == 0
+}
+
+test "nothing moves under a slow press that takes her out of the box" {
+  set_time_limit(120s)
+  tab = open_board()
+  (letter, button) =
+    each((".for-speed", "Copy message to Acme"), ("dialog", "Copy message to Cobalt"))
+  if letter == "dialog" { tab.click("Accept the offer from Cobalt") }
+  tab.resize(1280, 1200)
+  tab.type(box(letter), "{enjoyed} {enjoyed}")
+  tab.hover(button)
+  tab.pointer_down()
+  wait(200ms)
+  tab.pointer_up()
+  expect tab.copied() is some(text) and text.ends_with("{enjoyed}\n\nThank you,\nSam")
+}
+
+test "a line that she's typing goes with its letter, when another tab puts another in its place" {
+  tab = open_with([
+    deciding("Acme", 5, 24), offered("Cobalt", march(12)), offered("Dynamo", march(9)),
+  ])
+  other = open_tab("/")
+  tab.type(box(".for-time"), enjoyed)
+  other.click("Edit Dynamo")
+  other.type("Preference", "2. After Acme")
+  other.click("Save")
+  expect tab.has_text(css(".for-time h3"), "Dynamo") and tab.value(box(".for-time")) == ""
+  expect not tab.screen().contains(enjoyed)
+  other.click("Edit Dynamo")
+  other.click("Delete")
+  expect tab.has_text(css(".for-time h3"), "Cobalt") and before_closing(tab, ".for-time") == enjoyed
+}
+
+test "a line for withdrawing isn't in the letter that declines the same employer, nor the reverse" {
+  set_time_limit(120s)
+  tab = open_board()
+  driver.accept(tab, "Cobalt")
+  write(tab, ".farewell", "For withdrawing.")
+  tab.click("Edit Acme")
+  tab.type("Stage", "Offer")
+  tab.type("Last day to accept", "2027-03-19")
+  tab.click("Save")
+  expect before_closing(tab, ".farewell") == "I’m grateful for the time you’ve given me."
+  write(tab, ".farewell", "For declining.")
+  expect paragraphs(tab, ".farewell")[0] == "Declining your offer"
+  expect before_closing(tab, ".farewell") == "For declining."
+  tab.click("Sent to Acme")
+  tab.click("Edit Acme")
+  tab.type("Stage", "Deciding")
+  tab.click("Save")
+  expect before_closing(tab, ".farewell") == "For withdrawing."
+}
+
+test "two tabs keep each other's lines, through a box or a form that was open meanwhile" {
+  set_time_limit(120s)
+  (tab, other, form) = (open_board(), open_tab("/"), open_tab("/"))
+  form.click("Edit Acme")
+  tab.type(box(".for-time"), "From one.")
+  other.focus(box(".for-time"))
+  tab.press("enter")
+  write(other, ".for-speed", "From the other.")
+  form.type("Role", "Designer")
+  form.click("Save")
+  for it in [tab, other, form] {
+    expect (before_closing(it, ".for-time"), before_closing(it, ".for-speed"))
+      == ("From one.", "From the other.")
+  }
+}
+
+test "writing lines changes nothing on the page but the drafts" {
+  tab = open_tab("/")
+  tab.click("Sent to Marlow Bank")
+  rest = css("main > :not(#messages), .request > :not(.letter)")
+  before = tab.texts(rest)
+  for letter in [".for-time", ".for-speed"] { write(tab, letter, enjoyed) }
+  expect tab.count(css(".letter p", text: enjoyed)) == 2
+  expect tab.texts(rest) == before and before.has("Copy Open in email Sent on Mar 1")
 }
