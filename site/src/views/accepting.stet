@@ -28,9 +28,9 @@ view Acceptance(offer: Application) {
   }
 
   <dialog.Dialog class="accepting" aria-label={@title} on.close={@opened = none}>
-    // It isn't a form, so that Enter in a field can never accept.
     <div class="stack">
-      <h2>{@title}</h2>
+      // It would otherwise start in the box for her line, with a phone's keyboard over the draft.
+      <h2 tabindex="-1" autofocus>{@title}</h2>
       // She's told at once, and isn't given a draft that she shouldn't send.
       if state.current.obstacle_to_accepting(offer) is some(obstacle) {
         <p class="alert danger" role="alert">
@@ -42,10 +42,13 @@ view Acceptance(offer: Application) {
         <Letter message={outbox.for_accepting(state.current, latest)}/>
         <p class="muted">"Nothing changes here until you say that you’ve accepted."</p>
       }
-      <footer class="row">
-        <button type="button" on.click={@opened = none}>"Cancel"</button>
-        <button type="button" class="primary" on.click={record()}>"I’ve accepted"</button>
-      </footer>
+      // The form holds no field, so that Enter in the box for her line can never accept.
+      <form on.submit={record()}>
+        <footer>
+          <button type="button" on.click={@opened = none}>"Cancel"</button>
+          <button class="primary">"I’ve accepted"</button>
+        </footer>
+      </form>
     </div>
   </dialog.Dialog>
 }

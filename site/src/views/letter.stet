@@ -78,10 +78,8 @@ view OneLetter(message: Message, children: view()) {
     </p>
   }
   <div class="send">
-    // A dialog would otherwise start in the box, and a phone's keyboard would cover the draft.
     <button
       type="button"
-      autofocus={message.purpose == :accepting}
       aria-label="Copy message to {@to.employer}"
       on.click={copy_text(@draft.body())}
     >

@@ -82,7 +82,7 @@ test "each kind of letter has its own line, and one for an acceptance accepts no
   write(tab, ".for-speed", "For speed.")
   write(tab, ".for-time", "For time.")
   tab.click("Accept the offer from Cobalt")
-  expect tab.value(box("dialog")) == "" and tab.is_focused(css("dialog .send button"))
+  expect tab.value(box("dialog")) == "" and tab.is_focused(css("dialog h2"))
   tab.type(box("dialog"), "I can start in April.")
   tab.press(each("enter", "shift+enter"))
   expect before_closing(tab, "dialog") == "I can start in April."
