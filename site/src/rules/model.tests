@@ -4,6 +4,7 @@ import ./application { Application }
 import ./board { Board }
 import ./farewells
 import ./helpers { board_of, march }
+import ./lines { Lines }
 import ./plan { Outlook }
 import ./requests
 import ./sharing
@@ -16,8 +17,14 @@ type Answer = waiting | offer(Date) | no
 
 data Task { kind: Kind, shortest: Few, more: Few, booked: Date? }
 
-data Job { answer: Answer, since: Few, tasks: List<Task>, promised: Promise? = none }
-  where 1 <= tasks.size <= 3
+// Her lines change no answer, so the model never reads `has_lines`.
+data Job {
+  answer: Answer,
+  since: Few,
+  tasks: List<Task>,
+  promised: Promise? = none,
+  has_lines: Bool = false,
+} where 1 <= tasks.size <= 3
 
 // She's usually free on one weekday, where 0 is Sunday, and on Saturdays, or else on no day at all.
 data World { jobs: List<Job>, weekday: Few?, marked: List<(Date, Bool)>, days_on: Int }
@@ -38,6 +45,7 @@ fn World.board(self) -> Board {
 }
 
 fn application(job: Job) -> Application {
+  line = if job.has_lines { "Hello." } else { "" }
   Application {
     employer: "Acme",
     status: match job.answer {
@@ -47,6 +55,7 @@ fn application(job: Job) -> Application {
     },
     since: march(job.since),
     promised: job.promised.map(day => march(day)),
+    lines: Lines { time: line, speed: line, accepting: line, declining: line, withdrawing: line },
     remaining: job.tasks.map(it => {
       Step(it.kind, it.shortest, it.shortest + it.more, booked: it.booked.map(day => march(day)))
     }),
