@@ -18,8 +18,8 @@ employer of your own. Then:
 1. **Add your applications,** with the shortest and longest likely wait for each remaining step, or
    an offer's last day. Tick off steps as they happen, or drag cards between stages.
 2. **Rank them** by dragging the timeline's rows, and click the days on which you can interview.
-3. **Send the drafts, and record the replies.** Press "They agreed…" or "They said no" for an
-   extension, and put a promised day in the application's form.
+3. **Send the drafts, and record the replies.** Each can have a line of your own. Press "They
+   agreed…" or "They said no" for an extension, and put a promised day in the application's form.
 4. **Accept an offer** from its card, and send the letters that decline or withdraw from the rest.
 
 Changes can be undone, and the foot of the page has backups.
@@ -79,18 +79,32 @@ made-up offer to go when the example becomes your board. The sentence of advice 
 That the letters follow your ranking, that nobody gets two, and that each has the right wording, are
 only tested. So are the reasons for a refusal, and the labels "Declined" and "Withdrawn".
 
-**A draft to one employer never names another.** A draft is made of fixed wording, dates and four
-details that you typed: the employer, the role, the contact and your name. It's proved that:
+**A draft to one employer never names another.** A draft is made of fixed wording, dates, your own
+line, and four details that you typed: the employer, the role, the contact and your name. It's
+proved that:
 
 - A detail is withheld exactly when it mentions another employer on your board, and the message is
-  flagged exactly when one is withheld.
+  flagged exactly when one is withheld. The same goes for your line, saved or still being typed.
 - Given the same dates, no other text on the board, and nothing that was withheld, can change a
   finished subject or body.
 - Given the words of a detail, and the words and initials of a name, a mention is found exactly as
   described below.
 
 Splitting text into words, taking initials, and ignoring case and accents, are only tested. So are
-the wording, the dates as they're written, the copied text and the email link.
+the wording, the dates as they're written, the copied text, the email link, and which employer a
+withheld line is said to point to.
+
+**A line of your own appears only in the letter that you wrote it for.** It's proved that:
+
+- Unless it's empty or withheld, a draft has that application's line for that kind of letter, just
+  before its last paragraph. No other line can change its subject or body.
+- Writing a line changes just that line, of the application with the id, the employer and the stamp
+  of the one that you wrote it for. So it accepts nothing, and marks nothing as sent.
+- Saving a form gives no application another's lines. Moving a card, ticking off a step, accepting
+  and closing keep them.
+
+That verdicts, dates and moves take no notice of lines is only tested. So are the box, when it saves,
+the dropping of spaces, and that a line outlasts a firm mark or a new date to ask for.
 
 **The date that you ask for** is proved to be after the deadline. It's your choice if that's after
 the deadline, and otherwise the suggestion. There's no request unless someone has to be hurried, or
@@ -131,7 +145,8 @@ are only tested.
   only if it's blank, or is the example and you haven't signed it.
 
 **Checked as it runs:** a saved board or a backup is refused if it repeats an id, has two accepted
-offers, or has a wait or an application's date that's out of range.
+offers, has a wait or an application's date that's out of range, or has a line that's too long or
+holds a newline.
 
 A slow model, in site/src/rules/model.tests, is compared with the dates, verdicts, extension, shared
 days, day worth freeing and last letters on generated boards. Page tests read back the verdicts,
@@ -160,8 +175,9 @@ the mark from its card, or the deadline changes. You're still told whom to hurry
 **Accepting** begins with "Accept…", on any offer, even an expired one. That shows a draft, and names
 the open applications and unexpired offers that you rank higher.
 
-- Nothing changes until you press "I’ve accepted". That's refused if another offer has been accepted
-  by then, or this is no longer an offer. The reason takes the draft's place as soon as it's known.
+- Nothing but your own line changes until you press "I’ve accepted". That's refused if another offer
+  has been accepted by then, or this is no longer an offer. The reason takes the draft's place as
+  soon as it's known.
 - An accepted offer never expires, and nobody is asked for time or speed. Accepting closes nothing.
 - You're to decline every other unexpired offer, soonest deadline first and then by preference, and
   to withdraw from every open application, by preference. A withdrawal cancels each call or
@@ -242,14 +258,17 @@ Every draft has a box, "Add a line of your own". The line becomes a paragraph ju
 - The screening of names sometimes withholds too much. And a draft can still hold a nickname
   ("PwC"), another spelling ("Mueller"), a short name inside a word ("acmecorp"), an employer that
   isn't on the board, or "Monday" when you've applied to monday.com.
+- A line of your own is screened as strictly as a role, so an everyday word can keep it out, as
+  "travel" does when Tern Travel is on your board, or "me" when Mercy Energy is. Reword it, or add it
+  in your email.
 - The board is in the browser's ordinary storage, so a browser that's killed can lose its last minute
   of saves. If two tabs change the same part of an application, the later save wins.
 - A form that's open on one of the example's applications adds it to your own board, if another tab
   has cleared the example and you then press Save.
 - If another tab renames an employer while its form is open, saving leaves you with both. If that
   was the offer that you've accepted, you're then told to decline the copy. Delete it instead.
-- An older version of the page ignores promises, firm marks and acceptances, and drops them if it
-  saves the board.
+- An older version of the page ignores promises, firm marks, acceptances and your own lines, and
+  drops them if it saves the board.
 - No more than 14 extra days are ever suggested, though you can choose a later date.
 
 ## The code

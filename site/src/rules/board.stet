@@ -276,6 +276,13 @@ pub fn Board.save(
     }
   }
 
+  // No application gets another's lines.
+  claim every it in @applications {
+    it.lines == Lines {} or any was in old @applications {
+      was.id == it.id and was.stamp == it.stamp and was.lines == it.lines
+    }
+  }
+
   // Nothing of her own joins the example, where it would be cleared away with the rest.
   claim if @is_example {
     every it in @applications {
