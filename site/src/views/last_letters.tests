@@ -117,7 +117,7 @@ test "a double click on Sent closes just one application, though the next takes 
   ])
   accept(tab, "A")
   tab.resize(1300, 500)
-  target = each("Sent to B", css("#message-2 label"))
+  target = each("Sent to B", css("#message-2 .sent-mark"))
   tab.hover(target)
   place = tab.bounding_box("Sent to B")
   tab.double_click(target)
