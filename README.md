@@ -26,41 +26,46 @@ Changes can be undone, and the foot of the page has backups.
 
 ## The rules that it keeps
 
-The proofs are about the functions in site/src/rules, for the calls that return. That the page
-passes them the right board and day, and what it draws from their answers, are only tested.
+The proofs cover the rules in site/src/rules, whenever they give an answer. That the page gives them
+the right board and day, and shows their answers correctly, is only tested. That goes for every label
+and sentence, and for each date as it's drawn or written.
 
 **An employer is safely in time only if its longest estimate beats the deadline.** It's proved that:
 
-- An employer marked safe answers before the deadline's day, if each step keeps to your estimate or
-  its booking, whatever the mix of quick and slow steps, and your open days stay as they are.
 - A day is open for an interview exactly when you're free and no open application has a call or an
   interview booked on it.
+- A safe employer answers before the deadline's day, so long as each step keeps to your estimate or
+  its booking, and your open days stay as they are.
 - Each step's earliest and latest dates are exact, by your estimates. Unless it's overdue, an
   employer could really take until the latest and still keep to them.
-- A promise changes only the latest date of the answer, and only to a later promised day. It makes
-  nobody safe: a safe employer would be so without it, and has promised no day that has gone by or
-  that isn't before the deadline.
-- An employer is overdue exactly when its promised day has gone by, or its next step's booked day,
-  or else a working day on or after the end of its longest wait. No change to your free days, or to
-  another employer's bookings, makes one that reads "Overdue" safe.
-- The ones to hurry are exactly the open applications that you prefer to your best offer and that
-  are neither safe nor "Promised in time". That's read by exactly those of them that have dates,
-  aren't safe, and have promised a day from today to the eve of the deadline.
+- A promise makes nobody safe. An employer is never safe if its promised day has gone by, or isn't
+  before the deadline.
+- An employer is overdue exactly when it has missed its promised day, or its next step is late. A
+  step is late after its booked day or, if it has none, after the first working day on or after the
+  end of its longest wait.
+- No change to your free days, or to another employer's bookings, makes an "Overdue" employer safe.
+- An open application that you prefer to your best offer is "Promised in time" exactly when it has
+  dates, isn't safe, and has promised a day from today to the eve of the deadline. If it's neither
+  that nor safe, you're told to hurry it. Nobody else is hurried.
 
-Which kinds of step need a free day is only tested. It's proved that a forecast is missing only if a
-meeting remains and some year has no free day, but that it's the year in question is only tested.
+Three things are only tested: which kinds of step need a free day, that a later promised day is shown
+as the answer's latest date, and that dates are missing only when a meeting finds no open day within
+a year.
 
-**You're told when a safe employer shares a day.** It's proved that if a safe employer and another
-that you prefer to your offer need one day for unbooked meetings, at their slowest, there's a note
-for that day with both in it. The notes are exactly those described below, in date order. For an
-employer with no dates, that all of its meetings up to the stuck one are counted is only tested. So
-is the sentence.
+**You're told when a safe employer shares a day.** Suppose that a safe employer, and another that you
+prefer to your offer, would need the same day for unbooked meetings at their slowest. It's proved
+that there's a note for that day with both in it, and that the notes are exactly those under "Where
+the brief was silent". Which meetings count for an employer with no dates is only tested.
 
 **It never suggests withdrawing in favor of a job that hasn't been offered.** Until you accept one,
-it's proved that each withdrawal is in favor of your best offer, which is the highest-ranked one
-that hasn't expired. The list is exactly the open applications and unexpired offers that you rank
-below it. The form is proved to make an offer only with the deadline that's in it, and the example's
-made-up offer to go when the example becomes your board. The sentence of advice is only tested.
+it's proved that:
+
+- Each withdrawal is in favor of your best offer, which is the highest-ranked one that hasn't
+  expired. The list is exactly the open applications and unexpired offers that you rank below it.
+- A form makes an offer only with the deadline that's in it.
+- When the example becomes your board, only the application that you saved is left. If you made that
+  by renaming the example's offer, it's still an offer, with the made-up deadline unless you changed
+  it.
 
 **At most one offer is accepted, and the last letters wait for it.** It's proved that:
 
@@ -76,8 +81,8 @@ made-up offer to go when the example becomes your board. The sentence of advice 
   booked for today or later.
 - Ticking "Sent" closes just that application, and only while another is accepted.
 
-That the letters follow your ranking, that nobody gets two, and that each has the right wording, are
-only tested. So are the reasons for a refusal, and the labels "Declined" and "Withdrawn".
+That the letters follow your ranking, that nobody gets two, and which reason a refusal gives, are
+only tested.
 
 **A draft to one employer never names another.** A draft is made of fixed wording, dates, your own
 line, and four details that you typed: the employer, the role, the contact and your name. It's
@@ -85,64 +90,74 @@ proved that:
 
 - A detail is withheld exactly when it mentions another employer on your board, and the message is
   flagged exactly when one is withheld. The same goes for your line, saved or still being typed.
-- Given the same dates, no other text on the board, and nothing that was withheld, can change a
-  finished subject or body.
-- Given the words of a detail, and the words and initials of a name, a mention is found exactly as
-  described below.
+- Nothing that was withheld, and no other text on the board, can get into a subject or a body.
+- Once a text and a name are split into words and initials, a mention is found exactly as "Where the
+  brief was silent" says. Nicknames and some short names aren't mentions: see "Limits".
 
 Splitting text into words, taking initials, and ignoring case and accents, are only tested. So are
-the wording, the dates as they're written, the copied text, the email link, and which employer a
-withheld line is said to point to.
+the fixed wording, the copied text, the email link, and which employer a withheld line is said to
+point to.
 
 **A line of your own appears only in the letter that you wrote it for.** It's proved that:
 
 - Unless it's empty or withheld, a draft has that application's line for that kind of letter, just
   before its last paragraph. No other line can change its subject or body.
-- Writing a line changes just that line, of the application with the id, the employer and the stamp
-  of the one that you wrote it for. So it accepts nothing, and marks nothing as sent.
+- Writing a line changes just that line, on the application that you wrote it for. So it accepts
+  nothing, and marks nothing as sent.
 - Saving a form gives no application another's lines. Moving a card, ticking off a step, accepting
   and closing keep them.
 
 That verdicts, dates and moves take no notice of lines is only tested. So are the box, when it saves,
 the dropping of spaces, and that a line outlasts a firm mark or a new date to ask for.
 
-**The date that you ask for** is proved to be after the deadline. It's your choice if that's after
-the deadline, and otherwise the suggestion. There's no request unless someone has to be hurried, or
-you've already sent one, and never for a firm deadline. The suggestion is proved to be a working day
-at most 14 days after the deadline, and to beat the promised day, or else the longest estimate, of
-every hurried employer that has dates and that such a day could. It's proved that an employer beyond
-those days never lengthens what another calls for, and otherwise gets the last working day inside
-them. The warning is proved to be about just those employers, unless you ask for a date that they
-could beat. Its wording is only tested, and so is that "They said no" marks the deadline.
+**You ask for more time only when it's called for.** It's proved that:
 
-A day that a draft offers is proved to be free, unbooked and before the deadline, and one that's
-suggested for freeing not to be booked. That any such day is found, and that freeing it is enough,
-are only tested.
+- There's no request unless someone has to be hurried, or you've already sent one. There's never one
+  for a firm deadline.
+- The date that you ask for is after the deadline. It's your choice if that's after the deadline, and
+  otherwise the suggestion.
+- The suggestion is a working day, at most 14 days after the deadline. Where such a day can, it beats
+  each hurried employer's promised day, or else its longest estimate. One with no dates doesn't count.
+- An employer that couldn't answer inside those days, even at its quickest, never lengthens what
+  another calls for.
+- If only such employers need more time, the suggestion is the last working day inside the 14, and
+  you're warned that they'd have to speed up too. The warning leaves out any that could beat a later
+  date that you've chosen.
+- A day that a draft offers for a meeting is free, unbooked and before the deadline. A day that
+  you're told to free isn't booked.
+
+That those days are found, that freeing one is enough, and that "They said no" marks the deadline as
+firm, are only tested.
 
 **A change leaves the rest of your board as it was.** It's proved that:
 
 - Ticking off a step removes just that step, and never moves the start of the wait back, unless that
   was in the future.
-- Moving a card drops only the steps that it has passed, and adds only usual ones in front. Which
-  stage each kind of step belongs to is only tested.
-- A form that's accepted gives each step as its row reads, so a row that you leave alone keeps its
-  step. It keeps all the steps of an offer or a closed application. Which forms are accepted, typing
-  in a row, and removing one, are only tested.
+- Moving a card to another open stage drops only the steps that it has passed, adds only usual ones
+  in front, and starts the wait again from today.
+- A form gives each step as its row reads, so a row that you leave alone keeps its step. If you save
+  it as an offer or as closed, it keeps the steps that it had when you opened it.
 - Choosing one stage in the form and then another is the same as choosing just the second.
-- Saving keeps whatever you changed in the form, apart from a promise on an application that's no
-  longer open. If you changed nothing, it undoes nothing that another tab has saved, and it never
-  changes an offer or a closing that you left alone. That it keeps the other tab's other changes is
-  only tested.
-- A form takes no new promise that's before today. A change of status or deadline ends a promise and
-  a firm mark.
+- A form takes no new promise that's before today. A promise ends with an offer or a closing, and a
+  firm mark ends when the offer or its deadline changes.
 - None of those, nor ranking or deleting, changes another application, the order of the others or
   the days that you've marked. The exception is that saving an employer of your own in the example
   removes all of the made-up ones.
-- A form changes or deletes only the application with the id, the employer and the stamp of the one
-  that you opened. Whatever a form adds gets a new stamp, and so does any newcomer in a backup that
-  has none. That the page draws a different stamp each time is only tested.
+- A form changes or deletes only the application that you opened, which it knows by its number, its
+  employer and a random stamp. Whatever a form adds gets a new stamp, and so does any newcomer in a
+  backup that has none.
 - You're asked before the board is cleared, or replaced by a backup or the example. That's skipped
-  only if it's blank, or is the example and you haven't signed it.
+  only if it's blank, or is the example and you haven't signed it, whatever else you changed there.
+
+**Saving a form keeps your changes, and another tab's.** This is only partly proved. The merging is
+proved to keep whatever you changed, apart from a promise on an application that's no longer open. It
+never changes an offer or a closing that you left alone, and does nothing if you changed nothing. But
+if another tab has deleted or renamed the application, even an untouched form adds it back.
+
+It's only tested that the form opens with the application's own details, stage and dates, that "Save"
+passes all of your changes on to the merging, and that the other tab's other changes are kept. So are
+typing in a row or removing one, which forms are turned down, which stage each kind of step belongs
+to, and that each stamp is different.
 
 **Checked as it runs:** a saved board or a backup is refused if it repeats an id, has two accepted
 offers, has a wait or an application's date that's out of range, or has a line that's too long or
