@@ -1,0 +1,46 @@
+// What holds of every box on the page that's saved as she leaves it, including any that's added.
+import test_tabs { BrowserTab, css }
+import ../rules/helpers { deciding, march, offered }
+import ./driver { accept, open_with }
+
+with test_tabs
+
+type Screen = requests | accepting | last_letters
+
+fn open_on(screen: Screen) -> BrowserTab {
+  tab = open_with([deciding("Acme", 5, 24), offered("Cobalt", march(12))])
+  match screen {
+    :requests => {}
+    :accepting => tab.click("Accept the offer from Cobalt")
+    :last_letters => accept(tab, "Cobalt")
+  }
+
+  tab
+}
+
+// A target for each box that she can type in.
+fn boxes(tab: BrowserTab, screen: Screen) -> List<Text> {
+  field = "input:not([type=checkbox], [type=file])"
+  if screen == :accepting { return [css("dialog {field}")] }
+  letters = List.filled_by(tab.count(css(".request")), n => ".request:nth-child({n + 1})")
+  found = (["#messages header"] + letters).map(it => css("{it} {field}"))
+  expect found.size == tab.count(css(field))
+  found
+}
+
+// A press takes her out of the box before it lands, so whatever moves then is missed.
+test "leaving a box moves no control, and changes no draft" {
+  set_time_limit(240s)
+  screen = each(Screen.all)
+  tab = open_on(screen)
+  tab.resize(each(390, 1280), 3000)
+  controls = css(".send > *")
+  for box in boxes(tab, screen) {
+    for text in ["Sam ", "Acme Cobalt", "", "Some words that wrap. ".repeat(4)] {
+      tab.type(box, text)
+      before = (tab.bounding_boxes(controls), tab.texts(css(".letter")))
+      tab.press("tab")
+      expect (tab.bounding_boxes(controls), tab.texts(css(".letter"))) == before
+    }
+  }
+}
