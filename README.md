@@ -222,6 +222,9 @@ Every draft has a box, "Add a line of your own". The line becomes a paragraph ju
   one of the example's that you rename to make your own.
 - Writing one changes no verdict, date, move or "Sent" mark, and never accepts an offer.
 
+Drafts follow "Sign as" as you type too, and it's saved in the same way. So nothing moves as you leave
+a box, and your first press of "Copy", "Open in email" or "Sent" counts.
+
 ## Where the brief was silent
 
 - An answer on the deadline's own day is possible, but isn't safe.

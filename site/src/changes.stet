@@ -1,6 +1,5 @@
 // Each thing that she can do to the board.
 import clock
-import unicode
 import ./rules/application { Application }
 import ./rules/board { Board }
 import ./rules/days { Day, EnteredDay, Weekday }
@@ -44,7 +43,7 @@ pub fn finish_step(application: Application) {
   )
 }
 
-pub fn sign(name: Str) { state.change(board => board.signature = unicode.trim(name)) }
+pub fn sign(name: Str) { state.change(board => board = board.signed(name)) }
 
 pub fn want(id: Int, deadline: EnteredDay?) { change_one(id, it => it.wanted = deadline) }
 

@@ -1,5 +1,6 @@
 // Everything that the job seeker has entered.
 import json { Json }
+import unicode
 import ./application { Application }
 import ./calendar { Calendar }
 import ./days { Day, EnteredDay }
@@ -48,6 +49,8 @@ pub fn Board.has_own_work(self) -> Bool {
     self != Board()
   }
 }
+
+pub fn Board.signed(self, name: Str) -> Board { Board { ..self, signature: unicode.trim(name) } }
 
 fn Board.position_of(self, id: Int) -> Size? { @applications.find_where(it => it.id == id) }
 

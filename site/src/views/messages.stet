@@ -11,6 +11,18 @@ import ../state
 import ./editor
 import ./letter { ClosingMark, Letter, SentMark }
 
+// What's in "Sign as", until it's saved.
+var typed_name: Text? = none
+
+// The drafts follow her typing. If they only changed as she left the box, "Copy" would move out
+// from under her press.
+live signed = if @typed_name is some(name) { state.current.signed(name) } else { state.current }
+
+fn save_name() {
+  if @typed_name is some(name) { changes.sign(name) }
+  @typed_name = none
+}
+
 pub view Messages() {
   <section id="messages" class="part">
     <header>
@@ -25,8 +37,10 @@ pub view Messages() {
         <input
           autocomplete="name"
           placeholder="Your name"
-          value={state.current.signature}
-          on.change={changes.sign(value)}
+          value={@typed_name else state.current.signature}
+          on.input={@typed_name = value}
+          on.change={save_name()}
+          on.blur={save_name()}
         />
       </label>
     </header>
@@ -73,7 +87,7 @@ view AskForTime(offer: Offer, asked: Extension) {
       }
     </div>
     <NewDeadline offer={offer} wanted={asked.until}/>
-    <Letter message={outbox.for_time(state.current, offer, asked)}>
+    <Letter message={outbox.for_time(@signed, offer, asked)}>
       <SentMark to={@to} deadline={asked.until}/>
     </Letter>
   </article>
@@ -131,7 +145,7 @@ view AskForSpeed(standing: Standing, deadline: EnteredDay) {
         "That day alone would bring them in on time."
       </div>
     }
-    <Letter message={outbox.for_speed(state.current, @to, deadline, state.today)}>
+    <Letter message={outbox.for_speed(@signed, @to, deadline, state.today)}>
       <SentMark to={@to} deadline={deadline}/>
     </Letter>
   </article>
@@ -142,7 +156,7 @@ view LastLetter(owed: Farewell) {
 
   <article id="message-{owed.to.id}" class="request farewell paper" data-outlook={@outlook}>
     <h3><Icon name={icons.door_open}/>{wording.farewell(owed)}</h3>
-    <Letter message={outbox.for_farewell(state.current, owed, state.today)}>
+    <Letter message={outbox.for_farewell(@signed, owed, state.today)}>
       <ClosingMark to={owed.to}/>
     </Letter>
   </article>

@@ -1,5 +1,5 @@
 // The name that she signs her drafts with.
-import test_tabs { BrowserTab, wait }
+import test_tabs { BrowserTab, css, wait }
 import ../rules/helpers { deciding, march, offered }
 import ./driver { open_with }
 
@@ -12,9 +12,11 @@ fn open_board(width: Int) -> BrowserTab {
   tab
 }
 
-// The page has time to move between the two halves of the press, as it does under a hand.
+// The page has time to move between the two halves of the press, as it does under a hand. Measuring
+// the target takes the test to Chromium, since nothing moves in a browser that has no layout.
 fn press_slowly(tab: BrowserTab, target: Str) {
-  tab.hover(target)
+  place = tab.bounding_box(target)
+  tab.point_at(target, place.width / 2.0, place.height / 2.0)
   tab.pointer_down()
   wait(200ms)
   tab.pointer_up()
@@ -35,4 +37,23 @@ test "the first press of Copy after she types her name copies that draft, with t
   press_slowly(tab, "Copy message to Acme")
   copied = tab.copied() else ""
   expect copied.contains("the position at Acme") and copied.ends_with("useful.\n\n{ending}")
+}
+
+test "the first press of Sent counts too, and the email link has her name before it's pressed" {
+  set_time_limit(120s)
+  tab = open_board(each(390, 1280))
+  tab.type("Sign as", "Sam")
+  expect (tab.attribute(css(".for-speed a"), "href") else "").ends_with("you%2C%0D%0ASam")
+  press_slowly(tab, "Sent to Acme")
+  tab.reload()
+  expect tab.is_checked("Sent to Acme") and tab.value("Sign as") == "Sam"
+}
+
+test "a name is one change to undo, however many keys it took" {
+  tab = open_board(1280)
+  tab.type("Sign as", "Sam Lee")
+  tab.press("tab")
+  tab.click("Undo last change")
+  expect tab.value("Sign as") == "" and tab.is_disabled("Undo last change")
+  expect tab.texts(css(".letter p:last-child")) == ["Thank you.", "Thank you."]
 }
