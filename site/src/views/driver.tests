@@ -36,6 +36,17 @@ pub fn choose_backup(tab: BrowserTab, contents: [u8]) {
   tab.type(css("input[type=file]"), "backup.json")
 }
 
+// As she goes to another tab, a browser tells the box that she has left it, but keeps the cursor
+// there.
+pub fn look_away(tab: BrowserTab, box: Str) {
+  for event in ["change", "blur"] { tab.fire_event(box, event) }
+}
+
+// Types after what's there, wherever the cursor is.
+pub fn type_on(tab: BrowserTab, text: Str) {
+  for key in text.chars { tab.press("{key}") }
+}
+
 pub fn verdicts(tab: BrowserTab) -> List<Text> { tab.texts(css(".lane .verdict")) }
 pub fn bars(tab: BrowserTab) -> List<Text> { tab.texts(css(".bar")) }
 pub fn moves(tab: BrowserTab) -> List<Text> { tab.texts(css(".moves li")) }

@@ -1,7 +1,7 @@
 // The line that she adds to a draft.
 import test_tabs { BrowserTab, css, open_tab, role, wait }
 import ../rules/helpers { deciding, march, offered }
-import ./driver { choose_backup, open_with }
+import ./driver { choose_backup, look_away, open_with, type_on }
 
 with test_tabs
 
@@ -238,4 +238,13 @@ test "writing lines changes nothing on the page but the drafts" {
   for letter in [".for-time", ".for-speed"] { write(tab, letter, enjoyed) }
   expect tab.count(css(".letter p", text: enjoyed)) == 2
   expect tab.texts(rest) == before and before.has("Copy Open in email Sent on Mar 1")
+}
+
+test "a look at another tab in the middle of a line doesn't run her words together" {
+  tab = open_board()
+  tab.type(box(".for-speed"), "I really enjoyed meeting ")
+  look_away(tab, box(".for-speed"))
+  type_on(tab, "Priya.")
+  tab.click("Copy message to Acme")
+  expect (tab.copied() else "").contains("\n\nI really enjoyed meeting Priya.\n\n")
 }

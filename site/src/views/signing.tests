@@ -1,7 +1,7 @@
 // The name that she signs her drafts with.
 import test_tabs { BrowserTab, css, wait }
 import ../rules/helpers { deciding, march, offered }
-import ./driver { open_with }
+import ./driver { look_away, open_with, type_on }
 
 with test_tabs
 
@@ -56,4 +56,12 @@ test "a name is one change to undo, however many keys it took" {
   tab.click("Undo last change")
   expect tab.value("Sign as") == "" and tab.is_disabled("Undo last change")
   expect tab.texts(css(".letter p:last-child")) == ["Thank you.", "Thank you."]
+}
+
+test "a look at another tab in the middle of her name doesn't run it together" {
+  tab = open_board(1280)
+  tab.type("Sign as", "Sam ")
+  look_away(tab, "Sign as")
+  type_on(tab, "Lee")
+  expect tab.texts(css(".letter p:last-child")) == ["Thank you, Sam Lee", "Thank you, Sam Lee"]
 }
