@@ -1,7 +1,7 @@
 // What holds of every box on the page that's saved as she leaves it, including any that's added.
-import test_tabs { BrowserTab, css }
+import test_tabs { BrowserTab, css, open_tab }
 import ../rules/helpers { deciding, march, offered }
-import ./driver { accept, open_with }
+import ./driver { accept, look_away, open_with, type_on }
 
 with test_tabs
 
@@ -42,5 +42,27 @@ test "leaving a box moves no control, and changes no draft" {
       tab.press("tab")
       expect (tab.bounding_boxes(controls), tab.texts(css(".letter"))) == before
     }
+  }
+}
+
+type Pause = looking_away | working_elsewhere | pressing_enter
+
+test "a box is as she left it for as long as it has the cursor, and is then tidied" {
+  set_time_limit(240s)
+  (screen, pause) = (each(Screen.all), each(Pause.all))
+  (tab, other) = (open_on(screen), open_tab("/"))
+  for box in boxes(tab, screen) {
+    var typed = ""
+    tab.focus(box)
+    for words in [" ", "so ", " glad", "\u{a0}"] {
+      type_on(tab, words)
+      typed += words
+      if pause == :pressing_enter { tab.press("enter") } else { look_away(tab, box) }
+      if pause == :working_elsewhere { other.click("Saturdays") }
+      expect tab.value(box) == typed and tab.is_focused(box)
+    }
+
+    tab.press("tab")
+    expect tab.value(box) == "so  glad"
   }
 }
