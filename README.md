@@ -225,6 +225,9 @@ Every draft has a box, "Add a line of your own". The line becomes a paragraph ju
 Drafts follow "Sign as" as you type too, and it's saved in the same way. So nothing moves as you leave
 a box, and your first press of "Copy", "Open in email" or "Sent" counts.
 
+A box keeps the spaces at its ends for as long as it has the cursor, through Enter or a look at another
+tab. If you change that very line or name in the other tab, the box shows the newer one.
+
 ## Where the brief was silent
 
 - An answer on the deadline's own day is possible, but isn't safe.

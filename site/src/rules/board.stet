@@ -50,7 +50,9 @@ pub fn Board.has_own_work(self) -> Bool {
   }
 }
 
-pub fn Board.signed(self, name: Str) -> Board { Board { ..self, signature: unicode.trim(name) } }
+pub fn Board.signed(take self, name: Str) -> Board {
+  Board { ..self, signature: unicode.trim(name) }
+}
 
 fn Board.position_of(self, id: Int) -> Size? { @applications.find_where(it => it.id == id) }
 

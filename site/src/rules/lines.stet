@@ -41,10 +41,13 @@ pub fn Lines.with_line(self, purpose: Purpose, line: Line) -> Lines {
   }
 }
 
-// Makes one paragraph of what she typed. It's none if that's too long.
-pub fn from_typed(typed: Str) -> Line? {
-  Line.of(unicode.trim(unicode.split_where(typed, is_line_break).join(" ")))
+// Makes one paragraph of what she typed.
+pub fn tidied(typed: Str) -> Text {
+  unicode.trim(unicode.split_where(typed, is_line_break).join(" "))
 }
+
+// It's none if that's too long.
+pub fn from_typed(typed: Str) -> Line? { Line.of(tidied(typed)) }
 
 // A browser keeps only the first two out of a one-line box.
 fn is_line_break(c: Char) -> Bool {

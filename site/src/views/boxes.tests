@@ -66,3 +66,18 @@ test "a box is as she left it for as long as it has the cursor, and is then tidi
     expect tab.value(box) == "so  glad"
   }
 }
+
+test "a box is saved as she goes to another tab, and doesn't undo what she then writes there" {
+  set_time_limit(120s)
+  (tab, other) = (open_on(:last_letters), open_tab("/"))
+  for box in boxes(tab, :last_letters) {
+    tab.type(box, "First ")
+    look_away(tab, box)
+    expect other.value(box) == "First"
+    other.type(box, "Second")
+    other.press("enter")
+    expect tab.value(box) == "Second"
+    tab.press("tab")
+    expect (tab.value(box), other.value(box)) == ("Second", "Second")
+  }
+}

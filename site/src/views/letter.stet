@@ -8,6 +8,7 @@ import ../rules/days { EnteredDay }
 import ../rules/lines
 import ../rules/outbox { Message }
 import ../state
+import ./text_box { TextBox }
 
 // `children` go after the ways to send it.
 pub view Letter(message: Message, children: view()) {
@@ -60,12 +61,12 @@ view OneLetter(message: Message, children: view()) {
   }
   <label>
     "Add a line of your own"
-    <input
+    <TextBox
       autocomplete="off"
-      value={@typed else @to.lines.get(message.purpose)}
-      on.input={enter(value)}
-      on.blur={save()}
-      on.keydown={if event.key == "Enter" { save() }}
+      saved={@to.lines.get(message.purpose)}
+      typed={@typed}
+      on.type={enter(value)}
+      on.save={save()}
     />
   </label>
   if @was_too_long {

@@ -10,6 +10,7 @@ import ../rules/wording
 import ../state
 import ./editor
 import ./letter { ClosingMark, Letter, SentMark }
+import ./text_box { TextBox }
 
 // What's in "Sign as", until it's saved.
 var typed_name: Text? = none
@@ -34,13 +35,13 @@ pub view Messages() {
       </div>
       <label>
         "Sign as"
-        <input
+        <TextBox
           autocomplete="name"
           placeholder="Your name"
-          value={@typed_name else state.current.signature}
-          on.input={@typed_name = value}
-          on.change={save_name()}
-          on.blur={save_name()}
+          saved={state.current.signature}
+          typed={@typed_name}
+          on.type={@typed_name = value}
+          on.save={save_name()}
         />
       </label>
     </header>

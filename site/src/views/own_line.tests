@@ -61,6 +61,7 @@ test "a line leaves the Sent mark alone, an empty box adds nothing, and Undo bri
   write(tab, ".for-speed", enjoyed)
   expect tab.is_visible("Sent on Mar 1") and before_closing(tab, ".for-speed") == enjoyed
   write(tab, ".for-speed", each("", "   "))
+  tab.press("tab")
   expect paragraphs(tab, ".for-speed") == start and tab.value(box(".for-speed")) == ""
   tab.click("Undo last change")
   expect before_closing(tab, ".for-speed") == enjoyed and tab.value(box(".for-speed")) == enjoyed
