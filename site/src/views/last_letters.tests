@@ -1,5 +1,6 @@
 import test_tabs { BrowserTab, css }
-import ../rules/helpers { march, offered, six_employers }
+import ../rules/application { Application }
+import ../rules/helpers { deciding, march, offered, six_employers }
 import ./driver { accept, come_back_after, moves, open_with, ranking, verdicts }
 
 with test_tabs
@@ -123,4 +124,43 @@ test "a double click on Sent closes just one application, though the next takes 
   tab.double_click(target)
   expect closed(tab) == ["B", "Declined"]
   expect tab.bounding_box("Sent to C") == place
+}
+
+// She has accepted Cobalt's offer, and `other` is last in her ranking.
+fn open_at_cobalt(other: Application) -> BrowserTab {
+  tab = open_with([deciding("Acme", 5, 24), offered("Cobalt", march(12)), other])
+  accept(tab, "Cobalt")
+  tab
+}
+
+test "withdrawing another application to her new employer doesn't read as quitting" {
+  tab = open_at_cobalt(deciding("Cobalt", 1, 2))
+  expect moves(tab) == ["Withdraw from Acme", "Withdraw your other application to Cobalt"]
+  expect tab.texts(css(".request h3")) == moves(tab)
+  expect tab.texts(css("#message-3 .letter p")) == [
+    "Withdrawing my other application",
+    "Hello,",
+    "Thank you for considering me for the position at Cobalt. I’ve accepted a different position with you, and that stands. I’m withdrawing only my other application.",
+    "I’m grateful for the time you’ve given me.",
+    "Thank you.",
+  ]
+  expect tab.texts(css("#message-1 .letter p"))[..3] == [
+    "Withdrawing my application",
+    "Hello,",
+    "Thank you for considering me for the position at Acme. I’ve accepted another position, so I’m withdrawing my application.",
+  ]
+}
+
+test "nor does declining its other offer, which closes alone" {
+  tab = open_at_cobalt(Application { ..offered("COBALT", march(10)), role: "Writer" })
+  expect moves(tab)
+    == ["Decline your other offer from COBALT (Writer) by Wed, Mar 10", "Withdraw from Acme"]
+  expect tab.texts(css(".request h3")) == moves(tab)
+  expect tab.texts(css("#message-3 .letter p"))[..3] == [
+    "Declining your other offer: Writer",
+    "Hello,",
+    "Thank you for offering me the Writer position at COBALT. I’ve accepted a different position with you, and that stands. I’m declining only your other offer.",
+  ]
+  tab.click("Sent to COBALT")
+  expect closed(tab) == ["COBALT", "Declined"] and verdicts(tab) == ["To withdraw", "Accepted"]
 }
