@@ -77,12 +77,14 @@ it's proved that:
 - There's a letter to decline or withdraw only if another application is accepted. Every other
   unexpired offer then has one that declines, soonest first, and every open application one that
   withdraws. Nothing else has either.
+- A last letter is marked as going to your new employer exactly when the two names differ only in
+  case, if at all.
 - The days found for a withdrawal to cancel are exactly those of its calls and interviews that are
   booked for today or later.
 - Ticking "Sent" closes just that application, and only while another is accepted.
 
 That the letters follow your ranking, that nobody gets two, and which reason a refusal gives, are
-only tested.
+only tested. So is the wording that keeps a marked letter and its move from reading as quitting.
 
 **A draft to one employer never names another.** A draft is made of fixed wording, dates, your own
 line, and four details that you typed: the employer, the role, the contact and your name. It's
@@ -197,7 +199,8 @@ the open applications and unexpired offers that you rank higher.
 - You're to decline every other unexpired offer, soonest deadline first and then by preference, and
   to withdraw from every open application, by preference. A withdrawal cancels each call or
   interview that's booked for today or later. Ticking "Sent" closes that application.
-- Another application to the employer that you've accepted gets its letter like any other.
+- Another application to the employer that you've accepted is called your other application or offer,
+  in its move, heading and subject. Its letter says that your acceptance stands.
 - An acceptance ends when you take it back, or move its card out of Offer. What you've closed stays
   closed. Changing its deadline doesn't end it.
 - A card reads "Declined" or "Withdrawn" until you open it again.
@@ -288,6 +291,8 @@ tab. If you change that very line or name in the other tab, the box shows the ne
   has cleared the example and you then press Save.
 - If another tab renames an employer while its form is open, saving leaves you with both. If that
   was the offer that you've accepted, you're then told to decline the copy. Delete it instead.
+- "Cobalt" and "Cobalt Inc" are two employers. If you accept one, the letter to the other says that
+  you've accepted another position, so give them the same name first.
 - An older version of the page ignores promises, firm marks, acceptances and your own lines, and
   drops them if it saves the board.
 - No more than 14 extra days are ever suggested, though you can choose a later date.

@@ -7,6 +7,7 @@ import ./requests { Extension }
 
 const most_days_offered = 4
 const days_to_offer_from = 28
+const acceptance_stands = "I’ve accepted a different position with you, and that stands."
 
 pub data Draft { subject: Text, paragraphs: List<Text> }
 
@@ -51,18 +52,34 @@ pub fn accept(details: Details) -> Draft {
   ])
 }
 
-pub fn decline(details: Details) -> Draft {
-  letter(details, "Declining your offer", [
-    "Thank you for offering me {position(details)}. I’ve accepted another position, so I have to decline.",
+pub fn decline(details: Details, is_to_new_employer: Bool) -> Draft {
+  (topic, news) = if is_to_new_employer {
+    ("Declining your other offer", "{acceptance_stands} I’m declining only your other offer.")
+  } else {
+    ("Declining your offer", "I’ve accepted another position, so I have to decline.")
+  }
+
+  letter(details, topic, [
+    "Thank you for offering me {position(details)}. {news}",
     "I’m grateful for the time you’ve given me.",
   ])
 }
 
 // `meetings` has the day of each call or interview that she's canceling.
-pub fn withdraw(details: Details, meetings: [Day]) -> Draft {
-  var paragraphs: List<Text> = [
-    "Thank you for considering me for {position(details)}. I’ve accepted another position, so I’m withdrawing my application.",
-  ]
+pub fn withdraw(details: Details, meetings: [Day], is_to_new_employer: Bool) -> Draft {
+  (topic, news) = if is_to_new_employer {
+    (
+      "Withdrawing my other application",
+      "{acceptance_stands} I’m withdrawing only my other application.",
+    )
+  } else {
+    (
+      "Withdrawing my application",
+      "I’ve accepted another position, so I’m withdrawing my application.",
+    )
+  }
+
+  var paragraphs: List<Text> = ["Thank you for considering me for {position(details)}. {news}"]
   if not meetings.is_empty() {
     var dates = meetings.sorted()
     dates.dedup()
@@ -71,7 +88,7 @@ pub fn withdraw(details: Details, meetings: [Day]) -> Draft {
   }
 
   paragraphs.push("I’m grateful for the time you’ve given me.")
-  letter(details, "Withdrawing my application", paragraphs)
+  letter(details, topic, paragraphs)
 }
 
 // Her first few free days, from tomorrow until the day on which she wants the answer.

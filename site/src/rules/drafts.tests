@@ -12,7 +12,12 @@ fn until_the_15th() -> Extension {
 fn every_draft(details: Details) -> Text {
   time = ask_for_time(details, until_the_15th())
   speed = ask_for_speed(details, march(10), [march(2)], march(1))
-  all = [time, speed, accept(details), decline(details), withdraw(details, [march(2)])]
+  var all: List<Draft> = [time, speed, accept(details)]
+  for is_to_new_employer in [false, true] {
+    all.push(decline(details, is_to_new_employer))
+    all.push(withdraw(details, [march(2)], is_to_new_employer))
+  }
+
   all.map(it => "{it.subject} {it.body()}").join(" ")
 }
 

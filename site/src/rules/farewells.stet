@@ -1,4 +1,5 @@
 // The last letters, which she owes the others once she has accepted an offer.
+import text_search
 import ./application { Application }
 import ./board { Board }
 import ./days { Day, EnteredDay }
@@ -8,6 +9,8 @@ pub type Farewell {
   pub readonly to: Application,
   // The deadline of the offer to decline, or none if it's an application to withdraw from.
   pub readonly deadline: EnteredDay?,
+  // Whether it goes to the employer whose offer she has accepted, and so could read as quitting.
+  pub readonly is_to_new_employer: Bool,
 }
 
 spec fn is_to_decline(it: Application, today: Day) -> Bool {
@@ -33,6 +36,13 @@ pub fn owed(board: Board, today: Day) -> List<Farewell> {
     }
   }
 
+  // A letter to her new employer is always known for one, and no other is.
+  claim every it in result {
+    it.is_to_new_employer == any job in board.applications {
+      job.is_accepted() and text_search.equals_no_case(job.employer, it.to.employer)
+    }
+  }
+
   // Nobody is left waiting.
   claim if board.accepted() is not none {
     every waiting in board.applications {
@@ -47,9 +57,13 @@ pub fn owed(board: Board, today: Day) -> List<Farewell> {
     if result[i].deadline is some(day) { result[i - 1].deadline is some(sooner) and sooner <= day }
   }
 
-  if board.accepted() is none { return [] }
+  job = board.accepted() else return []
   in_play = board.applications.filter(it => it.is_in_play(today))
   in_play
-    .map(to => Farewell { to, deadline: to.live_deadline(today) })
+    .map(to => Farewell {
+      to,
+      deadline: to.live_deadline(today),
+      is_to_new_employer: text_search.equals_no_case(job.employer, to.employer),
+    })
     .sorted_by(it => it.deadline else Int.max_value())
 }

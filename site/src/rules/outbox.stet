@@ -104,10 +104,12 @@ pub fn for_farewell(board: Board, farewell: Farewell, today: Day) -> Message {
 
   details = discretion.details_for(farewell.to, board)
   if farewell.deadline is none {
-    draft = drafts.withdraw(details, meetings_to_cancel(farewell.to, today))
+    meetings = meetings_to_cancel(farewell.to, today)
+    draft = drafts.withdraw(details, meetings, farewell.is_to_new_employer)
     finished(board, farewell.to, :withdrawing, details, draft)
   } else {
-    finished(board, farewell.to, :declining, details, drafts.decline(details))
+    draft = drafts.decline(details, farewell.is_to_new_employer)
+    finished(board, farewell.to, :declining, details, draft)
   }
 }
 
@@ -213,6 +215,7 @@ pub proof fn a_farewell_tells_no_more(
     other,
   )
   require (farewell.deadline is none) == (other_farewell.deadline is none)
+  require farewell.is_to_new_employer == other_farewell.is_to_new_employer
   require meetings_to_cancel(farewell.to, today) == meetings_to_cancel(other_farewell.to, today)
 
   spec one = for_farewell(board, farewell, today).draft

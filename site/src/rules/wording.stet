@@ -73,8 +73,12 @@ pub fn last_move(offer: Offer) -> Text {
 }
 
 pub fn farewell(owed: Farewell) -> Text {
-  deadline = owed.deadline else return "Withdraw from {owed.to.employer}"
-  "Decline {owed.to.employer} by {days.medium(deadline)}"
+  match (owed.deadline, owed.is_to_new_employer) {
+    (none, false) => "Withdraw from {owed.to.employer}"
+    (none, true) => "Withdraw your other application to {with_role(owed.to)}"
+    (some(day), false) => "Decline {owed.to.employer} by {days.medium(day)}"
+    (some(day), true) => "Decline your other offer from {with_role(owed.to)} by {days.medium(day)}"
+  }
 }
 
 // A sentence for each group of the employers that she prefers to her offer.
