@@ -2,9 +2,9 @@
 import test_tabs { BrowserTab, css, wait }
 import ../rules/application { Application }
 import ../rules/days { EnteredDay }
-import ../rules/helpers { march, offered }
+import ../rules/helpers { march, offered, waiting }
 import ../rules/steps { Step }
-import ./driver { open_with, verdicts }
+import ./driver { come_back_after, moves, open_with, verdicts }
 
 with test_tabs
 
@@ -49,4 +49,37 @@ test "an interview is overdue the day after its longest wait, though her free da
   expect lane(tab) == ("Safely in time", "Mar 5 – Mar 8")
   wait(61m)
   expect lane(tab) == ("Overdue", "Mar 5 – Mar 15")
+}
+
+// Acme's interview is booked for March 1, and she's free only on Mondays.
+fn open_on_interview_day(shortest: Int, longest: Int) -> BrowserTab {
+  remaining = [Step(:interview, 1, 3, booked: march(1)), Step(:decision, shortest, longest)]
+  open_with([waiting("Acme", remaining), offered("Cobalt", march(10))], usual: [1])
+}
+
+const tick_it_off = "If Acme’s step on Mon, Mar 1 has happened, tick it off"
+const answer_cobalt = "Answer Cobalt by Wed, Mar 10, unless they agree to wait"
+
+test "the day after an interview, they could still be in time, and she's told to tick it off" {
+  var tab = open_on_interview_day(4, 7)
+  expect lane(tab) == ("Safely in time", "Mar 5 – Mar 8") and moves(tab) == [answer_cobalt]
+  tab = come_back_after(tab)
+  expect lane(tab) == ("Overdue", "Mar 5 – Mar 15")
+  expect moves(tab) == [
+    tick_it_off,
+    "Ask Cobalt for 6 more days, until Tue, Mar 16",
+    "Ask Acme to decide by Tue, Mar 9",
+    answer_cobalt,
+  ]
+  tab.click("Interview done for Acme")
+  expect lane(tab) == ("Safely in time", "Mar 5 – Mar 8") and moves(tab) == [answer_cobalt]
+}
+
+test "counting from that interview puts no answer before today, and can still be too late" {
+  (shortest, longest, days, verdict, dates) = each<(Int, Int, Int, Text, Text)>(
+    (4, 7, 7, "Overdue", "Mar 8 – Mar 22"),
+    (12, 15, 1, "Too late at this pace", "Mar 15 – Mar 23"),
+  )
+  tab = come_back_after(open_on_interview_day(shortest, longest), days: days)
+  expect lane(tab) == (verdict, dates) and moves(tab)[0] == tick_it_off
 }
