@@ -110,7 +110,12 @@ fn World.walk(self, job: Job, is_slow: Bool) -> List<Int> {
     day = if is_slow and found.is_empty() and @is_step_overdue(job) {
       @next_chance(task, @today() + wait)
     } else if task.booked is some(booked) and booked >= began {
-      if booked >= @today() { some(Int(booked)) } else { @next_chance(task, @today()) }
+      has_happened = not is_slow and found.size < job.tasks.size - 1
+      if booked >= @today() or has_happened {
+        some(Int(booked))
+      } else {
+        @next_chance(task, @today())
+      }
     } else {
       @next_chance(task, max(began + wait, @today()))
     }
@@ -312,5 +317,28 @@ test "accepting any offer gives the model's labels and last letters" (
     }
 
     expect farewells.owed(board, today).map(it => it.to.id - 1) == world.last_letters(taken)
+  }
+}
+
+// The harm to rule out is that she gives up on an employer because she's behind with her board.
+test "the earliest answer is the same before and after she ticks off a booking that has gone by" (
+  drawn: World,
+  kind: Kind,
+  booked: Few,
+) {
+  world = World { ..drawn, days_on: max(drawn.days_on, booked) }
+  today = march(world.today())
+  for place in 0..world.jobs.size {
+    var board = world.board()
+    board.amend(place + 1, it => {
+      it.set_status(:open)
+      it.since = march(0)
+      it.remaining.insert(0, Step(kind, 1, 3, booked: march(booked)))
+    })
+
+    before = plan.standings(board, today)[place].answer() else continue
+    board.finish_step(place + 1, today)
+    after = plan.standings(board, today)[place].answer() else continue
+    expect before.earliest == after.earliest and before.earliest >= today
   }
 }
