@@ -36,8 +36,9 @@ and sentence, and for each date as it's drawn or written.
   interview booked on it.
 - A safe employer answers before the deadline's day, so long as each step keeps to your estimate or
   its booking, and your open days stay as they are.
-- Each step's earliest and latest dates are exact, by your estimates. Unless it's overdue, an
-  employer could really take until the latest and still keep to them.
+- Each step's earliest and latest dates are exact, by your estimates and the rules under "Where the
+  brief was silent". No answer is before today. Unless it's overdue, an employer could really take
+  until the latest and still keep to them.
 - A promise makes nobody safe. An employer is never safe if its promised day has gone by, or isn't
   before the deadline.
 - An employer is overdue exactly when it has missed its promised day, or its next step is late. A
@@ -48,9 +49,9 @@ and sentence, and for each date as it's drawn or written.
   dates, isn't safe, and has promised a day from today to the eve of the deadline. If it's neither
   that nor safe, you're told to hurry it. Nobody else is hurried.
 
-Three things are only tested: which kinds of step need a free day, that a later promised day is shown
-as the answer's latest date, and that dates are missing only when a meeting finds no open day within
-a year.
+Four things are only tested: which kinds of step need a free day, that a later promised day is shown
+as the answer's latest date, that dates are missing only when a meeting finds no open day within a
+year, and which steps you're told to tick off.
 
 **You're told when a safe employer shares a day.** Suppose that a safe employer, and another that you
 prefer to your offer, would need the same day for unbooked meetings at their slowest. It's proved
@@ -252,6 +253,9 @@ tab. If you change that very line or name in the other tab, the box shows the ne
 - An employer is overdue once its next step's booked day has gone by, or else the first working day
   on or after the end of its longest wait. Your free days play no part in that. It isn't safe until
   you update it or enter its booking, and its longest wait is drawn again from today.
+- For the earliest answer, a step whose booked day has gone by is taken to have happened on that day,
+  unless it's the last step or its booking was lost. No answer comes before today. If that's the next
+  step of an employer that you're to hurry, "What to do next" begins by telling you to tick it off.
 - An overdue employer reads "Overdue" even if no dates can be drawn. "Too late at this pace" comes
   first, where there are dates to show it.
 - An extension changes no verdict until you record that it was agreed. An employer that couldn't

@@ -67,6 +67,15 @@ pub fn Application.has_overdue_step(self, today: Day) -> Bool {
   @status == :open and forecast.is_overdue(@remaining[0], @since, today)
 }
 
+// The next step's booked day, if that has gone by and the step is one that she can tick off.
+pub fn Application.day_to_tick_off(self, today: Day) -> EnteredDay? {
+  if @remaining.size > 1 and @remaining[0].booking(@since) is some(day) and day < today {
+    day
+  } else {
+    none
+  }
+}
+
 pub fn Application.has_broken_promise(self, today: Day) -> Bool {
   @status == :open and @promised is some(day) and day < today
 }

@@ -41,29 +41,36 @@ pub fn of(steps: [Step], since: Day, calendar: Calendar, today: Day) -> Forecast
 pub fn spans_for(steps: [Step], since: Day, calendar: Calendar, today: Day) -> List<Span> {
   claim result.size <= steps.size
   claim leaves_room(steps[..result.size], result, since, calendar, today)
-  claim is_exact(steps[..result.size], result, since, calendar, today)
-  claim every span in result { span.earliest >= today }
+  claim is_exact_so_far(steps, result, since, calendar, today)
+  claim every span in result { span.latest >= today }
+  claim if result.size == steps.size and result.last() is some(answer) { answer.earliest >= today }
   claim if steps.get(result.size) is some(stuck) {
     stuck.kind.is_meeting and calendar.has_busy_year()
   }
 
   var spans = List<Span>()
-  for step in steps {
+  for i, step in steps {
     previous = spans.last() else Span { earliest: since, latest: since }
-    spans.push(next_span(previous, step, calendar, today) else break)
+    spans.push(next_span(previous, step, i == steps.size - 1, calendar, today) else break)
   }
 
   spans
 }
 
-fn next_span(previous: Span, step: Step, calendar: Calendar, today: Day) -> Span? {
+fn next_span(previous: Span, step: Step, is_last: Bool, calendar: Calendar, today: Day) -> Span? {
   claim if result is some(span) {
-    span.earliest >= today
+    (if is_last { span.earliest } else { span.latest }) >= today
       and is_late_enough(step, previous.latest, span.latest, calendar, today)
-      and follows(previous.earliest, previous.latest, step, span, calendar, today)
+      and follows(previous.earliest, previous.latest, step, is_last, span, calendar, today)
   }
 
-  earliest = try due_day(step, previous.earliest, step.wait.shortest, calendar, today)
+  earliest = if not is_last and step.booking(previous.earliest) is some(booked) {
+    // If that day has gone by, she may just not have ticked it off. She'd know of an answer.
+    Day(booked)
+  } else {
+    try due_day(step, previous.earliest, step.wait.shortest, calendar, today)
+  }
+
   latest = if is_overdue(step, previous.latest, today) {
     // Her estimate has turned out wrong, and the best guess left is that the wait starts over.
     try first_day_for(step, today + step.wait.longest, calendar)
@@ -143,6 +150,7 @@ spec fn follows(
   quick: Day,
   slow: Day,
   step: Step,
+  is_last: Bool,
   span: Span,
   calendar: Calendar,
   today: Day,
@@ -153,7 +161,13 @@ spec fn follows(
     is_due_on(step, slow, step.wait.longest, span.latest, calendar, today)
   }
 
-  is_latest_right and is_due_on(step, quick, step.wait.shortest, span.earliest, calendar, today)
+  is_earliest_right = if not is_last and step.booked is some(booked) and quick <= booked < today {
+    span.earliest == booked
+  } else {
+    is_due_on(step, quick, step.wait.shortest, span.earliest, calendar, today)
+  }
+
+  is_latest_right and is_earliest_right
 }
 
 // Whether no date is a day earlier or later than it should be.
@@ -164,11 +178,22 @@ pub spec fn is_exact(
   calendar: Calendar,
   today: Day,
 ) -> Bool {
-  spans.size == steps.size and every i in 0..steps.size {
+  spans.size == steps.size and is_exact_so_far(steps, spans, since, calendar, today)
+}
+
+spec fn is_exact_so_far(
+  steps: [Step],
+  spans: [Span],
+  since: Day,
+  calendar: Calendar,
+  today: Day,
+) -> Bool {
+  spans.size <= steps.size and every i in 0..spans.size {
     follows(
       if i == 0 { since } else { spans[i - 1].earliest },
       if i == 0 { since } else { spans[i - 1].latest },
       steps[i],
+      i == steps.size - 1,
       spans[i],
       calendar,
       today,

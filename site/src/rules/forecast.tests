@@ -81,3 +81,12 @@ test "both ends match a walk through the calendar" (drawn: List<(Kind, Few, Few)
   latest = walk(steps.map(step => (step.kind, Int(step.wait.longest))))
   expect dates(steps).last() == (earliest, latest)
 }
+
+test "at the quickest, each booked step that has gone by has happened, unless it's last or lost" {
+  (call, decision) = (Step(:call, 1, 1, booked: march(2)), Step(:decision, 1, 1))
+  interview = Step(:interview, 1, 1, booked: march(4))
+  expect dates([call, interview, decision], today: 5) == [(2, 9), (4, 11), (5, 12)]
+  expect dates([call, interview], today: 5) == [(2, 9), (9, 11)]
+  expect dates([Step(:exercise, 1, 1), interview, decision], today: 5) == [(5, 8), (9, 9), (10, 10)]
+  expect dates([call, decision], since: 3, today: 5) == [(9, 9), (10, 10)]
+}

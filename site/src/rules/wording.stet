@@ -62,6 +62,10 @@ pub fn headline(offer: Offer, today: Day) -> Text {
   "Your offer from {offer.application.employer} expires {days.from_now(offer.deadline - today)}."
 }
 
+pub fn ticking_off(application: Application, booked: Day) -> Text {
+  "If {application.employer}’s step on {days.medium(booked)} has happened, tick it off"
+}
+
 pub fn last_move(offer: Offer) -> Text {
   ending = if offer.application.is_firm {
     ". That date is firm"

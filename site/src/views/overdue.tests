@@ -2,7 +2,7 @@
 import test_tabs { BrowserTab, css, wait }
 import ../rules/application { Application }
 import ../rules/days { EnteredDay }
-import ../rules/helpers { march, offered, waiting }
+import ../rules/helpers { march, offered, promising, waiting }
 import ../rules/steps { Step }
 import ./driver { come_back_after, moves, open_with, verdicts }
 
@@ -82,4 +82,27 @@ test "counting from that interview puts no answer before today, and can still be
   )
   tab = come_back_after(open_on_interview_day(shortest, longest), days: days)
   expect lane(tab) == (verdict, dates) and moves(tab)[0] == tick_it_off
+}
+
+fn met_on(employer: Str, day: Int) -> Application {
+  remaining = [Step(:interview, 1, 3, booked: march(day)), Step(:decision, 1, 2)]
+  Application { employer, since: march(-6), remaining }
+}
+
+test "each hurried employer whose next booking has gone by is to be ticked off, by preference" {
+  tab = open_with([
+    met_on("Acme", -2),
+    met_on("Borealis", -4),
+    met_on("Today", 1),
+    promising(met_on("Promised", -2), march(1)),
+    Application { ..met_on("Lost", -5), since: march(-4) },
+    Application { ..met_on("Last", -2), remaining: [Step(:interview, 1, 3, booked: march(-2))] },
+    offered("Cobalt", march(2)),
+    met_on("Outranked", -2),
+  ])
+  expect moves(tab)[..2] == [
+    "If Acme’s step on Fri, Feb 26 has happened, tick it off",
+    "If Borealis’s step on Wed, Feb 24 has happened, tick it off",
+  ]
+  expect moves(tab).count(it => it.contains("tick")) == 2
 }

@@ -50,6 +50,10 @@ view Moves(offer: Offer) {
   <div class="moves">
     <h2>"What to do next"</h2>
     <ol>
+      for standing in state.to_hurry key standing.application.id {
+        booked = standing.application.day_to_tick_off(state.today) else continue
+        <li><a href="#applications">{wording.ticking_off(standing.application, booked)}</a></li>
+      }
       if state.extension is some(asked) {
         <Request to={offer.application} deadline={asked.until}>
           "Ask {offer.application.employer} for {wording.more_days(asked.extra_days())}, until {days.medium(asked.until)}"
