@@ -1,11 +1,11 @@
 // A form that's left open while another tab puts a look-alike in its application's place. These
 // tests know an application only by what became of it, and not by how the page tells them apart.
 import json
-import test_tabs { BrowserTab, open_tab }
+import test_tabs { BrowserTab, css, open_tab }
 import ../rules/application { Application }
 import ../rules/board { Board }
-import ../rules/helpers { board_of, deciding }
-import ./driver { choose_backup, open_with }
+import ../rules/helpers { board_of, deciding, march, offered }
+import ./driver { accept, choose_backup, moves, open_with }
 
 with test_tabs
 
@@ -96,4 +96,44 @@ test "her own application isn't added back among the example's, for another form
   expect saved(other).map(it => it.employer) == ["Acme"]
   arrive(other, :typed, "Bob")
   expect saved(other).map(it => it.contact) == ["Ann", "Bob"]
+}
+
+fn alerts(tab: BrowserTab) -> List<Text> { tab.texts(css("dialog [role=alert]")) }
+
+fn refusal(employer: Str) -> Text {
+  "Nothing was saved. {employer} has been renamed or removed since you opened this form, perhaps in another tab."
+}
+
+test "a form on the job that she took is turned down once another tab renames or deletes it" {
+  set_time_limit(120s)
+  (form, other) =
+    (open_with([deciding("Acme", 5, 24), offered("Cobalt", march(12))]), open_tab("/"))
+  accept(form, "Cobalt")
+  form.click("Edit Cobalt")
+  form.type("Role", "Designer")
+  other.click("Edit Cobalt")
+  is_renamed = each(true, false)
+  if is_renamed { other.type("Employer", "Cobalt Inc") }
+  other.click(if is_renamed { "Save" } else { "Delete" })
+  form.click("Save")
+  expect moves(other) == if is_renamed { ["Withdraw from Acme"] } else { [] }
+  expect saved(other).map(it => (it.employer, it.role, it.is_accepted()))
+    == if is_renamed {
+      [("Acme", "", false), ("Cobalt Inc", "", true)]
+    } else {
+      [("Acme", "", false)]
+    }
+
+  expect alerts(form) == [refusal("Cobalt")] and form.value("Role") == "Designer"
+}
+
+test "a form on the example's offer doesn't put it on the board that another tab has made hers" {
+  set_time_limit(120s)
+  (form, other) = (open_tab("/"), open_tab("/"))
+  form.click("Edit Marlow Bank")
+  other.click("Add application")
+  other.type("Employer", "Zed")
+  other.click("Save")
+  form.click("Save")
+  expect saved(other).map(it => it.employer) == ["Zed"] and alerts(form) == [refusal("Marlow Bank")]
 }
