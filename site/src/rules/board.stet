@@ -261,6 +261,9 @@ pub fn Board.save(
     == (old @is_example and application.employer == original.employer and is_made_up)
   claim identical(@calendar, old @calendar)
 
+  // It never brings back or copies one that has been renamed or removed. A new form opens unnamed.
+  claim if was_at is none and not original.employer.is_empty() { identical(self, old self) }
+
   // Unless it clears the example, the others stay as they were, and in their order.
   spec others = if was_at is some(at) { (old @applications).without(at) } else { old @applications }
   claim if @is_example == old @is_example {
