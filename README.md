@@ -147,18 +147,18 @@ firm, are only tested.
   the days that you've marked. The exception is that saving an employer of your own in the example
   removes all of the made-up ones.
 - A form changes or deletes only the application that you opened, which it knows by its number, its
-  employer and a random stamp. Whatever a form adds gets a new stamp, and so does any newcomer in a
+  employer and a random stamp. Saving is turned down exactly when that's no longer on the board, and
+  then changes nothing, so it never brings one back or copies it. Whatever a form adds gets a new stamp, and so does any newcomer in a
   backup that has none.
 - You're asked before the board is cleared, or replaced by a backup or the example. That's skipped
   only if it's blank, or is the example and you haven't signed it, whatever else you changed there.
 
 **Saving a form keeps your changes, and another tab's.** This is only partly proved. The merging is
 proved to keep whatever you changed, apart from a promise on an application that's no longer open. It
-never changes an offer or a closing that you left alone, and does nothing if you changed nothing. But
-if another tab has deleted or renamed the application, even an untouched form adds it back.
+never changes an offer or a closing that you left alone, and does nothing if you changed nothing.
 
-It's only tested that the form opens with the application's own details, stage and dates, that "Save"
-passes all of your changes on to the merging, and that the other tab's other changes are kept. So are
+It's only tested that the form opens with the application's own details, stage and dates, that it
+knows whether it's for a new one, that it stays open when it's turned down, that "Save" passes all of your changes on to the merging, and that the other tab's other changes are kept. So are
 typing in a row or removing one, which forms are turned down, which stage each kind of step belongs
 to, and that each stamp is different.
 
@@ -205,8 +205,7 @@ the open applications and unexpired offers that you rank higher.
 - An acceptance ends when you take it back, or move its card out of Offer. What you've closed stays
   closed. Changing its deadline doesn't end it.
 - A card reads "Declined" or "Withdrawn" until you open it again.
-- A form never accepts an offer. If it adds back one that another tab has deleted, that's a plain
-  offer again.
+- A form never accepts an offer.
 
 ## A line of your own
 
@@ -222,8 +221,8 @@ Every draft has a box, "Add a line of your own". The line becomes a paragraph ju
   the box or press Enter, or when its draft goes, as it does if you close "Accept…" with Escape.
 - It belongs to one application and one of the five kinds of letter. It stays through any change of
   dates, stage or name, until you change it or delete the application, and it's kept in backups.
-- Whatever a form adds has no lines. That includes an application that another tab has deleted, and
-  one of the example's that you rename to make your own.
+- Whatever a form adds has no lines. That includes one of the example's that you rename to make your
+  own.
 - Writing one changes no verdict, date, move or "Sent" mark, and never accepts an offer.
 
 Drafts follow "Sign as" as you type too, and it's saved in the same way. So nothing moves as you leave
@@ -275,8 +274,8 @@ tab. If you change that very line or name in the other tab, the box shows the ne
 - Two applications are to the same employer if its names differ only in case.
 - A form saves only the parts that you changed in it, so it keeps what another tab did to the rest.
   The steps and the start of the wait are one part.
-- If another tab has deleted a form's application, or renamed its employer, saving adds it back as a
-  new one. A form knows its application by a random stamp. One that an older page added has none, so
+- If another tab has deleted a form's application, or renamed its employer, "Save" changes nothing. The
+  form stays open with your typing, and says why. A form knows its application by a random stamp. One that an older page added has none, so
   its copy in a backup counts as another application, unless it's on the board exactly as it was.
 - Apart from your own line, drafts can't be edited on the page, so that what's copied is what was
   screened.
@@ -291,10 +290,6 @@ tab. If you change that very line or name in the other tab, the box shows the ne
   in your email.
 - The board is in the browser's ordinary storage, so a browser that's killed can lose its last minute
   of saves. If two tabs change the same part of an application, the later save wins.
-- A form that's open on one of the example's applications adds it to your own board, if another tab
-  has cleared the example and you then press Save.
-- If another tab renames an employer while its form is open, saving leaves you with both. If that
-  was the offer that you've accepted, you're then told to decline the copy. Delete it instead.
 - "Cobalt" and "Cobalt Inc" are two employers. If you accept one, the letter to the other says that
   you've accepted another position, so give them the same name first.
 - An older version of the page ignores promises, firm marks, acceptances and your own lines, and

@@ -16,7 +16,8 @@ pub fn set_usual(weekday: Weekday, is_free: Bool) {
   state.change(board => board.calendar.set_usual(weekday, is_free))
 }
 
-pub fn save(application: Application, original: Application, place: Size?) {
+// Returns false if it's refused. That goes by the newest saved board, and not by what was drawn.
+pub fn save(application: Application, original: Application?, place: Size?) -> Bool {
   stamp = new_stamp()
   state.change(board => board.save(application, original, place, stamp))
 }

@@ -55,11 +55,10 @@ task follow_the_date {
 }
 
 // Saves a change, as one step that can be undone, and shows its notice if it has one.
-pub fn change(make_change: pure fn(edit Board), notice: Str? = none) {
-  before = @slot.change(saved => {
+pub fn change<R: Owned>(make_change: pure fn(edit Board) -> R, notice: Str? = none) -> R {
+  (before, outcome) = @slot.change(saved => {
     unchanged = copy saved
-    make_change(edit saved)
-    unchanged
+    (unchanged, make_change(edit saved))
   })
 
   offer_undo.stop()
@@ -69,6 +68,8 @@ pub fn change(make_change: pure fn(edit Board), notice: Str? = none) {
   } else if notice is some(text) {
     toasts.show(text)
   }
+
+  outcome
 }
 
 // Any later change takes the notice away, so that its button can't undo the wrong thing.

@@ -4,7 +4,6 @@ import unicode
 import ./application { Application }
 import ./calendar { Calendar }
 import ./days { Day, EnteredDay }
-import ./example
 import ./lines { Line, Lines, Purpose }
 import ./steps { Stage }
 
@@ -201,72 +200,80 @@ pub fn Board.write_line(edit self, to: Application, purpose: Purpose, line: Line
   }
 }
 
-// She may have accepted another job since the form opened, so what it adds is never accepted. It's
-// a new application, so no line was written for it.
+// What a form adds is a new application, even if she made it by renaming one of the example's. So
+// it isn't accepted, and no line was written for it.
 spec fn as_added(it: Application, id: Int, stamp: Int) -> Application {
   choice = if it.is_accepted() { none } else { it.choice }
   Application { ..it, id, stamp, choice, lines: Lines {} }
 }
 
-// Makes a form's changes to the application that it was opened on. If another tab has removed that,
-// it's added instead, so that nobody's work is lost.
-fn Board.put(edit self, application: Application, original: Application, place: Size?, stamp: Int) {
-  spec was_at = (old @applications).find_where(it => is_the_one(it, original))
-  spec others = if was_at is some(at) { (old @applications).without(at) } else { old @applications }
-  spec now_at = min(place else (was_at else others.size), others.size)
-  claim @applications.size == others.size + 1 and @applications.without(now_at) == others
-  claim @applications[now_at]
-    == if was_at is some(at) {
-      (old @applications)[at].with_changes(original, application)
-    } else {
-      as_added(application, @applications[now_at].id, stamp)
-    }
-
+fn Board.put_new(edit self, application: Application, place: Size?, stamp: Int) {
+  spec now_at = min(place else (old @applications).size, (old @applications).size)
+  claim @applications.size == (old @applications).size + 1
+    and @applications.without(now_at) == old @applications
+  claim @applications[now_at] == as_added(application, @applications[now_at].id, stamp)
   claim @has_same_settings(old self)
 
-  // A form that she didn't change undoes nothing that another tab has saved since it opened.
-  claim if was_at is some(at) and application == original {
-    @applications[now_at] == (old @applications)[at]
-  }
-
-  // Whatever else she changed, it never makes or unmakes an offer unless she changed that.
-  claim if was_at is some(at) and application.status == original.status {
-    @applications[now_at].status == (old @applications)[at].status
-  }
-
-  var id = original.id
-  if @find(id) is some(saved) and saved.is_same_as(original) {
-    @update(saved.with_changes(original, application))
-  } else {
-    var added = Application { ..application, stamp, lines: Lines {} }
-    added.take_back_acceptance()
-    id = @add(added)
-  }
-
+  var added = Application { ..application, stamp, lines: Lines {} }
+  added.take_back_acceptance()
+  id = @add(added)
   if place is some(chosen) { @rank(id, chosen) }
 }
 
-// Saves her form. An employer of her own turns the example into her board. `stamp` is newly
-// drawn, for the application to have if it's added.
-pub fn Board.save(
+// Makes a form's changes to the application that it was opened on, which is `at` in her ranking.
+fn Board.put_changes(
   edit self,
+  at: Size,
   application: Application,
   original: Application,
   place: Size?,
-  stamp: Int,
 ) {
-  spec was_at = (old @applications).find_where(it => is_the_one(it, original))
-  spec is_made_up = was_at is not none or example.has_employer(original.employer)
-  claim @is_example
-    == (old @is_example and application.employer == original.employer and is_made_up)
-  claim identical(@calendar, old @calendar)
+  proved require at < @applications.size and is_the_one(@applications[at], original)
 
-  // It never brings back or copies one that has been renamed or removed. A new form opens unnamed.
-  claim if was_at is none and not original.employer.is_empty() { identical(self, old self) }
+  spec was = (old @applications)[at]
+  spec now_at = min(place else at, (old @applications).size - 1)
+  claim @applications.size == (old @applications).size
+    and @applications.without(now_at) == (old @applications).without(at)
+  claim @applications[now_at] == was.with_changes(original, application)
+  claim @has_same_settings(old self)
+
+  // A form that she didn't change undoes nothing that another tab has saved since it opened.
+  claim if application == original { @applications[now_at] == was }
+
+  // Whatever else she changed, it never makes or unmakes an offer unless she changed that.
+  claim if application.status == original.status { @applications[now_at].status == was.status }
+
+  @update(@applications[at].with_changes(original, application))
+  if place is some(chosen) { @rank(original.id, chosen) }
+}
+
+// Saves her form, which was opened on `original`, or on nothing if it's for a new application. It
+// returns false if that has since been renamed or removed. An employer of her own turns the example
+// into her board. `stamp` is newly drawn, for the application to have if it's added.
+pub fn Board.save(
+  edit self,
+  application: Application,
+  original: Application?,
+  place: Size?,
+  stamp: Int,
+) -> Bool {
+  spec was_at =
+    (old @applications).find_where(it => original is some(opened) and is_the_one(it, opened))
+
+  // It never brings back or copies an application that has been renamed or removed.
+  claim result == (original is none or was_at is not none)
+  claim result or identical(self, old self)
+  claim original is none or @applications.size <= (old @applications).size
+
+  claim if result {
+    @is_example == (old @is_example and original?.employer == application.employer)
+  }
+
+  claim identical(@calendar, old @calendar)
 
   // Unless it clears the example, the others stay as they were, and in their order.
   spec others = if was_at is some(at) { (old @applications).without(at) } else { old @applications }
-  claim if @is_example == old @is_example {
+  claim if result and @is_example == old @is_example {
     @has_same_settings(old self)
       and @applications.size == others.size + 1
       and @applications.without(min(place else (was_at else others.size), others.size)) == others
@@ -294,8 +301,7 @@ pub fn Board.save(
   // Nothing of her own joins the example, where it would be cleared away with the rest.
   claim if @is_example {
     every it in @applications {
-      example.has_employer(it.employer)
-        or any was in old @applications { was.employer == it.employer }
+      any was in old @applications { was.employer == it.employer }
     }
   }
 
@@ -306,16 +312,22 @@ pub fn Board.save(
       and @signature != example_signature
   }
 
-  // Another tab may have brought the example back since she opened an application of her own.
-  is_stranger = not @applications.any(it => it.is_same_as(original))
-    and not example.has_employer(original.employer)
-  if @is_example and (application.employer != original.employer or is_stranger) {
+  if original is some(opened) {
+    at = @applications.find_where(it => it.is_same_as(opened)) else return false
+    if not @is_example or application.employer == opened.employer {
+      @put_changes(at, application, opened, place)
+      return true
+    }
+  }
+
+  if @is_example {
     if @signature == example_signature { @signature = "" }
     @applications.clear()
     @is_example = false
   }
 
-  @put(application, original, place, stamp)
+  @put_new(application, place, stamp)
+  true
 }
 
 pub fn Board.remove(edit self, unwanted: Application) {

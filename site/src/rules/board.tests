@@ -1,5 +1,6 @@
 import ./helpers { accepted, board_of, deciding, march, offered, waiting }
 import ./steps { Step }
+import ./example
 
 fn three() -> Board { board_of(["A", "B", "C"].map(name => deciding(name, 1, 2))) }
 fn order(board: Board) -> Text { board.applications.map(it => it.employer).join("") }
@@ -42,7 +43,7 @@ test "every booked meeting takes its day, unless its employer has answered" {
 test "a change to one application can't reach another by taking its id" {
   var board = three()
   board.amend(1, it => (it.id, it.employer) = (2, "X"))
-  board.put(
+  expect board.save(
     Application { ..board.applications[1], employer: "Y" },
     copy board.applications[2],
     none,
@@ -70,7 +71,7 @@ test "a form's changes land on top of another tab's" (typed: List<Part>, saved: 
   original = copy board.applications[1]
   other_tabs = Application { ..changed(original, saved, 1), asked_on: march(1) }
   board.update(other_tabs)
-  board.save(changed(original, typed, 2), original, none, stamp: 1)
+  expect board.save(changed(original, typed, 2), original, none, stamp: 1)
   expect board.applications[1] == changed(other_tabs, typed, 2)
 }
 
@@ -83,17 +84,18 @@ test "a form can't delete a newcomer that has its id and its employer" {
   var board = three()
   opened = copy board.applications[2]
   board.remove(opened)
-  board.save(deciding("C", 1, 2), deciding("", 1, 2), none, stamp: 1)
+  expect board.save(deciding("C", 1, 2), none, none, stamp: 1)
   board.remove(opened)
   expect order(board) == "ABC" and board.applications[2].id == opened.id
 }
 
-test "a made-up offer that a form adds back to the example is still made up" {
+test "a made-up offer that has been deleted isn't added back, even under a name of her own" {
   var board = example.on(march(1))
   offer = copy board.applications[2]
   board.remove(offer)
-  board.save(offer, offer, none, stamp: 1)
-  expect board.is_example and board.applications.size == 6
+  typed = Application { ..offer, employer: each("Marlow Bank", "Quill") }
+  expect not board.save(typed, offer, none, stamp: 1)
+  expect board.is_example and board.applications.size == 5
 }
 
 test "an application can be added whatever ids a saved board has" (drawn: Int) {
@@ -122,7 +124,7 @@ test "an offer isn't accepted once it's closed, nor is a newcomer in its place" 
   board.move(opened.id, :closed, march(1))
   expect board.obstacle_to_accepting(opened) == :not_an_offer
   board.remove(opened)
-  board.save(offered("B", march(9)), deciding("", 1, 2), none, stamp: 1)
+  expect board.save(offered("B", march(9)), none, none, stamp: 1)
   board.accept(opened)
   expect board.obstacle_to_accepting(opened) == :removed and board.accepted() is none
 }
@@ -144,22 +146,20 @@ test "a saved board with two accepted offers isn't read" {
 test "a form that was opened on an accepted offer never accepts it a second time" {
   var board = board_of([accepted("A", march(9)), offered("B", march(9))])
   opened = copy board.applications[0]
-  if each(true, false) {
-    board.remove(opened)
-  } else {
-    board.amend(1, it => it.take_back_acceptance())
-  }
+  is_removed = each(true, false)
+  if is_removed { board.remove(opened) } else { board.amend(1, it => it.take_back_acceptance()) }
 
   board.accept(copy (board.find(2) else panic("B is still there")))
-  board.save(Application { ..opened, status: :offered(march(each(9, 10))) }, opened, none, stamp: 1)
-  expect board.applications.size == 2 and board.accepted()?.employer == "B"
+  typed = Application { ..opened, status: :offered(march(each(9, 10))) }
+  expect board.save(typed, opened, none, stamp: 1) == not is_removed
+  expect order(board) == (if is_removed { "B" } else { "AB" }) and board.accepted()?.employer == "B"
 }
 
 test "an acceptance outlasts a new deadline from an older form, but not a closing" {
   var board = two_offers()
   opened = copy board.applications[0]
   board.accept(opened)
-  board.save(Application { ..opened, status: :offered(march(15)) }, opened, none, stamp: 1)
+  expect board.save(Application { ..opened, status: :offered(march(15)) }, opened, none, stamp: 1)
   expect board.accepted()?.status == :offered(march(15))
   board.move(opened.id, :closed, march(1))
   board.amend(opened.id, it => it.set_status(:offered(march(15))))

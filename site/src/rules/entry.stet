@@ -13,7 +13,9 @@ pub data StepEntry { kind: Kind, shortest: Text, longest: Text, booked: Date? }
 pub data Progress { answer: Stage?, since: Date?, rows: List<StepEntry> } where rows.size > 0
 
 pub data Entry {
+  // It's a blank one if the form is for a new application.
   original: Application,
+  is_new: Bool = false,
   employer: Text,
   role: Text,
   contact: Text,
@@ -44,6 +46,11 @@ pub fn Entry.new(original: Application) -> Entry {
     rows,
     unmoved: Progress { answer, since, rows },
   }
+}
+
+// The application on the board that it was opened on.
+pub fn Entry.opened_on(self) -> Application? {
+  if @is_new { none } else { @original }
 }
 
 fn row_for(step: Step) -> StepEntry {

@@ -12,8 +12,6 @@ pub fn on(today: EnteredDay) -> Board {
   made
 }
 
-pub fn has_employer(name: Str) -> Bool { applications(0).any(it => it.employer == name) }
-
 fn applications(today: EnteredDay) -> List<Application> {
   [
     Application {

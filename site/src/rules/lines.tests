@@ -28,7 +28,7 @@ test "a line isn't given to a newcomer that has its application's id and employe
   var board = with_a_line()
   opened = copy board.applications[1]
   board.remove(opened)
-  board.save(offered("Bolt", march(9)), deciding("", 1, 2), none, stamp: 1)
+  expect board.save(offered("Bolt", march(9)), none, none, stamp: 1)
   board.write_line(opened, :time, "Late")
   expect board.applications[1].id == opened.id and board.applications[1].lines == Lines {}
 }
@@ -38,24 +38,23 @@ test "a form keeps the line that's saved, whatever it was when the form opened" 
   opened = copy board.applications[0]
   board.write_line(opened, :speed, "Newer")
   typed = Application { ..opened, employer: "Acme Ltd", status: :offered(march(5)) }
-  board.save(typed, opened, none, stamp: 1)
+  expect board.save(typed, opened, none, stamp: 1)
   expect board.applications[0].lines == Lines { speed: "Newer" }
 }
 
-test "the copy that a form adds, after another tab's renaming, has no lines" {
+test "a line stays through another tab's renaming, and an older form makes no copy" {
   var board = with_a_line()
   opened = copy board.applications[0]
-  board.save(Application { ..opened, employer: "Apex" }, opened, none, stamp: 1)
-  board.save(opened, opened, none, stamp: 2)
-  expect board.applications.map(it => "{it.employer}:{it.lines.speed}")
-    == ["Apex:Mine", "Bolt:", "Acme:"]
+  expect board.save(Application { ..opened, employer: "Apex" }, opened, none, stamp: 1)
+  expect not board.save(opened, opened, none, stamp: 2)
+  expect board.applications.map(it => "{it.employer}:{it.lines.speed}") == ["Apex:Mine", "Bolt:"]
 }
 
 test "a line for a made-up employer doesn't go to the one that she puts in its place" {
   var board = example.on(march(1))
   board.write_line(copy board.applications[0], :speed, "Mine")
   opened = copy board.applications[0]
-  board.save(Application { ..opened, employer: "Quill" }, opened, none, stamp: 1)
+  expect board.save(Application { ..opened, employer: "Quill" }, opened, none, stamp: 1)
   expect board.applications.map(it => it.lines) == [Lines {}]
 }
 

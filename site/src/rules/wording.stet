@@ -134,6 +134,10 @@ pub fn refusal(obstacle: Obstacle, employer: Str) -> Text {
   }
 }
 
+pub fn form_refusal(employer: Str) -> Text {
+  "Nothing was saved. {employer} has been renamed or removed since you opened this form, perhaps in another tab."
+}
+
 fn with_role(application: Application) -> Text {
   if application.role.is_empty() { return application.employer }
   "{application.employer} ({application.role})"

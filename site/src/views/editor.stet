@@ -7,6 +7,7 @@ import ../rules/application { Application }
 import ../rules/days { EnteredDay }
 import ../rules/entry { Entry }
 import ../rules/steps { Stage }
+import ../rules/wording
 import ../state
 import ./step_fields { StepFields }
 
@@ -14,7 +15,7 @@ import ./step_fields { StepFields }
 var opened: Entry? = none
 
 pub fn open_new() {
-  @opened = Entry(Application { employer: "", since: state.today })
+  @opened = Entry { ..Entry(Application { employer: "", since: state.today }), is_new: true }
 }
 
 pub fn open(application: Application) { @opened = Entry(application) }
@@ -34,7 +35,7 @@ view Form(start: Entry) {
   var problem: Text? = none
 
   live saved_place = state.current.applications.find_where(it => it.is_same_as(start.original))
-  live title = if @saved_place is none { "New application" } else { "Edit application" }
+  live title = if start.is_new { "New application" } else { "Edit application" }
   live has_changes = @form != start or @new_place is not none
 
   task guard_her_typing {
@@ -49,8 +50,11 @@ view Form(start: Entry) {
       return
     }
 
-    changes.save(finished, start.original, @new_place)
-    @opened = none
+    if changes.save(finished, start.opened_on(), @new_place) {
+      @opened = none
+    } else {
+      @problem = wording.form_refusal(start.original.employer)
+    }
   }
 
   fn delete() {

@@ -104,7 +104,7 @@ test "a deletion can be undone from its notice, until something else changes" {
   expect not tab.is_visible("Deleted Juniper Health.")
 }
 
-test "a form is saved even though another tab has replaced its application" {
+test "a form stays open with her typing if another tab has replaced its application" {
   set_time_limit(120s)
   (one, two) = (open_own(), open_tab("/"))
   one.click("Edit Northgate")
@@ -115,7 +115,7 @@ test "a form is saved even though another tab has replaced its application" {
   two.type("Employer", "Quill")
   two.click("Save")
   one.click("Save")
-  expect ranking(two)[5..] == ["Quill", "Northgate"]
+  expect ranking(two)[5..] == ["Quill"] and one.value("Stage") == "deciding"
 }
 
 test "a form can't delete the employer that another tab has put in its place" {
@@ -131,7 +131,7 @@ test "a form can't delete the employer that another tab has put in its place" {
   one.type("Stage", "Deciding")
   one.type("Preference", "7. After Quill")
   one.click("Save")
-  expect ranking(two)[5..] == ["Quill", "Northgate"]
+  expect ranking(two)[5..] == ["Quill"]
 }
 
 test "nor is a new application to the same employer taken for the one that she opened" {
@@ -147,10 +147,10 @@ test "nor is a new application to the same employer taken for the one that she o
   two.click("Save")
   one.type("Stage", "Closed")
   one.click("Save")
-  expect two.texts(css("[data-stage=closed] .application .muted")) == ["Designer"]
+  expect two.texts(css("[data-stage=closed] .application .muted")) == []
   expect two.texts(css("[data-stage=applied] .application .muted")) == ["Writer"]
   expect ranking(two) == ["Borealis", "Acme"]
-  expect two.texts(css("[data-stage=closed] .rank")) == ["Choice 3"]
+  expect one.value("Role") == "Designer"
 }
 
 test "saving a form keeps what another tab did to the other applications" {

@@ -1,5 +1,6 @@
-// A form that's left open while another tab puts a look-alike in its application's place. These
-// tests know an application only by what became of it, and not by how the page tells them apart.
+// A form that's left open while another tab renames its application, removes it, or puts a
+// look-alike in its place. These tests know an application only by what became of it, and not by
+// how the page tells them apart.
 import json
 import test_tabs { BrowserTab, css, open_tab }
 import ../rules/application { Application }
@@ -63,8 +64,7 @@ test "however its application left and another came, a form leaves the newcomer 
   expect not form.is_visible("Delete")
   form.type("Stage", "Closed")
   form.click("Save")
-  expect saved(other)[0] == newcomer
-  expect saved(other).map(it => "{it.contact}: {it.stage().label}")[1..] == ["Ann: Closed"]
+  expect saved(other) == [newcomer] and alerts(form) == [refusal("Acme")]
 }
 
 test "a form still finds its own application after Undo or a backup has brought it back" {
@@ -86,16 +86,15 @@ test "a form still finds its own application after Undo or a backup has brought 
   expect saved(other).map(it => "{it.contact}: {it.stage().label}") == ["Ann: Closed"]
 }
 
-test "her own application isn't added back among the example's, for another form to clear away" {
+test "her own application isn't added back once Undo has brought back the example" {
   set_time_limit(120s)
   (form, other) = (open_tab("/"), open_tab("/"))
   arrive(other, :typed, "Ann")
   form.click("Edit Acme")
   depart(other, :undone)
+  before = saved(other)
   form.click("Save")
-  expect saved(other).map(it => it.employer) == ["Acme"]
-  arrive(other, :typed, "Bob")
-  expect saved(other).map(it => it.contact) == ["Ann", "Bob"]
+  expect saved(other) == before and before.size == 6 and alerts(form) == [refusal("Acme")]
 }
 
 fn alerts(tab: BrowserTab) -> List<Text> { tab.texts(css("dialog [role=alert]")) }
@@ -136,4 +135,16 @@ test "a form on the example's offer doesn't put it on the board that another tab
   other.click("Save")
   form.click("Save")
   expect saved(other).map(it => it.employer) == ["Zed"] and alerts(form) == [refusal("Marlow Bank")]
+}
+
+test "Save goes by what's saved, even if this tab hasn't heard that the application has gone" {
+  form = open_with([deciding("Acme", 1, 2)])
+  form.click("Edit Acme")
+  form.type("Role", "Designer")
+  form.store(:local, "board", json.encode(Board()), is_heard: false)
+  form.click("Save")
+  expect saved(form) == [] and alerts(form) == [refusal("Acme")]
+  expect form.texts(css("dialog h2")) == ["Edit application"] and form.value("Role") == "Designer"
+  expect not form.has_text(css("dialog"), "Expect an answer")
+    and form.is_disabled("Undo last change")
 }
