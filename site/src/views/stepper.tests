@@ -8,14 +8,16 @@ with test_tabs
 const less = "Ask for less time"
 const more = "Ask for more time"
 
-fn press_on_one_spot(tab: BrowserTab, button: Str, times: Int) {
+fn point_at_middle(tab: BrowserTab, button: Str) {
   place = tab.bounding_box(button)
   tab.point_at(button, place.width / 2.0, place.height / 2.0)
-  for _ in 0..times {
-    tab.pointer_down()
-    tab.pointer_up()
-    wait(600ms)
-  }
+}
+
+// It's too slow for the next press to be dropped as half of a double click.
+fn press(tab: BrowserTab) {
+  tab.pointer_down()
+  tab.pointer_up()
+  wait(600ms)
 }
 
 test "each press on the same spot moves the date one working day, and does nothing else" {
@@ -24,8 +26,48 @@ test "each press on the same spot moves the date one working day, and does nothi
   tab.resize(each(320, 375, 390, 412, 430, 1280), 800)
   for (button, times, expected) in [(less, 2, "Until Wed, Mar 24"), (more, 5, "Until Fri, Apr 2")] {
     expect tab.texts(css("output")) == ["Until Fri, Mar 26"]
-    press_on_one_spot(tab, button, times)
+    point_at_middle(tab, button)
+    for _ in 0..times { press(tab) }
     expect tab.texts(css("output")) == [expected] and tab.count(css(".firm, dialog")) == 0
     tab.click("Use the suggested Mar 26")
+  }
+}
+
+// A page can't scroll past its ends to make up for a change.
+type Scroll = top | middle | bottom
+
+test "whatever a new date changes on the page, both buttons stay where they are" {
+  set_time_limit(300s)
+  (width, height, scroll) = each<(Int, Int, Scroll)>(
+    (320, 700, :middle),
+    (412, 2400, :top),
+    (430, 900, :middle),
+    (900, 1500, :top),
+    (1280, 1200, :bottom),
+  )
+  tab = open_with([
+    deciding("Acme", 5, 24), deciding("Borealis", 30, 35), offered("Cobalt Mining Co", march(12)),
+  ])
+  tab.resize(width, height)
+  tab.click("Sent to Cobalt Mining Co")
+  match scroll {
+    :top => tab.scroll_by(css("output"), 0.0, -9000.0)
+    :middle => tab.hover(css("output"))
+    :bottom => tab.scroll_by(css("output"), 0.0, 9000.0)
+  }
+
+  start = tab.bounding_box(css(".stepper"))
+  for (button, times, expected) in [
+    (less, 11, "Until Mon, Mar 15"),
+    (more, 20, "Until Mon, Apr 12"),
+  ] {
+    point_at_middle(tab, button)
+    for _ in 0..times {
+      press(tab)
+      now = tab.bounding_box(css(".stepper"))
+      expect (now.y - start.y).abs() < 2.0 and (now.x, now.width) == (start.x, start.width)
+    }
+
+    expect tab.texts(css("output")) == [expected]
   }
 }
