@@ -257,6 +257,7 @@ tab. If you change that very line or name in the other tab, the box shows the ne
   step of an employer that you're to hurry, "What to do next" begins by telling you to tick it off.
 - An overdue employer reads "Overdue" even if no dates can be drawn. "Too late at this pace" comes
   first, where there are dates to show it.
+- "−" and "+" move the date that you ask for by one working day, and stay where they are on the screen.
 - An extension changes no verdict until you record that it was agreed. An employer that couldn't
   answer inside 14 extra days is hurried, but doesn't lengthen the suggestion. If nobody else calls
   for a suggestion, it's the last working day inside them, with a warning that the employer would

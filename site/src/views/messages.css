@@ -15,6 +15,11 @@ header label { display: flex; align-items: center; gap: 0.6rem; white-space: now
 h3 { display: flex; align-items: center; gap: 0.5rem; color: var(--tone); font-size: 1.1rem }
 .why .warning { color: var(--amber); font-weight: 600 }
 .options { display: flex; flex-wrap: wrap; align-items: center; gap: 0.4rem 0.7rem }
-.stepper { display: flex; align-items: center; border: 1px solid var(--border); border-radius: 8px }
-.stepper output { min-width: 8.5rem; font-weight: 600; text-align: center }
+
+/* Two quick taps are two steps, and not a zoom. */
+.stepper { position: relative; display: flex; align-items: center; border: 1px solid var(--border); border-radius: 8px; touch-action: manipulation }
+.stepper output { width: 8.5rem; font-weight: 600; text-align: center; white-space: nowrap }
+/* The page goes on for a window below the stepper, so that it can always scroll to hold it still. */
+.stepper::after { content: ""; position: absolute; top: 0; width: 1px; height: calc(100vh - 5rem); visibility: hidden }
+
 .nothing { padding: 1.2rem; border-radius: 12px; background: var(--well); color: var(--muted-foreground) }

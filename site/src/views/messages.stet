@@ -1,4 +1,5 @@
 // Whom to ask for time or for speed, with a draft for each.
+import browser
 import icons { Icon }
 import ../changes
 import ../rules/days { Day, EnteredDay }
@@ -95,17 +96,36 @@ view AskForTime(offer: Offer, asked: Extension) {
 }
 
 view NewDeadline(offer: Offer, wanted: EnteredDay) {
+  var stepper: Element? = none
+  var room_above = 0.0
+
   live id = offer.application.id
   live earlier = days.working_day_until(wanted - 1)
   live later = EnteredDay.of(days.working_day_from(wanted + 1))
 
-  <div class="options">
-    <div class="stepper" role="group" aria-label="New deadline">
+  // The date is in sentences all over the page, which grow and shrink with it. So that her next
+  // press lands on the same button, the page scrolls to make up for them, or at its top leaves
+  // room.
+  action step_to(day: EnteredDay?) {
+    queue if running
+
+    box = @stepper else panic("its button was pressed")
+    top = box.get_bounding_client_rect().top
+    changes.want(@id, day)
+    await next_draw()
+    scroll = window.scroll_y + box.get_bounding_client_rect().top - top - @room_above
+    @room_above = max(0.0, -scroll)
+    await next_draw()
+    window.scroll_to(window.scroll_x, max(0.0, scroll))
+  }
+
+  <div class="options" style.margin-top="{@room_above}px">
+    <div class="stepper" role="group" aria-label="New deadline" on.mount={@stepper = element}>
       <button
         class="ghost icon small"
         aria-label="Ask for less time"
         disabled={@earlier <= offer.deadline}
-        on.click={changes.want(@id, @earlier)}
+        on.click={step_to(@earlier)}
       >
         <Icon name={icons.minus}/>
       </button>
@@ -114,7 +134,7 @@ view NewDeadline(offer: Offer, wanted: EnteredDay) {
         class="ghost icon small"
         aria-label="Ask for more time"
         disabled={@later is none}
-        on.click={changes.want(@id, @later)}
+        on.click={step_to(@later)}
       >
         <Icon name={icons.plus}/>
       </button>

@@ -40,10 +40,10 @@ test "whatever a new date changes on the page, both buttons stay where they are"
   set_time_limit(300s)
   (width, height, scroll) = each<(Int, Int, Scroll)>(
     (320, 700, :middle),
-    (412, 2400, :top),
+    (412, 5000, :top),
     (430, 900, :middle),
     (900, 1500, :top),
-    (1280, 1200, :bottom),
+    (1280, 1800, :bottom),
   )
   tab = open_with([
     deciding("Acme", 5, 24), deciding("Borealis", 30, 35), offered("Cobalt Mining Co", march(12)),
