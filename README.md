@@ -148,8 +148,8 @@ firm, are only tested.
   removes all of the made-up ones.
 - A form changes or deletes only the application that you opened, which it knows by its number, its
   employer and a random stamp. Saving is turned down exactly when that's no longer on the board, and
-  then changes nothing, so it never brings one back or copies it. Whatever a form adds gets a new stamp, and so does any newcomer in a
-  backup that has none.
+  then changes nothing, so it never brings one back or copies it.
+- Whatever a form adds gets a new stamp, and so does any newcomer in a backup that has none.
 - You're asked before the board is cleared, or replaced by a backup or the example. That's skipped
   only if it's blank, or is the example and you haven't signed it, whatever else you changed there.
 
@@ -158,9 +158,10 @@ proved to keep whatever you changed, apart from a promise on an application that
 never changes an offer or a closing that you left alone, and does nothing if you changed nothing.
 
 It's only tested that the form opens with the application's own details, stage and dates, that it
-knows whether it's for a new one, that it stays open when it's turned down, that "Save" passes all of your changes on to the merging, and that the other tab's other changes are kept. So are
-typing in a row or removing one, which forms are turned down, which stage each kind of step belongs
-to, and that each stamp is different.
+knows whether it's for a new one, that it stays open when it's turned down, that "Save" passes all of
+your changes on to the merging, and that the other tab's other changes are kept. So are typing in a row
+or removing one, which mistakes a form points out, which stage each kind of step belongs to, and that
+each stamp is different.
 
 **Checked as it runs:** a saved board or a backup is refused if it repeats an id, has two accepted
 offers, has a wait or an application's date that's out of range, or has a line that's too long or
@@ -169,7 +170,9 @@ holds a newline.
 A slow model, in site/src/rules/model.tests, is compared with the dates, verdicts, extension, shared
 days, day worth freeing and last letters on generated boards. Page tests read back the verdicts,
 dates, notes, drafts and the positions of the bars. They also cover the form, dragging, scrolling,
-undo, backups, two tabs, the marks on sent messages and the turn of midnight.
+undo, backups, two tabs, the marks on sent messages and the turn of midnight. In Chromium they check
+that no button moves as you leave a box, and that "−" and "+" stay put. A look at another tab is tested
+by sending a box the events that a browser would.
 
 ## Their replies, and the end of the search
 
@@ -253,8 +256,9 @@ tab. If you change that very line or name in the other tab, the box shows the ne
   on or after the end of its longest wait. Your free days play no part in that. It isn't safe until
   you update it or enter its booking, and its longest wait is drawn again from today.
 - For the earliest answer, a step whose booked day has gone by is taken to have happened on that day,
-  unless it's the last step or its booking was lost. No answer comes before today. If that's the next
-  step of an employer that you're to hurry, "What to do next" begins by telling you to tick it off.
+  unless it's the last step or its booking was lost. No answer comes before today. If such a step is
+  next for an employer that you're to hurry, "What to do next" begins by telling you to tick it off,
+  once for each, by preference.
 - An overdue employer reads "Overdue" even if no dates can be drawn. "Too late at this pace" comes
   first, where there are dates to show it.
 - "−" and "+" move the date that you ask for by one working day, and stay where they are on the screen.
@@ -276,8 +280,9 @@ tab. If you change that very line or name in the other tab, the box shows the ne
 - A form saves only the parts that you changed in it, so it keeps what another tab did to the rest.
   The steps and the start of the wait are one part.
 - If another tab has deleted a form's application, or renamed its employer, "Save" changes nothing. The
-  form stays open with your typing, and says why. A form knows its application by a random stamp. One that an older page added has none, so
-  its copy in a backup counts as another application, unless it's on the board exactly as it was.
+  form stays open with your typing, and says why. A form knows its application by a random stamp. One
+  that an older page added has none, so its copy in a backup counts as another application, unless
+  it's on the board exactly as it was.
 - Apart from your own line, drafts can't be edited on the page, so that what's copied is what was
   screened.
 
@@ -293,6 +298,10 @@ tab. If you change that very line or name in the other tab, the box shows the ne
   of saves. If two tabs change the same part of an application, the later save wins.
 - "Cobalt" and "Cobalt Inc" are two employers. If you accept one, the letter to the other says that
   you've accepted another position, so give them the same name first.
+- Until you accept, the note on what you could let go names another application to the offer's
+  employer by its role. If it has no role, that reads just "withdraw from Cobalt".
+- Each key in "Sign as" screens every draft again. That takes under 0.1 s with 50 drafts, and nearly a
+  second with 300.
 - An older version of the page ignores promises, firm marks, acceptances and your own lines, and
   drops them if it saves the board.
 - No more than 14 extra days are ever suggested, though you can choose a later date.
