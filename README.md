@@ -305,6 +305,14 @@ tab. If you change that very line or name in the other tab, the box shows the ne
 - An older version of the page ignores promises, firm marks, acceptances and your own lines, and
   drops them if it saves the board.
 - No more than 14 extra days are ever suggested, though you can choose a later date.
+- A draft can offer one employer the day that makes another safe, with no note.
+- Dragging a card within its column changes the ranking.
+- The example's Tuesdays and Thursdays stay when you add your own employer.
+- A missed promise leaves "Sent" ticked. Unticking "Sent" keeps the date that was asked for.
+- A reload loses a line that's being typed.
+- Dates show no year.
+- A damaged saved board can't be downloaded.
+- On a phone, "Copied." can briefly cover a "Copy".
 
 ## The code
 
