@@ -2,7 +2,7 @@ import test_tabs { css, open_tab }
 import ./rules/application { Application }
 import ./rules/helpers { deciding, march, offered, waiting }
 import ./rules/steps { Step }
-import ./views/driver { open_with }
+import ./views/driver { add, open_with, ranking, verdicts }
 
 with test_tabs
 
@@ -30,7 +30,7 @@ test "accepting and the last letters fit a phone too" {
 test "the first and last dates that can be entered are drawn" {
   ancient = Application { ..deciding("Acme", 0, 365), since: -719_528 }
   tab = open_with([ancient, offered("Bolt", 2_932_896)])
-  expect driver.verdicts(tab) == ["Overdue", "Your best offer"]
+  expect verdicts(tab) == ["Overdue", "Your best offer"]
   expect tab.count(css(".letter")) == 1
 }
 
@@ -49,10 +49,8 @@ test "a saved board with the largest id can be added to" {
   tab = open_with([deciding("Acme", 1, 2)])
   saved = tab.stored(:local, "board") else panic("it was just stored")
   tab.store(:local, "board", saved.replace(`"id":1`, `"id":9223372036854775807`))
-  tab.click("Add application")
-  tab.type("Employer", "Quill")
-  tab.click("Save")
-  expect driver.ranking(tab) == ["Acme", "Quill"]
+  add(tab, "Quill")
+  expect ranking(tab) == ["Acme", "Quill"]
 }
 
 test "a long search gets a lane and a draft for each employer" {

@@ -1,11 +1,9 @@
 import test_tabs { BrowserTab, css, open_tab, role }
 import ../rules/helpers { deciding, march, offered, six_employers, waiting }
 import ../rules/steps { Step }
-import ./driver { accept, choose_backup, come_back_after, open_with, verdicts }
+import ./driver { accept, alerts, change, choose_backup, come_back_after, open_with, verdicts }
 
 with test_tabs
-
-fn alerts(tab: BrowserTab) -> List<Text> { tab.texts(css("dialog .alert")) }
 
 fn accepted(tab: BrowserTab) -> List<Text> {
   tab.texts(css("[data-stage=offer] [data-outlook=accepted] h4"))
@@ -108,9 +106,7 @@ test "an accepted offer never expires, and its form can still be saved" {
   var tab = open_with([offered("Cobalt", march(12))])
   accept(tab, "Cobalt")
   tab = come_back_after(tab, days: 14)
-  tab.click("Edit Cobalt")
-  tab.type("Role", "Designer")
-  tab.click("Save")
+  change(tab, "Cobalt", [("Role", "Designer")])
   expect not tab.is_visible(role(:dialog)) and verdicts(tab) == ["Accepted"]
   expect tab.texts(css(".dates")) == ["No deadline to meet"]
   tab.click("Take back accepting Cobalt")

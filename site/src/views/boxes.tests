@@ -1,14 +1,13 @@
 // What holds of every box on the page that's saved as she leaves it, including any that's added.
 import test_tabs { BrowserTab, css, open_tab }
-import ../rules/helpers { deciding, march, offered }
-import ./driver { accept, look_away, open_with, type_on }
+import ./driver { accept, look_away, open_acme_and_cobalt, type_on }
 
 with test_tabs
 
 type Screen = requests | accepting | last_letters
 
 fn open_on(screen: Screen) -> BrowserTab {
-  tab = open_with([deciding("Acme", 5, 24), offered("Cobalt", march(12))])
+  tab = open_acme_and_cobalt()
   match screen {
     :requests => {}
     :accepting => tab.click("Accept the offer from Cobalt")

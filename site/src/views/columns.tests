@@ -3,7 +3,7 @@ import ../rules/application { Application }
 import ../rules/days
 import ../rules/helpers { deciding, march, waiting }
 import ../rules/steps { Step }
-import ./driver { bars, open_with, ranking, verdicts }
+import ./driver { bars, open_with, ranking, save_form, verdicts }
 
 with test_tabs
 
@@ -58,8 +58,7 @@ test "a card isn't an offer until it has a deadline" {
   tab.click("Cancel")
   expect column(tab, :offer) == ["Marlow Bank"]
   tab.click("Got offer from Juniper Health")
-  tab.type("Last day to accept", "2027-03-16")
-  tab.click("Save")
+  save_form(tab, [("Last day to accept", "2027-03-16")])
   expect verdicts(tab)[..3] == ["Safely in time", "Your best offer", "Backup offer"]
 }
 

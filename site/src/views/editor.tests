@@ -2,7 +2,7 @@ import test_tabs { BrowserTab, css, open_tab, role }
 import ../rules/example
 import ../rules/helpers { deciding, march, offered, waiting }
 import ../rules/steps { Step }
-import ./driver { bars, open_with, ranking, verdicts }
+import ./driver { add, bars, change, delete, open_with, previewed, ranking, save_form, verdicts }
 
 with test_tabs
 
@@ -17,7 +17,7 @@ test "a new favorite gets the dates that its form previewed" {
   tab.type("Stage", "Interviewing")
   tab.type("Date of step 1, if booked", "2027-03-03")
   tab.type("Longest wait for step 2", "6")
-  expect tab.texts(css(".preview")) == ["Expect an answer: Mar 5 – Mar 9"]
+  expect previewed(tab) == ["Expect an answer: Mar 5 – Mar 9"]
   tab.click("Save")
   expect (ranking(tab)[0], bars(tab)[0], verdicts(tab)[0])
     == ("Quill", "Mar 5 – Mar 9", "Safely in time")
@@ -26,9 +26,7 @@ test "a new favorite gets the dates that its form previewed" {
 test "a longest estimate that lands on the deadline isn't safe" {
   tab = open_tab("/")
   for (longest, verdict) in [("11", "Safely in time"), ("12", "Could go either way")] {
-    tab.click("Edit Juniper Health")
-    tab.type("Longest wait for step 1", longest)
-    tab.click("Save")
+    change(tab, "Juniper Health", [("Longest wait for step 1", longest)])
     expect verdicts(tab)[1] == verdict
   }
 }
@@ -38,12 +36,9 @@ test "each mistake is explained, and nothing is saved" {
   tab.click("Add application")
   tab.click("Save")
   expect tab.is_visible("Enter the employer’s name.")
-  tab.type("Employer", "Quill")
-  tab.type("Shortest wait for step 2", "9")
-  tab.click("Save")
+  save_form(tab, [("Employer", "Quill"), ("Shortest wait for step 2", "9")])
   expect tab.is_visible("Step 2: the shortest wait is longer than the longest.")
-  tab.type("Stage", "Offer")
-  tab.click("Save")
+  save_form(tab, [("Stage", "Offer")])
   expect tab.is_visible("Enter the last day on which you can accept.")
   tab.click("Cancel")
   expect ranking(tab).size == 5
@@ -79,9 +74,7 @@ test "a reload asks first too, but only while there's typing to lose" {
   tab = open_tab("/")
   tab.click("Add application")
   tab.reload()
-  tab.click("Add application")
-  tab.type("Employer", "Quill")
-  tab.click("Save")
+  add(tab, "Quill")
   tab.reload()
   expect tab.browser_messages() == []
   tab.click("Edit Quill")
@@ -92,13 +85,11 @@ test "a reload asks first too, but only while there's typing to lose" {
 
 test "a deletion can be undone from its notice, until something else changes" {
   tab = open_tab("/")
-  tab.click("Edit Juniper Health")
-  tab.click("Delete")
+  delete(tab, "Juniper Health")
   expect ranking(tab)[1] == "Marlow Bank"
   tab.click("Undo")
   expect ranking(tab)[1] == "Juniper Health"
-  tab.click("Edit Juniper Health")
-  tab.click("Delete")
+  delete(tab, "Juniper Health")
   expect tab.is_visible("Deleted Juniper Health.")
   tab.click("Mondays")
   expect not tab.is_visible("Deleted Juniper Health.")
@@ -109,11 +100,8 @@ test "a form stays open with her typing if another tab has replaced its applicat
   (one, two) = (open_own(), open_tab("/"))
   one.click("Edit Northgate")
   one.type("Stage", "Deciding")
-  two.click("Edit Northgate")
-  two.click("Delete")
-  two.click("Add application")
-  two.type("Employer", "Quill")
-  two.click("Save")
+  delete(two, "Northgate")
+  add(two, "Quill")
   one.click("Save")
   expect ranking(two)[5..] == ["Quill"] and one.value("Stage") == "deciding"
 }
@@ -122,15 +110,10 @@ test "a form can't delete the employer that another tab has put in its place" {
   set_time_limit(120s)
   (one, two) = (open_own(), open_tab("/"))
   one.click("Edit Northgate")
-  two.click("Edit Northgate")
-  two.click("Delete")
-  two.click("Add application")
-  two.type("Employer", "Quill")
-  two.click("Save")
+  delete(two, "Northgate")
+  add(two, "Quill")
   expect not one.is_visible("Delete")
-  one.type("Stage", "Deciding")
-  one.type("Preference", "7. After Quill")
-  one.click("Save")
+  save_form(one, [("Stage", "Deciding"), ("Preference", "7. After Quill")])
   expect ranking(two)[5..] == ["Quill"]
 }
 
@@ -139,14 +122,9 @@ test "nor is a new application to the same employer taken for the one that she o
   designer = Application { ..deciding("Acme", 1, 2), role: "Designer" }
   (one, two) = (open_with([deciding("Borealis", 1, 2), designer]), open_tab("/"))
   one.click("Edit Acme")
-  two.click("Edit Acme")
-  two.click("Delete")
-  two.click("Add application")
-  two.type("Employer", "Acme")
-  two.type("Role", "Writer")
-  two.click("Save")
-  one.type("Stage", "Closed")
-  one.click("Save")
+  delete(two, "Acme")
+  add(two, "Acme", fields: [("Role", "Writer")])
+  save_form(one, [("Stage", "Closed")])
   expect two.texts(css("[data-stage=closed] .application .muted")) == []
   expect two.texts(css("[data-stage=applied] .application .muted")) == ["Writer"]
   expect ranking(two) == ["Borealis", "Acme"]
@@ -166,18 +144,14 @@ test "saving a form keeps what another tab did to the other applications" {
 test "choosing the wrong stage and going back keeps her steps, so a late employer stays late" {
   booked = Step(:interview, 10, 20, booked: march(19))
   tab = open_with([waiting("Acme", [booked, Step(:decision, 1, 2)]), offered("Bolt", march(15))])
-  tab.click("Edit Acme")
-  for stage in ["Deciding", "Interviewing"] { tab.type("Stage", stage) }
-  tab.click("Save")
+  change(tab, "Acme", [("Stage", "Deciding"), ("Stage", "Interviewing")])
   expect (verdicts(tab)[0], bars(tab)[0]) == ("Too late at this pace", "Mar 22")
 }
 
 test "nor does it start the wait again, so an overdue employer stays overdue" {
   quiet = Application { ..deciding("Acme", 1, 2), since: march(-9) }
   tab = open_with([quiet, offered("Bolt", march(15))])
-  tab.click("Edit Acme")
-  for stage in ["Offer", "Deciding"] { tab.type("Stage", stage) }
-  tab.click("Save")
+  change(tab, "Acme", [("Stage", "Offer"), ("Stage", "Deciding")])
   expect verdicts(tab)[0] == "Overdue"
 }
 
@@ -187,9 +161,7 @@ test "a form that only changes a contact doesn't bring back an offer that anothe
   expect two.screen().contains("withdraw")
   one.click("Edit Acme")
   one.type("Contact’s name", "Jo")
-  two.click("Edit Acme")
-  two.type("Stage", "Closed")
-  two.click("Save")
+  change(two, "Acme", [("Stage", "Closed")])
   one.click("Save")
   expect not two.screen().contains("withdraw") and ranking(two) == ["Bolt"]
   two.click("Edit Acme")
@@ -200,7 +172,7 @@ test "a form previews no answer once another tab has closed its application" {
   set_time_limit(120s)
   (one, two) = (open_with([deciding("Acme", 1, 2)]), open_tab("/"))
   one.click("Edit Acme")
-  expect one.texts(css(".preview")) == ["Expect an answer: Mar 2 – Mar 3"]
+  expect previewed(one) == ["Expect an answer: Mar 2 – Mar 3"]
   two.click("No offer from Acme")
-  expect one.texts(css(".preview")) == ["Another tab has moved this application to Closed."]
+  expect previewed(one) == ["Another tab has moved this application to Closed."]
 }

@@ -1,15 +1,8 @@
 // An employer that has refused to give her more time.
 import test_tabs { BrowserTab, css }
-import ../rules/helpers { deciding, march, offered }
-import ./driver { moves, open_with }
+import ./driver { change, headings, hurry_acme, moves, open_acme_and_cobalt }
 
 with test_tabs
-
-const hurry_acme = "Ask Acme to decide by Thu, Mar 11"
-
-fn open_board() -> BrowserTab {
-  open_with([deciding("Acme", 5, 24), offered("Cobalt", march(12))])
-}
 
 // How often time is asked for in the messages and the timeline, and how many cards are marked.
 fn signs(tab: BrowserTab) -> List<Int> {
@@ -17,23 +10,21 @@ fn signs(tab: BrowserTab) -> List<Int> {
 }
 
 test "once they've said no, she asks for no time until the deadline changes" {
-  tab = open_board()
+  tab = open_acme_and_cobalt()
   if each(false, true) { tab.click("Sent to Cobalt") }
   expect signs(tab) == [1, 1, 0]
   tab.click("They said no")
   tab.reload()
   expect signs(tab) == [0, 0, 1] and tab.texts(css(".firm")) == ["Deadline is firm"]
   expect moves(tab) == [hurry_acme, "Answer Cobalt by Fri, Mar 12. That date is firm"]
-  expect tab.texts(css(".request h3")) == ["Hurry Acme"]
-  tab.click("Edit Cobalt")
-  tab.type("Last day to accept", "2027-03-15")
-  tab.click("Save")
+  expect headings(tab) == ["Hurry Acme"]
+  change(tab, "Cobalt", [("Last day to accept", "2027-03-15")])
   expect moves(tab)[0] == "Ask Cobalt for 11 more days, until Fri, Mar 26"
   expect signs(tab) == [1, 1, 0]
 }
 
 test "removing the mark, or undoing it, brings the request back" {
-  tab = open_board()
+  tab = open_acme_and_cobalt()
   before = moves(tab)
   tab.click("They said no")
   tab.click(each("Remove the firm mark from Cobalt", "Undo last change"))
@@ -41,10 +32,8 @@ test "removing the mark, or undoing it, brings the request back" {
 }
 
 test "the mark outlasts a change to the rest of the form" {
-  tab = open_board()
+  tab = open_acme_and_cobalt()
   tab.click("They said no")
-  tab.click("Edit Cobalt")
-  tab.type("Role", "Designer")
-  tab.click("Save")
+  change(tab, "Cobalt", [("Role", "Designer")])
   expect signs(tab) == [0, 0, 1]
 }

@@ -1,7 +1,7 @@
 import test_tabs { open_tab }
 import ../rules/helpers { march, waiting }
 import ../rules/steps { Step }
-import ./driver { bars, open_with }
+import ./driver { bars, open_with, verdicts }
 
 with test_tabs
 
@@ -27,7 +27,7 @@ test "with no free day, an employer that needs one has no answer date" {
   tab = open_tab("/")
   tab.click("Tuesdays")
   tab.click("Thursdays")
-  expect driver.verdicts(tab)[..2] == ["Needs a free day", "Safely in time"]
+  expect verdicts(tab)[..2] == ["Needs a free day", "Safely in time"]
   expect bars(tab) == ["Mar 2 – Mar 8", "Until Wed, Mar 10"]
 }
 

@@ -1,6 +1,6 @@
 import test_tabs { css, open_tab, role }
 import ../rules/helpers { deciding }
-import ./driver { choose_backup, open_with, ranking }
+import ./driver { add, change, choose_backup, clear_board, open_with, ranking }
 
 with test_tabs
 
@@ -16,9 +16,7 @@ test "the example gives way to an empty board, which stays after a reload" {
 
 test "an example that she has added to is hers, and isn't cleared unasked" {
   tab = open_tab("/")
-  tab.click("Add application")
-  tab.type("Employer", "Quill")
-  tab.click("Save")
+  add(tab, "Quill")
   expect tab.value("Sign as") == "" and not tab.is_visible("Clear it and start my own")
   tab.click("Clear the board")
   tab.click("Cancel")
@@ -28,8 +26,7 @@ test "an example that she has added to is hers, and isn't cleared unasked" {
 test "a backup brings back a board that was cleared" {
   tab = open_with([deciding("Acme", 1, 2)])
   tab.click("Download a backup")
-  tab.click("Clear the board")
-  tab.click("Remove it all")
+  clear_board(tab)
   expect ranking(tab) == [] and tab.downloads()[0].name == "offer-board-2027-03-01.json"
   choose_backup(tab, tab.downloads()[0].body)
   expect ranking(tab) == ["Acme"]
@@ -58,17 +55,13 @@ test "a backup in which two applications share an id is refused" {
 test "her first application isn't withdrawn in favor of the example's made-up offer" {
   tab = open_tab("/")
   expect tab.screen().contains("withdraw")
-  tab.click("Add application")
-  tab.type("Employer", "Quill")
-  tab.click("Save")
+  add(tab, "Quill")
   expect not tab.screen().contains("withdraw") and ranking(tab) == ["Quill"]
 }
 
 test "renaming an example keeps just that one, and Undo brings back the rest" {
   tab = open_tab("/")
-  tab.click("Edit Juniper Health")
-  tab.type("Employer", "Quill")
-  tab.click("Save")
+  change(tab, "Juniper Health", [("Employer", "Quill")])
   expect ranking(tab) == ["Quill"]
   tab.click("Undo last change")
   expect ranking(tab).size == 5 and tab.is_visible("Clear it and start my own")

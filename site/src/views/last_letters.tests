@@ -1,7 +1,10 @@
 import test_tabs { BrowserTab, css }
 import ../rules/application { Application }
 import ../rules/helpers { deciding, march, offered, six_employers }
-import ./driver { accept, come_back_after, moves, open_with, ranking, verdicts }
+import ./driver {
+  accept, change, come_back_after, email_link, headings, moves, open_acme_and_cobalt, open_with,
+  paragraphs, ranking, verdicts,
+}
 
 with test_tabs
 
@@ -18,11 +21,11 @@ test "only once she has accepted is she to decline and withdraw, with a draft fo
     "Withdraw from Acme",
     "Withdraw from Fathom",
   ]
-  expect tab.texts(css(".request h3")) == moves(tab) and tab.count(css(".withheld")) == 1
+  expect headings(tab) == moves(tab) and tab.count(css(".withheld")) == 1
   expect drafts(tab).map(it => it.contains("Cobalt")) == [false, false, false, false]
   expect drafts(tab).map(it => it.contains("cancel")) == [false, false, true, false]
-  expect tab.attribute(css("#message-4 a"), "href") is some(link)
-    and link.starts_with("mailto:?subject=Declining%20your%20offer&body=Hello")
+  expect email_link(tab, "#message-4")
+    .starts_with("mailto:?subject=Declining%20your%20offer&body=Hello")
   tab.click("Copy message to Dynamo")
   expect tab.copied() == """
     Hello,
@@ -103,10 +106,7 @@ test "a card reads Declined through a change to its form, until it's opened agai
   accept(tab, "Cobalt")
   tab.click("Sent to Dynamo")
   for (stage, expected) in [("Closed", "Dynamo Declined"), ("Deciding", ""), ("Closed", "Dynamo")] {
-    tab.click("Edit Dynamo")
-    tab.type("Role", "Designer {expected.size}")
-    tab.type("Stage", stage)
-    tab.click("Save")
+    change(tab, "Dynamo", [("Role", "Designer {expected.size}"), ("Stage", stage)])
     expect closed(tab).join(" ") == expected
   }
 }
@@ -126,25 +126,19 @@ test "a double click on Sent closes just one application, though the next takes 
   expect tab.bounding_box("Sent to C") == place
 }
 
-// She has accepted Cobalt's offer, and `other` is last in her ranking.
-fn open_at_cobalt(other: Application) -> BrowserTab {
-  tab = open_with([deciding("Acme", 5, 24), offered("Cobalt", march(12)), other])
-  accept(tab, "Cobalt")
-  tab
-}
-
 test "withdrawing another application to her new employer doesn't read as quitting" {
-  tab = open_at_cobalt(deciding("Cobalt", 1, 2))
+  tab = open_acme_and_cobalt(others: [deciding("Cobalt", 1, 2)])
+  accept(tab, "Cobalt")
   expect moves(tab) == ["Withdraw from Acme", "Withdraw your other application to Cobalt"]
-  expect tab.texts(css(".request h3")) == moves(tab)
-  expect tab.texts(css("#message-3 .letter p")) == [
+  expect headings(tab) == moves(tab)
+  expect paragraphs(tab, "#message-3") == [
     "Withdrawing my other application",
     "Hello,",
     "Thank you for considering me for the position at Cobalt. I’ve accepted a different position with you, and that stands. I’m withdrawing only my other application.",
     "I’m grateful for the time you’ve given me.",
     "Thank you.",
   ]
-  expect tab.texts(css("#message-1 .letter p"))[..3] == [
+  expect paragraphs(tab, "#message-1")[..3] == [
     "Withdrawing my application",
     "Hello,",
     "Thank you for considering me for the position at Acme. I’ve accepted another position, so I’m withdrawing my application.",
@@ -152,11 +146,14 @@ test "withdrawing another application to her new employer doesn't read as quitti
 }
 
 test "nor does declining its other offer, which closes alone" {
-  tab = open_at_cobalt(Application { ..offered("COBALT", march(10)), role: "Writer" })
+  tab = open_acme_and_cobalt(others: [
+    Application { ..offered("COBALT", march(10)), role: "Writer" },
+  ])
+  accept(tab, "Cobalt")
   expect moves(tab)
     == ["Decline your other offer from COBALT (Writer) by Wed, Mar 10", "Withdraw from Acme"]
-  expect tab.texts(css(".request h3")) == moves(tab)
-  expect tab.texts(css("#message-3 .letter p"))[..3] == [
+  expect headings(tab) == moves(tab)
+  expect paragraphs(tab, "#message-3")[..3] == [
     "Declining your other offer: Writer",
     "Hello,",
     "Thank you for offering me the Writer position at COBALT. I’ve accepted a different position with you, and that stands. I’m declining only your other offer.",

@@ -2,13 +2,15 @@ import test_tabs { BrowserTab, css, open_tab }
 import ../rules/application { Application }
 import ../rules/helpers { deciding, march, offered, waiting }
 import ../rules/steps { Step }
-import ./driver { open_with, verdicts }
+import ./driver {
+  change, email_link, headings, make_offer, moves, open_acme_and_cobalt, open_with, verdicts,
+}
 
 with test_tabs
 
 test "both drafts have their dates filled in" {
   tab = open_tab("/")
-  expect tab.texts(css(".request h3")) == ["Ask Marlow Bank for 6 more days", "Hurry Halcyon Labs"]
+  expect headings(tab) == ["Ask Marlow Bank for 6 more days", "Hurry Halcyon Labs"]
   expect tab.texts(css(".why p")) == [
     "If they agree, Halcyon Labs would answer in time, even at their slowest.",
     "At their slowest they’d answer on Mon, Mar 15, 5 days after your deadline.",
@@ -17,7 +19,7 @@ test "both drafts have their dates filled in" {
     css(".for-time .letter"),
     "my answer by Wednesday, March 10. Would it be possible to have until Tuesday, March 16?",
   )
-  link = tab.attribute(css(".for-time a"), "href") else ""
+  link = email_link(tab, ".for-time")
   expect link.starts_with("mailto:?subject=Timing%20of%20my%20decision")
     and link.contains("&body=Hi%20Daniel")
   tab.click("Copy message to Halcyon Labs")
@@ -71,10 +73,8 @@ test "a date that has been sent stays put when the suggestion moves" {
 test "an employer that was told of a later deadline still has to be told of an earlier one" {
   tab = open_with([deciding("Acme", 30, 40), offered("Bolt", march(12))])
   tab.click("Sent to Acme")
-  tab.click("Edit Bolt")
-  tab.type("Last day to accept", "2027-03-04")
-  tab.click("Save")
-  expect tab.texts(css(".moves li"))[1] == "Ask Acme to decide by Wed, Mar 3"
+  change(tab, "Bolt", [("Last day to accept", "2027-03-04")])
+  expect moves(tab)[1] == "Ask Acme to decide by Wed, Mar 3"
   expect not tab.is_checked("Sent to Acme")
 }
 
@@ -82,20 +82,13 @@ type Event = earlier_deadline | later_deadline | better_offer | more_time | less
 
 fn happen(tab: BrowserTab, event: Event) {
   match event {
-    :earlier_deadline => offer(tab, "Marlow Bank", "2027-03-05")
-    :later_deadline => offer(tab, "Marlow Bank", "2027-03-12")
-    :better_offer => offer(tab, "Juniper Health", "2027-03-04")
+    :earlier_deadline => make_offer(tab, "Marlow Bank", "2027-03-05")
+    :later_deadline => make_offer(tab, "Marlow Bank", "2027-03-12")
+    :better_offer => make_offer(tab, "Juniper Health", "2027-03-04")
     :more_time => tab.click("Ask for more time")
     :less_time => tab.click("Ask for less time")
     :busier_day => tab.click("Free on Thursday, March 4")
   }
-}
-
-fn offer(tab: BrowserTab, employer: Str, deadline: Str) {
-  tab.click("Edit {employer}")
-  tab.type("Stage", "Offer")
-  tab.type("Last day to accept", deadline)
-  tab.click("Save")
 }
 
 test "a message is marked as sent exactly while it asks for what she sent" {
@@ -113,7 +106,7 @@ test "a date that she chose but never sent asks for nothing once nobody needs mo
   tab = open_with([deciding("Acme", 1, 9), offered("Bolt", march(8))])
   tab.click("Ask for more time")
   tab.click("No offer from Acme")
-  expect tab.texts(css(".moves li")) == ["Answer Bolt by Mon, Mar 8, unless they agree to wait"]
+  expect moves(tab) == ["Answer Bolt by Mon, Mar 8, unless they agree to wait"]
 }
 
 test "a request that has been sent waits for its answer, until she unmarks it" {
@@ -128,8 +121,8 @@ test "a request that has been sent waits for its answer, until she unmarks it" {
 test "a saved date that isn't after the deadline gives way to the suggestion" {
   offer = Application { ..offered("Cobalt", march(8)), wanted: march(each(3, 8)) }
   tab = open_with([deciding("Acme", 1, 9), offer])
-  expect tab.texts(css(".request h3")) == ["Ask Cobalt for 3 more days", "Hurry Acme"]
-  expect tab.texts(css(".moves li"))[0] == "Ask Cobalt for 3 more days, until Thu, Mar 11"
+  expect headings(tab) == ["Ask Cobalt for 3 more days", "Hurry Acme"]
+  expect moves(tab)[0] == "Ask Cobalt for 3 more days, until Thu, Mar 11"
   expect tab.has_text(css(".for-time .letter"), "until Thursday, March 11?")
   expect tab.texts(css(".extension")) == ["+3"]
 }
@@ -137,19 +130,17 @@ test "a saved date that isn't after the deadline gives way to the suggestion" {
 test "such a date asks for nothing if nobody needs more time" {
   tab = open_with([Application { ..offered("Cobalt", march(8)), wanted: march(3) }])
   expect tab.count(css(".request")) == 0 and tab.count(css(".extension")) == 0
-  expect tab.texts(css(".moves li")) == ["Answer Cobalt by Mon, Mar 8, unless they agree to wait"]
+  expect moves(tab) == ["Answer Cobalt by Mon, Mar 8, unless they agree to wait"]
 }
 
 test "a role that names another employer is left out of the draft, its copy and its link" {
   tab = open_tab("/")
   expect tab.count(css(".withheld")) == 0
-  tab.click("Edit Halcyon Labs")
-  tab.type("Role", "Designer (pays more than marlow)")
-  tab.click("Save")
+  change(tab, "Halcyon Labs", [("Role", "Designer (pays more than marlow)")])
   tab.type("Sign as", "Ada")
   tab.click("Copy message to Halcyon Labs")
   shown = tab.texts(css(".for-speed .letter"))[0]
-  for text in [shown, tab.copied() else "", tab.attribute(css(".for-speed a"), "href") else ""] {
+  for text in [shown, tab.copied() else "", email_link(tab, ".for-speed")] {
     expect text.contains("Halcyon")
       and text.ends_with("Ada")
       and not text.lower_ascii().contains("marlow")
@@ -190,7 +181,7 @@ test "a name that's shortened, lengthened or spaced out is left out of a draft" 
 
 test "an employer that no extension could reach is hurried, and she asks for time too" {
   tab = open_with([deciding("Acme", 30, 40), deciding("Bolt", 1, 2), offered("Cove", march(5))])
-  expect tab.texts(css(".request h3")) == ["Ask Cove for 14 more days", "Hurry Acme"]
+  expect headings(tab) == ["Ask Cove for 14 more days", "Hurry Acme"]
   expect tab.is_visible(
     "Even at their quickest they’d answer on Wed, Mar 31, 26 days after your deadline."
   )
@@ -198,19 +189,15 @@ test "an employer that no extension could reach is hurried, and she asks for tim
 }
 
 test "a favorite beyond 14 days gets them all, with a warning, until another calls for fewer" {
-  tab = open_with([
-    deciding("Acme", 30, 40), offered("Cobalt", march(12)), deciding("Borealis", 5, 14),
-  ])
-  expect tab.texts(css(".moves li"))[0] == "Ask Cobalt for 14 more days, until Fri, Mar 26"
+  tab = open_acme_and_cobalt(acme: deciding("Acme", 30, 40), others: [deciding("Borealis", 5, 14)])
+  expect moves(tab)[0] == "Ask Cobalt for 14 more days, until Fri, Mar 26"
   expect tab.has_text(css(".for-time .letter"), "until Friday, March 26?")
   expect tab.texts(css(".for-time .why p")) == [
     "If they agree, Acme would still be too late.",
     "To answer before Fri, Mar 26, Acme would have to speed up too.",
   ]
-  tab.click("Edit Borealis")
-  tab.type("Preference", "2. After Acme")
-  tab.click("Save")
-  expect tab.texts(css(".moves li"))[0] == "Ask Cobalt for 4 more days, until Tue, Mar 16"
+  change(tab, "Borealis", [("Preference", "2. After Acme")])
+  expect moves(tab)[0] == "Ask Cobalt for 4 more days, until Tue, Mar 16"
   expect tab.texts(css(".for-time .why p")) == [
     "If they agree, Acme would still be too late.",
     "If they agree, Borealis would answer in time, even at their slowest.",

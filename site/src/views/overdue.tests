@@ -4,7 +4,7 @@ import ../rules/application { Application }
 import ../rules/days { EnteredDay }
 import ../rules/helpers { march, offered, promising, waiting }
 import ../rules/steps { Step }
-import ./driver { come_back_after, moves, open_with, verdicts }
+import ./driver { come_back_after, moves, open_with, previewed, save_form, verdicts }
 
 with test_tabs
 
@@ -36,10 +36,8 @@ test "a long silence is overdue even with no dates, until she enters the booking
     "A step has run past your longest estimate. If it has happened, update their card. If it’s booked, enter the booking.",
   ]
   tab.click("Edit Acme")
-  expect tab.texts(css(".preview"))
-    == ["The first step is overdue, and there are no dates to go by."]
-  tab.type("Date of step 1, if booked", "2027-03-04")
-  tab.click("Save")
+  expect previewed(tab) == ["The first step is overdue, and there are no dates to go by."]
+  save_form(tab, [("Date of step 1, if booked", "2027-03-04")])
   expect lane(tab) == ("Safely in time", "Mar 5 – Mar 8")
 }
 
@@ -58,21 +56,21 @@ fn open_on_interview_day(shortest: Int, longest: Int) -> BrowserTab {
 }
 
 const tick_it_off = "If Acme’s step on Mon, Mar 1 has happened, tick it off"
-const answer_cobalt = "Answer Cobalt by Wed, Mar 10, unless they agree to wait"
+const last_move = "Answer Cobalt by Wed, Mar 10, unless they agree to wait"
 
 test "the day after an interview, they could still be in time, and she's told to tick it off" {
   var tab = open_on_interview_day(4, 7)
-  expect lane(tab) == ("Safely in time", "Mar 5 – Mar 8") and moves(tab) == [answer_cobalt]
+  expect lane(tab) == ("Safely in time", "Mar 5 – Mar 8") and moves(tab) == [last_move]
   tab = come_back_after(tab)
   expect lane(tab) == ("Overdue", "Mar 5 – Mar 15")
   expect moves(tab) == [
     tick_it_off,
     "Ask Cobalt for 6 more days, until Tue, Mar 16",
     "Ask Acme to decide by Tue, Mar 9",
-    answer_cobalt,
+    last_move,
   ]
   tab.click("Interview done for Acme")
-  expect lane(tab) == ("Safely in time", "Mar 5 – Mar 8") and moves(tab) == [answer_cobalt]
+  expect lane(tab) == ("Safely in time", "Mar 5 – Mar 8") and moves(tab) == [last_move]
 }
 
 test "counting from that interview puts no answer before today, and can still be too late" {

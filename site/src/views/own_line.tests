@@ -1,23 +1,15 @@
 // The line that she adds to a draft.
 import test_tabs { BrowserTab, css, open_tab, role, wait }
-import ../rules/helpers { deciding, march, offered }
-import ./driver { choose_backup, look_away, open_with, type_on }
+import ../rules/helpers { march, offered }
+import ./driver {
+  accept, add, change, choose_backup, clear_board, delete, email_link, line_box, look_away,
+  make_offer, open_acme_and_cobalt, paragraphs, point_at_middle, press_slowly, save_form, sign,
+  type_on, verdicts,
+}
 
 with test_tabs
 
 const enjoyed = "I really enjoyed meeting the design team."
-
-fn open_board() -> BrowserTab {
-  tab = open_with([deciding("Acme", 5, 24), offered("Cobalt", march(12))])
-  tab.type("Sign as", "Sam")
-  tab.press("enter")
-  tab
-}
-
-// `letter` selects what holds a draft, such as ".for-speed" or "dialog".
-fn box(letter: Str) -> Text { css("{letter} input:not([type=checkbox])") }
-fn paragraphs(tab: BrowserTab, letter: Str) -> List<Text> { tab.texts(css("{letter} .letter p")) }
-fn link(tab: BrowserTab, letter: Str) -> Text { tab.attribute(css("{letter} a"), "href") else "" }
 
 fn before_closing(tab: BrowserTab, letter: Str) -> Text {
   all = paragraphs(tab, letter)
@@ -25,28 +17,30 @@ fn before_closing(tab: BrowserTab, letter: Str) -> Text {
 }
 
 fn write(tab: BrowserTab, letter: Str, line: Str) {
-  tab.type(box(letter), line)
+  tab.type(line_box(letter), line)
   tab.press("enter")
 }
 
 test "a line is in what she copies straight after typing it, and outlasts a reload" {
-  tab = open_board()
+  tab = open_acme_and_cobalt()
+  sign(tab, "Sam")
   (acme, cobalt) = (paragraphs(tab, ".for-speed"), paragraphs(tab, ".for-time"))
-  expect tab.name_of(box(".for-speed")) == "Add a line of your own"
-  tab.type(box(".for-speed"), "  {enjoyed} ")
+  expect tab.name_of(line_box(".for-speed")) == "Add a line of your own"
+  tab.type(line_box(".for-speed"), "  {enjoyed} ")
   tab.click("Copy message to Acme")
   expect tab.copied() is some(text) and text.ends_with("useful.\n\n{enjoyed}\n\nThank you,\nSam")
   tab.reload()
   expect paragraphs(tab, ".for-speed") == acme[..acme.size - 1] + [enjoyed, "Thank you, Sam"]
   expect acme[0] == "Timing of my application" and paragraphs(tab, ".for-time") == cobalt
-  expect tab.value(box(".for-speed")) == enjoyed
+  expect tab.value(line_box(".for-speed")) == enjoyed
 }
 
 test "a line is whole in the email link, and outlasts a change of dates" {
-  tab = open_board()
+  tab = open_acme_and_cobalt()
+  sign(tab, "Sam")
   line = "I’m 100% keen on the R&D work, and have #1 question: when?"
-  tab.type(box(".for-time"), line)
-  expect link(tab, ".for-time").ends_with(
+  tab.type(line_box(".for-time"), line)
+  expect email_link(tab, ".for-time").ends_with(
     "%0D%0A%0D%0AI%E2%80%99m%20100%25%20keen%20on%20the%20R%26D%20work%2C%20and%20have%20%231%20question%3A%20when%3F%0D%0A%0D%0AThank%20you%2C%0D%0ASam"
   )
   tab.click("Ask for less time")
@@ -55,23 +49,26 @@ test "a line is whole in the email link, and outlasts a change of dates" {
 }
 
 test "a line leaves the Sent mark alone, an empty box adds nothing, and Undo brings it back" {
-  tab = open_board()
+  tab = open_acme_and_cobalt()
+  sign(tab, "Sam")
   start = paragraphs(tab, ".for-speed")
   tab.click("Sent to Acme")
   write(tab, ".for-speed", enjoyed)
   expect tab.is_visible("Sent on Mar 1") and before_closing(tab, ".for-speed") == enjoyed
   write(tab, ".for-speed", each("", "   "))
   tab.press("tab")
-  expect paragraphs(tab, ".for-speed") == start and tab.value(box(".for-speed")) == ""
+  expect paragraphs(tab, ".for-speed") == start and tab.value(line_box(".for-speed")) == ""
   tab.click("Undo last change")
-  expect before_closing(tab, ".for-speed") == enjoyed and tab.value(box(".for-speed")) == enjoyed
+  expect before_closing(tab, ".for-speed") == enjoyed
+    and tab.value(line_box(".for-speed")) == enjoyed
   tab.click("Undo last change")
   expect paragraphs(tab, ".for-speed") == start and tab.is_visible("Sent on Mar 1")
 }
 
 test "a request that goes and comes back has its line" {
-  tab = open_board()
-  tab.type(box(".for-time"), enjoyed)
+  tab = open_acme_and_cobalt()
+  sign(tab, "Sam")
+  tab.type(line_box(".for-time"), enjoyed)
   tab.click("They said no")
   expect tab.count(css(".for-time")) == 0
   tab.click("Remove the firm mark from Cobalt")
@@ -79,31 +76,33 @@ test "a request that goes and comes back has its line" {
 }
 
 test "each kind of letter has its own line, and one for an acceptance accepts nothing" {
-  tab = open_board()
+  tab = open_acme_and_cobalt()
+  sign(tab, "Sam")
   write(tab, ".for-speed", "For speed.")
   write(tab, ".for-time", "For time.")
   tab.click("Accept the offer from Cobalt")
-  expect tab.value(box("dialog")) == "" and tab.is_focused(css("dialog h2"))
-  tab.type(box("dialog"), "I can start in April.")
+  expect tab.value(line_box("dialog")) == "" and tab.is_focused(css("dialog h2"))
+  tab.type(line_box("dialog"), "I can start in April.")
   tab.press(each("enter", "shift+enter"))
   expect before_closing(tab, "dialog") == "I can start in April."
   expect (tab.stored(:local, "board") else "").contains("I can start in April.")
-  expect driver.verdicts(tab) == ["Could go either way", "Your best offer"]
+  expect verdicts(tab) == ["Could go either way", "Your best offer"]
   tab.click("Cancel")
   tab.click("Accept the offer from Cobalt")
   expect before_closing(tab, "dialog") == "I can start in April."
   tab.click("I’ve accepted")
   expect before_closing(tab, ".farewell") == "I’m grateful for the time you’ve given me."
-  expect tab.value(box(".farewell")) == ""
+  expect tab.value(line_box(".farewell")) == ""
   tab.click("Take back accepting Cobalt")
   expect before_closing(tab, ".for-speed") == "For speed."
   expect before_closing(tab, ".for-time") == "For time."
 }
 
 test "a line for an acceptance is kept if she closes the dialog straight after typing it" {
-  tab = open_board()
+  tab = open_acme_and_cobalt()
+  sign(tab, "Sam")
   tab.click("Accept the offer from Cobalt")
-  tab.type(box("dialog"), "I can start in April.")
+  tab.type(line_box("dialog"), "I can start in April.")
   if each(true, false) { tab.click("Cancel") } else { tab.press("escape") }
   expect not tab.is_visible(role(:dialog))
   tab.reload()
@@ -113,118 +112,107 @@ test "a line for an acceptance is kept if she closes the dialog straight after t
 
 test "a line of 300 characters is whole, and comes back from a backup" {
   set_time_limit(120s)
-  tab = open_board()
+  tab = open_acme_and_cobalt()
+  sign(tab, "Sam")
   line = "é😀" + "a".repeat(298)
   write(tab, ".for-speed", line)
   expect before_closing(tab, ".for-speed") == line and tab.count(css(".too-long")) == 0
   tab.click("Download a backup")
-  tab.click("Clear the board")
-  tab.click("Remove it all")
+  clear_board(tab)
   choose_backup(tab, tab.downloads()[0].body)
   expect before_closing(tab, ".for-speed") == line
 }
 
 test "the box takes no 301st character, typed or pasted, and says so" {
   set_time_limit(120s)
-  tab = open_board()
-  tab.paste(box(".for-speed"), "a".repeat(301))
-  expect tab.value(box(".for-speed")) == ""
+  tab = open_acme_and_cobalt()
+  sign(tab, "Sam")
+  tab.paste(line_box(".for-speed"), "a".repeat(301))
+  expect tab.value(line_box(".for-speed")) == ""
   expect tab.texts(css(".too-long")) == ["A line can have up to 300 characters."]
-  tab.type(box(".for-speed"), "a".repeat(301))
+  tab.type(line_box(".for-speed"), "a".repeat(301))
   tab.click("Copy message to Acme")
-  expect tab.value(box(".for-speed")) == "a".repeat(300) and tab.count(css(".too-long")) == 1
+  expect tab.value(line_box(".for-speed")) == "a".repeat(300) and tab.count(css(".too-long")) == 1
   tab.reload()
   expect before_closing(tab, ".for-speed") == "a".repeat(300)
 }
 
 test "a line that names another employer stays in its box, and out of the draft, copy and link" {
-  tab = open_board()
-  start = (paragraphs(tab, ".for-speed"), link(tab, ".for-speed"))
-  tab.type(box(".for-speed"), "I like you more than cobalt.")
-  expect (paragraphs(tab, ".for-speed"), link(tab, ".for-speed")) == start
+  tab = open_acme_and_cobalt()
+  sign(tab, "Sam")
+  start = (paragraphs(tab, ".for-speed"), email_link(tab, ".for-speed"))
+  tab.type(line_box(".for-speed"), "I like you more than cobalt.")
+  expect (paragraphs(tab, ".for-speed"), email_link(tab, ".for-speed")) == start
   tab.click("Copy message to Acme")
   expect tab.copied() is some(text) and text.ends_with("useful.\n\nThank you,\nSam")
-  expect (paragraphs(tab, ".for-speed"), link(tab, ".for-speed")) == start
+  expect (paragraphs(tab, ".for-speed"), email_link(tab, ".for-speed")) == start
   expect tab.texts(css(".withheld"))
     == ["Your line is left out, because it might point to Cobalt. Try other words."]
-  expect tab.value(box(".for-speed")) == "I like you more than cobalt."
+  expect tab.value(line_box(".for-speed")) == "I like you more than cobalt."
   write(tab, ".for-speed", "I like Acme.")
   expect before_closing(tab, ".for-speed") == "I like Acme." and tab.count(css(".withheld")) == 0
 }
 
 test "a line is screened again when an employer is added or deleted" {
-  tab = open_board()
+  tab = open_acme_and_cobalt()
+  sign(tab, "Sam")
   write(tab, ".for-speed", "I used to work at Quill.")
-  tab.click("Add application")
-  tab.type("Employer", "Quill")
-  tab.click("Save")
+  add(tab, "Quill")
   expect not tab.has_text(css(".for-speed .letter"), "Quill") and tab.count(css(".withheld")) == 1
-  tab.click("Edit Quill")
-  tab.click("Delete")
+  delete(tab, "Quill")
   expect tab.has_text(css(".for-speed .letter"), "Quill") and tab.count(css(".withheld")) == 0
 }
 
 test "nothing moves under a slow press that takes her out of the box" {
   set_time_limit(120s)
-  tab = open_board()
-  (letter, button) =
-    each((".for-speed", "Copy message to Acme"), ("dialog", "Copy message to Cobalt"))
+  tab = open_acme_and_cobalt()
+  sign(tab, "Sam")
+  letter = each(".for-speed", "dialog")
   if letter == "dialog" { tab.click("Accept the offer from Cobalt") }
   tab.resize(1280, 1200)
-  tab.type(box(letter), "{enjoyed} {enjoyed}")
-  tab.hover(button)
-  tab.pointer_down()
-  wait(200ms)
-  tab.pointer_up()
+  tab.type(line_box(letter), "{enjoyed} {enjoyed}")
+  point_at_middle(tab, css("{letter} .send button"))
+  press_slowly(tab)
   expect tab.copied() is some(text) and text.ends_with("{enjoyed}\n\nThank you,\nSam")
 }
 
 test "a line that she's typing goes with its letter, when another tab puts another in its place" {
-  tab = open_with([
-    deciding("Acme", 5, 24), offered("Cobalt", march(12)), offered("Dynamo", march(9)),
-  ])
+  tab = open_acme_and_cobalt(others: [offered("Dynamo", march(9))])
   other = open_tab("/")
-  tab.type(box(".for-time"), enjoyed)
-  other.click("Edit Dynamo")
-  other.type("Preference", "2. After Acme")
-  other.click("Save")
-  expect tab.has_text(css(".for-time h3"), "Dynamo") and tab.value(box(".for-time")) == ""
+  tab.type(line_box(".for-time"), enjoyed)
+  change(other, "Dynamo", [("Preference", "2. After Acme")])
+  expect tab.has_text(css(".for-time h3"), "Dynamo") and tab.value(line_box(".for-time")) == ""
   expect not tab.screen().contains(enjoyed)
-  other.click("Edit Dynamo")
-  other.click("Delete")
+  delete(other, "Dynamo")
   expect tab.has_text(css(".for-time h3"), "Cobalt") and before_closing(tab, ".for-time") == enjoyed
 }
 
 test "a line for withdrawing isn't in the letter that declines the same employer, nor the reverse" {
   set_time_limit(120s)
-  tab = open_board()
-  driver.accept(tab, "Cobalt")
+  tab = open_acme_and_cobalt()
+  sign(tab, "Sam")
+  accept(tab, "Cobalt")
   write(tab, ".farewell", "For withdrawing.")
-  tab.click("Edit Acme")
-  tab.type("Stage", "Offer")
-  tab.type("Last day to accept", "2027-03-19")
-  tab.click("Save")
+  make_offer(tab, "Acme", "2027-03-19")
   expect before_closing(tab, ".farewell") == "I’m grateful for the time you’ve given me."
   write(tab, ".farewell", "For declining.")
   expect paragraphs(tab, ".farewell")[0] == "Declining your offer"
   expect before_closing(tab, ".farewell") == "For declining."
   tab.click("Sent to Acme")
-  tab.click("Edit Acme")
-  tab.type("Stage", "Deciding")
-  tab.click("Save")
+  change(tab, "Acme", [("Stage", "Deciding")])
   expect before_closing(tab, ".farewell") == "For withdrawing."
 }
 
 test "two tabs keep each other's lines, through a box or a form that was open meanwhile" {
   set_time_limit(120s)
-  (tab, other, form) = (open_board(), open_tab("/"), open_tab("/"))
+  (tab, other, form) = (open_acme_and_cobalt(), open_tab("/"), open_tab("/"))
+  sign(tab, "Sam")
   form.click("Edit Acme")
-  tab.type(box(".for-time"), "From one.")
-  other.focus(box(".for-time"))
+  tab.type(line_box(".for-time"), "From one.")
+  other.focus(line_box(".for-time"))
   tab.press("enter")
   write(other, ".for-speed", "From the other.")
-  form.type("Role", "Designer")
-  form.click("Save")
+  save_form(form, [("Role", "Designer")])
   for it in [tab, other, form] {
     expect (before_closing(it, ".for-time"), before_closing(it, ".for-speed"))
       == ("From one.", "From the other.")
@@ -242,9 +230,10 @@ test "writing lines changes nothing on the page but the drafts" {
 }
 
 test "a look at another tab in the middle of a line doesn't run her words together" {
-  tab = open_board()
-  tab.type(box(".for-speed"), "I really enjoyed meeting ")
-  look_away(tab, box(".for-speed"))
+  tab = open_acme_and_cobalt()
+  sign(tab, "Sam")
+  tab.type(line_box(".for-speed"), "I really enjoyed meeting ")
+  look_away(tab, line_box(".for-speed"))
   type_on(tab, "Priya.")
   tab.click("Copy message to Acme")
   expect (tab.copied() else "").contains("\n\nI really enjoyed meeting Priya.\n\n")

@@ -5,8 +5,11 @@ import json
 import test_tabs { BrowserTab, css, open_tab }
 import ../rules/application { Application }
 import ../rules/board { Board }
-import ../rules/helpers { board_of, deciding, march, offered }
-import ./driver { accept, choose_backup, moves, open_with }
+import ../rules/helpers { board_of, deciding }
+import ./driver {
+  accept, add, alerts, change, choose_backup, clear_board, delete, moves, open_acme_and_cobalt,
+  open_with, save_form,
+}
 
 with test_tabs
 
@@ -19,23 +22,16 @@ fn arrive(tab: BrowserTab, how: Arrival, contact: Str) {
   match how {
     :saved_by_older_page => tab.store(:local, "board", older)
     :from_older_backup => choose_backup(tab, older)
-    :typed => {
-      tab.click("Add application")
-      tab.type("Employer", "Acme")
-      tab.type("Contact’s name", contact)
-      tab.click("Save")
-    }
+    :typed => add(tab, "Acme", fields: [("Contact’s name", contact)])
   }
 }
 
 fn depart(tab: BrowserTab, how: Departure) {
-  presses: List<Str> = match how {
-    :deleted => ["Edit Acme", "Delete"]
-    :undone => ["Undo last change"]
-    :cleared => ["Clear the board", "Remove it all"]
+  match how {
+    :deleted => delete(tab, "Acme")
+    :undone => tab.click("Undo last change")
+    :cleared => clear_board(tab)
   }
-
-  for button in presses { tab.click(button) }
 }
 
 fn saved(tab: BrowserTab) -> List<Application> {
@@ -62,8 +58,7 @@ test "however its application left and another came, a form leaves the newcomer 
   arrive(other, each(Arrival.typed, Arrival.from_older_backup), "Bob")
   newcomer = copy saved(other)[0]
   expect not form.is_visible("Delete")
-  form.type("Stage", "Closed")
-  form.click("Save")
+  save_form(form, [("Stage", "Closed")])
   expect saved(other) == [newcomer] and alerts(form) == [refusal("Acme")]
 }
 
@@ -81,8 +76,7 @@ test "a form still finds its own application after Undo or a backup has brought 
     choose_backup(other, other.downloads()[0].body)
   }
 
-  form.type("Stage", "Closed")
-  form.click("Save")
+  save_form(form, [("Stage", "Closed")])
   expect saved(other).map(it => "{it.contact}: {it.stage().label}") == ["Ann: Closed"]
 }
 
@@ -97,23 +91,23 @@ test "her own application isn't added back once Undo has brought back the exampl
   expect saved(other) == before and before.size == 6 and alerts(form) == [refusal("Acme")]
 }
 
-fn alerts(tab: BrowserTab) -> List<Text> { tab.texts(css("dialog [role=alert]")) }
-
 fn refusal(employer: Str) -> Text {
   "Nothing was saved. {employer} has been renamed or removed since you opened this form, perhaps in another tab."
 }
 
 test "a form on the job that she took is turned down once another tab renames or deletes it" {
   set_time_limit(120s)
-  (form, other) =
-    (open_with([deciding("Acme", 5, 24), offered("Cobalt", march(12))]), open_tab("/"))
+  (form, other) = (open_acme_and_cobalt(), open_tab("/"))
   accept(form, "Cobalt")
   form.click("Edit Cobalt")
   form.type("Role", "Designer")
-  other.click("Edit Cobalt")
   is_renamed = each(true, false)
-  if is_renamed { other.type("Employer", "Cobalt Inc") }
-  other.click(if is_renamed { "Save" } else { "Delete" })
+  if is_renamed {
+    change(other, "Cobalt", [("Employer", "Cobalt Inc")])
+  } else {
+    delete(other, "Cobalt")
+  }
+
   form.click("Save")
   expect moves(other) == if is_renamed { ["Withdraw from Acme"] } else { [] }
   expect saved(other).map(it => (it.employer, it.role, it.is_accepted()))
@@ -130,9 +124,7 @@ test "a form on the example's offer doesn't put it on the board that another tab
   set_time_limit(120s)
   (form, other) = (open_tab("/"), open_tab("/"))
   form.click("Edit Marlow Bank")
-  other.click("Add application")
-  other.type("Employer", "Zed")
-  other.click("Save")
+  add(other, "Zed")
   form.click("Save")
   expect saved(other).map(it => it.employer) == ["Zed"] and alerts(form) == [refusal("Marlow Bank")]
 }
@@ -144,6 +136,7 @@ test "Save goes by what's saved, even if this tab hasn't heard that the applicat
   form.store(:local, "board", json.encode(Board()), is_heard: false)
   form.click("Save")
   expect saved(form) == [] and alerts(form) == [refusal("Acme")]
+  expect form.attribute(css("dialog .alert"), "role") == "alert"
   expect form.texts(css("dialog h2")) == ["Edit application"] and form.value("Role") == "Designer"
   expect not form.has_text(css("dialog"), "Expect an answer")
     and form.is_disabled("Undo last change")

@@ -1,33 +1,21 @@
 // Pressing "−" or "+" again and again, without moving her hand.
 import test_tabs { BrowserTab, css, wait }
 import ../rules/helpers { deciding, march, offered }
-import ./driver { open_with }
+import ./driver { open_acme_and_cobalt, open_with, point_at_middle, press_slowly }
 
 with test_tabs
 
 const less = "Ask for less time"
 const more = "Ask for more time"
 
-fn point_at_middle(tab: BrowserTab, button: Str) {
-  place = tab.bounding_box(button)
-  tab.point_at(button, place.width / 2.0, place.height / 2.0)
-}
-
-// It's too slow for the next press to be dropped as half of a double click.
-fn press(tab: BrowserTab) {
-  tab.pointer_down()
-  tab.pointer_up()
-  wait(600ms)
-}
-
 test "each press on the same spot moves the date one working day, and does nothing else" {
   set_time_limit(240s)
-  tab = open_with([deciding("Acme", 5, 24), offered("Cobalt", march(12))])
+  tab = open_acme_and_cobalt()
   tab.resize(each(320, 375, 390, 412, 430, 1280), 800)
   for (button, times, expected) in [(less, 2, "Until Wed, Mar 24"), (more, 5, "Until Fri, Apr 2")] {
     expect tab.texts(css("output")) == ["Until Fri, Mar 26"]
     point_at_middle(tab, button)
-    for _ in 0..times { press(tab) }
+    for _ in 0..times { press_slowly(tab) }
     expect tab.texts(css("output")) == [expected] and tab.count(css(".firm, dialog")) == 0
     tab.click("Use the suggested Mar 26")
   }
@@ -63,7 +51,7 @@ test "whatever a new date changes on the page, both buttons stay where they are"
   ] {
     point_at_middle(tab, button)
     for _ in 0..times {
-      press(tab)
+      press_slowly(tab)
       now = tab.bounding_box(css(".stepper"))
       expect (now.y - start.y).abs() < 2.0 and (now.x, now.width) == (start.x, start.width)
     }

@@ -1,20 +1,20 @@
 import test_tabs { BrowserTab, css, open_tab, wait }
 import ../rules/helpers { deciding, march, offered, promising, waiting }
 import ../rules/steps { Step }
-import ./driver { open_with, verdicts }
+import ./driver { change, headings, moves, open_with, verdicts }
 
 with test_tabs
 
-fn heading(tab: BrowserTab) -> List<Text> { tab.texts(css("hgroup > *")) }
+fn headline(tab: BrowserTab) -> List<Text> { tab.texts(css("hgroup > *")) }
 
 test "the summary gives the deadline, each prospect and what to do" {
   tab = open_tab("/")
   tab.click("Sent to Halcyon Labs")
-  expect heading(tab) == [
+  expect headline(tab) == [
     "Your offer from Marlow Bank expires in 9 days.",
     "Juniper Health should answer in time, even at their slowest. Halcyon Labs could answer in time, but might not.",
   ]
-  expect tab.texts(css(".moves li")) == [
+  expect moves(tab) == [
     "Ask Marlow Bank for 6 more days, until Tue, Mar 16",
     "Ask Halcyon Labs to decide by Tue, Mar 9 (sent on Mar 1)",
     "Answer Marlow Bank by Wed, Mar 10, unless they agree to wait",
@@ -25,7 +25,7 @@ test "a backup offer's earlier deadline is pointed out" {
   tab = open_with([
     offered("A", march(9)), offered("B", march(4)), deciding("C", 1, 2), offered("D", march(9)),
   ])
-  expect heading(tab)[1] == "Nothing that you rank higher is still open."
+  expect headline(tab)[1] == "Nothing that you rank higher is still open."
   expect tab.texts(css(".moves p")) == [
     "Your backup offer from B ends sooner, on Thu, Mar 4.",
     "Only after you’ve accepted the offer from A, withdraw from B, C and D.",
@@ -52,17 +52,13 @@ test "she's told when two safe employers need one day, until she books it" {
   tab = open_on_thursdays(2, 2)
   expect verdicts(tab)[..2] == ["Safely in time", "Safely in time"]
   expect notes(tab) == [same_thursday] and tab.count(css(".request")) == 0
-  tab.click("Edit Acme")
-  tab.type("Date of step 1, if booked", "2027-03-04")
-  tab.click("Save")
+  change(tab, "Acme", [("Date of step 1, if booked", "2027-03-04")])
   expect verdicts(tab)[..2] == ["Safely in time", "Too late at this pace"] and notes(tab) == []
 }
 
 test "an employer that she ranks below her offer shares no day" {
   tab = open_on_thursdays(2, 2)
-  tab.click("Edit Borealis")
-  tab.type("Preference", "3. After Cobalt")
-  tab.click("Save")
+  change(tab, "Borealis", [("Preference", "3. After Cobalt")])
   expect verdicts(tab) == ["Safely in time", "Your best offer", "Below your offer"]
   expect notes(tab) == []
 }
@@ -71,9 +67,7 @@ test "a shared day is pointed out only if one of the employers is safe" {
   tab = open_on_thursdays(9, 2)
   expect verdicts(tab)[..2] == ["Could go either way", "Safely in time"]
   expect notes(tab) == [same_thursday]
-  tab.click("Edit Borealis")
-  tab.type("Longest wait for step 2", "9")
-  tab.click("Save")
+  change(tab, "Borealis", [("Longest wait for step 2", "9")])
   expect verdicts(tab)[..2] == ["Could go either way", "Could go either way"] and notes(tab) == []
 }
 
@@ -91,9 +85,10 @@ fn open_before_midnight(applications: [Application]) -> BrowserTab {
 
 test "when the offer expires at her midnight, the advice to withdraw goes with it" {
   tab = open_before_midnight([deciding("A", 1, 2), offered("B", march(0)), deciding("C", 1, 2)])
-  expect heading(tab)[0] == "Your offer from B expires today." and tab.screen().contains("withdraw")
+  expect headline(tab)[0] == "Your offer from B expires today."
+    and tab.screen().contains("withdraw")
   wait(61m)
-  expect heading(tab)[0] == "You have no offer to answer right now."
+  expect headline(tab)[0] == "You have no offer to answer right now."
   expect verdicts(tab) == ["In progress", "Offer expired", "In progress"]
   expect not tab.screen().contains("withdraw") and tab.count(css(".request")) == 0
 }
@@ -114,7 +109,7 @@ test "a safe employer stops being safe on the night that it becomes overdue" {
   ])
   expect verdicts(tab)[0] == "Safely in time"
   wait(61m)
-  expect heading(tab)[1] == "A should have moved by now, so don’t count on them."
-  expect verdicts(tab)[0] == "Overdue" and tab.texts(css(".request h3")) == ["Hurry A"]
+  expect headline(tab)[1] == "A should have moved by now, so don’t count on them."
+  expect verdicts(tab)[0] == "Overdue" and headings(tab) == ["Hurry A"]
   expect tab.texts(css(".next .overdue")) == ["Later than expected"]
 }

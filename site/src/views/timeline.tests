@@ -1,6 +1,6 @@
 import test_tabs { BrowserTab, css, open_tab, role, wait }
 import ../rules/helpers { deciding, march, offered, promising }
-import ./driver { open_with, ranking, verdicts }
+import ./driver { bars, open_with, ranking, verdicts }
 
 with test_tabs
 
@@ -16,16 +16,16 @@ fn middles(tab: BrowserTab, selector: Str) -> List<Text> {
 
 test "the lanes are in order of preference, and leave out what's closed" {
   tab = open_tab("/")
-  expect tab.texts(css(".lane strong"))
+  expect ranking(tab)
     == ["Halcyon Labs", "Juniper Health", "Marlow Bank", "Tern Travel", "Copperleaf"]
-  expect tab.texts(css(".bar"))[..3] == ["Mar 5 – Mar 15", "Mar 2 – Mar 8", "Until Wed, Mar 10"]
+  expect bars(tab)[..3] == ["Mar 5 – Mar 15", "Mar 2 – Mar 8", "Until Wed, Mar 10"]
 }
 
 test "bars, steps, free days and the deadline are drawn under their dates" {
   tab = open_tab("/")
-  bars = tab.bounding_boxes(css(".bar"))
-  expect bars.map(bar => days_across(tab, bar.x)) == ["4.0", "1.0", "0.0", "10.0", "10.0"]
-  expect bars.map(bar => days_across(tab, bar.x + bar.width))
+  drawn = tab.bounding_boxes(css(".bar"))
+  expect drawn.map(bar => days_across(tab, bar.x)) == ["4.0", "1.0", "0.0", "10.0", "10.0"]
+  expect drawn.map(bar => days_across(tab, bar.x + bar.width))
     == ["15.0", "8.0", "10.0", "17.0", "25.0"]
   expect middles(tab, "[data-outlook=uncertain] .quick .stop") == ["1.5", "3.5"]
   expect middles(tab, "[data-outlook=uncertain] .slow .stop") == ["3.5", "8.5"]
