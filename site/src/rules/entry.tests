@@ -63,7 +63,7 @@ test "choosing a stage does what moving the card does" {
   expect entry.finished(march(3)) == moved
 }
 
-test "and it does so whichever stages she passed on the way" (
+test "choosing a stage does what moving the card does, whichever stages she passed on the way" (
   kinds: List<Kind>,
   is_closed: Bool,
   passed: List<Stage>,

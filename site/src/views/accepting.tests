@@ -9,7 +9,7 @@ fn accepted(tab: BrowserTab) -> List<Text> {
   tab.texts(css("[data-stage=offer] [data-outlook=accepted] h4"))
 }
 
-test "she's shown a draft and what she'd give up, and nothing changes until she has accepted" {
+test "accepting shows a draft and what she'd give up, and changes nothing until she confirms it" {
   tab = open_with(six_employers())
   saved = tab.stored(:local, "board")
   tab.click("Accept the offer from Cobalt")
@@ -32,7 +32,7 @@ test "she's shown a draft and what she'd give up, and nothing changes until she 
     == ["To withdraw", "To decline", "Accepted", "To decline", "Offer expired", "To withdraw"]
 }
 
-test "a higher offer that has expired, or an application that's closed, isn't named" {
+test "accepting doesn't warn of a higher offer that has expired, or of a closed application" {
   tab = open_with([offered("A", march(0)), deciding("B", 1, 2), offered("C", march(9))])
   tab.click("No offer from B")
   tab.click("Accept the offer from C")

@@ -3,6 +3,7 @@ import json
 import test_tabs { BrowserTab, css, open_blank_tab, open_tab, wait }
 import ../rules/application { Application }
 import ../rules/days { Weekday }
+import ../rules/example
 import ../rules/helpers { board_of, deciding, march, offered }
 
 // Opens the page with these applications saved. Every working day is free, unless `usual` is given.
@@ -32,6 +33,9 @@ pub fn open_acme_and_cobalt(
 // Two of the moves on that board.
 pub const hurry_acme = "Ask Acme to decide by Thu, Mar 11"
 pub const answer_cobalt = "Answer Cobalt by Fri, Mar 12, unless they agree to wait"
+
+// The example's applications, on a board of her own, so that adding another leaves them there.
+pub fn open_own() -> BrowserTab { open_with(example.on(march(1)).applications) }
 
 // The page is closed meanwhile, so that its timer needn't tick through every day.
 pub fn come_back_after(tab: BrowserTab, days: Int = 1) -> BrowserTab {

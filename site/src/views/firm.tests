@@ -23,7 +23,7 @@ test "once they've said no, she asks for no time until the deadline changes" {
   expect signs(tab) == [1, 1, 0]
 }
 
-test "removing the mark, or undoing it, brings the request back" {
+test "removing the firm mark, or undoing it, brings the request back" {
   tab = open_acme_and_cobalt()
   before = moves(tab)
   tab.click("They said no")
@@ -31,7 +31,7 @@ test "removing the mark, or undoing it, brings the request back" {
   expect moves(tab) == before and signs(tab) == [1, 1, 0]
 }
 
-test "the mark outlasts a change to the rest of the form" {
+test "the firm mark outlasts a change to the rest of the form" {
   tab = open_acme_and_cobalt()
   tab.click("They said no")
   change(tab, "Cobalt", [("Role", "Designer")])

@@ -1,4 +1,4 @@
-import test_tabs { css, open_tab, role }
+import test_tabs { css, open_tab }
 import ../rules/helpers { deciding }
 import ./driver { add, change, choose_backup, clear_board, open_with, ranking }
 

@@ -145,7 +145,7 @@ test "withdrawing another application to her new employer doesn't read as quitti
   ]
 }
 
-test "nor does declining its other offer, which closes alone" {
+test "declining her new employer's other offer doesn't read as quitting, and closes just that one" {
   tab = open_acme_and_cobalt(others: [
     Application { ..offered("COBALT", march(10)), role: "Writer" },
   ])

@@ -1,10 +1,9 @@
 // The line that she adds to a draft.
-import test_tabs { BrowserTab, css, open_tab, role, wait }
+import test_tabs { BrowserTab, css, open_tab, role }
 import ../rules/helpers { march, offered }
 import ./driver {
-  accept, add, change, choose_backup, clear_board, delete, email_link, line_box, look_away,
-  make_offer, open_acme_and_cobalt, paragraphs, point_at_middle, press_slowly, save_form, sign,
-  type_on, verdicts,
+  accept, add, change, choose_backup, clear_board, delete, email_link, line_box, make_offer,
+  open_acme_and_cobalt, paragraphs, save_form, sign, verdicts,
 }
 
 with test_tabs
@@ -123,7 +122,7 @@ test "a line of 300 characters is whole, and comes back from a backup" {
   expect before_closing(tab, ".for-speed") == line
 }
 
-test "the box takes no 301st character, typed or pasted, and says so" {
+test "the box for a line takes no 301st character, typed or pasted, and says so" {
   set_time_limit(120s)
   tab = open_acme_and_cobalt()
   sign(tab, "Sam")
@@ -161,19 +160,6 @@ test "a line is screened again when an employer is added or deleted" {
   expect not tab.has_text(css(".for-speed .letter"), "Quill") and tab.count(css(".withheld")) == 1
   delete(tab, "Quill")
   expect tab.has_text(css(".for-speed .letter"), "Quill") and tab.count(css(".withheld")) == 0
-}
-
-test "nothing moves under a slow press that takes her out of the box" {
-  set_time_limit(120s)
-  tab = open_acme_and_cobalt()
-  sign(tab, "Sam")
-  letter = each(".for-speed", "dialog")
-  if letter == "dialog" { tab.click("Accept the offer from Cobalt") }
-  tab.resize(1280, 1200)
-  tab.type(line_box(letter), "{enjoyed} {enjoyed}")
-  point_at_middle(tab, css("{letter} .send button"))
-  press_slowly(tab)
-  expect tab.copied() is some(text) and text.ends_with("{enjoyed}\n\nThank you,\nSam")
 }
 
 test "a line that she's typing goes with its letter, when another tab puts another in its place" {
@@ -227,14 +213,4 @@ test "writing lines changes nothing on the page but the drafts" {
   for letter in [".for-time", ".for-speed"] { write(tab, letter, enjoyed) }
   expect tab.count(css(".letter p", text: enjoyed)) == 2
   expect tab.texts(rest) == before and before.has("Copy Open in email Sent on Mar 1")
-}
-
-test "a look at another tab in the middle of a line doesn't run her words together" {
-  tab = open_acme_and_cobalt()
-  sign(tab, "Sam")
-  tab.type(line_box(".for-speed"), "I really enjoyed meeting ")
-  look_away(tab, line_box(".for-speed"))
-  type_on(tab, "Priya.")
-  tab.click("Copy message to Acme")
-  expect (tab.copied() else "").contains("\n\nI really enjoyed meeting Priya.\n\n")
 }

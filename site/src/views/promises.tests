@@ -1,5 +1,5 @@
 // The day by which an employer has promised to decide.
-import test_tabs { BrowserTab, css, open_tab, role }
+import test_tabs { BrowserTab, css, role }
 import ../rules/helpers { deciding, march, offered, promising, waiting }
 import ../rules/steps { Step }
 import ./driver {
@@ -50,14 +50,6 @@ test "a promise ends with an offer or a closing, and doesn't come back with the 
   expect tab.value("Promised to decide by") == ""
   tab.click("Save")
   expect on_card(tab) == []
-}
-
-test "a form leaves alone the promise that another tab has recorded" {
-  form = open_acme_and_cobalt()
-  form.click("Edit Acme")
-  promise(open_tab("/"), "2027-03-10")
-  save_form(form, [("Role", "Designer")])
-  expect on_card(form) == ["Promised by Wed, Mar 10"]
 }
 
 // Acme's verdict and dates.

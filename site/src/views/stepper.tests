@@ -1,5 +1,5 @@
-// Pressing "−" or "+" again and again, without moving her hand.
-import test_tabs { BrowserTab, css, wait }
+// Choosing the date to ask for, with "−" and "+".
+import test_tabs { css, open_tab }
 import ../rules/helpers { deciding, march, offered }
 import ./driver { open_acme_and_cobalt, open_with, point_at_middle, press_slowly }
 
@@ -7,6 +7,21 @@ with test_tabs
 
 const less = "Ask for less time"
 const more = "Ask for more time"
+
+test "she can ask for another date, but not for a weekend or for no extra time" {
+  tab = open_tab("/")
+  for expected in ["Mon, Mar 15", "Fri, Mar 12", "Thu, Mar 11"] {
+    tab.click(less)
+    expect tab.texts(css("output")) == ["Until {expected}"]
+  }
+
+  expect tab.is_disabled(less) and tab.texts(css(".extension")) == ["+1"]
+  expect tab.has_text(css(".for-time .letter"), "until Thursday, March 11?")
+  expect tab.is_visible("If they agree, Halcyon Labs could go either way.")
+  tab.click("Use the suggested Mar 16")
+  tab.click(more)
+  expect tab.texts(css(".extension")) == ["Ask for Mar 17"]
+}
 
 test "each press on the same spot moves the date one working day, and does nothing else" {
   set_time_limit(240s)

@@ -93,7 +93,7 @@ test "when the offer expires at her midnight, the advice to withdraw goes with i
   expect not tab.screen().contains("withdraw") and tab.count(css(".request")) == 0
 }
 
-test "at that midnight, the advice moves on to the next offer" {
+test "when her best offer expires at midnight, the advice to withdraw moves on to the next offer" {
   tab = open_before_midnight([offered("A", march(0)), offered("B", march(9)), deciding("C", 1, 2)])
   advice = "Only after you’ve accepted the offer from"
   expect tab.texts(css(".moves p")) == ["{advice} A, withdraw from B and C."]

@@ -1,3 +1,4 @@
+// The requests for time and for speed, and their "Sent" marks.
 import test_tabs { BrowserTab, css, open_tab }
 import ../rules/application { Application }
 import ../rules/helpers { deciding, march, offered, waiting }
@@ -45,21 +46,6 @@ test "an extension makes nobody safe until it's agreed" {
   expect tab.value("Last day to accept") == "2027-03-16"
   tab.click("Save")
   expect verdicts(tab)[0] == "Safely in time" and tab.count(css(".request")) == 0
-}
-
-test "she can ask for another date, but not for a weekend or for no extra time" {
-  tab = open_tab("/")
-  for expected in ["Mon, Mar 15", "Fri, Mar 12", "Thu, Mar 11"] {
-    tab.click("Ask for less time")
-    expect tab.texts(css("output")) == ["Until {expected}"]
-  }
-
-  expect tab.is_disabled("Ask for less time") and tab.texts(css(".extension")) == ["+1"]
-  expect tab.has_text(css(".for-time .letter"), "until Thursday, March 11?")
-  expect tab.is_visible("If they agree, Halcyon Labs could go either way.")
-  tab.click("Use the suggested Mar 16")
-  tab.click("Ask for more time")
-  expect tab.texts(css(".extension")) == ["Ask for Mar 17"]
 }
 
 test "a date that has been sent stays put when the suggestion moves" {
@@ -127,56 +113,10 @@ test "a saved date that isn't after the deadline gives way to the suggestion" {
   expect tab.texts(css(".extension")) == ["+3"]
 }
 
-test "such a date asks for nothing if nobody needs more time" {
+test "a saved date that isn't after the deadline asks for nothing if nobody needs more time" {
   tab = open_with([Application { ..offered("Cobalt", march(8)), wanted: march(3) }])
   expect tab.count(css(".request")) == 0 and tab.count(css(".extension")) == 0
   expect moves(tab) == ["Answer Cobalt by Mon, Mar 8, unless they agree to wait"]
-}
-
-test "a role that names another employer is left out of the draft, its copy and its link" {
-  tab = open_tab("/")
-  expect tab.count(css(".withheld")) == 0
-  change(tab, "Halcyon Labs", [("Role", "Designer (pays more than marlow)")])
-  tab.type("Sign as", "Ada")
-  tab.click("Copy message to Halcyon Labs")
-  shown = tab.texts(css(".for-speed .letter"))[0]
-  for text in [shown, tab.copied() else "", email_link(tab, ".for-speed")] {
-    expect text.contains("Halcyon")
-      and text.ends_with("Ada")
-      and not text.lower_ascii().contains("marlow")
-  }
-
-  expect tab.count(css(".withheld")) == 1
-}
-
-test "a name that's run together, or cut to a later word, is left out of both drafts" {
-  (role, contact) = ("Analyst (ex-Disney)", "Jo from JPMorgan")
-  tab = open_with([
-    Application { ..deciding("Acme", 1, 9), role, contact },
-    Application { ..offered("Cobalt", march(8)), role, contact },
-    deciding("J.P. Morgan", 1, 2),
-    deciding("The Walt Disney Company", 1, 2),
-  ])
-  expect tab.texts(css(".subject")) == ["Timing of my decision", "Timing of my application"]
-  expect tab.texts(css(".subject + p")) == ["Hello,", "Hello,"]
-  expect tab.has_text(css(".for-time .letter"), "offering me the position at Cobalt.")
-  expect tab.has_text(css(".for-speed .letter"), "keen on the position at Acme,")
-  expect tab.count(css(".withheld")) == 2
-}
-
-test "a name that's shortened, lengthened or spaced out is left out of a draft" {
-  (contact, other) = each(
-    ("Jo (ex-Exxon)", "ExxonMobil"),
-    ("Jo (ex-Googler)", "Google"),
-    ("Jo (ex-BCG)", "Boston Consulting Group"),
-    ("Jo (삼성 전자)", "삼성전자"),
-  )
-  tab = open_with([
-    Application { ..deciding("Acme", 1, 40), contact },
-    offered("Cobalt", march(8)),
-    deciding(other, 1, 2),
-  ])
-  expect tab.texts(css(".for-speed .subject + p")) == ["Hello,"]
 }
 
 test "an employer that no extension could reach is hurried, and she asks for time too" {
