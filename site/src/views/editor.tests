@@ -1,11 +1,25 @@
-import test_tabs { open_tab, role }
+import test_tabs { css, open_tab, role }
 import ../rules/helpers { deciding, march, offered, waiting }
 import ../rules/steps { Step }
 import ./driver {
-  add, bars, change, delete, open_own, open_with, previewed, ranking, save_form, verdicts,
+  add, bars, change, delete, open_acme_and_cobalt, open_own, open_with, previewed, ranking,
+  save_form, sign, verdicts,
 }
 
 with test_tabs
+
+test "a blank form is headed as new, has no Delete, and previews the usual steps" {
+  (busy_days, preview) = each<(List<Str>, Text)>(
+    ([], "Expect an answer: Mar 17 – Apr 5"),
+    (["Mondays", "Tuesdays", "Wednesdays", "Fridays"], "Expect an answer: Mar 22 – Apr 8"),
+  )
+  tab = open_acme_and_cobalt()
+  sign(tab, "Sam")
+  for weekday in busy_days { tab.click(weekday) }
+  tab.click("Add application")
+  expect tab.texts(css("dialog h2")) == ["New application"] and not tab.is_visible("Delete")
+  expect previewed(tab) == [preview]
+}
 
 test "a new favorite gets the dates that its form previewed" {
   tab = open_own()

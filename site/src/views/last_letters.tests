@@ -1,9 +1,10 @@
 import test_tabs { BrowserTab, css }
 import ../rules/application { Application }
-import ../rules/helpers { deciding, march, offered, six_employers }
+import ../rules/helpers { deciding, march, offered, six_employers, waiting }
+import ../rules/steps { Step }
 import ./driver {
   accept, change, come_back_after, email_link, headings, moves, open_acme_and_cobalt, open_with,
-  paragraphs, ranking, verdicts,
+  paragraphs, ranking, sign, verdicts,
 }
 
 with test_tabs
@@ -48,6 +49,30 @@ test "only once she has accepted is she to decline and withdraw, with a draft fo
 
     Thank you.
     """
+}
+
+test "a withdrawal cancels two meetings on one day, and gives that day once" {
+  acme = waiting("Acme", [
+    Step(:call, 1, 2, booked: march(4)),
+    Step(:interview, 1, 2, booked: march(4)),
+    Step(:decision, 5, 24),
+  ])
+  tab = open_acme_and_cobalt(acme: acme)
+  sign(tab, "Sam")
+  accept(tab, "Cobalt")
+  expect paragraphs(tab, ".farewell").has("Please cancel our meetings on Thursday, March 4.")
+}
+
+test "she's congratulated while a letter is owed, and then there's nothing left to send" {
+  tab = open_acme_and_cobalt()
+  sign(tab, "Sam")
+  accept(tab, "Cobalt")
+  expect tab.texts(css("hgroup p")) == [
+    "Congratulations. All that’s left is to tell the others. Ticking “Sent” under a letter closes its application.",
+  ]
+  tab.click("Sent to Acme")
+  expect tab.texts(css("hgroup p")) == []
+  expect tab.texts(css("#messages .nothing")) == ["There’s nothing left to send."]
 }
 
 test "an expired offer can be accepted, and taking that back leaves the page as it was" {

@@ -4,7 +4,10 @@ import ../rules/application { Application }
 import ../rules/days { EnteredDay }
 import ../rules/helpers { march, offered, promising, waiting }
 import ../rules/steps { Step }
-import ./driver { come_back_after, moves, open_with, previewed, save_form, verdicts }
+import ./driver {
+  answer_cobalt, come_back_after, hurry_acme, moves, open_acme_and_cobalt, open_with, previewed,
+  save_form, sign, verdicts,
+}
 
 with test_tabs
 
@@ -103,4 +106,29 @@ test "each hurried employer whose next booking has gone by is to be ticked off, 
     "If Borealis’s step on Wed, Feb 24 has happened, tick it off",
   ]
   expect moves(tab).count(it => it.contains("tick")) == 2
+}
+
+test "an overdue step is given as the reason to hurry, unless a promise has been missed too" {
+  (promised, dates, asking_for_time, reason) = each<(EnteredDay, Text, List<Text>, Str)>(
+    (
+      march(-2),
+      "Mar 1 – Mar 8",
+      [],
+      "They promised to decide by Fri, Feb 26, and that day has gone by.",
+    ),
+    (
+      march(16),
+      "Mar 1 – Mar 16",
+      ["Ask Cobalt for 5 more days, until Wed, Mar 17"],
+      "A step has run past your longest estimate.",
+    ),
+  )
+  tab = open_acme_and_cobalt(acme: promising(met_on("Acme", -2), promised))
+  sign(tab, "Sam")
+  expect lane(tab) == ("Overdue", dates)
+  expect moves(tab)
+    == ["If Acme’s step on Fri, Feb 26 has happened, tick it off"]
+      + asking_for_time
+      + [hurry_acme, answer_cobalt]
+  expect tab.texts(css(".for-speed .why p"))[0].starts_with(reason)
 }

@@ -8,7 +8,7 @@ import ../rules/board { Board }
 import ../rules/helpers { board_of, deciding, march, offered }
 import ./driver {
   accept, add, alerts, bars, change, choose_backup, clear_board, delete, moves,
-  open_acme_and_cobalt, open_own, open_with, previewed, ranking, save_form,
+  open_acme_and_cobalt, open_own, open_with, previewed, ranking, save_form, sign, verdicts,
 }
 
 with test_tabs
@@ -207,4 +207,21 @@ test "a form leaves alone the promise that another tab has recorded" {
   change(open_tab("/"), "Acme", [("Promised to decide by", "2027-03-10")])
   save_form(form, [("Role", "Designer")])
   expect form.texts(css(".application .promise")) == ["Promised by Wed, Mar 10"]
+}
+
+test "a form for a new application is saved, though another tab has replaced the board" {
+  set_time_limit(120s)
+  (form, other) = (open_acme_and_cobalt(), open_tab("/"))
+  sign(form, "Sam")
+  form.click("Add application")
+  form.type("Employer", "Zed")
+  clear_board(other)
+  if each(false, true) {
+    other.click("See an example")
+    expect form.count(css("aside.example")) == 1
+  }
+
+  form.click("Save")
+  expect form.count(css("dialog, aside.example")) == 0
+  expect saved(form).map(it => it.employer) == ["Zed"] and verdicts(form) == ["In progress"]
 }

@@ -1,7 +1,9 @@
 // Choosing the date to ask for, with "−" and "+".
-import test_tabs { css, open_tab }
+import test_tabs { BrowserTab, css, open_tab }
 import ../rules/helpers { deciding, march, offered }
-import ./driver { open_acme_and_cobalt, open_with, point_at_middle, press_slowly }
+import ./driver {
+  headings, moves, open_acme_and_cobalt, open_with, point_at_middle, press_slowly, sign,
+}
 
 with test_tabs
 
@@ -21,6 +23,30 @@ test "she can ask for another date, but not for a weekend or for no extra time" 
   tab.click("Use the suggested Mar 16")
   tab.click(more)
   expect tab.texts(css(".extension")) == ["Ask for Mar 17"]
+}
+
+// The request's heading, its move, and the sentences under the heading.
+fn request(tab: BrowserTab) -> List<Text> {
+  [headings(tab)[0], moves(tab)[0]] + tab.texts(css(".for-time .why p"))
+}
+
+test "a step past 14 days is warned of, and can be undone and redone from the keyboard" {
+  on_acme = "If they agree, Acme would answer in time, even at their slowest."
+  longer: List<Text> = [
+    "Ask Cobalt for 17 more days",
+    "Ask Cobalt for 17 more days, until Mon, Mar 29",
+    on_acme,
+    "Few employers will hold an offer for that long.",
+  ]
+  tab = open_acme_and_cobalt()
+  sign(tab, "Sam")
+  tab.click(more)
+  expect request(tab) == longer
+  tab.press("ctrl+z")
+  expect request(tab)
+    == ["Ask Cobalt for 14 more days", "Ask Cobalt for 14 more days, until Fri, Mar 26", on_acme]
+  tab.press("ctrl+shift+z")
+  expect request(tab) == longer
 }
 
 test "each press on the same spot moves the date one working day, and does nothing else" {

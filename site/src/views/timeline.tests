@@ -1,6 +1,6 @@
 import test_tabs { BrowserTab, css, open_tab, role, wait }
 import ../rules/helpers { deciding, march, offered, promising }
-import ./driver { bars, open_with, ranking, verdicts }
+import ./driver { bars, open_acme_and_cobalt, open_with, ranking, sign, verdicts }
 
 with test_tabs
 
@@ -42,6 +42,17 @@ test "ranking an employer above the offer gives it a verdict, whatever is closed
   for key in ["space", "down", "space"] { tab.press(key) }
   expect ranking(tab) == ["C", "B"]
   expect verdicts(tab) == ["Too late at this pace", "Your best offer"]
+}
+
+test "the timeline shows 28 days, and grows by weeks to fit the longest wait, up to 120" {
+  (longest, days_shown, dates) = each<(Int, Int, Text)>(
+    (24, 28, "Mar 8 – Mar 25"),
+    (30, 35, "Mar 8 – Mar 31"),
+    (200, 120, "Mar 8 – Sep 17"),
+  )
+  tab = open_acme_and_cobalt(acme: deciding("Acme", 5, longest))
+  sign(tab, "Sam")
+  expect (tab.count(css("[data-day]")), bars(tab)[0]) == (days_shown, dates)
 }
 
 test "an answer that's beyond the timeline is written out" {
