@@ -57,6 +57,18 @@ fn Board.position_of(self, id: Int) -> Size? { @applications.find_where(it => it
 
 pub fn Board.find(self, id: Int) -> read Application? { @applications[try @position_of(id)] }
 
+spec fn is_the_one(it: Application, opened: Application) -> Bool {
+  it.id == opened.id and it.stamp == opened.stamp and it.employer == opened.employer
+}
+
+// Where the application that she opened is in her ranking now. It's none if another tab has renamed
+// or removed it since.
+pub fn Board.place_of(self, opened: Application) -> Size? {
+  claim result == @applications.find_where(it => is_the_one(it, opened))
+
+  @applications.find_where(it => it.is_same_as(opened))
+}
+
 pub fn Board.accepted(self) -> read Application? {
   claim (result is none) == every it in @applications { not it.is_accepted() }
   claim if result is some(job) { @applications.has(job) and job.is_accepted() }
@@ -131,18 +143,14 @@ pub fn Board.finish_step(edit self, id: Int, today: EnteredDay) {
   @amend(id, it => it.finish_step(today))
 }
 
-spec fn is_the_one(it: Application, opened: Application) -> Bool {
-  it.id == opened.id and it.stamp == opened.stamp and it.employer == opened.employer
-}
-
 // `offer` is as it was when she began to accept it. Another tab may have changed anything since.
 pub fn Board.obstacle_to_accepting(self, offer: Application) -> Obstacle? {
   claim (result is none)
     == ((any it in @applications { is_the_one(it, offer) and it.status is :offered(_) })
       and every it in @applications { it.id == offer.id or not it.is_accepted() })
 
-  saved = @applications.first_where(it => it.is_same_as(offer)) else return :removed
-  if saved.status is not :offered(_) { return :not_an_offer }
+  place = @place_of(offer) else return :removed
+  if @applications[place].status is not :offered(_) { return :not_an_offer }
   if @accepted() is some(job) and job.id != offer.id { return :accepted_another(job.employer) }
   none
 }
@@ -160,8 +168,8 @@ pub fn Board.accept(edit self, offer: Application) {
       }
   }
 
-  if @obstacle_to_accepting(offer) is none and @find(offer.id) is some(saved) {
-    @update(Application { ..saved, choice: :accepted })
+  if @obstacle_to_accepting(offer) is none and @place_of(offer) is some(place) {
+    @update(Application { ..@applications[place], choice: :accepted })
   }
 }
 
@@ -195,9 +203,8 @@ pub fn Board.write_line(edit self, to: Application, purpose: Purpose, line: Line
   // It accepts nothing, and takes no acceptance back.
   claim every i, was in old @applications { @applications[i].is_accepted() == was.is_accepted() }
 
-  if @find(to.id) is some(saved) and saved.is_same_as(to) {
-    @update(Application { ..saved, lines: saved.lines.with_line(purpose, line) })
-  }
+  saved = @applications[@place_of(to) else return]
+  @update(Application { ..saved, lines: saved.lines.with_line(purpose, line) })
 }
 
 // What a form adds is a new application, even if she made it by renaming one of the example's. So
@@ -313,7 +320,7 @@ pub fn Board.save(
   }
 
   if original is some(opened) {
-    at = @applications.find_where(it => it.is_same_as(opened)) else return false
+    at = @place_of(opened) else return false
     if not @is_example or application.employer == opened.employer {
       @put_changes(at, application, opened, place)
       return true
@@ -334,8 +341,8 @@ pub fn Board.remove(edit self, unwanted: Application) {
   claim @applications == (old @applications).filter(it => not is_the_one(it, unwanted))
   claim @has_same_settings(old self)
 
-  position = @applications.find_where(it => it.is_same_as(unwanted)) else return
-  _ = @applications.remove(position)
+  place = @place_of(unwanted) else return
+  _ = @applications.remove(place)
 }
 
 // Puts a backup, the example or a blank board in this one's place. An application with no stamp

@@ -13,9 +13,9 @@ pub data StepEntry { kind: Kind, shortest: Text, longest: Text, booked: Date? }
 pub data Progress { answer: Stage?, since: Date?, rows: List<StepEntry> } where rows.size > 0
 
 pub data Entry {
-  // It's a blank one if the form is for a new application.
-  original: Application,
-  is_new: Bool = false,
+  // The application that it was opened on, or none if it's for a new one.
+  original: Application?,
+  day_opened: EnteredDay,
   employer: Text,
   role: Text,
   contact: Text,
@@ -29,28 +29,35 @@ pub data Entry {
   unmoved: Progress,
 }
 
-pub fn Entry.new(original: Application) -> Entry {
-  claim result.original == original and result.rows == original.remaining.map(row_for)
+pub fn Entry.new(take original: Application?, today: EnteredDay) -> Entry {
+  claim result.original == original and result.day_opened == today
+  claim result.rows == result.start().remaining.map(row_for)
 
-  answer = if original.status == :open { none } else { some(original.stage()) }
-  (since, rows) = (Date.from_day_number(original.since), original.remaining.map(row_for))
+  start = original else blank(today)
+  answer = if start.status == :open { none } else { some(start.stage()) }
+  (since, rows) = (Date.from_day_number(start.since), start.remaining.map(row_for))
   Entry {
     original,
-    employer: original.employer,
-    role: original.role,
-    contact: original.contact,
+    day_opened: today,
+    employer: start.employer,
+    role: start.role,
+    contact: start.contact,
     answer,
-    deadline: if original.status is :offered(day) { Date.from_day_number(day) } else { none },
-    promised: original.promised.map(day => Date.from_day_number(day)),
+    deadline: if start.status is :offered(day) { Date.from_day_number(day) } else { none },
+    promised: start.promised.map(day => Date.from_day_number(day)),
     since,
     rows,
     unmoved: Progress { answer, since, rows },
   }
 }
 
-// The application on the board that it was opened on.
-pub fn Entry.opened_on(self) -> Application? {
-  if @is_new { none } else { @original }
+fn blank(today: EnteredDay) -> Application { Application { employer: "", since: today } }
+
+// What the form was filled in from.
+fn Entry.start(self) -> Application {
+  claim if @original is some(opened) { result == opened }
+
+  @original else blank(@day_opened)
 }
 
 fn row_for(step: Step) -> StepEntry {
@@ -150,8 +157,9 @@ spec fn Entry.has_rows_for(self, steps: [Step]) -> Bool {
 
 // Fails with the first thing that she has to put right.
 pub fn Entry.finished(self, today: EnteredDay) -> Application {
+  spec start = @start()
   claim if succeeds {
-    result.id == @original.id
+    result.id == start.id
       and result.employer == unicode.trim(@employer)
       and result.role == unicode.trim(@role)
       and result.contact == unicode.trim(@contact)
@@ -171,30 +179,28 @@ pub fn Entry.finished(self, today: EnteredDay) -> Application {
     if result.status == :open {
       result.since == @since?.day_number() and @has_rows_for(result.remaining)
     } else {
-      result.since == @original.since and result.remaining == @original.remaining
+      result.since == start.since and result.remaining == start.remaining
     }
   }
 
-  claim if succeeds and result.status == @original.status {
-    result.asked_on == @original.asked_on
-      and result.asked_about == @original.asked_about
-      and result.wanted == @original.wanted
-      and result.is_firm == @original.is_firm
-      and result.choice == @original.choice
+  claim if succeeds and result.status == start.status {
+    result.asked_on == start.asked_on
+      and result.asked_about == start.asked_about
+      and result.wanted == start.wanted
+      and result.is_firm == start.is_firm
+      and result.choice == start.choice
   }
 
   // The promise is the one in the form, and a new one is never in the past. An answer ends it.
   claim if succeeds and result.status == :open {
     result.promised == @promised?.day_number()
-      and (result.promised == @original.promised or (result.promised else today) >= today)
+      and (result.promised == start.promised or (result.promised else today) >= today)
   }
 
-  claim if succeeds and result.status != :open and @original.status == :open {
-    result.promised is none
-  }
+  claim if succeeds and result.status != :open and start.status == :open { result.promised is none }
 
   var made = Application {
-    ..@original,
+    ..@start(),
     employer: unicode.trim(@employer),
     role: unicode.trim(@role),
     contact: unicode.trim(@contact),
@@ -213,7 +219,7 @@ pub fn Entry.finished(self, today: EnteredDay) -> Application {
 // One that has gone by can stay, so that she can still change the rest of the form.
 fn Entry.promise(self, today: EnteredDay) -> EnteredDay? {
   day = (try @promised).day_number()
-  if day < today and day != @original.promised {
+  if day < today and day != @original?.promised {
     fail Problem { message: "A new promise can’t be before today." }
   }
 
@@ -225,7 +231,7 @@ fn Entry.status(self, today: EnteredDay) -> Status {
   if @answer == :closed { return :closed }
   date = @deadline else fail Problem { message: "Enter the last day on which you can accept." }
   offered = Status.offered(date.day_number())
-  if date.day_number() < today and offered != @original.status {
+  if date.day_number() < today and offered != @original?.status {
     fail Problem { message: "That deadline has already passed." }
   }
 

@@ -1,7 +1,7 @@
 import ./helpers { march, offered, waiting }
 
 fn form() -> Entry {
-  Entry(waiting("Acme", [Step(:call, 1, 2, booked: march(5)), Step(:decision, 3, 4)]))
+  Entry(waiting("Acme", [Step(:call, 1, 2, booked: march(5)), Step(:decision, 3, 4)]), march(3))
 }
 
 fn problem(entry: Entry) -> Text {
@@ -13,6 +13,13 @@ test "an untouched form gives back its application" {
   expect form().finished(march(3)) == form().original
 }
 
+test "a new application waits from the day that its form was opened" {
+  var entry = Entry(none, march(1))
+  entry.employer = "Acme"
+  entry.set_stage(each(Stage.applied, Stage.closed), march(2))
+  expect entry.finished(march(2)).since == march(1)
+}
+
 test "changing one wait leaves every other step as it was" (unbooked: List<(Kind, steps.Wait)>) {
   remaining = unbooked.map(((kind, wait)) => Step { kind, wait })
   original = Application {
@@ -21,7 +28,7 @@ test "changing one wait leaves every other step as it was" (unbooked: List<(Kind
     asked_on: march(2),
   }
 
-  var entry = Entry(original)
+  var entry = Entry(original, march(3))
   entry.rows[0].longest = " 9 "
   expect entry.finished(march(3))
     == Application { ..original, remaining: [Step(:call, 1, 9, booked: march(5))] + remaining }
@@ -49,7 +56,7 @@ test "a booking is dropped when its step stops being a meeting" {
 }
 
 test "an expired offer can be edited, but a past deadline can't be entered" {
-  var entry = Entry(offered("Acme", march(1)))
+  var entry = Entry(offered("Acme", march(1)), march(3))
   expect problem(entry) == "none"
   entry.deadline = Date.of(2027, 3, 2)
   expect problem(entry) == "That deadline has already passed."
@@ -57,7 +64,7 @@ test "an expired offer can be edited, but a past deadline can't be entered" {
 
 test "choosing a stage does what moving the card does" {
   stage = each(Stage.applied, Stage.interviewing, Stage.deciding, Stage.closed)
-  var entry = form(), moved = form().original
+  var entry = form(), moved = form().start()
   entry.set_stage(stage, march(3))
   moved.move_to(stage, march(3))
   expect entry.finished(march(3)) == moved
@@ -75,7 +82,7 @@ test "choosing a stage does what moving the card does, whichever stages she pass
     status: if is_closed { :closed } else { :open },
   }
 
-  var entry = Entry(moved)
+  var entry = Entry(moved, march(3))
   for stage in passed + [chosen] { entry.set_stage(stage, march(3)) }
   if chosen == :offer {
     entry.deadline = Date.of(2027, 3, 9)

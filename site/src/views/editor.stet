@@ -14,15 +14,13 @@ import ./step_fields { StepFields }
 // What the form held when it opened.
 var opened: Entry? = none
 
-pub fn open_new() {
-  @opened = Entry { ..Entry(Application { employer: "", since: state.today }), is_new: true }
-}
+pub fn open_new() { @opened = Entry(none, state.today) }
 
-pub fn open(application: Application) { @opened = Entry(application) }
+pub fn open(application: Application) { @opened = Entry(application, state.today) }
 
 pub fn open_as_offer(application: Application, deadline: EnteredDay? = none) {
   date = deadline.map(day => time.Date.from_day_number(day))
-  @opened = Entry { ..Entry(application), answer: :offer, deadline: date }
+  @opened = Entry { ..Entry(application, state.today), answer: :offer, deadline: date }
 }
 
 pub view Editor() {
@@ -34,8 +32,8 @@ view Form(start: Entry) {
   var new_place: Size? = none
   var problem: Text? = none
 
-  live saved_place = state.current.applications.find_where(it => it.is_same_as(start.original))
-  live title = if start.is_new { "New application" } else { "Edit application" }
+  live saved_place = if start.original is some(it) { state.current.place_of(it) } else { none }
+  live title = if start.original is none { "New application" } else { "Edit application" }
   live has_changes = @form != start or @new_place is not none
 
   task guard_her_typing {
@@ -50,15 +48,16 @@ view Form(start: Entry) {
       return
     }
 
-    if changes.save(finished, start.opened_on(), @new_place) {
+    if changes.save(finished, start.original, @new_place) {
       @opened = none
     } else {
-      @problem = wording.form_refusal(start.original.employer)
+      gone = start.original else panic("a new application is never turned down")
+      @problem = wording.form_refusal(gone.employer)
     }
   }
 
-  fn delete() {
-    changes.delete(start.original)
+  fn delete(original: Application) {
+    changes.delete(original)
     @opened = none
   }
 
@@ -86,11 +85,7 @@ view Form(start: Entry) {
         <label>"Employer" <input autocomplete="off" value={edit @form.employer}/></label>
         <label>"Role" <input placeholder="Optional" value={edit @form.role}/></label>
         <label>"Contact’s name" <input placeholder="Optional" value={edit @form.contact}/></label>
-        <Preference
-          of={start.original}
-          place={@new_place else @saved_place}
-          on.choose={@new_place = value}
-        />
+        <Preference saved={@saved_place} chosen={@new_place} on.choose={@new_place = value}/>
         <label>
           "Stage"
           <select value={@form.stage()} on.change={@form.set_stage(value, state.today)}>
@@ -112,8 +107,10 @@ view Form(start: Entry) {
       if @form.answer is none { <StepFields form={edit @form}/> }
       if @problem is some(message) { <p class="alert danger" role="alert">{message}</p> }
       <footer>
-        if @saved_place is not none {
-          <button type="button" class="ghost danger delete" on.click={delete()}>"Delete"</button>
+        if start.original is some(original) and @saved_place is not none {
+          <button type="button" class="ghost danger delete" on.click={delete(original)}>
+            "Delete"
+          </button>
         }
         <button type="button" on.click={@opened = none}>"Cancel"</button>
         <button class="primary">"Save"</button>
@@ -131,12 +128,13 @@ view Promise(edit day: time.Date?) {
 }
 
 // An application that has no place yet goes last.
-view Preference(of: Application, place: Size?, on.choose: Size) {
-  live others = state.current.applications.filter(it => not it.is_same_as(of))
+view Preference(saved: Size?, chosen: Size?, on.choose: Size) {
+  live others =
+    state.standings.filter_map(it => if it.place == saved { none } else { it.application })
 
   <label>
     "Preference"
-    <select value={place else @others.size} on.change={on.choose(value)}>
+    <select value={chosen else saved else @others.size} on.change={on.choose(value)}>
       <option value="0">"1. My favorite"</option>
       for index, above in @others {
         <option value="{index + 1}">"{index + 2}. After {above.employer}"</option>

@@ -79,7 +79,7 @@ fn preview(form: Entry) -> Text {
   named = if form.employer.is_blank() { Entry { ..form, employer: "Preview" } } else { form }
   finished = named.finished(state.today) catch _ { return "" }
   var trial = copy state.current
-  if not trial.save(finished, form.opened_on(), place: 0, stamp: 0) { return "" }
+  if not trial.save(finished, form.original, place: 0, stamp: 0) { return "" }
   standing = plan.standings(trial, state.today)[0]
   if standing.application.status != :open {
     return "Another tab has moved this application to {standing.application.stage().label}."
