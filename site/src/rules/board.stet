@@ -18,7 +18,7 @@ pub type Board {
   pub calendar: Calendar = Calendar {},
   // The name that signs her messages.
   pub signature: Text = "",
-  // Whether every application is made up. Only `save` turns this off.
+  // Whether every application is made up. Only `leave_example` turns this off.
   pub readonly is_example: Bool = false,
 }
   // allow(slow-guard): One person has a few hundred applications at most.
@@ -254,87 +254,147 @@ fn Board.put_changes(
   if place is some(chosen) { @rank(original.id, chosen) }
 }
 
+// Makes the example her own board. Only her free days are kept, and a name that she signed it with.
+fn Board.leave_example(edit self) {
+  claim @applications.is_empty() and not @is_example and identical(@calendar, old @calendar)
+  claim @signature == if old @signature == example_signature { "" } else { old @signature }
+
+  if @signature == example_signature { @signature = "" }
+  @applications.clear()
+  @is_example = false
+}
+
+spec fn Board.place_opened(self, original: Application?) -> Size? {
+  @applications.find_where(it => original is some(opened) and is_the_one(it, opened))
+}
+
+spec fn Board.takes_form(self, original: Application?) -> Bool {
+  original is none or @place_opened(original) is not none
+}
+
 // Saves her form, which was opened on `original`, or on nothing if it's for a new application. It
-// returns false if that has since been renamed or removed. An employer of her own turns the example
-// into her board. `stamp` is newly drawn, for the application to have if it's added.
+// returns false if that has since been renamed or removed. `stamp` is newly drawn, for the
+// application to have if it's added.
 pub fn Board.save(
   edit self,
-  application: Application,
+  typed: Application,
   original: Application?,
   place: Size?,
   stamp: Int,
 ) -> Bool {
-  spec was_at =
-    (old @applications).find_where(it => original is some(opened) and is_the_one(it, opened))
-
   // It never brings back or copies an application that has been renamed or removed.
-  claim result == (original is none or was_at is not none)
+  claim result == (old self).takes_form(original)
   claim result or identical(self, old self)
   claim original is none or @applications.size <= (old @applications).size
 
-  claim if result {
-    @is_example == (old @is_example and original?.employer == application.employer)
-  }
-
-  claim identical(@calendar, old @calendar)
-
-  // Unless it clears the example, the others stay as they were, and in their order.
-  spec others = if was_at is some(at) { (old @applications).without(at) } else { old @applications }
-  claim if result and @is_example == old @is_example {
-    @has_same_settings(old self)
-      and @applications.size == others.size + 1
-      and @applications.without(min(place else (was_at else others.size), others.size)) == others
-  }
-
-  // Whatever it adds has the new stamp, so no form that's already open can take it for its own.
-  claim every it in @applications {
-    it.stamp == stamp or any was in old @applications { was.id == it.id and was.stamp == it.stamp }
-  }
-
-  // It accepts nothing.
-  claim every it in @applications {
-    if it.is_accepted() {
-      any was in old @applications { was.id == it.id and was.is_accepted() }
-    }
-  }
-
-  // No application gets another's lines.
-  claim every it in @applications {
-    it.lines == Lines {} or any was in old @applications {
-      was.id == it.id and was.stamp == it.stamp and was.lines == it.lines
-    }
-  }
-
-  // Nothing of her own joins the example, where it would be cleared away with the rest.
-  claim if @is_example {
-    every it in @applications {
-      any was in old @applications { was.employer == it.employer }
-    }
-  }
-
-  // Nothing that's made up is left to pass for real, least of all an offer.
-  claim if old @is_example and not @is_example {
-    @applications.size == 1
-      and @applications[0] == as_added(application, @applications[0].id, stamp)
-      and @signature != example_signature
-  }
-
   if original is some(opened) {
     at = @place_of(opened) else return false
-    if not @is_example or application.employer == opened.employer {
-      @put_changes(at, application, opened, place)
+    is_made_her_own = @is_example and typed.employer != opened.employer
+    if not is_made_her_own {
+      @put_changes(at, typed, opened, place)
       return true
     }
   }
 
-  if @is_example {
-    if @signature == example_signature { @signature = "" }
-    @applications.clear()
-    @is_example = false
+  if @is_example { @leave_example() }
+  @put_new(typed, place, stamp)
+  true
+}
+
+// The three proofs below are about the whole of `save`, whichever way it goes.
+fn Board.after_saving(
+  self,
+  typed: Application,
+  original: Application?,
+  place: Size?,
+  stamp: Int,
+) -> Board {
+  var after = self
+  _ = after.save(typed, original, place, stamp)
+  after
+}
+
+pub proof fn saving_leaves_the_rest_alone(
+  before: Board,
+  typed: Application,
+  original: Application?,
+  place: Size?,
+  stamp: Int,
+) {
+  spec after = before.after_saving(typed, original, place, stamp)
+  claim identical(after.calendar, before.calendar)
+
+  // Unless it clears the example, the others stay as they were, and in their order.
+  spec was_at = before.place_opened(original)
+  spec others = if was_at is some(at) {
+    before.applications.without(at)
+  } else {
+    before.applications
   }
 
-  @put_new(application, place, stamp)
-  true
+  claim if before.takes_form(original) and after.is_example == before.is_example {
+    after.has_same_settings(before)
+      and after.applications.size == others.size + 1
+      and after.applications.without(min(place else (was_at else others.size), others.size))
+        == others
+  }
+}
+
+pub proof fn saving_hands_nothing_on(
+  before: Board,
+  typed: Application,
+  original: Application?,
+  place: Size?,
+  stamp: Int,
+) {
+  spec after = before.after_saving(typed, original, place, stamp)
+
+  // Whatever it adds has the new stamp, so no form that's already open can take it for its own.
+  claim every it in after.applications {
+    it.stamp == stamp
+      or any was in before.applications { was.id == it.id and was.stamp == it.stamp }
+  }
+
+  // It accepts nothing.
+  claim every it in after.applications {
+    if it.is_accepted() {
+      any was in before.applications { was.id == it.id and was.is_accepted() }
+    }
+  }
+
+  // No application gets another's lines.
+  claim every it in after.applications {
+    it.lines == Lines {} or any was in before.applications {
+      was.id == it.id and was.stamp == it.stamp and was.lines == it.lines
+    }
+  }
+}
+
+pub proof fn her_own_employer_ends_the_example(
+  before: Board,
+  typed: Application,
+  original: Application?,
+  place: Size?,
+  stamp: Int,
+) {
+  spec after = before.after_saving(typed, original, place, stamp)
+  claim if before.takes_form(original) {
+    after.is_example == (before.is_example and original?.employer == typed.employer)
+  }
+
+  // Nothing of her own joins the example, where it would be cleared away with the rest.
+  claim if after.is_example {
+    every it in after.applications {
+      any was in before.applications { was.employer == it.employer }
+    }
+  }
+
+  // Nothing that's made up is left to pass for real, least of all an offer.
+  claim if before.is_example and not after.is_example {
+    after.applications.size == 1
+      and after.applications[0] == as_added(typed, after.applications[0].id, stamp)
+      and after.signature != example_signature
+  }
 }
 
 pub fn Board.remove(edit self, unwanted: Application) {
