@@ -90,12 +90,11 @@ fn Progress.moved_to(self, stage: Stage, today: EnteredDay) -> Progress {
 
   if stage == @stage() { return self }
   if not stage.is_open() { return Progress { ..self, answer: stage } }
-  passed = @rows.find_where(row => not row.kind.stage.is_before(stage)) else @rows.size
-  reached = @rows.get(passed)?.kind.stage else Stage.offer
+  change = steps.stage_change(@rows.map(row => row.kind), stage)
   Progress {
     answer: none,
     since: Date.from_day_number(today),
-    rows: steps.usual_between(stage, reached).map(row_for) + @rows[passed..],
+    rows: change.added.map(row_for) + @rows[change.passed..],
   }
 }
 

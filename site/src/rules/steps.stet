@@ -13,7 +13,7 @@ pub table Stage | label: Str {
 // Whether the employer has yet to answer.
 pub fn Stage.is_open(self) -> Bool { self is not (:offer | :closed) }
 
-pub fn Stage.is_before(self, other: Stage) -> Bool { Int(self) < Int(other) }
+fn Stage.is_before(self, other: Stage) -> Bool { Int(self) < Int(other) }
 
 // A meeting needs a day on which she's free.
 pub table Kind | label: Str        | stage: Stage  | is_meeting: Bool {
@@ -65,8 +65,6 @@ pub const usual: List<Step> = [
   Step(:decision, 2, 7),
 ]
 
-pub fn usual_between(from: Stage, until: Stage) -> List<Step> { usual[Int(from)..Int(until)] }
-
 // Whether `after` has all of her steps, unchanged, from the first that isn't before `stage`. In
 // front of those, it has only usual steps for the stages in between.
 pub spec fn keeps_those_ahead(before: [Step], after: [Step], stage: Stage) -> Bool {
@@ -77,14 +75,25 @@ pub spec fn keeps_those_ahead(before: [Step], after: [Step], stage: Stage) -> Bo
   }
 }
 
-// The steps that are left at another stage. Going forward drops those that have been passed, and
-// going back puts usual ones in front.
+// How many steps a move to another stage drops from the front, and which it puts there instead.
+pub data StageChange { passed: Size, added: List<Step> }
+
+// Going forward drops the steps that have been passed, and going back puts usual ones in front. It
+// only needs their kinds, so it suits a form's half-typed rows too.
+pub fn stage_change(kinds: [Kind], stage: Stage) -> StageChange {
+  require stage.is_open()
+
+  passed = kinds.find_where(kind => not kind.stage.is_before(stage)) else kinds.size
+  reached = kinds.get(passed)?.stage else Stage.offer
+  StageChange { passed, added: usual[Int(stage)..Int(reached)] }
+}
+
+// The steps that are left at another stage.
 pub fn starting_at(steps: [Step], stage: Stage) -> List<Step> {
   require stage.is_open()
   claim result.size > 0 and result[0].kind.stage == stage
   claim keeps_those_ahead(steps, result, stage)
 
-  passed = steps.find_where(step => not step.kind.stage.is_before(stage)) else steps.size
-  reached = steps.get(passed)?.kind.stage else Stage.offer
-  usual_between(stage, reached) + steps[passed..]
+  change = stage_change(steps.map(step => step.kind), stage)
+  change.added + steps[change.passed..]
 }
