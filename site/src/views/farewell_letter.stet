@@ -1,0 +1,26 @@
+// A letter that declines or withdraws, once she has accepted another offer.
+import icons
+import ../rules/farewells { Farewell }
+import ../rules/outbox
+import ../rules/plan
+import ../rules/wording
+import ../state
+import ./letter { ClosingMark, Letter }
+import ./message_card { MessageCard }
+import ./signing
+
+pub view FarewellLetter(owed: Farewell) {
+  live outlook: plan.Outlook = if owed.deadline is none { :to_withdraw } else { :to_decline }
+
+  <MessageCard
+    class="farewell"
+    to={owed.to}
+    outlook={@outlook}
+    icon={icons.door_open}
+    heading={wording.farewell(owed)}
+  >
+    <Letter message={outbox.for_farewell(signing.signed, owed, state.today)}>
+      <ClosingMark to={owed.to}/>
+    </Letter>
+  </MessageCard>
+}
