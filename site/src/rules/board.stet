@@ -49,8 +49,10 @@ pub fn Board.has_own_work(self) -> Bool {
   }
 }
 
+pub fn tidied_name(typed: Str) -> Text { unicode.trim(typed) }
+
 pub fn Board.signed(take self, name: Str) -> Board {
-  Board { ..self, signature: unicode.trim(name) }
+  Board { ..self, signature: tidied_name(name) }
 }
 
 fn Board.position_of(self, id: Int) -> Size? { @applications.find_where(it => it.id == id) }

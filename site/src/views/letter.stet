@@ -8,7 +8,7 @@ import ../rules/days { EnteredDay }
 import ../rules/lines
 import ../rules/outbox { Message }
 import ../state
-import ./text_box { TextBox }
+import ./text_box { TextBox, Typing }
 
 // `children` go after the ways to send it.
 pub view Letter(message: Message, children: view()) {
@@ -21,31 +21,28 @@ pub view Letter(message: Message, children: view()) {
 }
 
 view OneLetter(message: Message, children: view()) {
-  // What's in the box, until it's saved.
-  var typed: Text? = none
+  var typing = Typing.untouched
   var was_too_long = false
 
   live to = message.to
-  live unsaved = if @typed is some(text) { lines.from_typed(text) } else { none }
-
-  // The draft follows her typing. If it only grew as she left the box, "Copy" would move out from
-  // under her press.
+  live unsaved = if @typing.unsaved_text() is some(text) { lines.from_typed(text) } else { none }
   live shown = if @unsaved is some(line) { message.with_line(line, state.current) } else { message }
   live draft = @shown.draft
 
   fn enter(text: Str) {
     @was_too_long = lines.from_typed(text) is none
-    if not @was_too_long { @typed = text }
+    if not @was_too_long { @typing = :unsaved(text) }
   }
 
-  fn save() {
-    if @unsaved is some(line) { changes.write_line(@to, message.purpose, line) }
-    @typed = none
+  fn save(text: Str) {
+    line = lines.from_typed(text) else panic("the box took a line that's too long")
+    changes.write_line(@to, message.purpose, line)
   }
 
   // A box that's taken away, as by Escape in a dialog, is never told that she has left it.
+  // `on_exit` runs as soon as its task ends, so the task sleeps until the letter goes and stops it.
   task save_on_going {
-    on_exit(() => save())
+    on_exit(() => if @typing.unsaved_text() is some(text) { save(text) })
     loop { await sleep(24h) }
   }
 
@@ -64,9 +61,10 @@ view OneLetter(message: Message, children: view()) {
     <TextBox
       autocomplete="off"
       saved={@to.lines.get(message.purpose)}
-      typed={@typed}
+      tidy={lines.tidied}
+      typing={edit @typing}
       on.type={enter(value)}
-      on.save={save()}
+      on.save={save(value)}
     />
   </label>
   if @was_too_long {

@@ -1,19 +1,15 @@
 // The name that signs her drafts.
 import ../changes
+import ../rules/board
 import ../state
-import ./text_box { TextBox }
+import ./text_box { TextBox, Typing }
 
-// What's in "Sign as", until it's saved.
-var typed_name: Text? = none
+var typing = Typing.untouched
 
-// The drafts follow her typing. If they only changed as she left the box, "Copy" would move out
-// from under her press.
-pub live signed = if @typed_name is some(name) { state.current.signed(name) } else { state.current }
+live unsaved = @typing.unsaved_text()
 
-fn save_name() {
-  if @typed_name is some(name) { changes.sign(name) }
-  @typed_name = none
-}
+// The board to make drafts from, which has her name as far as she has typed it.
+pub live signed = if @unsaved is some(name) { state.current.signed(name) } else { state.current }
 
 pub view SignAs() {
   <label>
@@ -22,9 +18,10 @@ pub view SignAs() {
       autocomplete="name"
       placeholder="Your name"
       saved={state.current.signature}
-      typed={@typed_name}
-      on.type={@typed_name = value}
-      on.save={save_name()}
+      tidy={board.tidied_name}
+      typing={edit @typing}
+      on.type={@typing = :unsaved(value)}
+      on.save={changes.sign(value)}
     />
   </label>
 }

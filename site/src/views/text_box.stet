@@ -1,25 +1,39 @@
 // A box for one line of text, which is saved when she leaves it or presses Enter.
 import browser
-import ../rules/lines
 
-// `typed` is what she has typed since it was saved, if anything. Whatever shows the text should
-// follow that, since a change that waits for her to leave would move things under her press.
-pub view TextBox(saved: Str, typed: Text?, on.type: Text, on.save, ...input) {
+// What a box holds, if that isn't just what's saved. Saving drops the spaces at the ends, but she
+// may be in the middle of a sentence, so it's left as she typed it while it still has the cursor.
+pub type Typing = untouched | unsaved(Text) | as_she_left_it(Text)
+
+// Whatever shows the text should follow this. If a draft only changed as she left the box, "Copy"
+// would move out from under her press.
+pub fn Typing.unsaved_text(self) -> Text? {
+  if self is :unsaved(text) { text } else { none }
+}
+
+// `tidy` is what saving does to the text. The caller sets `typing` in `on.type`, unless it turns
+// that key down.
+pub view TextBox(
+  saved: Str,
+  tidy: fn(Str) -> Text,
+  edit typing: Typing,
+  on.type: Text,
+  on.save: Text,
+  ...input,
+) {
   var box: Element? = none
 
-  // Saving drops the spaces at the ends, but she may be in the middle of a sentence.
-  var as_she_left_it: Text? = none
-
-  live shown: Text = match (typed, @as_she_left_it) {
-    (some(text), _) => text
-    (none, some(text)) if lines.tidied(text) == lines.tidied(saved) => text
+  live shown: Text = match @typing {
+    :unsaved(text) => text
+    :as_she_left_it(text) if tidy(text) == tidy(saved) => text
     else => saved
   }
 
   // A box keeps the cursor through Enter, and while she's in another tab.
   fn save() {
-    @as_she_left_it = if document.active_element == @box { @shown } else { none }
-    on.save()
+    unsaved = @typing.unsaved_text()
+    @typing = if document.active_element == @box { :as_she_left_it(@shown) } else { :untouched }
+    if unsaved is some(text) { on.save(text) }
   }
 
   <input
