@@ -16,7 +16,7 @@ test "the page and its form fit a phone, even with a very long name" {
   expect not tab.overflows_horizontally(css("dialog"))
 }
 
-test "accepting and the last letters fit a phone, even with a very long name" {
+test "accepting and the farewells fit a phone, even with a very long name" {
   set_time_limit(120s)
   name = "Verylongname".repeat(8)
   tab = open_with([waiting(name, steps.usual), offered("Other{name}", march(9))])

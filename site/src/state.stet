@@ -25,7 +25,7 @@ pub live can_redo = @history.can_redo()
 pub live standings = plan.standings(@current, @today)
 pub live best_offer = plan.best_offer(@current, @today)
 pub live accepted = @current.accepted()
-pub live last_letters = farewells.owed(@current, @today)
+pub live farewells_owed = farewells.owed(@current, @today)
 pub live open_days = @current.open_days()
 pub live to_hurry = @standings.filter(it => it.outlook.needs_hurry)
 pub live shared_days = sharing.shared_days(@standings, @open_days, @today)

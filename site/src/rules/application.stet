@@ -1,4 +1,5 @@
 // One application, and how it moves along.
+import text_search
 import ./days { Day, EnteredDay }
 import ./forecast
 import ./lines { Lines }
@@ -50,6 +51,10 @@ pub fn Application.stage(self) -> Stage {
 // counter wouldn't do for the stamp, since Undo or a backup would set it back.
 pub fn Application.is_same_as(self, other: Application) -> Bool {
   @id == other.id and @stamp == other.stamp and @employer == other.employer
+}
+
+pub fn Application.has_same_employer(self, other: Application) -> Bool {
+  text_search.equals_no_case(@employer, other.employer)
 }
 
 pub fn Application.is_accepted(self) -> Bool { @status is :offered(_) and @choice == :accepted }
@@ -153,6 +158,7 @@ pub spec fn is_let_go(before: Application, after: Application, today: Day) -> Bo
   }
 }
 
+// Closes it, as her farewell has been sent.
 pub fn Application.let_go(edit self, today: Day) {
   claim is_let_go(old self, self, today)
 

@@ -175,7 +175,7 @@ pub fn Board.accept(edit self, offer: Application) {
   }
 }
 
-// Closes an application that she has sent her last letter to, unless another tab has taken the
+// Closes an application that she has sent her farewell to, unless another tab has taken the
 // acceptance back.
 pub fn Board.let_go(edit self, id: Int, today: Day) {
   claim @differs_only_in(id, old self)

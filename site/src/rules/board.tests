@@ -129,7 +129,7 @@ test "an offer isn't accepted once it's closed, nor is a newcomer in its place" 
   expect board.obstacle_to_accepting(opened) == :removed and board.accepted() is none
 }
 
-test "a last letter closes nothing unless another offer is accepted" {
+test "a farewell closes nothing unless another offer is accepted" {
   var board = board_of([offered("A", march(9)), deciding("B", 1, 2)])
   board.let_go(2, march(1))
   board.accept(copy board.applications[0])

@@ -92,10 +92,7 @@ fn other_mentioned(text: Str, to: Application, board: Board) -> Text? {
   if text.is_empty() { return none }
   phrase = Phrase(text)
   for other in board.applications {
-    if phrase.mentions(other.employer)
-        and not text_search.equals_no_case(other.employer, to.employer) {
-      return other.employer
-    }
+    if phrase.mentions(other.employer) and not other.has_same_employer(to) { return other.employer }
   }
 
   none

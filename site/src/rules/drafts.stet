@@ -3,6 +3,7 @@
 import ./calendar { Calendar }
 import ./days { Day, EnteredDay }
 import ./discretion { Details, ScreenedLine }
+import ./farewells { Parting, Recipient }
 import ./requests { Extension }
 
 const most_days_offered = 4
@@ -52,35 +53,15 @@ pub fn accept(details: Details) -> Draft {
   ])
 }
 
-pub fn decline(details: Details, is_to_new_employer: Bool) -> Draft {
-  (topic, news) = if is_to_new_employer {
-    ("Declining your other offer", "{acceptance_stands} I’m declining only your other offer.")
-  } else {
-    ("Declining your offer", "I’ve accepted another position, so I have to decline.")
-  }
-
-  letter(details, topic, [
-    "Thank you for offering me {position(details)}. {news}",
-    "I’m grateful for the time you’ve given me.",
-  ])
-}
-
-// `meetings` has the day of each call or interview that she's canceling.
-pub fn withdraw(details: Details, meetings: [Day], is_to_new_employer: Bool) -> Draft {
-  (topic, news) = if is_to_new_employer {
-    (
-      "Withdrawing my other application",
-      "{acceptance_stands} I’m withdrawing only my other application.",
-    )
-  } else {
-    (
-      "Withdrawing my application",
-      "I’ve accepted another position, so I’m withdrawing my application.",
-    )
-  }
-
-  var paragraphs: List<Text> = ["Thank you for considering me for {position(details)}. {news}"]
-  if not meetings.is_empty() {
+// `meetings` has the day of each call or interview that a withdrawal cancels.
+pub fn farewell(
+  details: Details,
+  parting: Parting,
+  recipient: Recipient,
+  meetings: [Day],
+) -> Draft {
+  var paragraphs: List<Text> = ["{thanks(parting)} {position(details)}. {news(parting, recipient)}"]
+  if parting == :withdraw and not meetings.is_empty() {
     var dates = meetings.sorted()
     dates.dedup()
     noun = if meetings.size == 1 { "meeting" } else { "meetings" }
@@ -88,7 +69,26 @@ pub fn withdraw(details: Details, meetings: [Day], is_to_new_employer: Bool) -> 
   }
 
   paragraphs.push("I’m grateful for the time you’ve given me.")
-  letter(details, topic, paragraphs)
+  letter(details, farewell_topic(parting, recipient), paragraphs)
+}
+
+table farewell_topic(parting: Parting, recipient: Recipient) -> Str {
+  :decline(_) | :someone_else => "Declining your offer"
+  :decline(_) | :new_employer => "Declining your other offer"
+  :withdraw   | :someone_else => "Withdrawing my application"
+  :withdraw   | :new_employer => "Withdrawing my other application"
+}
+
+table thanks(parting: Parting) -> Str {
+  :decline(_) => "Thank you for offering me"
+  :withdraw   => "Thank you for considering me for"
+}
+
+table news(parting: Parting, recipient: Recipient) -> Text {
+  :decline(_) | :someone_else => "I’ve accepted another position, so I have to decline."
+  :decline(_) | :new_employer => "{acceptance_stands} I’m declining only your other offer."
+  :withdraw   | :someone_else => "I’ve accepted another position, so I’m withdrawing my application."
+  :withdraw   | :new_employer => "{acceptance_stands} I’m withdrawing only my other application."
 }
 
 // Her first few free days, from tomorrow until the day on which she wants the answer.

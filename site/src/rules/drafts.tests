@@ -13,9 +13,9 @@ fn every_draft(details: Details) -> Text {
   time = ask_for_time(details, until_the_15th())
   speed = ask_for_speed(details, march(10), [march(2)], march(1))
   var all: List<Draft> = [time, speed, accept(details)]
-  for is_to_new_employer in [false, true] {
-    all.push(decline(details, is_to_new_employer))
-    all.push(withdraw(details, [march(2)], is_to_new_employer))
+  for recipient in Recipient.all {
+    all.push(farewell(details, :decline(march(10)), recipient, []))
+    all.push(farewell(details, :withdraw, recipient, [march(2)]))
   }
 
   all.map(it => "{it.subject} {it.body()}").join(" ")

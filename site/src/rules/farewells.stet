@@ -1,16 +1,30 @@
-// The last letters, which she owes the others once she has accepted an offer.
+// The letters that decline or withdraw, which she owes the others once she has accepted an offer.
 import text_search
 import ./application { Application }
 import ./board { Board }
 import ./days { Day, EnteredDay }
+import ./lines { Purpose }
+import ./plan { Outlook }
+
+// She declines an offer, and withdraws from an application that's still open.
+pub type Parting = decline(deadline: EnteredDay) | withdraw
+
+pub fn Parting.purpose(self) -> Purpose {
+  if self == :withdraw { :withdrawing } else { :declining }
+}
+
+pub fn Parting.outlook(self) -> Outlook {
+  if self == :withdraw { :to_withdraw } else { :to_decline }
+}
+
+// A farewell to the employer whose offer she has accepted could read as quitting.
+pub type Recipient = new_employer | someone_else
 
 // Only this file can make one, and there's no draft to decline or withdraw without one.
 pub type Farewell {
   pub readonly to: Application,
-  // The deadline of the offer to decline, or none if it's an application to withdraw from.
-  pub readonly deadline: EnteredDay?,
-  // Whether it goes to the employer whose offer she has accepted, and so could read as quitting.
-  pub readonly is_to_new_employer: Bool,
+  pub readonly parting: Parting,
+  pub readonly recipient: Recipient,
 }
 
 spec fn is_to_decline(it: Application, today: Day) -> Bool {
@@ -30,15 +44,15 @@ pub fn owed(board: Board, today: Day) -> List<Farewell> {
 
   // Each letter is of the right kind, and goes to someone who's still waiting for her.
   claim every it in result {
-    board.applications.has(it.to) and match it.deadline {
-      some(day) => is_to_decline(it.to, today) and it.to.status == :offered(day)
-      none => it.to.status == :open
+    board.applications.has(it.to) and match it.parting {
+      :decline(day) => is_to_decline(it.to, today) and it.to.status == :offered(day)
+      :withdraw => it.to.status == :open
     }
   }
 
   // A letter to her new employer is always known for one, and no other is.
   claim every it in result {
-    it.is_to_new_employer == any job in board.applications {
+    (it.recipient == :new_employer) == any job in board.applications {
       job.is_accepted() and text_search.equals_no_case(job.employer, it.to.employer)
     }
   }
@@ -54,7 +68,9 @@ pub fn owed(board: Board, today: Day) -> List<Farewell> {
 
   // No offer comes after one that ends later, or after a withdrawal.
   claim every i in 1..result.size {
-    if result[i].deadline is some(day) { result[i - 1].deadline is some(sooner) and sooner <= day }
+    if result[i].parting is :decline(day) {
+      result[i - 1].parting is :decline(sooner) and sooner <= day
+    }
   }
 
   job = board.accepted() else return []
@@ -62,8 +78,8 @@ pub fn owed(board: Board, today: Day) -> List<Farewell> {
   in_play
     .map(to => Farewell {
       to,
-      deadline: to.live_deadline(today),
-      is_to_new_employer: text_search.equals_no_case(job.employer, to.employer),
+      parting: if to.live_deadline(today) is some(day) { :decline(day) } else { :withdraw },
+      recipient: if job.has_same_employer(to) { :new_employer } else { :someone_else },
     })
-    .sorted_by(it => it.deadline else Int.max_value())
+    .sorted_by(it => if it.parting is :decline(day) { Day(day) } else { Int.max_value() })
 }

@@ -287,7 +287,7 @@ fn World.outlook_after_accepting(self, place: Int, taken: Int) -> Outlook {
 }
 
 // The places of those that she then has to write to, in order.
-fn World.last_letters(self, taken: Int) -> List<Int> {
+fn World.farewells(self, taken: Int) -> List<Int> {
   var places = List<Int>()
   for day in @today()..=24 {
     for place, job in @jobs {
@@ -302,10 +302,7 @@ fn World.last_letters(self, taken: Int) -> List<Int> {
   places
 }
 
-test "accepting any offer gives the model's labels and last letters" (
-  drawn: World,
-  deadline: Date,
-) {
+test "accepting any offer gives the model's labels and farewells" (drawn: World, deadline: Date) {
   world = with_offer(drawn, deadline)
   today = march(world.today())
   for taken, job in world.jobs {
@@ -316,7 +313,7 @@ test "accepting any offer gives the model's labels and last letters" (
       expect it.outlook == world.outlook_after_accepting(it.place, taken)
     }
 
-    expect farewells.owed(board, today).map(it => it.to.id - 1) == world.last_letters(taken)
+    expect farewells.owed(board, today).map(it => it.to.id - 1) == world.farewells(taken)
   }
 }
 

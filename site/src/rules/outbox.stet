@@ -94,7 +94,7 @@ pub fn for_accepting(board: Board, to: Application) -> Message {
 
 pub fn for_farewell(board: Board, farewell: Farewell, today: Day) -> Message {
   claim result.to == farewell.to
-  claim if farewell.deadline is none {
+  claim if farewell.parting == :withdraw {
     result.purpose == :withdrawing and result.carries(farewell.to.lines.withdrawing, board)
   } else {
     result.purpose == :declining and result.carries(farewell.to.lines.declining, board)
@@ -103,14 +103,9 @@ pub fn for_farewell(board: Board, farewell: Farewell, today: Day) -> Message {
   claim result.has_withheld == not discretion.is_all_discreet(result.to, board)
 
   details = discretion.details_for(farewell.to, board)
-  if farewell.deadline is none {
-    meetings = meetings_to_cancel(farewell.to, today)
-    draft = drafts.withdraw(details, meetings, farewell.is_to_new_employer)
-    finished(board, farewell.to, :withdrawing, details, draft)
-  } else {
-    draft = drafts.decline(details, farewell.is_to_new_employer)
-    finished(board, farewell.to, :declining, details, draft)
-  }
+  meetings = meetings_to_cancel(farewell.to, today)
+  draft = drafts.farewell(details, farewell.parting, farewell.recipient, meetings)
+  finished(board, farewell.to, farewell.parting.purpose(), details, draft)
 }
 
 // The employer still expects her on a booked day, even if the forecast has given that booking up.
@@ -208,14 +203,14 @@ pub proof fn a_farewell_tells_no_more(
   today: Day,
 ) {
   require allow_the_same(
-    if farewell.deadline is none { :withdrawing } else { :declining },
+    if farewell.parting == :withdraw { :withdrawing } else { :declining },
     farewell.to,
     board,
     other_farewell.to,
     other,
   )
-  require (farewell.deadline is none) == (other_farewell.deadline is none)
-  require farewell.is_to_new_employer == other_farewell.is_to_new_employer
+  require (farewell.parting == :withdraw) == (other_farewell.parting == :withdraw)
+  require farewell.recipient == other_farewell.recipient
   require meetings_to_cancel(farewell.to, today) == meetings_to_cancel(other_farewell.to, today)
 
   spec one = for_farewell(board, farewell, today).draft

@@ -52,6 +52,13 @@ test "a withdrawal cancels each meeting from today on, by its date" {
   expect draft.paragraphs.filter(it => it.contains("cancel")) == expected
 }
 
+test "declining an offer cancels no meeting, though one was booked before the offer came" {
+  booked = waiting("A", [Step(:interview, 1, 2, booked: march(4)), Step(:decision, 1, 2)])
+  board = board_of([Application { ..booked, status: :offered(march(9)) }, accepted("B", march(9))])
+  draft = for_farewell(board, farewells.owed(board, march(1))[0], march(1)).draft
+  expect draft.subject == "Declining your offer" and not draft.body().contains("cancel")
+}
+
 // One letter of each kind, to Acme or to Cobalt, whose offer she passes over for Dynamo's.
 fn five_letters(acme: Lines, cobalt: Lines) -> List<Message> {
   var board = board_of([

@@ -241,7 +241,7 @@ spec fn is_still_going(application: Application, today: Day) -> Bool {
   }
 }
 
-// What she could let go once she has accepted her best offer.
+// What she could withdraw from, once she has accepted her best offer.
 pub fn withdrawals(board: Board, today: Day) -> List<Withdrawal> {
   // It's only ever in favor of a job that has been offered, and can still be accepted.
   claim every it in result {

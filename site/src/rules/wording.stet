@@ -77,11 +77,12 @@ pub fn last_move(offer: Offer) -> Text {
 }
 
 pub fn farewell(owed: Farewell) -> Text {
-  match (owed.deadline, owed.is_to_new_employer) {
-    (none, false) => "Withdraw from {owed.to.employer}"
-    (none, true) => "Withdraw your other application to {with_role(owed.to)}"
-    (some(day), false) => "Decline {owed.to.employer} by {days.medium(day)}"
-    (some(day), true) => "Decline your other offer from {with_role(owed.to)} by {days.medium(day)}"
+  match (owed.parting, owed.recipient) {
+    (:withdraw, :someone_else) => "Withdraw from {owed.to.employer}"
+    (:withdraw, :new_employer) => "Withdraw your other application to {with_role(owed.to)}"
+    (:decline(day), :someone_else) => "Decline {owed.to.employer} by {days.medium(day)}"
+    (:decline(day), :new_employer) =>
+      "Decline your other offer from {with_role(owed.to)} by {days.medium(day)}"
   }
 }
 
@@ -114,7 +115,7 @@ pub fn same_day(shared: SharedDay) -> Text {
 }
 
 // Two applications may be to one employer, so this says which role it means.
-pub fn letting_go(withdrawals: [Withdrawal]) -> Text? {
+pub fn withdrawing_later(withdrawals: [Withdrawal]) -> Text? {
   kept = (try withdrawals.first()).in_favor_of
   names = listed(withdrawals.map(it => with_role(it.from)))
   "Only after you’ve accepted the offer from {kept.employer}, withdraw from {names}."

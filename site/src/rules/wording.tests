@@ -56,7 +56,7 @@ test "an overdue employer with no dates isn't said to be able to make it" {
 }
 
 test "advice to withdraw from the offer's own employer says which role it means" {
-  expect letting_go(plan.withdrawals(every_verdict(), march(4)))
+  expect withdrawing_later(plan.withdrawals(every_verdict(), march(4)))
     == "Only after you’ve accepted the offer from Offer, withdraw from Offer (Analyst) and Lower."
-  expect letting_go([]) is none
+  expect withdrawing_later([]) is none
 }

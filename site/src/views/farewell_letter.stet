@@ -2,7 +2,6 @@
 import icons
 import ../rules/farewells { Farewell }
 import ../rules/outbox
-import ../rules/plan
 import ../rules/wording
 import ../state
 import ./letter { ClosingMark, Letter }
@@ -10,12 +9,10 @@ import ./message_card { MessageCard }
 import ./signing
 
 pub view FarewellLetter(owed: Farewell) {
-  live outlook: plan.Outlook = if owed.deadline is none { :to_withdraw } else { :to_decline }
-
   <MessageCard
     class="farewell"
     to={owed.to}
-    outlook={@outlook}
+    outlook={owed.parting.outlook()}
     icon={icons.door_open}
     heading={wording.farewell(owed)}
   >

@@ -1,5 +1,5 @@
-// The section that holds her drafts: the requests until she accepts an offer, and then the last
-// letters.
+// The section that holds her drafts: the requests until she accepts an offer, and then the
+// farewells.
 import ../state
 import ./asking { AskForSpeed, AskForTime }
 import ./farewell_letter { FarewellLetter }
@@ -16,9 +16,9 @@ pub view Messages() {
       </div>
       <SignAs/>
     </header>
-    if not state.last_letters.is_empty() {
+    if not state.farewells_owed.is_empty() {
       <div class="requests">
-        for owed in state.last_letters key owed.to.id { <FarewellLetter owed={owed}/> }
+        for owed in state.farewells_owed key owed.to.id { <FarewellLetter owed={owed}/> }
       </div>
     } else if state.accepted is not none {
       <p class="nothing">"There’s nothing left to send."</p>

@@ -12,13 +12,13 @@ pub view Summary() {
     if state.accepted is some(job) {
       <hgroup>
         <h1>"You’ve accepted the offer from {job.employer}."</h1>
-        if not state.last_letters.is_empty() {
+        if not state.farewells_owed.is_empty() {
           <p>
             "Congratulations. All that’s left is to tell the others. Ticking “Sent” under a letter closes its application."
           </p>
         }
       </hgroup>
-      <LastMoves/>
+      <FarewellMoves/>
     } else if state.best_offer is some(offer) {
       <hgroup>
         <h1>{wording.headline(offer, state.today)}</h1>
@@ -76,20 +76,20 @@ view Moves(offer: Offer) {
         </p>
       }
     }
-    if wording.letting_go(plan.withdrawals(state.current, state.today)) is some(advice) {
+    if wording.withdrawing_later(plan.withdrawals(state.current, state.today)) is some(advice) {
       <p>{advice}</p>
     }
   </div>
 }
 
-view LastMoves() {
+view FarewellMoves() {
   <div class="moves">
     <h2>"What to do next"</h2>
-    if state.last_letters.is_empty() {
+    if state.farewells_owed.is_empty() {
       <div class="done">"You’re done. There’s nobody left to write to."</div>
     } else {
       <ol>
-        for owed in state.last_letters key owed.to.id {
+        for owed in state.farewells_owed key owed.to.id {
           <li><a href="#message-{owed.to.id}">{wording.farewell(owed)}</a></li>
         }
       </ol>

@@ -7,14 +7,14 @@ import ./driver {
 
 with test_tabs
 
-type Screen = requests | accepting | last_letters
+type Screen = requests | accepting | farewells
 
 fn open_on(screen: Screen) -> BrowserTab {
   tab = open_acme_and_cobalt()
   match screen {
     :requests => {}
     :accepting => tab.click("Accept the offer from Cobalt")
-    :last_letters => accept(tab, "Cobalt")
+    :farewells => accept(tab, "Cobalt")
   }
 
   tab
@@ -118,8 +118,8 @@ test "a box is as she left it for as long as it has the cursor, and is then tidi
 
 test "a box is saved as she goes to another tab, and doesn't undo what she then writes there" {
   set_time_limit(120s)
-  (tab, other) = (open_on(:last_letters), open_tab("/"))
-  for box in boxes(tab, :last_letters) {
+  (tab, other) = (open_on(:farewells), open_tab("/"))
+  for box in boxes(tab, :farewells) {
     tab.type(box, "First ")
     look_away(tab, box)
     expect other.value(box) == "First"
