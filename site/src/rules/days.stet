@@ -1,6 +1,7 @@
 // Days are plain numbers, so that the rules can add and compare them.
 import time
 import zone
+import ./prose
 
 // A count of days from Thursday, January 1, 1970.
 pub type Day = Int
@@ -39,6 +40,16 @@ pub fn working_day_until(day: Day) -> Day {
   if is_working_day(day) { day } else { day - (weekday(day) - 5) }
 }
 
+// Each of the days once, from first to last.
+pub fn in_order(days: [Day]) -> List<Day> {
+  claim every day: Day { result.has(day) == days.has(day) }
+  claim every i in 1..result.size { result[i - 1] < result[i] }
+
+  var found = days.sorted()
+  found.dedup()
+  found
+}
+
 // Writes a day by a strftime pattern. Dates are in English, like the sentences that they go in.
 pub fn written(day: Day, pattern: Str) -> Text {
   zone.format(pattern, time.Date.from_day_number(0).start_of_day() + 24h * day)
@@ -52,10 +63,16 @@ pub fn range(first: Day, last: Day) -> Text {
   if first == last { short(first) } else { "{short(first)} – {short(last)}" }
 }
 
+pub fn long_list(days: [Day], conjunction: Str) -> Text {
+  prose.listed(days.map(long), conjunction: conjunction, separator: :semicolons)
+}
+
+pub fn counted(count: Int) -> Text { count.with_noun("day", "days") }
+
 pub fn from_now(count: Int) -> Text {
   match count {
     0 => "today"
     1 => "tomorrow"
-    else => "in {count.with_commas()} days"
+    else => "in {counted(count)}"
   }
 }

@@ -40,7 +40,7 @@ pub fn ask_for_speed(
     "Would it be possible to reach a decision by {days.long(requests.answer_by(deadline, today))}? If not, knowing your likely timing would be very useful.",
   ]
   if not free_days.is_empty() {
-    paragraphs.push("If it helps, I’m free to talk on {listed(free_days, "or")}.")
+    paragraphs.push("If it helps, I’m free to talk on {days.long_list(free_days, "or")}.")
   }
 
   letter(details, "Timing of my application", paragraphs)
@@ -62,10 +62,8 @@ pub fn farewell(
 ) -> Draft {
   var paragraphs: List<Text> = ["{thanks(parting)} {position(details)}. {news(parting, recipient)}"]
   if parting == :withdraw and not meetings.is_empty() {
-    var dates = meetings.sorted()
-    dates.dedup()
     noun = if meetings.size == 1 { "meeting" } else { "meetings" }
-    paragraphs.push("Please cancel our {noun} on {listed(dates, "and")}.")
+    paragraphs.push("Please cancel our {noun} on {days.long_list(days.in_order(meetings), "and")}.")
   }
 
   paragraphs.push("I’m grateful for the time you’ve given me.")
@@ -120,11 +118,4 @@ fn letter(details: Details, topic: Str, paragraphs: [Text]) -> Draft {
 fn position(details: Details) -> Text {
   role = if details.role.is_empty() { "the position" } else { "the {details.role} position" }
   if details.employer.is_empty() { "{role} on your team" } else { "{role} at {details.employer}" }
-}
-
-// A date has a comma in it, so three or more are set apart by semicolons.
-fn listed(choices: [Day], conjunction: Str) -> Text {
-  dates = choices.map(days.long)
-  if dates.size <= 2 { return dates.join(" {conjunction} ") }
-  "{dates[..dates.size - 1].join("; ")}; {conjunction} {dates[dates.size - 1]}"
 }

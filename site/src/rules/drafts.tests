@@ -31,9 +31,6 @@ test "a free weekend isn't offered if she wants the answer by the Friday" {
   expect days_to_offer(Calendar { usual: [5, 6, 7] }, march(8), march(1)) == [march(5)]
 }
 
-expect listed([march(2), march(4), march(9)], "or")
-  == "Tuesday, March 2; Thursday, March 4; or Tuesday, March 9"
-
 test "a draft still reads well with every detail withheld" {
   var board = board_of([
     Application {

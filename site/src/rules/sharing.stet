@@ -63,7 +63,7 @@ pub fn shared_days(standings: [Standing], calendar: Calendar, today: Day) -> Lis
   claim every i in 1..result.size { result[i - 1].day < result[i].day }
 
   needed = standings.map(it => days_needed(it.application, calendar, today))
-  candidates = in_order(needed.flat_map(days => days))
+  candidates = days.in_order(needed.flat_map(it => it))
   var shared = List<SharedDay>()
   for at, day in candidates {
     invariant every done in candidates[..at] {
@@ -87,16 +87,6 @@ pub fn shared_days(standings: [Standing], calendar: Calendar, today: Day) -> Lis
   }
 
   shared
-}
-
-// Each of the days once, from first to last.
-fn in_order(days: [Day]) -> List<Day> {
-  claim every day: Day { result.has(day) == days.has(day) }
-  claim every i in 1..result.size { result[i - 1] < result[i] }
-
-  var found = days.sorted()
-  found.dedup()
-  found
 }
 
 // The harm to rule out is that she gives another employer the day that made one safe, unwarned.

@@ -34,7 +34,7 @@ pub type WaitDays = Int where 0 <= it <= max_wait
 pub data Wait { shortest: WaitDays, longest: WaitDays } where shortest <= longest
 
 pub fn Wait.label(self) -> Text {
-  if @shortest == @longest { return @longest.with_noun("day", "days") }
+  if @shortest == @longest { return days.counted(@longest) }
   "{@shortest}–{@longest} days"
 }
 

@@ -4,9 +4,8 @@ import ./board { Obstacle }
 import ./days { Day }
 import ./farewells { Farewell }
 import ./plan { Offer, Outlook, Standing, Withdrawal }
+import ./prose { listed }
 import ./sharing { SharedDay }
-
-pub fn day_count(count: Int) -> Text { count.with_noun("day", "days") }
 
 pub fn more_days(count: Int) -> Text { count.with_noun("more day", "more days") }
 
@@ -33,7 +32,7 @@ pub fn reason(standing: Standing, deadline: Day) -> Text {
 
 fn miss(answer: Day, deadline: Day) -> Text {
   if answer == deadline { return "the very day of your deadline" }
-  "{day_count(answer - deadline)} after your deadline"
+  "{days.counted(answer - deadline)} after your deadline"
 }
 
 // What a new deadline would do for an employer, if it were granted.
@@ -142,9 +141,4 @@ pub fn form_refusal(employer: Str) -> Text {
 fn with_role(application: Application) -> Text {
   if application.role.is_empty() { return application.employer }
   "{application.employer} ({application.role})"
-}
-
-fn listed(names: [Text]) -> Text {
-  if names.size <= 2 { return names.join(" and ") }
-  "{names[..names.size - 1].join(", ")} and {names[names.size - 1]}"
 }
