@@ -1,6 +1,6 @@
+import ./advice
 import ./helpers { accepted, board_of, deciding, march, offered }
 import ./outbox
-import ./wording
 
 fn order(applications: [Application]) -> Text {
   owed(board_of(applications), march(3)).map(it => it.to.employer).join("")
@@ -53,7 +53,7 @@ test "all that goes to her new employer says that it's about the other one, and 
   board = board_of(applications)
   for farewell in owed(board, march(1)) {
     is_her_employer = farewell.to.employer.lower_ascii() == spelled(job).lower_ascii()
-    move = wording.farewell(farewell)
+    move = advice.farewell(farewell)
     draft = outbox.for_farewell(board, farewell, march(1)).draft
     expect move.contains(" your other ") == is_her_employer
     expect move.contains("(Writer)") == (is_her_employer and farewell.to.role == "Writer")

@@ -1,6 +1,6 @@
+import ./advice
 import ./helpers { board_of, march, offered, waiting }
 import ./steps { Step }
-import ./wording
 
 const thursdays = Calendar { usual: [4] }
 
@@ -28,7 +28,7 @@ test "there's a note for each day, in date order, with the names in her order" {
     meeting("B", [Step(:call, 1, 2), Step(:interview, 1, 2)]),
     meeting("A", [Step(:call, 1, 2), Step(:final_round, 1, 2)]),
   ])
-  expect shared.map(wording.same_day) == [
+  expect shared.map(advice.same_day) == [
     "B and A are counting on the same day, Thu, Mar 4. Book them early, or free another day.",
     "Z, B and A are counting on the same day, Thu, Mar 11. Book them early, or free another day.",
   ]

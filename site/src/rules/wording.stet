@@ -1,18 +1,15 @@
-// The plan, in sentences for her to read.
+// Where she stands and why, in sentences for her to read. What to do about it is in advice.stet.
 import ./application { Application }
 import ./board { Obstacle }
 import ./days { Day }
-import ./farewells { Farewell }
-import ./plan { Offer, Outlook, Standing, Withdrawal }
+import ./plan { Offer, Outlook, Standing }
 import ./prose { listed }
-import ./sharing { SharedDay }
-
-pub fn more_days(count: Int) -> Text { count.with_noun("more day", "more days") }
 
 // Why an employer needs to be hurried.
-pub fn reason(standing: Standing, deadline: Day) -> Text {
+pub fn reason(standing: Standing, deadline: Day, today: Day) -> Text {
   if standing.outlook == :overdue {
-    if standing.promise is none and standing.application.promised is some(day) {
+    if standing.application.has_broken_promise(today)
+        and standing.application.promised is some(day) {
       return "They promised to decide by {days.medium(day)}, and that day has gone by. If you’ve heard from them, change or remove the promise."
     }
 
@@ -61,30 +58,6 @@ pub fn headline(offer: Offer, today: Day) -> Text {
   "Your offer from {offer.application.employer} expires {days.from_now(offer.deadline - today)}."
 }
 
-pub fn ticking_off(application: Application, booked: Day) -> Text {
-  "If {application.employer}’s step on {days.medium(booked)} has happened, tick it off"
-}
-
-pub fn last_move(offer: Offer) -> Text {
-  ending = if offer.application.is_firm {
-    ". That date is firm"
-  } else {
-    ", unless they agree to wait"
-  }
-
-  "Answer {offer.application.employer} by {days.medium(offer.deadline)}{ending}"
-}
-
-pub fn farewell(owed: Farewell) -> Text {
-  match (owed.parting, owed.recipient) {
-    (:withdraw, :someone_else) => "Withdraw from {owed.to.employer}"
-    (:withdraw, :new_employer) => "Withdraw your other application to {with_role(owed.to)}"
-    (:decline(day), :someone_else) => "Decline {owed.to.employer} by {days.medium(day)}"
-    (:decline(day), :new_employer) =>
-      "Decline your other offer from {with_role(owed.to)} by {days.medium(day)}"
-  }
-}
-
 // A sentence for each group of the employers that she prefers to her offer.
 pub fn overview(standings: [Standing]) -> Text {
   var sentences = List<Text>()
@@ -108,18 +81,6 @@ table prospect(outlook: Outlook) -> Str? {
   else         => none
 }
 
-pub fn same_day(shared: SharedDay) -> Text {
-  names = listed(shared.rivals.map(it => it.application.employer))
-  "{names} are counting on the same day, {days.medium(shared.day)}. Book them early, or free another day."
-}
-
-// Two applications may be to one employer, so this says which role it means.
-pub fn withdrawing_later(withdrawals: [Withdrawal]) -> Text? {
-  kept = (try withdrawals.first()).in_favor_of
-  names = listed(withdrawals.map(it => with_role(it.from)))
-  "Only after you’ve accepted the offer from {kept.employer}, withdraw from {names}."
-}
-
 pub fn giving_up(preferred: [Application]) -> Text? {
   if preferred.is_empty() { return none }
   "Still open or on offer, and higher in your ranking: {listed(preferred.map(with_role))}."
@@ -138,7 +99,7 @@ pub fn form_refusal(employer: Str) -> Text {
   "Nothing was saved. {employer} has been renamed or removed since you opened this form, perhaps in another tab."
 }
 
-fn with_role(application: Application) -> Text {
+pub fn with_role(application: Application) -> Text {
   if application.role.is_empty() { return application.employer }
   "{application.employer} ({application.role})"
 }

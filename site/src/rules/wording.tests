@@ -32,7 +32,7 @@ test "only a safe employer is said to answer in time" {
 }
 
 test "each employer that's hurried has its own reason" {
-  expect standings()[1..5].map(it => reason(it, march(10))) == [
+  expect standings()[1..5].map(it => reason(it, march(10), march(4))) == [
     "At their slowest they’d answer on Mon, Mar 15, 5 days after your deadline.",
     "Even at their quickest they’d answer on Mon, Mar 22, 12 days after your deadline.",
     "A step has run past your longest estimate. If it has happened, update their card. If it’s booked, enter the booking.",
@@ -53,10 +53,4 @@ test "an extension is said to be enough only if it beats the longest estimate" {
 test "an overdue employer with no dates isn't said to be able to make it" {
   expect effect(plan.standings(every_verdict(), march(8))[4], march(16))
     == "Stuck would still be overdue."
-}
-
-test "advice to withdraw from the offer's own employer says which role it means" {
-  expect withdrawing_later(plan.withdrawals(every_verdict(), march(4)))
-    == "Only after you’ve accepted the offer from Offer, withdraw from Offer (Analyst) and Lower."
-  expect withdrawing_later([]) is none
 }

@@ -1,6 +1,7 @@
 // The two requests: to her offer's employer for time, and to one that she prefers for speed.
 import icons
 import ../changes
+import ../rules/advice
 import ../rules/days { EnteredDay }
 import ../rules/outbox
 import ../rules/plan { Offer, Standing }
@@ -21,7 +22,7 @@ pub view AskForTime(offer: Offer, asked: Extension) {
     to={@to}
     outlook={:best_offer}
     icon={icons.hourglass}
-    heading="Ask {@to.employer} for {wording.more_days(asked.extra_days())}"
+    heading={advice.time_heading(offer, asked)}
   >
     <div class="why">
       for standing in state.to_hurry key standing.application.id {
@@ -67,7 +68,7 @@ pub view AskForSpeed(standing: Standing, deadline: EnteredDay) {
     icon={icons.fast_forward}
     heading="Hurry {@to.employer}"
   >
-    <div class="why"><p>{wording.reason(standing, deadline)}</p></div>
+    <div class="why"><p>{wording.reason(standing, deadline, state.today)}</p></div>
     if @worth_freeing is some(day) {
       <div class="options">
         <button class="small" on.click={changes.set_free(day, true)}>

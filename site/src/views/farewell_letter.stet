@@ -1,8 +1,8 @@
 // A letter that declines or withdraws, once she has accepted another offer.
 import icons
+import ../rules/advice
 import ../rules/farewells { Farewell }
 import ../rules/outbox
-import ../rules/wording
 import ../state
 import ./letter { ClosingMark, Letter }
 import ./message_card { MessageCard }
@@ -14,7 +14,7 @@ pub view FarewellLetter(owed: Farewell) {
     to={owed.to}
     outlook={owed.parting.outlook()}
     icon={icons.door_open}
-    heading={wording.farewell(owed)}
+    heading={advice.farewell(owed)}
   >
     <Letter message={outbox.for_farewell(signing.signed, owed, state.today)}>
       <ClosingMark to={owed.to}/>

@@ -1,8 +1,7 @@
 // Where she stands, and what to do about it.
-import ../rules/application { Application }
-import ../rules/days { Day }
+import ../rules/advice { Move }
+import ../rules/days
 import ../rules/plan { Offer }
-import ../rules/requests
 import ../rules/wording
 import ../state
 import ./editor
@@ -49,36 +48,11 @@ pub view Summary() {
 view Moves(offer: Offer) {
   <div class="moves">
     <h2>"What to do next"</h2>
-    <ol>
-      for standing in state.to_hurry key standing.application.id {
-        booked = standing.application.day_to_tick_off(state.today) else continue
-        <li><a href="#applications">{wording.ticking_off(standing.application, booked)}</a></li>
-      }
-      if state.extension is some(asked) {
-        <Request to={offer.application} deadline={asked.until}>
-          "Ask {offer.application.employer} for {wording.more_days(asked.extra_days())}, until {days.medium(asked.until)}"
-        </Request>
-      }
-      for standing in state.to_hurry key standing.application.id {
-        <Request to={standing.application} deadline={offer.deadline}>
-          "Ask {standing.application.employer} to decide by {days.medium(requests.answer_by(offer.deadline, state.today))}"
-        </Request>
-      }
-      <li>{wording.last_move(offer)}</li>
-    </ol>
+    <MoveList moves={advice.moves(offer, state.extension, state.to_hurry, state.today)}/>
     for shared in state.shared_days key shared.day {
-      <p class="shared">{wording.same_day(shared)}</p>
+      <p class="shared">{advice.same_day(shared)}</p>
     }
-    for standing in state.standings key standing.application.id {
-      if standing.application.live_deadline(state.today) is some(day) and day < offer.deadline {
-        <p>
-          "Your backup offer from {standing.application.employer} ends sooner, on {days.medium(day)}."
-        </p>
-      }
-    }
-    if wording.withdrawing_later(plan.withdrawals(state.current, state.today)) is some(advice) {
-      <p>{advice}</p>
-    }
+    for index, note in advice.notes(state.current, offer, state.today) key index { <p>{note}</p> }
   </div>
 }
 
@@ -88,20 +62,22 @@ view FarewellMoves() {
     if state.farewells_owed.is_empty() {
       <div class="done">"You’re done. There’s nobody left to write to."</div>
     } else {
-      <ol>
-        for owed in state.farewells_owed key owed.to.id {
-          <li><a href="#message-{owed.to.id}">{wording.farewell(owed)}</a></li>
-        }
-      </ol>
+      <MoveList moves={advice.farewell_moves(state.farewells_owed)}/>
     }
   </div>
 }
 
-view Request(to: Application, deadline: Day, children: view()) {
-  live sent_on = to.sent_on(deadline)
-
-  <li class.sent={@sent_on is not none}>
-    <a href="#message-{to.id}">children()</a>
-    if @sent_on is some(day) { " (sent on {days.short(day)})" }
-  </li>
+view MoveList(moves: [Move]) {
+  <ol>
+    for move in moves key move.deed {
+      <li class.sent={move.sent_on is not none}>
+        match move.deed {
+          :tick_off(_) => <a href="#applications">{move.text}</a>
+          :write_to(id) => <a href="#message-{id}">{move.text}</a>
+          :answer => "{move.text}"
+        }
+        if move.sent_on is some(day) { " (sent on {days.short(day)})" }
+      </li>
+    }
+  </ol>
 }

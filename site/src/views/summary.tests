@@ -1,7 +1,8 @@
 import test_tabs { BrowserTab, css, open_tab, wait }
 import ../rules/helpers { deciding, march, offered, promising, waiting }
 import ../rules/steps { Step }
-import ./driver { change, headings, moves, open_with, verdicts }
+import ./driver { accept, open_acme_and_cobalt, change, headings, moves, open_with, verdicts }
+import ../rules/application
 
 with test_tabs
 
@@ -21,6 +22,26 @@ test "the summary gives the deadline, each prospect and what to do" {
   ]
 }
 
+fn links(tab: BrowserTab) -> List<Text> {
+  List.filled_by(
+    tab.count(css(".moves a")),
+    n => tab.attribute(css(".moves li:nth-child({n + 1}) a"), "href") else "",
+  )
+}
+
+test "each move links to its card or its draft, except the one to answer" {
+  remaining = [Step(:call, 1, 2, booked: march(-2)), Step(:decision, 5, 24)]
+  tab = open_acme_and_cobalt(acme: application.Application {
+    employer: "Acme",
+    since: march(-6),
+    remaining,
+  })
+
+  expect links(tab) == ["#applications", "#message-2", "#message-1"] and moves(tab).size == 4
+  accept(tab, "Cobalt")
+  expect links(tab) == ["#message-1"] and tab.count(css("#message-1")) == 1
+}
+
 test "a backup offer's earlier deadline is pointed out" {
   tab = open_with([
     offered("A", march(9)), offered("B", march(4)), deciding("C", 1, 2), offered("D", march(9)),
@@ -33,7 +54,7 @@ test "a backup offer's earlier deadline is pointed out" {
 }
 
 // An interview in 1 or 2 days, and then a decision.
-fn interviewing(employer: Str, longest_decision: Int) -> Application {
+fn interviewing(employer: Str, longest_decision: Int) -> application.Application {
   waiting(employer, [Step(:interview, 1, 2), Step(:decision, 1, longest_decision)])
 }
 
@@ -79,7 +100,7 @@ test "an employer that has promised in time still shares its day" {
 }
 
 // At the start of a test, it's 11 at night on February 28 in Honolulu.
-fn open_before_midnight(applications: [Application]) -> BrowserTab {
+fn open_before_midnight(applications: [application.Application]) -> BrowserTab {
   open_with(applications, zone: "Pacific/Honolulu")
 }
 
@@ -104,7 +125,11 @@ test "when her best offer expires at midnight, the advice to withdraw moves on t
 test "a safe employer stops being safe on the night that it becomes overdue" {
   call = Step(:call, 1, 2, booked: march(0))
   tab = open_before_midnight([
-    Application { employer: "A", since: march(0), remaining: [call, Step(:decision, 1, 2)] },
+    application.Application {
+      employer: "A",
+      since: march(0),
+      remaining: [call, Step(:decision, 1, 2)],
+    },
     offered("B", march(20)),
   ])
   expect verdicts(tab)[0] == "Safely in time"
