@@ -57,33 +57,45 @@ pub fn spans_for(steps: [Step], since: Day, calendar: Calendar, today: Day) -> L
   spans
 }
 
-fn next_span(previous: Span, step: Step, is_last: Bool, calendar: Calendar, today: Day) -> Span? {
+// `is_answer` is whether it's the last step, which ends in an offer or a no.
+fn next_span(previous: Span, step: Step, is_answer: Bool, calendar: Calendar, today: Day) -> Span? {
   claim if result is some(span) {
-    (if is_last { span.earliest } else { span.latest }) >= today
+    (if is_answer { span.earliest } else { span.latest }) >= today
       and is_late_enough(step, previous.latest, span.latest, calendar, today)
-      and follows(previous.earliest, previous.latest, step, is_last, span, calendar, today)
+      and follows(previous.earliest, previous.latest, step, is_answer, span, calendar, today)
   }
 
-  earliest = if not is_last and step.booking(previous.earliest) is some(booked) {
-    // If that day has gone by, she may just not have ticked it off. She'd know of an answer.
-    Day(booked)
-  } else {
-    try due_day(step, previous.earliest, step.wait.shortest, calendar, today)
-  }
+  earliest = try earliest_day(step, previous.earliest, is_answer, calendar, today)
+  latest = try latest_day(step, previous.latest, calendar, today)
 
-  latest = if is_overdue(step, previous.latest, today) {
-    // Her estimate has turned out wrong, and the best guess left is that the wait starts over.
-    try first_day_for(step, today + step.wait.longest, calendar)
-  } else {
-    try due_day(step, previous.latest, step.wait.longest, calendar, today)
-  }
-
-  Span { earliest: min(earliest, latest), latest }
+  // The quick pace starts no later and waits no longer, so it never falls behind the slow one.
+  prove earliest <= latest
+  Span { earliest, latest }
 }
 
-fn due_day(step: Step, from: Day, wait: Int, calendar: Calendar, today: Day) -> Day? {
-  booked = step.booking(from) else return first_day_for(step, max(from + wait, today), calendar)
-  if booked >= today { booked } else { first_day_for(step, today, calendar) }
+fn earliest_day(
+  step: Step,
+  wait_began: Day,
+  is_answer: Bool,
+  calendar: Calendar,
+  today: Day,
+) -> Day? {
+  booked = step.booking(wait_began)
+    else return first_day_for(step, max(wait_began + step.wait.shortest, today), calendar)
+
+  // A booked day that has gone by still counts, since the step may have happened without her
+  // ticking it off. The answer can't have come without her knowing, so that's still ahead.
+  if is_answer and booked < today { first_day_for(step, today, calendar) } else { booked }
+}
+
+fn latest_day(step: Step, wait_began: Day, calendar: Calendar, today: Day) -> Day? {
+  if is_overdue(step, wait_began, today) {
+    // Her estimate has turned out wrong, and the best guess left is that the wait starts over.
+    return first_day_for(step, today + step.wait.longest, calendar)
+  }
+
+  if step.booking(wait_began) is some(booked) { return booked }
+  first_day_for(step, max(wait_began + step.wait.longest, today), calendar)
 }
 
 fn first_day_for(step: Step, from: Day, calendar: Calendar) -> Day? {
@@ -150,7 +162,7 @@ spec fn follows(
   quick: Day,
   slow: Day,
   step: Step,
-  is_last: Bool,
+  is_answer: Bool,
   span: Span,
   calendar: Calendar,
   today: Day,
@@ -161,7 +173,7 @@ spec fn follows(
     is_due_on(step, slow, step.wait.longest, span.latest, calendar, today)
   }
 
-  is_earliest_right = if not is_last and step.booked is some(booked) and quick <= booked < today {
+  is_earliest_right = if not is_answer and step.booked is some(booked) and quick <= booked < today {
     span.earliest == booked
   } else {
     is_due_on(step, quick, step.wait.shortest, span.earliest, calendar, today)
