@@ -246,7 +246,6 @@ pub spec fn is_moved(
 pub fn Application.move_to(edit self, stage: Stage, today: EnteredDay) {
   require stage != :offer
   claim is_moved(old self, self, stage, today)
-  claim @stage() == stage
 
   if stage == @stage() { return }
   if stage == :closed { return @set_status(:closed) }

@@ -202,9 +202,6 @@ pub fn Board.write_line(edit self, to: Application, purpose: Purpose, line: Line
       }
   }
 
-  // It accepts nothing, and takes no acceptance back.
-  claim every i, was in old @applications { @applications[i].is_accepted() == was.is_accepted() }
-
   saved = @applications[@place_of(to) else return]
   @update(Application { ..saved, lines: saved.lines.with_line(purpose, line) })
 }

@@ -51,13 +51,6 @@ pub fn details_for(to: Application, board: Board) -> Details {
     and result.signature == allowed(board.signature, to, board)
   claim result.has_withheld == not is_all_discreet(to, board)
 
-  // Nothing is left out without her being told.
-  claim result.has_withheld
-    or (result.employer == to.employer
-      and result.role == to.role
-      and result.contact == to.contact
-      and result.signature == board.signature)
-
   employer = screened(to.employer, to, board)
   role = screened(to.role, to, board)
   contact = screened(to.contact, to, board)

@@ -238,7 +238,7 @@ fn Entry.status(self, today: EnteredDay) -> Status {
 }
 
 // The day on which the wait began, and the steps that follow.
-pub fn Entry.process(self, today: EnteredDay) -> (EnteredDay, List<Step>) {
+fn Entry.process(self, today: EnteredDay) -> (EnteredDay, List<Step>) {
   claim if succeeds { result.0 == @since?.day_number() and @has_rows_for(result.1) }
 
   since = @since?.day_number() else fail Problem { message: "Enter the day that the wait began." }
