@@ -113,7 +113,7 @@ test "a letter that's sent closes its application, which stays closed if the job
   expect closed(tab) == ["Cobalt", "Dynamo", "Declined"] and drafts(tab) == []
 }
 
-test "she's done when the farewell is sent, and Undo brings it back unticked" {
+test "she's done when every farewell is sent, and Undo brings it back unticked" {
   tab = open_with(six_employers())
   accept(tab, "Cobalt")
   for employer in ["Fathom", "Borealis", "Dynamo"] { tab.click("Sent to {employer}") }

@@ -76,7 +76,7 @@ test "the day after an interview, they could still be in time, and she's told to
   expect lane(tab) == ("Safely in time", "Mar 5 – Mar 8") and moves(tab) == [last_move]
 }
 
-test "counting from an interview that has gone by puts no answer before today, and can still be too late" {
+test "counting from a past interview puts no answer before today, and can still be too late" {
   (shortest, longest, days, verdict, dates) = each<(Int, Int, Int, Text, Text)>(
     (4, 7, 7, "Overdue", "Mar 8 – Mar 22"),
     (12, 15, 1, "Too late at this pace", "Mar 15 – Mar 23"),

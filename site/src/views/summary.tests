@@ -1,8 +1,8 @@
 import test_tabs { BrowserTab, css, open_tab, wait }
+import ../rules/application { Application }
 import ../rules/helpers { deciding, march, offered, promising, waiting }
 import ../rules/steps { Step }
-import ./driver { accept, open_acme_and_cobalt, change, headings, moves, open_with, verdicts }
-import ../rules/application
+import ./driver { accept, change, headings, moves, open_acme_and_cobalt, open_with, verdicts }
 
 with test_tabs
 
@@ -31,12 +31,7 @@ fn links(tab: BrowserTab) -> List<Text> {
 
 test "each move links to its card or its draft, except the one to answer" {
   remaining = [Step(:call, 1, 2, booked: march(-2)), Step(:decision, 5, 24)]
-  tab = open_acme_and_cobalt(acme: application.Application {
-    employer: "Acme",
-    since: march(-6),
-    remaining,
-  })
-
+  tab = open_acme_and_cobalt(acme: Application { employer: "Acme", since: march(-6), remaining })
   expect links(tab) == ["#applications", "#message-2", "#message-1"] and moves(tab).size == 4
   accept(tab, "Cobalt")
   expect links(tab) == ["#message-1"] and tab.count(css("#message-1")) == 1
@@ -54,7 +49,7 @@ test "a backup offer's earlier deadline is pointed out" {
 }
 
 // An interview in 1 or 2 days, and then a decision.
-fn interviewing(employer: Str, longest_decision: Int) -> application.Application {
+fn interviewing(employer: Str, longest_decision: Int) -> Application {
   waiting(employer, [Step(:interview, 1, 2), Step(:decision, 1, longest_decision)])
 }
 
@@ -100,7 +95,7 @@ test "an employer that has promised in time still shares its day" {
 }
 
 // At the start of a test, it's 11 at night on February 28 in Honolulu.
-fn open_before_midnight(applications: [application.Application]) -> BrowserTab {
+fn open_before_midnight(applications: [Application]) -> BrowserTab {
   open_with(applications, zone: "Pacific/Honolulu")
 }
 
@@ -125,11 +120,7 @@ test "when her best offer expires at midnight, the advice to withdraw moves on t
 test "a safe employer stops being safe on the night that it becomes overdue" {
   call = Step(:call, 1, 2, booked: march(0))
   tab = open_before_midnight([
-    application.Application {
-      employer: "A",
-      since: march(0),
-      remaining: [call, Step(:decision, 1, 2)],
-    },
+    Application { employer: "A", since: march(0), remaining: [call, Step(:decision, 1, 2)] },
     offered("B", march(20)),
   ])
   expect verdicts(tab)[0] == "Safely in time"

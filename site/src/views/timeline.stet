@@ -2,7 +2,7 @@
 import browser
 import extra/sortable { Sortable }
 import ../changes
-import ../rules/days { Day }
+import ../rules/days
 import ../rules/plan { Standing }
 import ../rules/scale { Scale }
 import ../state
