@@ -2,9 +2,31 @@ import test_tabs { css, open_tab }
 import ./rules/application { Application }
 import ./rules/helpers { deciding, march, offered, waiting }
 import ./rules/steps { Step }
-import ./views/driver { add, open_with, ranking, verdicts }
+import ./views/driver {
+  add, answer_cobalt, bars, come_back_after, headings, hurry_acme, moves, open_with, ranking,
+  verdicts,
+}
 
 with test_tabs
+
+test "the worked example in README.md runs as shown, on any day of the week" {
+  set_time_limit(120s)
+  tab = come_back_after(open_tab("/"), days: each(0..7))
+  tab.click("Clear it and start my own")
+  add(tab, "Acme", fields: [
+    ("Stage", "Deciding"),
+    ("Waiting since", "2027-03-01"),
+    ("Shortest wait for step 1", "7"),
+    ("Longest wait for step 1", "14"),
+  ])
+  add(tab, "Cobalt", fields: [("Stage", "Offer"), ("Last day to accept", "2027-03-12")])
+  expect (verdicts(tab)[0], bars(tab)[0]) == ("Could go either way", "Mar 8 – Mar 15")
+  expect moves(tab) == ["Ask Cobalt for 4 more days, until Tue, Mar 16", hurry_acme, answer_cobalt]
+  expect headings(tab) == ["Ask Cobalt for 4 more days", "Hurry Acme"]
+  tab.click("They agreed…")
+  tab.click("Save")
+  expect verdicts(tab)[0] == "Safely in time"
+}
 
 test "the page and its form fit a phone, even with a very long name" {
   set_time_limit(120s)

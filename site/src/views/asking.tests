@@ -4,7 +4,8 @@ import ../rules/application { Application }
 import ../rules/helpers { deciding, march, offered, waiting }
 import ../rules/steps { Step }
 import ./driver {
-  change, email_link, headings, make_offer, moves, open_acme_and_cobalt, open_with, verdicts,
+  change, come_back_after, email_link, headings, make_offer, moves, open_acme_and_cobalt, open_with,
+  verdicts,
 }
 
 with test_tabs
@@ -54,6 +55,22 @@ test "a date that has been sent stays put when the suggestion moves" {
   tab.click("Free on Thursday, March 4")
   expect tab.texts(css("output")) == ["Until Tue, Mar 16"]
     and tab.is_visible("Use the suggested Mar 18")
+}
+
+test "unticking Sent keeps the date that was asked for" {
+  tab = open_acme_and_cobalt(acme: deciding("Acme", 5, 14))
+  for _ in 0..2 { tab.click("Sent to Cobalt") }
+  change(tab, "Acme", [("Longest wait for step 1", "21")])
+  expect not tab.is_checked("Sent to Cobalt") and tab.is_visible("Use the suggested Mar 23")
+  expect moves(tab)[0] == "Ask Cobalt for 4 more days, until Tue, Mar 16"
+}
+
+test "a missed promise leaves Sent ticked" {
+  var tab = open_acme_and_cobalt()
+  tab.click("Sent to Acme")
+  change(tab, "Acme", [("Promised to decide by", "2027-03-05")])
+  tab = come_back_after(tab, days: 7)
+  expect verdicts(tab)[0] == "Overdue" and tab.is_checked("Sent to Acme")
 }
 
 test "an employer that was told of a later deadline still has to be told of an earlier one" {
