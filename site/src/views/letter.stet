@@ -34,7 +34,8 @@ view OneLetter(message: Message, children: view()) {
     if not @was_too_long { @typing = :unsaved(text) }
   }
 
-  fn save(text: Str) {
+  fn save(kept: Text?) {
+    text = @typing.finish(kept) else return
     line = lines.from_typed(text) else panic("the box took a line that's too long")
     changes.write_line(@to, message.purpose, line)
   }
@@ -42,7 +43,7 @@ view OneLetter(message: Message, children: view()) {
   // A box that's taken away, as by Escape in a dialog, is never told that she has left it.
   // `on_exit` runs as soon as its task ends, so the task sleeps until the letter goes and stops it.
   task save_on_going {
-    on_exit(() => if @typing.unsaved_text() is some(text) { save(text) })
+    on_exit(() => save(none))
     loop { await sleep(24h) }
   }
 
@@ -62,7 +63,7 @@ view OneLetter(message: Message, children: view()) {
       autocomplete="off"
       saved={@to.lines.get(message.purpose)}
       tidy={lines.tidied}
-      typing={edit @typing}
+      typing={@typing}
       on.type={enter(value)}
       on.save={save(value)}
     />

@@ -19,9 +19,9 @@ pub view SignAs() {
       placeholder="Your name"
       saved={state.current.signature}
       tidy={board.tidied_name}
-      typing={edit @typing}
+      typing={@typing}
       on.type={@typing = :unsaved(value)}
-      on.save={changes.sign(value)}
+      on.save={if @typing.finish(value) is some(name) { changes.sign(name) }}
     />
   </label>
 }

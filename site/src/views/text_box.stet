@@ -11,19 +11,26 @@ pub fn Typing.unsaved_text(self) -> Text? {
   if self is :unsaved(text) { text } else { none }
 }
 
-// `tidy` is what saving does to the text. The caller sets `typing` in `on.type`, unless it turns
-// that key down.
+// Returns the text to save, if there's any. `kept` is what the box goes on showing.
+pub fn Typing.finish(edit self, kept: Text?) -> Text? {
+  unsaved = @unsaved_text()
+  self = if kept is some(text) { :as_she_left_it(text) } else { :untouched }
+  unsaved
+}
+
+// `tidy` is what saving does to the text. The caller sets its `typing` in `on.type`, unless it
+// turns that key down, and passes what `on.save` sends to `finish`.
 pub view TextBox(
   saved: Str,
   tidy: fn(Str) -> Text,
-  edit typing: Typing,
+  typing: Typing,
   on.type: Text,
-  on.save: Text,
+  on.save: Text?,
   ...input,
 ) {
   var box: Element? = none
 
-  live shown: Text = match @typing {
+  live shown: Text = match typing {
     :unsaved(text) => text
     :as_she_left_it(text) if tidy(text) == tidy(saved) => text
     else => saved
@@ -31,9 +38,7 @@ pub view TextBox(
 
   // A box keeps the cursor through Enter, and while she's in another tab.
   fn save() {
-    unsaved = @typing.unsaved_text()
-    @typing = if document.active_element == @box { :as_she_left_it(@shown) } else { :untouched }
-    if unsaved is some(text) { on.save(text) }
+    on.save(if document.active_element == @box { @shown } else { none })
   }
 
   <input
